@@ -1,0 +1,36 @@
+const header =
+  "room,span_mm,width_mm,bearing_mm,dead_kpa,live_kpa,safety_factor,max_gap_mm,sag_ratio,min_hz"
+
+const hall = "Hall,3000,2000,50,0.5,1.5,2.4,600,300,8"
+
+fn problem(text: Str) -> Text {
+  _ = read(text) catch e { return "{e}" }
+  "no problem"
+}
+
+test "reads a room, with or without the optional limits" {
+  room = read("{header}\n{hall}\n")[0]
+  expect room.name == "Hall" and room.dead_kpa.units == 500 and room.max_sag_mm is none
+  expect room.working_span() == 3050 and room.cut_length() == 3100
+
+  limited = read("{header}, Max_Sag_mm ,max_depth_mm\r\n{hall}, 12.5 ,200\r\n,,,,,,,,,,,\r\n")
+  expect limited == [Room { ..room, max_sag_mm: 12.5, max_depth_mm: 200 }]
+}
+
+test "a misspelled limit is refused, and not dropped" {
+  expect problem("{header},max_sag\n{hall},12\n") == "there's no column called max_sag"
+}
+
+test "a room that makes no sense is refused" {
+  expect problem("{header}\n") == "there are no rooms"
+  expect problem("{header}\n{hall}\n{hall.lower_ascii()}\n")
+    == "line 3: an earlier room has the same name"
+  expect problem("{header}\nHall,3.6,2000,50,0.5,1.5,2.4,600,300,8\n")
+    == "span_mm: must be a whole number, on line 2"
+  expect problem("{header}\nHall,3000,2000,50,0.5,-1.5,2.4,600,300,8\n")
+    == "live_kpa: must be 0 to 100, on line 2"
+  expect problem("{header}\nHall,3000,2000,50,0.5,1.5,0.8,600,300,8\n")
+    == "safety_factor: must be 1 to 10, on line 2"
+  expect problem("{header}\nHall,3000,2000,50,0.5,,2.4,600,300,8\n")
+    == "live_kpa: is empty, but must be a number with at most 3 decimal places, on line 2"
+}
