@@ -1,0 +1,68 @@
+// Rooms and timber for the tests, both fixed and drawn at random.
+import sim
+import ./rooms { Hundredths, Room, Tenths, Thousandths }
+import ./stock { Timber }
+
+pub fn hall() -> Room {
+  Room {
+    name: "Hall",
+    span_mm: 3950,
+    width_mm: 3000,
+    bearing_mm: 50,
+    dead_kpa: 0.5,
+    live_kpa: 1.5,
+    safety_factor: 2.4,
+    max_gap_mm: 600,
+    sag_ratio: 300,
+    min_hz: 8,
+  }
+}
+
+pub fn c24() -> Timber {
+  Timber {
+    grade: "C24",
+    breadth_mm: 50,
+    depth_mm: 200,
+    length_mm: 4800,
+    price: 30,
+    bending_mpa: 24,
+    shear_mpa: 4,
+    stiffness_mpa: 11_000,
+    density_kg_m3: 420,
+  }
+}
+
+// Values generated from the types alone almost never make a floor that's near its limits.
+pub fn likely_room() -> Room {
+  Room {
+    name: "Room",
+    span_mm: 1000 + Sim.below(4000),
+    width_mm: sim.one_of([90, 1245, 2450, 60 + Sim.below(6000)]),
+    bearing_mm: sim.one_of([0, 50]),
+    dead_kpa: Thousandths.units(Sim.below(1500)),
+    live_kpa: Thousandths.units(Sim.below(4000)),
+    safety_factor: Hundredths.units(100 + Sim.below(200)),
+    max_gap_mm: sim.one_of([600, 450, 399]),
+    sag_ratio: sim.one_of([150, 300, 480]),
+    min_hz: Tenths.units(Sim.below(140)),
+    max_sag_mm: if Sim.below(3) == 0 { Hundredths.units(300 + Sim.below(1200)) } else { none },
+    max_depth_mm: if Sim.below(6) == 0 { 220 } else { none },
+  }
+}
+
+// There are few depths and prices, so that lines compete and often tie.
+pub fn likely_timber() -> Timber {
+  Timber {
+    grade: "Any",
+    breadth_mm: sim.one_of([38, 45, 70, 160]),
+    depth_mm: sim.one_of([145, 195, 220, 300]),
+    length_mm: sim.one_of([3600, 4800, 7200]),
+    price: Hundredths.units(1000 * Sim.below(5)),
+    bending_mpa: if is_blank() { none } else { Hundredths.units(800 + Sim.below(3000)) },
+    shear_mpa: if is_blank() { none } else { Hundredths.units(50 + Sim.below(400)) },
+    stiffness_mpa: if is_blank() { none } else { 6000 + Sim.below(8000) },
+    density_kg_m3: if is_blank() { none } else { 300 + Sim.below(400) },
+  }
+}
+
+fn is_blank() -> Bool { Sim.below(25) == 24 }
