@@ -1,0 +1,85 @@
+// One way to frame a room: a line of the supplier's list, at one spacing.
+import ./beam
+import ./cutting { Kerf }
+import ./layout
+import ./rooms { Hundredths, Room, Spacing }
+import ./stock { Timber }
+
+pub table Refusal | text: Str {
+  missing_value   | "value missing"
+  too_short       | "board too short"
+  too_deep        | "too deep"
+  gap_too_wide    | "gap too wide"
+  too_crowded     | "too crowded"
+  over_limit      | "over a limit"
+}
+
+// The plain version of the whole test. It returns none if the combination passes.
+pub fn refusal(room: Room, timber: Timber, spacing: Spacing) -> Refusal? {
+  if not timber.has_every_value() { return :missing_value }
+  if misfit(room, timber, spacing) is some(reason) { return reason }
+  if beam.passes(room, timber, spacing) { none } else { :over_limit }
+}
+
+// Says why a combination can't be built, whatever its strength.
+pub fn misfit(room: Room, timber: Timber, spacing: Spacing) -> Refusal? {
+  if timber.length_mm < room.cut_length() { return :too_short }
+  if room.max_depth_mm is some(most) and timber.depth_mm > most { return :too_deep }
+  if spacing > room.max_gap_mm { return :gap_too_wide }
+  if not layout.has_room(room.width_mm, timber.breadth_mm, spacing) { return :too_crowded }
+  none
+}
+
+// What to cut and buy for one room.
+pub data Takeoff { joists: Int, per_board: Int, boards: Int, cost: Hundredths }
+
+pub fn takeoff(room: Room, timber: Timber, spacing: Spacing, kerf: Kerf) -> Takeoff {
+  require misfit(room, timber, spacing) is none
+
+  joists = layout.joist_count(room.width_mm, timber.breadth_mm, spacing)
+  per_board = cutting.joists_per_board(timber.length_mm, room.cut_length(), kerf)
+  boards = cutting.boards_needed(joists, per_board)
+  Takeoff { joists, per_board, boards, cost: timber.price * boards }
+}
+
+// A combination that may be proposed. Only this module can make one.
+pub type Framing {
+  pub readonly room: Room,
+  pub readonly timber: Timber,
+  pub readonly spacing: Spacing,
+  pub readonly kerf: Kerf,
+  pub readonly takeoff: Takeoff,
+}
+  claim beam.carries(@room, @timber, @spacing) and @timber.has_every_value()
+  claim if @room.max_depth_mm is some(most) { @timber.depth_mm <= most }
+  claim @spacing <= @room.max_gap_mm
+  claim layout.has_room(@room.width_mm, @timber.breadth_mm, @spacing)
+  claim @takeoff.joists == layout.joist_count(@room.width_mm, @timber.breadth_mm, @spacing)
+
+  // The boards are enough, and the joists cut from one of them fit in it.
+  claim @takeoff.boards * @takeoff.per_board >= @takeoff.joists
+  claim @takeoff.per_board * (@room.span_mm + 2 * @room.bearing_mm + @kerf) - @kerf
+    <= @timber.length_mm
+
+pub fn Framing.of(room: Room, timber: Timber, spacing: Spacing, kerf: Kerf) -> Framing? {
+  if refusal(room, timber, spacing) is not none { return none }
+  Framing { room, timber, spacing, kerf, takeoff: takeoff(room, timber, spacing, kerf) }
+}
+
+pub fn Framing.marks(self) -> List<Int> {
+  claim result.size == @takeoff.joists and result.size >= 2
+  claim result[0] == 0 and result[result.size - 1] + @timber.breadth_mm == @room.width_mm
+  claim every i in 1..result.size {
+    @timber.breadth_mm <= result[i] - result[i - 1] <= @room.max_gap_mm
+  }
+
+  // The joist is strong and stiff enough for each gap as it's really laid out.
+  claim every i in 1..result.size { beam.carries(@room, @timber, result[i] - result[i - 1]) }
+
+  placed = layout.marks(@room.width_mm, @timber.breadth_mm, @spacing)
+  prove every i in 1..placed.size { beam.carries(@room, @timber, placed[i] - placed[i - 1]) } by {
+    beam.closer_is_safe(@room, @timber, @spacing, placed[i] - placed[i - 1])
+  }
+
+  placed
+}
