@@ -1,0 +1,35 @@
+// The spacings to try, written as in "300,400,450-600". A range stands for every whole millimeter.
+import ./rooms { Spacing }
+
+// They're sorted, with no repeats.
+pub type Spacings { pub readonly ascending: List<Spacing> }
+
+// Floor sheets of the usual lengths end on a joist at these.
+pub fn Spacings.usual() -> Spacings { Spacings { ascending: [300, 400, 450, 600] } }
+
+pub Spacings is Shown, FromText {
+  misfit = "must be millimeters from 1 to 5000, as in 300,400 or 300-600"
+
+  fn text(self) -> Text { @ascending.map(spacing => "{spacing}").join(",") }
+
+  fn read(text: Str) -> Spacings? {
+    var found = Set<Spacing>()
+    for part in text.split(',') {
+      (first, last) = part.cut('-')
+      low = try read_spacing(first)
+      high = try read_spacing(last else first)
+      if low > high { return none }
+      for spacing in low..=high { _ = found.add(spacing) }
+    }
+
+    Spacings { ascending: found.keys().sorted() }
+  }
+}
+
+fn read_spacing(text: Str) -> Spacing? { Spacing.of(try text.trim().parse_digits(10)) }
+
+expect Spacings.read("600, 399-401,400")?.ascending == [399, 400, 401, 600]
+
+test "anything but whole millimeters is refused" {
+  expect Spacings.read(each("", "0", "400,", "406.4", "-400", "600-300", "1-5001")) is none
+}
