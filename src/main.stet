@@ -5,7 +5,9 @@ import system
 import unicode
 import ./compare
 import ./cutting { Kerf }
-import ./rooms { Room }
+import ./plan
+import ./report
+import ./rooms { Depth, Room }
 import ./spacings { Spacings }
 import ./stock { Timber }
 
@@ -17,7 +19,12 @@ data Options {
 }
 
 type Command =
+  | plan(rooms: cli.File, stock: cli.File, PlanOptions)        // propose layouts and a cutting list
   | compare(rooms: cli.File, stock: cli.File, CompareOptions)  // list every combination
+
+data PlanOptions {
+  depth: Depth?,  // use this floor depth, even if another is cheaper
+}
 
 data CompareOptions {
   room: Text?,  // list only this room's
@@ -27,9 +34,10 @@ Options is cli.Cli {
   spacings as "--spacings LIST", kerf as "--kerf MM", command as "COMMAND"
 }
 
+PlanOptions is cli.Cli { depth as "--depth MM" }
 CompareOptions is cli.Cli { room as "--room NAME" }
 
-type Failure = bad_input(Text) | write_failed(Text)
+type Failure = no_layout | bad_input(Text) | write_failed(Text)
 
 fn read_text(file: cli.File) -> Text {
   io.read_text(file.path()) catch e { fail Failure.bad_input(e.unquoted()) }
@@ -43,6 +51,18 @@ fn read_rooms(file: cli.File) -> List<Room> {
 fn read_stock(file: cli.File) -> List<Timber> {
   text = read_text(file)
   stock.read(text) catch e { fail Failure.bad_input("{file.text()}: {e}") }
+}
+
+fn run_plan(options: Options, floor: [Room], take timbers: List<Timber>, only: Depth?) {
+  if only is some(depth) {
+    timbers.retain(timber => timber.depth_mm == depth)
+    if timbers.is_empty() { fail Failure.bad_input("no timber is {depth} mm deep") }
+  }
+
+  survey = plan.survey(floor, timbers, options.spacings, options.kerf)
+  text = report.whole(survey, timbers)
+  io.with_stdout(add => add(text)) catch e { fail Failure.write_failed("{e}") }
+  if survey.plans.is_empty() { fail Failure.no_layout }
 }
 
 fn run_compare(options: Options, take floor: List<Room>, timbers: [Timber], only: Text?) {
@@ -63,6 +83,8 @@ fn run_compare(options: Options, take floor: List<Room>, timbers: [Timber], only
 
 fn run(options: Options) {
   match options.command {
+    :plan(rooms_file, stock_file, chosen) =>
+      run_plan(options, read_rooms(rooms_file), read_stock(stock_file), chosen.depth)
     :compare(rooms_file, stock_file, chosen) =>
       run_compare(options, read_rooms(rooms_file), read_stock(stock_file), chosen.room)
   }
@@ -76,6 +98,7 @@ fn main() -> u8 {
   options = cli.read<Options>("joists") catch e { return cli.report(e) }
   run(options) catch failure {
     return match failure {
+      :no_layout => report_error(1, "no depth suits every room, and `joists compare` shows why")
       :bad_input(message) => report_error(2, message)
       :write_failed(message) => report_error(3, "the output is incomplete: {message}")
     }

@@ -3,6 +3,7 @@ import server/scenarios { CommandResult, run_command, start_command, write_file 
 
 const example_rooms: [u8] = embed "../examples/rooms.csv"
 const example_stock: [u8] = embed "../examples/stock.csv"
+const example_plan: [u8] = embed "../examples/plan.txt"
 
 const stock_header =
   "grade,breadth_mm,depth_mm,length_mm,price,bending_mpa,shear_mpa,stiffness_mpa,density_kg_m3"
@@ -17,6 +18,47 @@ fn with_tool(scene: fn()) {
 
 fn refused(message: Str) -> CommandResult {
   CommandResult { exit_code: 2, stderr: "joists: {message}\n" }
+}
+
+test "plan prints the example's layouts and cutting list" with scenarios {
+  with_tool(() => {
+    expect run_command("plan rooms.csv stock.csv")
+      == CommandResult { stdout: example_plan.utf8_lossy() }
+  })
+}
+
+test "plan follows --depth, --spacings and --kerf" with scenarios {
+  with_tool(() => {
+    expect run_command("plan rooms.csv stock.csv --depth 195").stdout
+      .contains("Cutting list for depth 195\n")
+    expect run_command("plan rooms.csv stock.csv --spacings 300-600").stdout
+      .contains("Store        0 483 966 1449 1932 2415\n")
+    expect run_command("plan rooms.csv stock.csv --depth 200")
+      == refused("no timber is 200 mm deep")
+
+    // The store's joists are 2200 long, so two of them and a saw cut of 3 just fit.
+    write_file("tight.csv", "{stock_header}\nC24,70,245,4403,10,24,4,11000,420\n")
+    expect run_command("plan rooms.csv tight.csv").stdout.contains("  245  220.00  ")
+    expect run_command("plan rooms.csv tight.csv --kerf 4").stdout.contains("  245  240.00  ")
+  })
+}
+
+test "with no common depth, plan names the rooms and exits with 1" with scenarios {
+  with_tool(() => {
+    expect run_command("plan rooms.csv stock.csv --depth 145") == CommandResult {
+      exit_code: 1,
+      stdout: "At depth 145, nothing passes in: Living room, Kitchen\n",
+      stderr: "joists: no depth suits every room, and `joists compare` shows why\n",
+    }
+  })
+}
+
+test "rooms that share a kind of board share a line of the order" with scenarios {
+  with_tool(() => {
+    write_file("one.csv", "{stock_header}\nC24,45,245,4800,38.40,24,4,11000,420\n")
+    expect run_command("plan rooms.csv one.csv").stdout
+      .contains("45x245 C24   4800      23  38.40  883.20\nTotal")
+  })
 }
 
 test "compare lists every combination, with the cheapest that passes first" with scenarios {

@@ -1,4 +1,5 @@
 // Frames the whole floor at each depth that the supplier stocks.
+import parallel
 import ./cutting { Kerf }
 import ./framing { Framing }
 import ./rooms { Depth, Room }
@@ -30,11 +31,12 @@ spec fn frames(plan: Plan, floor: [Room], timbers: [Timber], kerf: Int) -> Bool 
 pub fn survey(floor: [Room], timbers: [Timber], spacings: Spacings, kerf: Kerf) -> Survey {
   claim every plan in result.plans { frames(plan, floor, timbers, kerf) }
 
-  depths = Set.of(timbers.map(timber => timber.depth_mm)).keys().sorted()
-  by_room = floor.map(room => search.cheapest(room, timbers, depths, spacings, kerf))
+  shelves = search.shelves(timbers)
+  by_room = parallel.map(floor, room => search.cheapest(room, timbers, shelves, spacings, kerf))
 
   var plans = List<Plan>(), shortfalls = List<Shortfall>()
-  for at, depth in depths {
+  for at, shelf in shelves {
+    depth = shelf.depth
     var picks = List<Pick>(), unframed = List<Text>()
     for index, room in floor {
       if by_room[index][at] is some(pick) { picks.push(pick) } else { unframed.push(room.name) }
