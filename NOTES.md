@@ -9,6 +9,8 @@
   dip under a single footstep isn't checked.
 - **Does "a common floor depth" allow packing?** It's taken not to: every joist of a plan has exactly
   the same depth, though breadth, grade and spacing may differ from room to room.
+- **How economical is "economical"?** Each room buys its own boards, all from one line of the
+  supplier's list. One room's offcuts aren't used in another, and rule 6 is about such plans.
 
 ## Rules that must always hold
 1. A joist that's proposed to me passes every limit that I gave, when the plain version rechecks it.
@@ -18,3 +20,19 @@
 4. A plan frames every one of my rooms, all at the same depth.
 5. The boards that I'm told to buy are enough to cut every joist, saw cuts included.
 6. I'm never shown a dearer plan, or none, when a cheaper one of that depth passes.
+
+## Other rules
+- The formulas use the clear span plus one bearing, and a joist is cut to the span plus two.
+- Every joist is checked at the full spacing, even one by a wall.
+- There's a joist against each wall, and only the last gap is short. If the last two joists would
+  overlap, the last two gaps share what's left.
+- A spacing or a room that's narrower than two joists is "too crowded".
+- A tie in cost goes to fewer joists, then to the supplier's earlier line, then to the closer spacing.
+  A tie between depths goes to the shallower.
+- Percentages are rounded up to a tenth. If two are equal, the one further left governs.
+- A strength that's 0 or isn't a number refuses the whole file. Only a blank means "missing".
+- An unknown column is refused in the rooms, where it may be a misspelled limit, and ignored in the
+  stock. Two rooms can't have the same name.
+- Numbers have ranges far beyond any timber floor's, such as a span of 30 m, and a refusal gives the
+  range.
+- `compare` lists what passes first, from the cheapest, and repeats its header every 1,000 rows.
