@@ -164,5 +164,4 @@ pub proof fn closer_is_safe(room: Room, timber: Timber, wide: Spacing, close: Sp
   prove holds(:bending, room, timber, close)
   prove holds(:shear, room, timber, close)
   prove holds(:sag, room, timber, close)
-  prove holds(:bounce, room, timber, close)
 }

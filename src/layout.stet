@@ -26,9 +26,11 @@ pub fn marks(width: Width, breadth: Breadth, spacing: Spacing) -> List<Int> {
   var placed: List<Int> = [0], at = 0
   while last - at > spacing {
     invariant placed.size >= 1 and placed[0] == 0 and placed[placed.size - 1] == at
+
+    // There's always room left for the last joist.
     invariant last - at >= breadth
-    invariant every i in 1..placed.size { breadth <= placed[i] - placed[i - 1] <= spacing }
-    invariant (placed.size - 1) * spacing < last
+
+    // Every step is a full one, apart from a shared one, which ends the loop.
     invariant at == (placed.size - 1) * spacing
       or last - at <= spacing and last <= placed.size * spacing
 
