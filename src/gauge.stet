@@ -1,0 +1,131 @@
+// The fast way to the shares that beam.usage gives, with one SIMD lane for each of the four checks.
+//
+// A share is a straight line in the spacing, which is worked out in floats. Where that comes too
+// close to a whole number to say which way it rounds, the plain version decides.
+import arrays
+import ./beam { Check, bounce_constant, micro }
+import ./rooms { Room, Spacing }
+import ./stock { Timber }
+
+// In thousandths of the limit, or else `unknown`.
+pub type Share = i32
+pub type Shares = [Share; 4]
+
+pub const unknown = -1
+
+// Shares up to this take eight characters at most, as in 99999.9%.
+pub const max_share = 999_999
+
+// A share takes fewer than twenty roundings of 1.2e-16, and nothing in it is subtracted.
+const margin = 1e-13
+
+type Row = [F64; 4]
+
+// A room's side of the formulas, in the order of Check's cases.
+pub data Demands {
+  severity: Row,  // A line load times this, over a timber's capacity, is its share of the limit.
+  pascals: Row,   // The floor's load, which for bounce is only the dead load.
+}
+
+pub fn Demands.of(room: Room) -> Demands {
+  span = F64(room.working_span())
+  fourth = span * span * span * span
+  factor = F64(room.safety_factor.units)
+  (limit, per) = beam.sag_limit(room)
+  hz = F64(room.min_hz.units)
+  dead = F64(room.dead_kpa.units)
+  load = dead + F64(room.live_kpa.units)
+  Demands {
+    severity: [
+      3.0 * span * span * factor / F64(4 * micro),
+      3.0 * span * factor / F64(4 * micro),
+      5.0 * fourth * F64(per) / F64(32 * limit * micro),
+      fourth * hz * hz / F64(100 * bounce_constant * micro),
+    ],
+    pascals: [load, load, load, dead],
+  }
+}
+
+// A timber's side of the formulas. It's 0 for a check whose value is missing.
+pub fn capacities(timber: Timber) -> Row {
+  (area, depth) = (timber.breadth_mm * timber.depth_mm, timber.depth_mm)
+  rigidity = F64(area * depth * depth * (timber.stiffness_mpa else 0))
+  [
+    F64(area * depth * (timber.bending_mpa?.units else 0)),
+    F64(area * (timber.shear_mpa?.units else 0)),
+    rigidity,
+    rigidity,
+  ]
+}
+
+// The shares of one timber in one room.
+pub type Gauge { base: Row, per_mm: Row }
+
+pub fn Gauge.of(demands: Demands, timber: Timber) -> Gauge {
+  var gauge = Gauge { base: [F64(unknown); 4], per_mm: [0.0; 4] }
+  own_weight = beam.own_weight(timber) else return gauge
+  for lane, capacity in capacities(timber) {
+    if capacity == 0.0 { continue }
+    scale = 1000.0 * demands.severity[lane] / capacity
+    gauge.base[lane] = scale * F64(own_weight)
+    gauge.per_mm[lane] = scale * demands.pascals[lane]
+  }
+
+  gauge
+}
+
+// Whether every share is at most max_share, at this spacing and any closer one.
+pub fn Gauge.reaches(self, spacing: Spacing) -> Bool {
+  var most = 0.0
+  for k in 0..4 { most = max(most, @base[k] + @per_mm[k] * F64(spacing)) }
+  most < F64(max_share - 1)
+}
+
+// Fills in the shares at each spacing. The gauge has to reach them all.
+pub fn Gauge.read(self, room: Room, timber: Timber, spacings: [Spacing], edit shares: [Shares]) {
+  require shares.size == spacings.size
+
+  if estimate(self, spacings, edit shares) { return }
+  for at, spacing in spacings {
+    if not estimate(self, [spacing], edit shares[at..at + 1]) {
+      shares[at] = exact_shares(room, timber, spacing)
+    }
+  }
+}
+
+// Returns false if any of the shares is in doubt.
+simd fn estimate(gauge: Gauge, spacings: [Spacing], edit shares: [Shares]) -> Bool {
+  require shares.size == spacings.size
+
+  var doubt: Row = [0.0; 4]
+  for at, spacing in spacings {
+    var found: Shares = [0; 4]
+    for k in 0..4 {
+      share = gauge.base[k] + gauge.per_mm[k] * F64(spacing)
+      most = (share * (1.0 + margin)).ceil()
+      is_sure = (share * (1.0 - margin) > most - 1.0) & (most <= F64(max_share))
+      doubt[k] = if is_sure { doubt[k] } else { 1.0 }
+      found[k] = i32(most.to_int_clamped(unknown, max_share))
+    }
+
+    shares[at] = found
+  }
+
+  doubt[0] + doubt[1] + doubt[2] + doubt[3] == 0.0
+}
+
+fn exact_shares(room: Room, timber: Timber, spacing: Spacing) -> Shares {
+  used = beam.usage(room, timber, spacing).per_mille
+  arrays.map([0, 1, 2, 3], check => i32(used[check] else unknown))
+}
+
+// The first of the greatest, or none if one is unknown.
+pub inline fn governing(shares: Shares) -> Check? {
+  if min(min(shares[0], shares[1]), shares[2]) == unknown { return none }
+  (strength, stiffness) = (max(shares[0], shares[1]), max(shares[2], shares[3]))
+  if strength >= stiffness {
+    if shares[0] >= shares[1] { :bending } else { :shear }
+  } else {
+    if shares[2] >= shares[3] { :sag } else { :bounce }
+  }
+}
