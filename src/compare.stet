@@ -2,35 +2,12 @@
 import printf
 import ./columns
 import ./cutting { Kerf }
-import ./framing { Refusal }
-import ./rooms { Hundredths, Room, Spacing }
+import ./rooms { Room, Spacing }
+import ./runs { Run, Runs }
 import ./stock { Timber }
 
 // A long list is printed as several tables, so that its text is never all in memory.
 const rows_per_table = 1000
-
-// The cost is none if the combination can't be built.
-data Outcome { line: Size, spacing: Spacing, refusal: Refusal?, cost: Hundredths? }
-
-// Those that pass come first, from the cheapest. The rest follow in the supplier's order.
-fn outcomes(room: Room, timbers: [Timber], spacings: [Spacing], kerf: Kerf) -> List<Outcome> {
-  var all = List<Outcome>()
-  for line, timber in timbers {
-    for spacing in spacings {
-      fits = framing.misfit(room, timber, spacing) is none
-      cost = if fits { framing.takeoff(room, timber, spacing, kerf).cost } else { none }
-      all.push(Outcome { line, spacing, refusal: framing.refusal(room, timber, spacing), cost })
-    }
-  }
-
-  all.sort_by_int(it => if it.refusal is none and it.cost is some(cost) {
-    cost.units
-  } else {
-    Int.max_value()
-  })
-
-  all
-}
 
 pub fn write<E>(
   room: Room,
@@ -39,23 +16,30 @@ pub fn write<E>(
   kerf: Kerf,
   add: fn([u8]) fails E,
 ) {
-  all = outcomes(room, timbers, spacings, kerf)
-  passing = all.count(outcome => outcome.refusal is none)
-  add("{printf.replace_control_chars(room.name)}: {passing} of {all.size} pass\n")
+  var listed = Runs.of(room, timbers, spacings, kerf)
+  (passing, all) = (listed.count_passing(), timbers.size * spacings.size)
+  add("{printf.replace_control_chars(room.name)}: {passing} of {all} pass\n")
 
   header = ["Joist", "Board", "Spacing", "Cost"].map(title => Text(title))
     + columns.check_titles()
     + ["Result"]
-  for page in all.chunks(rows_per_table) {
-    rows = page.map(outcome => row(room, timbers[outcome.line], outcome))
+  loop {
+    var rows = List<List<Text>>()
+    while rows.size < rows_per_table and listed.next(rows_per_table - rows.size) is some(run) {
+      for spacing in spacings[run.first..run.end] {
+        rows.push(row(room, timbers[run.line], spacing, run))
+      }
+    }
+
+    if rows.is_empty() { return }
     add(columns.aligned([copy header] + rows, "lrrrrrrrll"))
   }
 }
 
-fn row(room: Room, timber: Timber, outcome: Outcome) -> List<Text> {
-  cost = if outcome.cost is some(known) { "{known}" } else { "-" }
-  verdict = if outcome.refusal is some(reason) { "no: {reason.text}" } else { "passes" }
-  [columns.joist(timber), "{timber.length_mm}", "{outcome.spacing}", cost]
-    + columns.checks(room, timber, outcome.spacing)
+fn row(room: Room, timber: Timber, spacing: Spacing, run: Run) -> List<Text> {
+  cost = if run.cost is some(known) { "{known}" } else { "-" }
+  verdict = if run.refusal is some(reason) { "no: {reason.text}" } else { "passes" }
+  [columns.joist(timber), "{timber.length_mm}", "{spacing}", cost]
+    + columns.checks(room, timber, spacing)
     + [verdict]
 }

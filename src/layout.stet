@@ -14,6 +14,15 @@ pub fn joist_count(width: Width, breadth: Breadth, spacing: Spacing) -> Int {
   (width - breadth).ceil_div(spacing) + 1
 }
 
+// Whether this many joists are enough. It's quicker than counting them.
+pub fn is_covered(width: Width, breadth: Breadth, spacing: Spacing, joists: Int) -> Bool {
+  claim if has_room(width, breadth, spacing) {
+    result == (joist_count(width, breadth, spacing) <= joists)
+  }
+
+  (joists - 1) * spacing >= width - breadth
+}
+
 // Returns the distance from the first wall to each joist's near face. Two marks are as far apart as
 // their joists' centers, and unlike a center, a mark is a whole number for an odd breadth too.
 pub fn marks(width: Width, breadth: Breadth, spacing: Spacing) -> List<Int> {
