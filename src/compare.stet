@@ -1,45 +1,74 @@
-// Lists every combination of timber and spacing for a room, with what governs it.
+// Lists every combination of timber and spacing for each room, with what governs it.
 import printf
-import ./columns
+import ./cells { Label }
 import ./cutting { Kerf }
+import ./page { Page }
 import ./rooms { Room, Spacing }
-import ./runs { Run, Runs }
+import ./runs { Runs }
+import ./sheet { Sheet }
 import ./stock { Timber }
 
-// A long list is printed as several tables, so that its text is never all in memory.
-const rows_per_table = 1000
+// Nearly all of the time goes in the system's writes. They're quickest when each is of the same
+// power of two, so that it fills whole pages of the file.
+const usual_block_size = 256 * 1024
 
-pub fn write<E>(
-  room: Room,
+// How far the listing has got.
+type Listing {
+  floor: [Room],
   timbers: [Timber],
   spacings: [Spacing],
   kerf: Kerf,
-  add: fn([u8]) fails E,
-) {
-  var listed = Runs.of(room, timbers, spacings, kerf)
-  (passing, all) = (listed.count_passing(), timbers.size * spacings.size)
-  add("{printf.replace_control_chars(room.name)}: {passing} of {all} pass\n")
-
-  header = ["Joist", "Board", "Spacing", "Cost"].map(title => Text(title))
-    + columns.check_titles()
-    + ["Result"]
-  loop {
-    var rows = List<List<Text>>()
-    while rows.size < rows_per_table and listed.next(rows_per_table - rows.size) is some(run) {
-      for spacing in spacings[run.first..run.end] {
-        rows.push(row(room, timbers[run.line], spacing, run))
-      }
-    }
-
-    if rows.is_empty() { return }
-    add(columns.aligned([copy header] + rows, "lrrrrrrrll"))
-  }
+  labels: List<Label>,
+  rooms_started: Size = 0,
+  source: Runs? = none,
+  table: Page = Page.new(),
+  left_over: List<u8> = [],  // What didn't fit in the last block.
 }
 
-fn row(room: Room, timber: Timber, spacing: Spacing, run: Run) -> List<Text> {
-  cost = if run.cost is some(known) { "{known}" } else { "-" }
-  verdict = if run.refusal is some(reason) { "no: {reason.text}" } else { "passes" }
-  [columns.joist(timber), "{timber.length_mm}", "{spacing}", cost]
-    + columns.checks(room, timber, spacing)
-    + [verdict]
+// Another thread fills a block while this one passes the block before it to `add`.
+pub fn write<E>(
+  floor: [Room],
+  timbers: [Timber],
+  spacings: [Spacing],
+  kerf: Kerf,
+  add: nonblocking fn([u8]) fails E,
+  block_size: Size = usual_block_size,
+) {
+  labels = timbers.map(timber => cells.joist(timber))
+  var listing = Listing { floor, timbers, spacings, kerf, labels }
+  var blocks = List.filled_by(2, _ => Sheet.new(2 * block_size))
+  _ = blocks.pipeline(
+    Int.max_value(),
+    (_, edit block) => listing.fill(edit block, block_size),
+    (_, edit block) => add(block.text()),
+  )
+}
+
+// Puts the next `size` bytes in a block, or what's left. Returns false if nothing is.
+fn Listing.fill(edit self, edit block: Sheet, size: Size) -> Bool {
+  block.truncate(0)
+  block.add(@left_over)
+  while block.size < size and @add_some(edit block) {}
+
+  @left_over.clear()
+  @left_over.extend(block.text()[min(size, block.size)..])
+  block.truncate(size)
+  block.size > 0
+}
+
+fn Listing.add_some(edit self, edit out: Sheet) -> Bool {
+  if edit @source is some(source) {
+    if @table.add_run(source, @labels, edit out) { return true }
+    if @table.turn(edit source, @labels, edit out) { return true }
+  }
+
+  @source = none  // One room's runs are freed before the next one's are made.
+  room = @floor.get(@rooms_started) else return false
+  source = Runs.of(room, @timbers, @spacings, @kerf)
+  if @rooms_started > 0 { out.add("\n") }
+  out.add(printf.replace_control_chars(room.name))
+  out.add(": {source.count_passing()} of {@timbers.size * @spacings.size} pass\n")
+  @source = source
+  @rooms_started += 1
+  true
 }

@@ -6,7 +6,7 @@ import ./spacings { Spacings }
 fn expect_plain_listing(room: Room, timbers: [Timber], listed: Str, kerf: Kerf) {
   ascending = (Spacings.read(listed) else panic("those are spacings")).ascending
   var out = List<u8>()
-  write(room, timbers, ascending, kerf, bytes => out.extend(bytes))
+  write([room], timbers, ascending, kerf, bytes => out.extend(bytes))
   expect out.utf8_lossy() == plain_compare.text(room, timbers, ascending, kerf)
 }
 
@@ -33,4 +33,26 @@ test "a run may be split between tables, whether it passes or fails" {
     c24(),
   ]
   expect_plain_listing(hall(), timbers, each("1-700", "101-500"), 3)
+}
+
+test "rooms follow each other, and every block but the last is full" {
+  floor = [hall(), Room { ..hall(), name: "Hall\t2", span_mm: 4600 }]
+  timbers = [c24(), Timber { ..c24(), depth_mm: 170 }]
+  size = each(1, 100, 1000, 100_000)
+  var blocks = List<List<u8>>()
+  write(floor, timbers, [300, 450, 601], 3, bytes => blocks.push(copy bytes), size)
+  expect blocks.flatten().utf8_lossy()
+    == floor.map(room => plain_compare.text(room, timbers, [300, 450, 601], 3)).join("\n")
+  expect blocks[..blocks.size - 1].all(block => block.size == size)
+}
+
+test "a grade may have any characters" (grade: rooms.Name) {
+  odd = sim.one_of([grade, "木材", "é\u{301}\t", "\u{200e}", "👩‍🔧 \u{202e}", "\u{fe0f}x ", "a\nb"])
+  expect_plain_listing(hall(), [c24(), Timber { ..c24(), grade: odd }], "400,601", 3)
+}
+
+test "shares of every width line up, within the gauge and beyond it" {
+  weak = Timber { ..c24(), stiffness_mpa: each(1, 6, 7, 60, 600, 100_000), length_mm: 100_000 }
+  unknown = Timber { ..c24(), density_kg_m3: none }
+  expect_plain_listing(hall(), each([weak, unknown], [unknown, unknown]), "1,400", 3)
 }

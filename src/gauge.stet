@@ -3,7 +3,7 @@
 // A share is a straight line in the spacing, which is worked out in floats. Where that comes too
 // close to a whole number to say which way it rounds, the plain version decides.
 import arrays
-import ./beam { Check, bounce_constant, micro }
+import ./beam { bounce_constant, micro }
 import ./rooms { Room, Spacing }
 import ./stock { Timber }
 
@@ -119,13 +119,26 @@ fn exact_shares(room: Room, timber: Timber, spacing: Spacing) -> Shares {
   arrays.map([0, 1, 2, 3], check => i32(used[check] else unknown))
 }
 
-// The first of the greatest, or none if one is unknown.
-pub inline fn governing(shares: Shares) -> Check? {
-  if min(min(shares[0], shares[1]), shares[2]) == unknown { return none }
+// The place in Check.all of the check that governs, or `undecided` if a share is unknown.
+pub type Governor = u8
+
+pub const undecided = 4
+
+// The first of the greatest shares governs.
+pub inline fn governor(shares: Shares) -> Governor {
   (strength, stiffness) = (max(shares[0], shares[1]), max(shares[2], shares[3]))
-  if strength >= stiffness {
-    if shares[0] >= shares[1] { :bending } else { :shear }
-  } else {
-    if shares[2] >= shares[3] { :sag } else { :bounce }
-  }
+  of_strength: Governor = if shares[0] >= shares[1] { 0 } else { 1 }
+  of_stiffness: Governor = if shares[2] >= shares[3] { 2 } else { 3 }
+  found = if strength >= stiffness { of_strength } else { of_stiffness }
+  if min(min(shares[0], shares[1]), shares[2]) == unknown { undecided } else { found }
+}
+
+pub simd fn find_governors(all: [Shares], edit governors: [Governor]) {
+  require governors.size == all.size
+
+  for at, shares in all { governors[at] = governor(shares) }
+}
+
+pub fn greatest(a: Shares, b: Shares) -> Shares {
+  [max(a[0], b[0]), max(a[1], b[1]), max(a[2], b[2]), max(a[3], b[3])]
 }

@@ -13,7 +13,7 @@ fn expect_plain_shares(room: Room, timber: Timber, spacings: [Spacing]) {
   for at, spacing in spacings {
     usage = beam.usage(room, timber, spacing)
     expect shares[at].map(share => i128(share)) == usage.per_mille.map(used => used else unknown)
-    expect governing(shares[at]) == usage.governing()
+    expect governor(shares[at]) == (usage.governing().map(check => Int(check)) else undecided)
   }
 }
 
@@ -38,6 +38,6 @@ test "a share that's a whole number isn't rounded up" {
 }
 
 test "a tie goes to the check that's further left" {
-  expect governing([7, 7, 7, 7]) == :bending and governing([6, 7, 7, 7]) == :shear
-  expect governing([6, 6, 7, 7]) == :sag and governing([6, 6, 6, 7]) == :bounce
+  expect governor([7, 7, 7, 7]) == 0 and governor([6, 7, 7, 7]) == 1
+  expect governor([6, 6, 7, 7]) == 2 and governor([6, 6, 6, 7]) == 3
 }

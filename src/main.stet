@@ -71,13 +71,14 @@ fn run_compare(options: Options, take floor: List<Room>, timbers: [Timber], only
     if floor.is_empty() { fail Failure.bad_input("there's no room called {name}") }
   }
 
-  io.with_stdout(add => {
-    for index, room in floor {
-      if index > 0 { add("\n") }
-      compare.write(room, timbers, options.spacings.ascending, options.kerf, add)
-    }
-  }) catch e {
-    fail Failure.write_failed("{e}")
+  compare.write(floor, timbers, options.spacings.ascending, options.kerf, block => print(block))
+}
+
+// Unlike io.with_stdout, this can be called while another thread works on the next block.
+fn print(block: [u8]) {
+  Stdout.write(block)
+  if Stdout.flush() is :failed(reason) {
+    fail Failure.write_failed("{io.Error { path: "standard output", reason }}")
   }
 }
 
