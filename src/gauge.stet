@@ -16,8 +16,9 @@ pub const unknown = -1
 // Shares up to this take eight characters at most, as in 99999.9%.
 pub const max_share = 999_999
 
-// A share takes fewer than twenty roundings of 1.2e-16, and nothing in it is subtracted.
-const margin = 1e-13
+// A share takes fewer than twenty roundings of 1.2e-16, and nothing in it is subtracted. So up to
+// max_share, it's off by less than 3e-9.
+const margin = 1e-7
 
 type Row = [F64; 4]
 
@@ -62,17 +63,20 @@ pub fn capacities(timber: Timber) -> Row {
 pub type Gauge { base: Row, per_mm: Row }
 
 pub fn Gauge.of(demands: Demands, timber: Timber) -> Gauge {
-  var gauge = Gauge { base: [F64(unknown); 4], per_mm: [0.0; 4] }
+  var gauge = Gauge { base: [surely(unknown); 4], per_mm: [0.0; 4] }
   own_weight = beam.own_weight(timber) else return gauge
   for lane, capacity in capacities(timber) {
     if capacity == 0.0 { continue }
     scale = 1000.0 * demands.severity[lane] / capacity
-    gauge.base[lane] = scale * F64(own_weight)
+    gauge.base[lane] = if scale == 0.0 { surely(0) } else { scale * F64(own_weight) }
     gauge.per_mm[lane] = scale * demands.pascals[lane]
   }
 
   gauge
 }
+
+// A number that rounds up to this share beyond any doubt.
+fn surely(share: Int) -> F64 { F64(share) - 0.5 }
 
 // Whether every share is at most max_share, at this spacing and any closer one.
 pub fn Gauge.reaches(self, spacing: Spacing) -> Bool {
@@ -81,9 +85,9 @@ pub fn Gauge.reaches(self, spacing: Spacing) -> Bool {
   most < F64(max_share - 1)
 }
 
-// Fills in the shares at each spacing. The gauge has to reach them all.
+// Fills in the shares at each spacing, which have to be in ascending order.
 pub fn Gauge.read(self, room: Room, timber: Timber, spacings: [Spacing], edit shares: [Shares]) {
-  require shares.size == spacings.size
+  require shares.size == spacings.size, @reaches(spacings[spacings.size - 1])
 
   if estimate(self, spacings, edit shares) { return }
   for at, spacing in spacings {
@@ -97,21 +101,26 @@ pub fn Gauge.read(self, room: Room, timber: Timber, spacings: [Spacing], edit sh
 simd fn estimate(gauge: Gauge, spacings: [Spacing], edit shares: [Shares]) -> Bool {
   require shares.size == spacings.size
 
-  var doubt: Row = [0.0; 4]
+  var least: Row = [0.5; 4], most: Row = [0.5; 4]  // How far any share was rounded up.
   for at, spacing in spacings {
     var found: Shares = [0; 4]
     for k in 0..4 {
       share = gauge.base[k] + gauge.per_mm[k] * F64(spacing)
-      most = (share * (1.0 + margin)).ceil()
-      is_sure = (share * (1.0 - margin) > most - 1.0) & (most <= F64(max_share))
-      doubt[k] = if is_sure { doubt[k] } else { 1.0 }
-      found[k] = i32(most.to_int_clamped(unknown, max_share))
+      added = share.ceil() - share
+      least[k] = if least[k] < added { least[k] } else { added }
+      most[k] = if most[k] > added { most[k] } else { added }
+      found[k] = i32(share.ceil().to_int_clamped(unknown, max_share))  // The gauge reaches it.
     }
 
     shares[at] = found
   }
 
-  doubt[0] + doubt[1] + doubt[2] + doubt[3] == 0.0
+  var is_sure = true
+  for k in 0..4 {
+    is_sure = is_sure & (least[k] > margin) & (most[k] < 1.0 - margin)
+  }
+
+  is_sure
 }
 
 fn exact_shares(room: Room, timber: Timber, spacing: Spacing) -> Shares {

@@ -16,40 +16,60 @@ pub data Run { line: Size, first: Place, end: Place, refusal: Refusal?, cost: Hu
 
 pub fn Run.size(self) -> Int { Int(@end) - Int(@first) }
 
-// Those that pass come first, from the cheapest. The rest follow in the supplier's order, and are
-// only worked out as they're needed.
+// Those that pass come first, from the cheapest. The rest follow in the supplier's order. A run is
+// only worked out when it's nearly due, so the memory goes with the lines and not with the rows.
 pub type Runs {
   pub readonly room: read Room,
   pub readonly timbers: [Timber],
   pub readonly spacings: [Spacing],
   kerf: Kerf,
-  passing: List<Run> = [],  // The next one is last.
-  zones: List<Zone> = [],   // For each line.
-  line: Size = 0,           // Where to look for the next that fails.
+  zones: List<Zone> = [],        // For each line.
+  offers: Heap<Offer> = Heap(),  // Each line's cheapest run that passes and is still to come.
+  offered: Size = 0,             // How many spacings of the first offer have been given out.
+  line: Size = 0,                // Where to look for the next run that fails.
   at: Place = 0,
 }
 
 // A line can be built at the spacings in `roomy..allowed`, and passes at those in `roomy..strong`.
 data Zone { roomy: Place, strong: Place, allowed: Place }
 
+data Offer { cost: Hundredths, line: Size, first: Place, end: Place }
+
+fn is_before(a: Offer, b: Offer) -> Bool {
+  (a.cost < b.cost) | (a.cost == b.cost) & (a.line < b.line)
+}
+
 // The spacings have to be in ascending order.
 pub fn Runs.of(room: Room, timbers: [Timber], spacings: [Spacing], kerf: Kerf) -> Runs {
   var runs = Runs { room, timbers, spacings, kerf }
   allowed = spacings[..spacings.partition_point(it => it <= room.max_gap_mm)]
-  for line, timber in timbers {
-    zone = Zone.of(room, timber, allowed)
-    runs.zones.push(zone)
-    var at = zone.roomy
-    while at < zone.strong {
-      run = runs.priced(line, at, zone.strong, none)
-      runs.passing.push(run)
-      at = run.end
+  runs.zones = timbers.map(timber => Zone.of(room, timber, allowed))
+  for line in 0..timbers.size {
+    if runs.offer(line, runs.zones[line].strong) is some(offer) {
+      runs.offers.push(offer, is_before)
     }
   }
 
-  runs.passing.sort_by_int(run => (run.cost else panic("what passes has a cost")).units)
-  runs.passing.reverse()
   runs
+}
+
+// A line's cheapest run that passes before `end`, which is its last, since wider spacings take
+// fewer boards.
+fn Runs.offer(self, line: Size, end: Place) -> Offer? {
+  (timber, roomy) = (@timbers[line], @zones[line].roomy)
+  if end == roomy { return none }
+
+  takeoff = framing.takeoff(@room, timber, @spacings[end - 1], @kerf)
+  joists = takeoff.boards * takeoff.per_board
+  dearer = if timber.price == 0 { 0 } else { @count_uncovered(timber, roomy, end, joists) }
+  Offer { cost: takeoff.cost, line, first: Place(Int(roomy) + dearer), end }
+}
+
+// How many of the spacings in `first..end` are too close for this many joists.
+fn Runs.count_uncovered(self, timber: Timber, first: Place, end: Place, joists: Int) -> Size {
+  @spacings[first..end].partition_point(
+    it => not layout.is_covered(@room.width_mm, timber.breadth_mm, it, joists)
+  )
 }
 
 fn Zone.of(room: Room, timber: Timber, allowed: [Spacing]) -> Zone {
@@ -70,11 +90,28 @@ pub fn Runs.count_passing(self) -> Int { @zones.sum(zone => Int(zone.strong) - I
 pub fn Runs.next(edit self, most: Int) -> Run? {
   require most >= 1
 
-  if edit @passing.last() is some(run) {
-    if run.size() <= most { return @passing.pop() }
-    part = Run { ..run, end: Place(Int(run.first) + most) }
-    run.first = part.end
-    return part
+  if @offers.peek() is some(offer) {
+    first = Int(offer.first) + @offered
+    end = min(first + most, Int(offer.end))
+    run = Run {
+      line: offer.line,
+      first: Place(first),
+      end: Place(end),
+      refusal: none,
+      cost: offer.cost,
+    }
+
+    @offered += run.size()
+    if run.end == offer.end {
+      @offered = 0
+      if @offer(offer.line, offer.first) is some(dearer) {
+        _ = @offers.replace_first(dearer, is_before)
+      } else {
+        _ = @offers.pop(is_before)
+      }
+    }
+
+    return run
   }
 
   while @line < @timbers.size {
@@ -93,23 +130,17 @@ pub fn Runs.next(edit self, most: Int) -> Run? {
   none
 }
 
+// The run that starts here, and ends at `limit` or where its verdict or its cost changes.
 fn Runs.failing(self, zone: Zone, limit: Place) -> Run {
-  refusal = framing.refusal(@room, @timbers[@line], @spacings[@at])
-  if zone.roomy <= @at < zone.allowed {
-    return @priced(@line, @at, min(zone.allowed, limit), refusal)
+  (timber, spacing) = (@timbers[@line], @spacings[@at])
+  refusal = framing.refusal(@room, timber, spacing)
+  if not (zone.roomy <= @at < zone.allowed) {
+    end = if @at < zone.roomy { min(zone.roomy, limit) } else { limit }
+    return Run { line: @line, first: @at, end, refusal, cost: none }
   }
 
-  end = if @at < zone.roomy { min(zone.roomy, limit) } else { limit }
-  Run { line: @line, first: @at, end, refusal, cost: none }
-}
-
-// The run that starts at `first`, and ends at `limit` or where a board is saved.
-fn Runs.priced(self, line: Size, first: Place, limit: Place, refusal: Refusal?) -> Run {
-  timber = @timbers[line]
-  takeoff = framing.takeoff(@room, timber, @spacings[first], @kerf)
+  takeoff = framing.takeoff(@room, timber, spacing, @kerf)
   fewer = (takeoff.boards - 1) * takeoff.per_board
-  size = @spacings[first..limit].partition_point(
-    it => not layout.is_covered(@room.width_mm, timber.breadth_mm, it, fewer)
-  )
-  Run { line, first, end: Place(Int(first) + size), refusal, cost: takeoff.cost }
+  size = @count_uncovered(timber, @at, min(zone.allowed, limit), fewer)
+  Run { line: @line, first: @at, end: Place(Int(@at) + size), refusal, cost: takeoff.cost }
 }
