@@ -8,66 +8,68 @@ import ./runs { Runs }
 import ./sheet { Sheet }
 import ./stock { Timber }
 
-// Nearly all of the time goes in the system's writes. They're quickest when each is of the same
-// power of two, so that it fills whole pages of the file.
-const usual_block_size = 256 * 1024
-
-// How far the listing has got.
-type Listing {
+// A reader of the list's text, who can skip ahead for a small part of what it takes to write it.
+pub type Listing {
   floor: [Room],
   timbers: [Timber],
+  labels: [Label],
   spacings: [Spacing],
   kerf: Kerf,
-  labels: List<Label>,
   rooms_started: Size = 0,
   source: Runs? = none,
   table: Page = Page.new(),
-  left_over: List<u8> = [],  // What didn't fit in the last block.
+  table_start: Size = 0,
+  out: Sheet = Sheet.new(),
 }
 
-// Another thread fills a block while this one passes the block before it to `add`.
-pub fn write<E>(
+// Each timber has a label, and the spacings are in ascending order.
+pub fn Listing.of(
   floor: [Room],
   timbers: [Timber],
+  labels: [Label],
   spacings: [Spacing],
   kerf: Kerf,
-  add: nonblocking fn([u8]) fails E,
-  block_size: Size = usual_block_size,
-) {
-  labels = timbers.map(timber => cells.joist(timber))
-  var listing = Listing { floor, timbers, spacings, kerf, labels }
-  var blocks = List.filled_by(2, _ => Sheet.new(2 * block_size))
-  _ = blocks.pipeline(
-    Int.max_value(),
-    (_, edit block) => listing.fill(edit block, block_size),
-    (_, edit block) => add(block.text()),
-  )
+) -> Listing {
+  Listing { floor, timbers, labels, spacings, kerf }
 }
 
-// Puts the next `size` bytes in a block, or what's left. Returns false if nothing is.
-fn Listing.fill(edit self, edit block: Sheet, size: Size) -> Bool {
-  block.truncate(0)
-  block.add(@left_over)
-  while block.size < size and @add_some(edit block) {}
+pub fn Listing.rows(self) -> Int { @floor.size * @timbers.size * @spacings.size }
 
-  @left_over.clear()
-  @left_over.extend(block.text()[min(size, block.size)..])
-  block.truncate(size)
-  block.size > 0
+// Returns `size` bytes from `start`, or as many as there are. A part can't begin before the last
+// one's end.
+pub fn Listing.part(edit self, start: Size, size: Size) -> edit [u8] {
+  require start >= @table_start
+
+  @out.truncate(0)
+  @out.reserve(size + 1000)
+  var extra: Size = 0  // The first row is written whole, though the part may start inside it.
+  loop {
+    (first, end) = (max(start - @table_start, 0), start + size - @table_start)
+    if first < @table.size and @source is some(source) {
+      extra += first - @table.write(first, end, source, @labels, edit @out)
+    }
+
+    if end <= @table.size or not @turn() { break }
+  }
+
+  @out.text()[extra..].first_items(size)
 }
 
-fn Listing.add_some(edit self, edit out: Sheet) -> Bool {
+// Goes on to the next table, or returns false if there's none.
+fn Listing.turn(edit self) -> Bool {
+  @table_start += @table.size
   if edit @source is some(source) {
-    if @table.add_run(source, @labels, edit out) { return true }
-    if @table.turn(edit source, @labels, edit out) { return true }
+    @table.turn("", edit source, @labels)
+    if @table.size > 0 { return true }
   }
 
   @source = none  // One room's runs are freed before the next one's are made.
   room = @floor.get(@rooms_started) else return false
-  source = Runs.of(room, @timbers, @spacings, @kerf)
-  if @rooms_started > 0 { out.add("\n") }
-  out.add(printf.replace_control_chars(room.name))
-  out.add(": {source.count_passing()} of {@timbers.size * @spacings.size} pass\n")
+  var source = Runs.of(room, @timbers, @spacings, @kerf)
+  blank_line = if @rooms_started > 0 { "\n" } else { "" }
+  name = printf.replace_control_chars(room.name)
+  counts = "{source.count_passing()} of {@timbers.size * @spacings.size}"
+  @table.turn("{blank_line}{name}: {counts} pass\n", edit source, @labels)
   @source = source
   @rooms_started += 1
   true

@@ -5,9 +5,10 @@ import ./spacings { Spacings }
 
 fn expect_plain_listing(room: Room, timbers: [Timber], listed: Str, kerf: Kerf) {
   ascending = (Spacings.read(listed) else panic("those are spacings")).ascending
-  var out = List<u8>()
-  write([room], timbers, ascending, kerf, bytes => out.extend(bytes))
-  expect out.utf8_lossy() == plain_compare.text(room, timbers, ascending, kerf)
+  expected = plain_compare.text(room, timbers, ascending, kerf)
+  (floor, labels) = ([room], timbers.map(timber => cells.joist(timber)))
+  var listing = Listing.of(floor, timbers, labels, ascending, kerf)
+  expect listing.part(0, expected.size + 1).utf8_lossy() == expected
 }
 
 test "lists what the plain version does, for likely floors" (count: u8, kerf: Kerf) {
@@ -35,15 +36,21 @@ test "a run may be split between tables, whether it passes or fails" {
   expect_plain_listing(hall(), timbers, each("1-700", "101-500"), 3)
 }
 
-test "rooms follow each other, and every block but the last is full" {
+test "any part can be had without those before it, across tables and rooms" {
   floor = [hall(), Room { ..hall(), name: "Hall\t2", span_mm: 4600 }]
-  timbers = [c24(), Timber { ..c24(), depth_mm: 170 }]
-  size = each(1, 100, 1000, 100_000)
-  var blocks = List<List<u8>>()
-  write(floor, timbers, [300, 450, 601], 3, bytes => blocks.push(copy bytes), size)
-  expect blocks.flatten().utf8_lossy()
-    == floor.map(room => plain_compare.text(room, timbers, [300, 450, 601], 3)).join("\n")
-  expect blocks[..blocks.size - 1].all(block => block.size == size)
+  timbers = [c24(), Timber { ..c24(), grade: "Épicéa", depth_mm: 170 }]
+  (labels, ascending) =
+    (timbers.map(timber => cells.joist(timber)), List<Spacing>.filled_by(510, n => 100 + n))
+  expected = floor.map(room => plain_compare.text(room, timbers, ascending, 3)).join("\n")
+  for (size, step) in [(1, 97), (250, 250), (1000, 3000), (120_000, 120_000), (7, 150_000)] {
+    var listing = Listing.of(floor, timbers, labels, ascending, 3), start = 0
+    while start < expected.size {
+      expect listing.part(start, size) == expected.bytes[start..].first_items(size)
+      start += step
+    }
+
+    expect listing.part(start, size).is_empty() and listing.part(start + step, size).is_empty()
+  }
 }
 
 test "a grade may have any characters" (grade: rooms.Name) {

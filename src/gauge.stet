@@ -3,7 +3,7 @@
 // A share is a straight line in the spacing, which is worked out in floats. Where that comes too
 // close to a whole number to say which way it rounds, the plain version decides.
 import arrays
-import ./beam { bounce_constant, micro }
+import ./beam { Check, bounce_constant, micro }
 import ./rooms { Room, Spacing }
 import ./stock { Timber }
 
@@ -85,16 +85,33 @@ pub fn Gauge.reaches(self, spacing: Spacing) -> Bool {
   most < F64(max_share - 1)
 }
 
+// Returns false only if the check governs at none of the spacings from `closest` to `widest`.
+pub fn Gauge.may_govern(self, check: Check, closest: Spacing, widest: Spacing) -> Bool {
+  for other in 0..4 {
+    // A lead of more than 1 outlasts the rounding, and one at both ends holds between them.
+    (base, per_mm) = (@base[other] - @base[Int(check)], @per_mm[other] - @per_mm[Int(check)])
+    if min(base + per_mm * F64(closest), base + per_mm * F64(widest)) > 1.01 { return false }
+  }
+
+  true
+}
+
+// The shares at a spacing that the gauge reaches.
+pub fn Gauge.at(self, room: Room, timber: Timber, spacing: Spacing) -> Shares {
+  var shares: [Shares; 1] = [[0; 4]]
+  if estimate(self, [spacing], edit shares) {
+    shares[0]
+  } else {
+    exact_shares(room, timber, spacing)
+  }
+}
+
 // Fills in the shares at each spacing, which have to be in ascending order.
 pub fn Gauge.read(self, room: Room, timber: Timber, spacings: [Spacing], edit shares: [Shares]) {
   require shares.size == spacings.size, @reaches(spacings[spacings.size - 1])
 
   if estimate(self, spacings, edit shares) { return }
-  for at, spacing in spacings {
-    if not estimate(self, [spacing], edit shares[at..at + 1]) {
-      shares[at] = exact_shares(room, timber, spacing)
-    }
-  }
+  for index, spacing in spacings { shares[index] = @at(room, timber, spacing) }
 }
 
 // Returns false if any of the shares is in doubt.

@@ -1,9 +1,11 @@
-// The command line, the files and the exit codes. Everything else is in modules that use no ports.
+// The command line, the files and the exit codes. No other module uses a file or a stream.
 import cli
 import io
 import system
 import unicode
-import ./compare
+import ./cells
+import ./compare { Listing }
+import ./relay
 import ./cutting { Kerf }
 import ./plan
 import ./report
@@ -71,10 +73,12 @@ fn run_compare(options: Options, take floor: List<Room>, timbers: [Timber], only
     if floor.is_empty() { fail Failure.bad_input("there's no room called {name}") }
   }
 
-  compare.write(floor, timbers, options.spacings.ascending, options.kerf, block => print(block))
+  labels = timbers.map(timber => cells.joist(timber))
+  listing = Listing.of(floor, timbers, labels, options.spacings.ascending, options.kerf)
+  relay.run(listing, block => print(block))
 }
 
-// Unlike io.with_stdout, this can be called while another thread works on the next block.
+// Any core may call this, which isn't so of io.with_stdout.
 fn print(block: [u8]) {
   Stdout.write(block)
   if Stdout.flush() is :failed(reason) {

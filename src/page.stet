@@ -1,12 +1,13 @@
-// One of the tables that `compare` prints. It's measured first, and then written a run at a time.
+// One of the tables that `compare` prints. It's measured first, so that any part of it can be
+// written without the rest.
 import hint
 import ./beam { Check }
 import ./cells { End, Label, gap }
 import ./columns
 import ./framing { Refusal }
-import ./gauge { Demands, Gauge, Governor, Shares }
+import ./gauge { Gauge, Governor, Shares }
 import ./rooms { Spacing }
-import ./runs { Run, Runs }
+import ./runs { Place, Run, Runs }
 import ./sheet { Sheet }
 
 // A long list is printed as several tables, so that its text is never all in memory.
@@ -25,64 +26,80 @@ data Places {
 }
 
 pub type Page {
+  opening: Sheet = Sheet.new(),  // The text that comes before the runs.
   runs: List<Run> = [],
+  places: Places = Places {},
+  pub readonly size: Size = 0,  // In bytes.
+  figures: Figures = Figures {},
+  pattern: List<u8> = [],  // What the rows of a run have in common.
+}
+
+// Room for one run's.
+type Figures {
   shares: List<Shares> = List.filled(rows_per_table, [0; 4]),
   governors: List<Governor> = List.filled(rows_per_table, 0),
-  places: Places = Places {},
-  runs_written: Size = 0,
-  rows_written: Size = 0,
-  pattern: List<u8> = [],  // What the rows of a run have in common.
+}
+
+fn Figures.work_out(edit self, source: Runs, run: Run) {
+  spacings = source.spacings[run.first..run.end]
+  timber = source.timbers[run.line]
+  Gauge.of(source.demands, timber).read(source.room, timber, spacings, edit @shares[..run.size()])
+  gauge.find_governors(@shares[..run.size()], edit @governors[..run.size()])
 }
 
 pub fn Page.new() -> Page { Page {} }
 
-// Starts on the next table, and adds its header. Returns false if there are no more rows. The
-// labels are those of the timbers.
-pub fn Page.turn(edit self, edit source: Runs, labels: [Label], edit out: Sheet) -> Bool {
+// Makes this the room's next table, below `heading`. The labels are those of the timbers.
+pub fn Page.turn(edit self, heading: Str, edit source: Runs, labels: [Label]) {
+  @opening.truncate(0)
+  @opening.add(heading)
   @runs.clear()
-  (@runs_written, @rows_written) = (0, 0)
 
-  demands = Demands.of(source.room)
-  var rows = 0, is_gauged = true
+  var rows = 0
   while rows < rows_per_table and source.next(rows_per_table - rows) is some(run) {
-    (timber, spacings) = (source.timbers[run.line], source.spacings[run.first..run.end])
-    gauged = Gauge.of(demands, timber)
-    is_gauged = is_gauged and gauged.reaches(spacings[spacings.size - 1])
-    if is_gauged {
-      gauged.read(source.room, timber, spacings, edit @shares[rows..rows + run.size()])
-    }
-
     @runs.push(run)
     rows += run.size()
   }
 
-  if rows == 0 { return false }
-  if is_gauged {
-    gauge.find_governors(@shares[..rows], edit @governors[..rows])
-    @places = @measure(source, labels)
-    add_header(@places, edit out)
-  } else {
-    out.add(exact_table(@runs, source, labels))
-    @runs.clear()
+  if rows > 0 {
+    if measure(@runs, source, labels, edit @figures) is some(places) {
+      @places = places
+      add_header(places, edit @opening)
+    } else {
+      @opening.add(exact_table(@runs, source, labels))
+      @runs.clear()
+    }
   }
 
-  true
+  @size = @opening.size + @runs.sum(run => run.size() * row_size(@places, run, labels[run.line]))
 }
 
-fn Page.measure(self, source: Runs, labels: [Label]) -> Places {
-  var joist_width = 0, longest = 0, dearest = 0, greatest: Shares = [gauge.unknown; 4], rows = 0
-  for run in @runs {
-    rows += run.size()
-    joist_width = max(joist_width, labels[run.line].width)
-    longest = max(longest, source.timbers[run.line].length_mm)
-    dearest = max(dearest, run.cost?.units else 0)
-    greatest = gauge.greatest(greatest, @shares[rows - 1])  // Shares grow with the spacing.
-  }
+fn row_size(places: Places, run: Run, label: Label) -> Int {
+  label.extra_bytes() + places.joist_width + places.verdict + verdict(run).size + 1
+}
 
-  var governs_width = "Governs".size
-  for check in Check.all {
-    if @governors[..rows].has(u8(Int(check))) {
-      governs_width = max(governs_width, check.concern.size)
+// Mostly it's enough to look at the ends of each run. Returns none if a share is beyond the gauge.
+fn measure(all: [Run], source: Runs, labels: [Label], edit figures: Figures) -> Places? {
+  var joist_width = "Joist".size, longest = 0, dearest = 0, governs_width = "Governs".size
+  var greatest: Shares = [gauge.unknown; 4]
+  for run in all {
+    timber = source.timbers[run.line]
+    joist_width = max(joist_width, labels[run.line].width)
+    longest = max(longest, timber.length_mm)
+    dearest = max(dearest, run.cost?.units else 0)
+
+    gauged = Gauge.of(source.demands, timber)
+    (closest, widest) = (source.spacings[run.first], source.spacings[run.end - 1])
+    if not gauged.reaches(widest) { return none }
+    greatest = gauge.greatest(greatest, gauged.at(source.room, timber, widest))
+
+    for check in Check.all {
+      if check.concern.size > governs_width and gauged.may_govern(check, closest, widest) {
+        figures.work_out(source, run)
+        if figures.governors[..run.size()].has(u8(Int(check))) {
+          governs_width = check.concern.size
+        }
+      }
     }
   }
 
@@ -92,15 +109,7 @@ fn Page.measure(self, source: Runs, labels: [Label]) -> Places {
   shares = cells.share_ends(cost, greatest)
   governs = shares[3] + gap
   verdict = governs + governs_width + gap
-  Places {
-    joist_width: max("Joist".size, joist_width),
-    board,
-    spacing,
-    cost,
-    shares,
-    governs,
-    verdict,
-  }
+  Places { joist_width, board, spacing, cost, shares, governs, verdict }
 }
 
 fn add_header(places: Places, edit out: Sheet) {
@@ -114,9 +123,45 @@ fn add_header(places: Places, edit out: Sheet) {
   cells.put_text(edit rest, places.verdict, "Result")
 }
 
-// Adds the table's next run, or returns false if it has no more.
-pub fn Page.add_run(edit self, source: Runs, labels: [Label], edit out: Sheet) -> Bool {
-  run = @runs.get(@runs_written) else return false
+// Adds the rows that have any of the page's bytes in `start..end`. Returns where the first begins.
+pub fn Page.write(
+  edit self,
+  start: Size,
+  end: Size,
+  source: Runs,
+  labels: [Label],
+  edit out: Sheet,
+) -> Size {
+  var begins: Size? = none
+  if start < @opening.size {
+    out.add(@opening.text()[start..min(end, @opening.size)])
+    begins = start
+  }
+
+  var at: Size = @opening.size
+  for index in 0..@runs.size {
+    if at >= end { break }
+    run = @runs[index]
+    stride = row_size(@places, run, labels[run.line])
+    if at + run.size() * stride > start {
+      (skipped, kept) = (max(start - at, 0) / stride, min((end - at).ceil_div(stride), run.size()))
+      first = Int(run.first)
+      @add_run(
+        Run { ..run, first: Place(first + skipped), end: Place(first + kept) },
+        source,
+        labels,
+        edit out,
+      )
+      begins = begins else (at + skipped * stride)
+    }
+
+    at += run.size() * stride
+  }
+
+  begins else start
+}
+
+fn Page.add_run(edit self, run: Run, source: Runs, labels: [Label], edit out: Sheet) {
   label = labels[run.line]
   start = label.extra_bytes() + @places.joist_width
 
@@ -132,23 +177,25 @@ pub fn Page.add_run(edit self, source: Runs, labels: [Label], edit out: Sheet) -
     @pattern[start + @places.cost - 1] = '-'
   }
 
-  var spacings = source.spacings[run.first..run.end]
-  while not spacings.is_empty() {
+  @figures.work_out(source, run)
+  spacings = source.spacings[run.first..run.end]
+  var at: Size = 0
+  while at < spacings.size {
     // The rows that have the same governing check are copies, but for their numbers.
-    governors = @governors[@rows_written..@rows_written + spacings.size]
-    count = count_same(governors)
+    end = at + count_same(@figures.governors[at..spacings.size])
     @pattern[start + @places.governs..start + @places.verdict].fill(' ')
-    cells.put_text(edit @pattern, start + @places.governs, cells.concern(governors[0]))
+    cells.put_text(edit @pattern, start + @places.governs, cells.concern(@figures.governors[at]))
 
-    edit rows = out.add_copies(@pattern, count)
-    shares = @shares[@rows_written..@rows_written + count]
-    put_numbers(edit rows[start..], @pattern.size, @places, spacings[..count], shares)
-    spacings = spacings[count..]
-    @rows_written += count
+    edit rows = out.add_copies(@pattern, end - at)
+    put_numbers(
+      edit rows[start..],
+      @pattern.size,
+      @places,
+      spacings[at..end],
+      @figures.shares[at..end],
+    )
+    at = end
   }
-
-  @runs_written += 1
-  true
 }
 
 simd fn count_same(governors: [Governor]) -> Size {

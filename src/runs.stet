@@ -3,6 +3,7 @@
 import ./beam
 import ./cutting { Kerf }
 import ./framing { Refusal }
+import ./gauge { Demands }
 import ./layout
 import ./rooms { Hundredths, Room, Spacing }
 import ./stock { Timber }
@@ -22,6 +23,7 @@ pub type Runs {
   pub readonly room: read Room,
   pub readonly timbers: [Timber],
   pub readonly spacings: [Spacing],
+  pub readonly demands: Demands,
   kerf: Kerf,
   zones: List<Zone> = [],        // For each line.
   offers: Heap<Offer> = Heap(),  // Each line's cheapest run that passes and is still to come.
@@ -41,7 +43,7 @@ fn is_before(a: Offer, b: Offer) -> Bool {
 
 // The spacings have to be in ascending order.
 pub fn Runs.of(room: Room, timbers: [Timber], spacings: [Spacing], kerf: Kerf) -> Runs {
-  var runs = Runs { room, timbers, spacings, kerf }
+  var runs = Runs { room, timbers, spacings, demands: Demands.of(room), kerf }
   allowed = spacings[..spacings.partition_point(it => it <= room.max_gap_mm)]
   runs.zones = timbers.map(timber => Zone.of(room, timber, allowed))
   for line in 0..timbers.size {

@@ -6,12 +6,14 @@ pub const slack = 256
 
 pub type Sheet { bytes: List<u8>, pub readonly size: Size }
 
-// It grows past its capacity if it has to.
-pub fn Sheet.new(capacity: Size = 0) -> Sheet {
-  Sheet { bytes: List.filled(capacity + slack, 0), size: 0 }
+pub fn Sheet.new() -> Sheet { Sheet { bytes: [], size: 0 } }
+
+// Saves moving the text as it grows to this size.
+pub fn Sheet.reserve(edit self, size: Size) {
+  @bytes.reserve_exact(max(size + slack - @bytes.size, 0))
 }
 
-pub fn Sheet.text(self) -> [u8] { @bytes[..@size] }
+pub fn Sheet.text(self) -> edit [u8] { @bytes[..@size] }
 
 // Adds `count` bytes for the caller to fill, and returns them with the slack that follows.
 pub inline fn Sheet.add_room(edit self, count: Size) -> edit [u8] {
@@ -52,7 +54,7 @@ pub fn Sheet.add_copies(edit self, row: [u8], count: Size) -> edit [u8] {
 pub fn Sheet.truncate(edit self, size: Size) { @size = min(@size, size) }
 
 test "a sheet grows, and keeps what it had" {
-  var sheet = Sheet.new(2)
+  var sheet = Sheet.new()
   sheet.add("ab")
   sheet.add_blank_line(2)[1] = 'c'
   sheet.add_copies("xy", 200)[399] = 'z'
