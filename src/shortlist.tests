@@ -1,0 +1,61 @@
+import sim
+import ./samples { c24, likely_timber }
+
+fn is_same_kind(a: Timber, b: Timber) -> Bool {
+  Timber { ..a, grade: b.grade, price: b.price } == b
+}
+
+fn plain_shortlist(timbers: [Timber]) -> List<Timber> {
+  var kept = List<Timber>()
+  for line, timber in timbers {
+    is_beaten = timbers[..line].any(it => is_same_kind(it, timber) and it.price <= timber.price)
+      or timbers[line..].any(it => is_same_kind(it, timber) and it.price < timber.price)
+    if timber.has_every_value() and not is_beaten { kept.push(timber) }
+  }
+
+  kept
+}
+
+fn expect_list_of(list: Shortlist, timbers: [Timber]) {
+  expect list.entries.sorted_by(it => it.line).map(it => list.timber(it))
+    == plain_shortlist(timbers)
+  expect list.left_out.values().sum() == timbers.count(it => not it.has_every_value())
+}
+
+test "keeps any timber as it was" (timbers: List<Timber>) {
+  expect_list_of(Shortlist.of(timbers), timbers)
+}
+
+test "keeps the greatest of every value" {
+  most = Timber {
+    grade: "Any",
+    breadth_mm: 1000,
+    depth_mm: 2000,
+    length_mm: 100_000,
+    price: 100_000_000,
+    bending_mpa: 200,
+    shear_mpa: 200,
+    stiffness_mpa: 100_000,
+    density_kg_m3: 2000,
+  }
+
+  expect_list_of(Shortlist.of([most]), [most])
+}
+
+test "keeps the cheapest of a kind with its own grade, in whatever order parts are merged" (
+  count: u8,
+) {
+  timbers = List.filled_by(count, _ => Timber {
+    ..if Sim.below(2) == 0 { c24() } else { likely_timber() },
+    grade: sim.one_of(["A", "Seven 7", "Eight 88", "Épicéa séché"]),
+    length_mm: 4000 + Sim.below(8),
+    price: Hundredths.units(Sim.below(4)),
+  })
+
+  cut = Sim.below(timbers.size + 1)
+  var list = Shortlist.new()
+  list.add_all(timbers[cut..], cut)
+  list.merge(Shortlist.of(timbers[..cut]))
+  expect_list_of(list, timbers)
+  expect_list_of(list.at_depth(195), timbers.filter(it => it.depth_mm == 195))
+}
