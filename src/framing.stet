@@ -44,8 +44,8 @@ pub fn takeoff(room: Room, timber: Timber, spacing: Spacing, kerf: Kerf) -> Take
 
 // A combination that may be proposed. Only this module can make one.
 pub type Framing {
-  pub readonly room: Room,
-  pub readonly timber: Timber,
+  pub readonly room: read Room,
+  pub readonly timber: read Timber,
   pub readonly spacing: Spacing,
   pub readonly kerf: Kerf,
   pub readonly takeoff: Takeoff,

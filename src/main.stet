@@ -10,6 +10,8 @@ import ./cutting { Kerf }
 import ./plan
 import ./report
 import ./rooms { Depth, Room }
+import ./search
+import ./shortlist { Shortlist }
 import ./spacings { Spacings }
 import ./stock { Timber }
 
@@ -55,14 +57,15 @@ fn read_stock(file: cli.File) -> List<Timber> {
   stock.read(text) catch e { fail Failure.bad_input("{file.text()}: {e}") }
 }
 
-fn run_plan(options: Options, floor: [Room], take timbers: List<Timber>, only: Depth?) {
+fn run_plan(options: Options, floor: [Room], take list: Shortlist, only: Depth?) {
   if only is some(depth) {
-    timbers.retain(timber => timber.depth_mm == depth)
-    if timbers.is_empty() { fail Failure.bad_input("no timber is {depth} mm deep") }
+    list.keep_depth(depth)
+    if list.is_empty() { fail Failure.bad_input("no timber is {depth} mm deep") }
   }
 
-  survey = plan.survey(floor, timbers, options.spacings, options.kerf)
-  text = report.whole(survey, timbers)
+  findings = search.cheapest(floor, list, options.spacings, options.kerf)
+  survey = plan.survey(floor, findings, options.kerf)
+  text = report.whole(survey, floor, list.left_out.values().sum())
   io.with_stdout(add => add(text)) catch e { fail Failure.write_failed("{e}") }
   if survey.plans.is_empty() { fail Failure.no_layout }
 }
@@ -89,7 +92,7 @@ fn print(block: [u8]) {
 fn run(options: Options) {
   match options.command {
     :plan(rooms_file, stock_file, chosen) =>
-      run_plan(options, read_rooms(rooms_file), read_stock(stock_file), chosen.depth)
+      run_plan(options, read_rooms(rooms_file), Shortlist.of(read_stock(stock_file)), chosen.depth)
     :compare(rooms_file, stock_file, chosen) =>
       run_compare(options, read_rooms(rooms_file), read_stock(stock_file), chosen.room)
   }

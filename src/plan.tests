@@ -1,4 +1,6 @@
 import ./samples { c24, hall }
+import ./shortlist { Shortlist }
+import ./spacings { Spacings }
 
 fn closet() -> Room {
   Room { ..hall(), name: "Closet", span_mm: 1500, width_mm: 1250 }
@@ -8,25 +10,33 @@ fn sized(depth_mm: Depth, price: Int) -> Timber {
   Timber { ..c24(), depth_mm, price: rooms.Hundredths(price) }
 }
 
+fn with_survey(floor: [Room], timbers: [Timber], check: fn(Survey)) {
+  findings = search.cheapest(floor, Shortlist.of(timbers), Spacings.usual(), 3)
+  check(survey(floor, findings, 3))
+}
+
 test "a room goes deeper than it needs to, to match the others" {
-  found = survey([closet(), hall()], [sized(200, 30), sized(100, 10)], Spacings.usual(), 3)
-  expect found.shortfalls == [Shortfall { depth: 100, rooms: ["Hall"] }]
-  expect found.plans.map(plan => (plan.depth, plan.cost())) == [(200, 24_000)]
+  with_survey([closet(), hall()], [sized(200, 30), sized(100, 10)], found => {
+    expect found.shortfalls == [Shortfall { depth: 100, rooms: [1] }]
+    expect found.plans.map(plan => (plan.depth, plan.cost)) == [(200, 24_000)]
+  })
 }
 
 test "a deeper floor comes first if its wider spacing makes it cheaper, but not in a tie" {
-  timbers = [sized(250, 40), sized(220, 40), sized(170, 28)]
-  found = survey([hall()], timbers, Spacings.usual(), 3)
-  expect found.plans.map(plan => (plan.depth, plan.framings[0].spacing, plan.cost()))
-    == [(220, 600, 24_000), (250, 600, 24_000), (170, 400, 25_200)]
+  with_survey([hall()], [sized(250, 40), sized(220, 40), sized(170, 28)], found => {
+    expect found.plans.map(plan => (plan.depth, plan.framings[0].spacing, plan.cost))
+      == [(220, 600, 24_000), (250, 600, 24_000), (170, 400, 25_200)]
+  })
 }
 
 test "free timber with no strength value isn't proposed" {
-  found = survey([closet()], [Timber { ..sized(300, 0), bending_mpa: none }], Spacings.usual(), 3)
-  expect found.plans.is_empty()
+  with_survey([closet()], [Timber { ..sized(300, 0), bending_mpa: none }], found => {
+    expect found.plans.is_empty() and found.shortfalls == [Shortfall { depth: 300, rooms: [0] }]
+  })
 }
 
 test "the closer spacing is chosen when it takes no more joists" {
-  room = Room { ..closet(), width_mm: 850 }
-  expect survey([room], [c24()], Spacings.usual(), 3).plans[0].framings[0].spacing == 400
+  with_survey([Room { ..closet(), width_mm: 850 }], [c24()], found => {
+    expect found.plans[0].framings[0].spacing == 400
+  })
 }

@@ -3,20 +3,21 @@ import printf
 import ./beam
 import ./columns
 import ./plan { Plan, Shortfall, Survey }
+import ./rooms { Room }
 import ./stock { Timber }
 
 const caution =
   "These are simple beam formulas. Have an engineer check the floor before you build.\n"
 
-pub fn whole(survey: Survey, timbers: [Timber]) -> Text {
-  remarks = survey.shortfalls.map(short => shortfall(short)).join("") + left_out(timbers)
+pub fn whole(survey: Survey, floor: [Room], lines_left_out: Int) -> Text {
+  remarks =
+    survey.shortfalls.map(short => shortfall(short, floor)).join("") + left_out(lines_left_out)
   best = survey.plans.first() else return remarks
   sections: List<Text> = [choices(survey.plans), remarks, cutting_list(best), caution]
   sections.filter(section => not section.is_empty()).join("\n")
 }
 
-fn left_out(timbers: [Timber]) -> Text {
-  count = timbers.count(timber => not timber.has_every_value())
+fn left_out(count: Int) -> Text {
   if count == 0 { return "" }
   "Left out for a missing value: {count.with_noun("line", "lines")} of the supplier's list\n"
 }
@@ -32,7 +33,7 @@ fn choices(plans: [Plan]) -> Text {
         else panic("a framing has every value")
       rows.push([
         if index == 0 { "{plan.depth}" } else { "" },
-        if index == 0 { money(plan.cost()) } else { "" },
+        if index == 0 { money(plan.cost) } else { "" },
         framed.room.name,
         columns.joist(framed.timber),
         "{framed.spacing}",
@@ -45,8 +46,9 @@ fn choices(plans: [Plan]) -> Text {
   "Layouts with a common depth, cheapest first\n" + columns.aligned(rows, "rrllrrl")
 }
 
-fn shortfall(short: Shortfall) -> Text {
-  "At depth {short.depth}, nothing passes in: {printf.replace_control_chars(short.rooms.join(", "))}\n"
+fn shortfall(short: Shortfall, floor: [Room]) -> Text {
+  names = short.rooms.map(index => floor[index].name[..])
+  "At depth {short.depth}, nothing passes in: {printf.replace_control_chars(names.join(", "))}\n"
 }
 
 fn cutting_list(plan: Plan) -> Text {
@@ -100,7 +102,7 @@ fn purchases(plan: Plan) -> Text {
     rows.push([columns.joist(timber), "{timber.length_mm}", "{count}", "{timber.price}", cost])
   }
 
-  rows.push(["Total", "", "", "", money(plan.cost())])
+  rows.push(["Total", "", "", "", money(plan.cost)])
   columns.aligned(rows, "lrrrr")
 }
 

@@ -1,133 +1,95 @@
-// The fast version of the beam formulas, which tries 16 lines of the supplier's list at a time.
+// The fast version of the beam formulas, which tries a section in 16 rooms at a time.
 //
-// It works in floats, and leans toward passing: it may let through a joist that's a hair over a
-// limit, but it never turns down one that beam.stet would pass. So it only says what's worth
-// rechecking.
-import ./beam { bounce_constant, micro }
+// Each check is solved for the spacing, which settles every spacing at once, since a closer one is
+// always safer. It works in floats, and leans toward passing: it may let through a joist that's a
+// hair over a limit, but it says when it might have, and it never turns down one that beam.stet
+// would pass.
 import ./cutting { Kerf }
-import ./rooms { Room, Spacing }
-import ./stock { Timber }
+import ./gauge { Demands }
+import ./rooms { Room }
+import ./shelf { Section }
+import ./spacings { Range }
 
 pub const lanes = 16
 
-// Each comparison takes fewer than ten roundings of 6e-8, which this margin covers many times over.
+// Each result takes fewer than a dozen roundings of 6e-8, which this margin covers many times over.
 pub const leniency: F32 = 1.00001
 
 pub type Row = [F32; lanes]
 
-// A lane that's unused, or whose timber has a value missing, can't even carry its own weight.
-pub type Block {
-  own_weight: Row = [1.0; lanes],
-  bending: Row = [0.0; lanes],   // b d² times the strength
-  shear: Row = [0.0; lanes],     // b d times the strength
-  rigidity: Row = [0.0; lanes],  // b d³ E
-  breadth: Row = [0.0; lanes],
-  length: Row = [0.0; lanes],
-  price: Row = [0.0; lanes],
+// The rooms' side of the formulas. Each of the first four, times a Section's figure for that check,
+// is the most line load that the check allows. In a lane that's unused, no gap is allowed.
+pub data Group {
+  bending: Row = [1.0; lanes],
+  shear: Row = [1.0; lanes],
+  sag: Row = [1.0; lanes],
+  bounce: Row = [1.0; lanes],
+  mm_per_load: Row = [1.0; lanes],  // The spacing that puts one unit of line load on a joist.
+  mm_per_dead: Row = [1.0; lanes],
+  max_gap: Row = [0.0; lanes],
+  max_depth: Row = [0.0; lanes],
+  width: Row = [1.0; lanes],
+  pitch: Row = [1.0; lanes],  // A joist's length and one saw cut.
+  least_pitch: Int = Int.max_value(),
+  most_pitch: Int = 1,
 }
 
-pub fn Block.of(timbers: [Timber], lines: [Size]) -> Block {
-  require lines.size <= lanes
+pub fn Group.add(edit self, lane: Int, room: Room, kerf: Kerf) {
+  demands = Demands.of(room)
+  @bending[lane] = F32(1.0 / demands.severity[0])
+  @shear[lane] = F32(1.0 / demands.severity[1])
+  @sag[lane] = F32(1.0 / demands.severity[2])
+  @bounce[lane] = F32(1.0 / demands.severity[3])  // This is infinite if there's no limit.
+  @mm_per_load[lane] = reciprocal(demands.pascals[0])
+  @mm_per_dead[lane] = reciprocal(demands.pascals[3])
+  @max_gap[lane] = F32(room.max_gap_mm)
+  @max_depth[lane] = if room.max_depth_mm is some(most) { F32(most) } else { F32.infinity() }
+  @width[lane] = F32(room.width_mm)
 
-  var block = Block {}
-  for lane, line in lines {
-    timber = timbers[line]
-    bending = timber.bending_mpa else continue
-    shear = timber.shear_mpa else continue
-    stiffness = timber.stiffness_mpa else continue
-    own_weight = beam.own_weight(timber) else continue
-    (area, depth) = (timber.breadth_mm * timber.depth_mm, timber.depth_mm)
-    block.own_weight[lane] = F32(own_weight)
-    block.bending[lane] = F32(area * depth * bending.units)
-    block.shear[lane] = F32(area * shear.units)
-    block.rigidity[lane] = F32(area * depth * depth * stiffness)
-    block.breadth[lane] = F32(timber.breadth_mm)
-    block.length[lane] = F32(timber.length_mm)
-    block.price[lane] = F32(timber.price.units)
-  }
-
-  block
+  pitch = room.cut_length() + kerf
+  @pitch[lane] = F32(pitch)
+  (@least_pitch, @most_pitch) = (min(@least_pitch, pitch), max(@most_pitch, pitch))
 }
 
-// A room's side of the formulas. Each of the first four, times a Block's figure for that check, is
-// the most line load that the check allows.
-pub type Demands {
-  bending: F32,
-  shear: F32,
-  sag: F32,
-  bounce: F32,
-  dead_pascals: F32,
-  live_pascals: F32,
-  width: F32,
-  cut_length: F32,
-  kerf: F32,
-  spacings: List<F32>,
+// Infinity won't do for no load, since 0 times that isn't a number.
+fn reciprocal(pascals: F64) -> F32 {
+  if pascals == 0.0 { 1e30 } else { F32(1.0 / pascals) }
 }
 
-// The spacings have to be in ascending order.
-pub fn Demands.of(room: Room, spacings: [Spacing], kerf: Kerf) -> Demands {
-  span = F64(room.working_span())
-  factor = F64(room.safety_factor.units)
-  (limit, per) = beam.sag_limit(room)
-  hz = F64(room.min_hz.units)  // If this is 0, bounce allows an infinite load.
-  scale = F64(micro) * F64(leniency)
-  Demands {
-    bending: F32(scale * 4.0 / (3.0 * span * span * factor)),
-    shear: F32(scale * 4.0 / (3.0 * span * factor)),
-    sag: F32(scale * 32.0 * F64(limit) / (5.0 * span.powi(4) * F64(per))),
-    bounce: F32(scale * F64(100 * bounce_constant) / (span.powi(4) * hz * hz)),
-    dead_pascals: F32(room.dead_kpa.units),
-    live_pascals: F32(room.live_kpa.units),
-    width: F32(room.width_mm),
-    cut_length: F32(room.cut_length()),
-    kerf: F32(kerf),
-    spacings: spacings.filter(spacing => spacing <= room.max_gap_mm).map(spacing => F32(spacing)),
-  }
+pub data Widest {
+  spacing: Row,  // The widest that's listed and may pass, or else 0.
+  sure: Row,     // Any spacing up to this passes.
 }
 
-// Applies the four checks at every spacing. Returns each lane's widest that may pass, or else 0.
-inline fn widest_spacings(block: Block, demands: Demands) -> Row {
-  var most_load: Row = [0.0; lanes], most_dead: Row = [0.0; lanes], widest: Row = [0.0; lanes]
+inline fn least(a: F32, b: F32) -> F32 {
+  if a < b { a } else { b }
+}
+
+// Applies the four checks, and the rooms' limits on the gap and the depth.
+pub inline fn widest(section: Section, depth: F32, group: Group, ranges: [Range]) -> Widest {
+  var allowed: Row = [0.0; lanes], sure: Row = [0.0; lanes], spacing: Row = [0.0; lanes]
   for k in 0..lanes {
-    bending = block.bending[k] * demands.bending
-    shear = block.shear[k] * demands.shear
-    sag = block.rigidity[k] * demands.sag
-    strength = if shear < bending { shear } else { bending }
-    most_load[k] = if sag < strength { sag } else { strength }
-    most_dead[k] = block.rigidity[k] * demands.bounce
+    strength = least(section.bending * group.bending[k], section.shear * group.shear[k])
+    load = least(strength, section.rigidity * group.sag[k])
+    dead = section.rigidity * group.bounce[k]
+    lenient = least(
+      (load * leniency - section.own_weight) * group.mm_per_load[k],
+      (dead * leniency - section.own_weight) * group.mm_per_dead[k],
+    )
+    sure[k] = least(
+      (load * (2.0 - leniency) - section.own_weight) * group.mm_per_load[k],
+      (dead * (2.0 - leniency) - section.own_weight) * group.mm_per_dead[k],
+    )
+    gap = if depth <= group.max_depth[k] { group.max_gap[k] } else { 0.0 }
+    allowed[k] = least(lenient, gap).floor()
   }
 
-  for spacing in demands.spacings {
-    (floor, live) = (demands.dead_pascals * spacing, demands.live_pascals * spacing)
+  for range in ranges {
+    (low, high) = (F32(range.low), F32(range.high))
     for k in 0..lanes {
-      dead = block.own_weight[k] + floor
-      passes = (dead + live <= most_load[k]) & (dead <= most_dead[k])
-      widest[k] = if passes { spacing } else { widest[k] }
+      spacing[k] = if allowed[k] >= low { least(allowed[k], high) } else { spacing[k] }
     }
   }
 
-  widest
-}
-
-// Works out the least that each line could cost for a room, in hundredths, and gives infinity to
-// one that can't pass. A cost may be too high by its last rounding, so compare it with `leniency`.
-pub simd fn least_costs(blocks: [Block], demands: Demands, edit costs: [Row]) {
-  require costs.size == blocks.size
-
-  for at, block in blocks {
-    widest = widest_spacings(block, demands)
-    var row: Row = [0.0; lanes]
-    for k in 0..lanes {
-      // These divide whole numbers under 2²³, so rounding never takes a quotient to a whole number.
-      joists = ((demands.width - block.breadth[k]) / widest[k]).ceil() + 1.0
-      per_board = ((block.length[k] + demands.kerf) / (demands.cut_length + demands.kerf)).floor()
-      cost = (joists / per_board).ceil() * block.price[k]
-
-      pair = 2.0 * block.breadth[k]
-      fits = (per_board >= 1.0) & (widest[k] >= pair) & (demands.width >= pair)
-      row[k] = if fits { cost } else { F32.infinity() }
-    }
-
-    costs[at] = row
-  }
+  Widest { spacing, sure }
 }

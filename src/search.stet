@@ -1,76 +1,211 @@
-// Finds a room's cheapest framing at each depth. The SIMD screen puts a floor under what each line
-// could cost, and the plain version decides among the few that could still be the cheapest.
+// Finds each room's cheapest framing at each depth, for 16 rooms at a time. The SIMD screen gives
+// each section's widest spacing, and the plain version decides where that's in doubt.
+import hint
+import masks
+import parallel
+import ./beam
 import ./cutting { Kerf }
-import ./framing
-import ./layout
 import ./rooms { Depth, Room, Spacing }
-import ./screen { Block, Demands, Row, lanes, leniency }
-import ./spacings { Spacings }
+import ./screen { Group, Row, lanes, leniency }
+import ./shelf { Section, Shelf }
+import ./shortlist { Shortlist }
+import ./spacings { Range, Spacings }
 import ./stock { Timber }
 
-// A line of the supplier's list, and a spacing.
-pub data Pick { line: Size, spacing: Spacing }
+// A place in a list of timbers, and a spacing.
+pub data Pick { timber: u32, spacing: u16 }
 
-// The lines of one depth. Low prices come first, so that an early pick rules out most of the rest.
-pub type Shelf { pub readonly depth: Depth, lines: List<Size>, blocks: List<Block> }
+pub type Outcome =
+  | framed(timbers: List<Timber>, picks: List<Pick>)  // A pick for each room, in order.
+  | unframed(rooms: List<Size>)                       // Nothing passes in these.
 
-// Returns them in order of depth.
-pub fn shelves(timbers: [Timber]) -> List<Shelf> {
-  var by_depth = Map<Depth, List<Size>>()
-  for line, timber in timbers { by_depth.get_or_insert(timber.depth_mm, []).push(line) }
+pub data Finding { depth: Depth, outcome: Outcome }
 
-  by_depth.keys().sorted().map(depth => {
-    var lines = by_depth.swap_remove(depth) else panic("that's one of its keys")
-    lines.sort_by_int(line => timbers[line].price.units)
-    blocks = lines.chunks(lanes).map(some_lines => Block.of(timbers, some_lines))
-    Shelf { depth, lines, blocks }
+// The rooms in groups of nearly the same length, which mostly want the same boards.
+type Floor { rooms: [Room], order: List<Size>, groups: List<Group> }
+
+fn Floor.of(rooms: [Room], kerf: Kerf) -> Floor {
+  var order = List<Size>.filled_by(rooms.size, index => index)
+  order.sort_by_int(index => rooms[index].cut_length())
+  groups = order.chunks(lanes).map(members => {
+    var group = Group {}
+    for lane, index in members { group.add(lane, rooms[index], kerf) }
+    group
+  })
+
+  Floor { rooms, order, groups }
+}
+
+// What the search of one shelf works with.
+data Context {
+  floor: read Floor,
+  list: read Shortlist,
+  shelf: read Shelf,
+  ascending: [Spacing],
+  ranges: [Range],
+  kerf: Kerf,
+}
+
+// Returns a finding for each depth that's stocked, in order of depth.
+pub fn cheapest(rooms: [Room], list: Shortlist, spacings: Spacings, kerf: Kerf) -> List<Finding> {
+  (floor, ranges) = (Floor.of(rooms, kerf), spacings.ranges())
+  parallel.map(shelf.by_depth(list), ((depth, places)) => {
+    stocked = Shelf.of(list, depth, places, kerf)
+    context = Context { floor, list, shelf: stocked, ascending: spacings.ascending, ranges, kerf }
+    Finding { depth, outcome: context.outcome(context.picks()) }
   })
 }
 
-// The least of these wins, so a tie in cost goes to fewer joists, and then to the earlier line.
-data Offer { cost: Int, joists: Int, line: Size, spacing: Spacing }
-
-Offer is Ordered
-
-// Returns a pick for each shelf, or none where nothing passes.
-pub fn cheapest(
-  room: Room,
-  timbers: [Timber],
-  all: [Shelf],
-  spacings: Spacings,
-  kerf: Kerf,
-) -> List<Pick?> {
-  demands = Demands.of(room, spacings.ascending, kerf)
-  var picks = List<Pick?>(), costs = List<Row>()
-  for shelf in all {
-    var best: Offer? = none
-    if shelf.depth <= (room.max_depth_mm else shelf.depth) {
-      costs.grow_to(shelf.blocks.size, [0.0; lanes])
-      screen.least_costs(shelf.blocks, demands, edit costs[..shelf.blocks.size])
-
-      var cutoff = F32.max_value()
-      for at, line in shelf.lines {
-        if costs[at / lanes][at % lanes] > cutoff { continue }
-        offer = best_offer(room, timbers[line], line, spacings.ascending, kerf) else continue
-        if best is some(leader) and leader < offer { continue }
-        best = offer
-        cutoff = F32(offer.cost) * leniency
+// A pick for each room, of one of the shelf's boards.
+fn Context.picks(self) -> List<Pick?> {
+  var sorted = List<Pick?>.filled(@floor.order.size, none)
+  sorted.parallel_chunks(8 * lanes, (start, edit chunk) => {
+    for at in 0..chunk.size by lanes {
+      best = search_group(self, (start + at) / lanes)
+      for lane in 0..min(lanes, chunk.size - at) {
+        chunk[at + lane] = @pick(best, lane, @floor.rooms[@floor.order[start + at + lane]])
       }
     }
+  })
 
-    picks.push(best.map(offer => Pick { line: offer.line, spacing: offer.spacing }))
-  }
-
+  var picks = List<Pick?>.filled(sorted.size, none)
+  for at, index in @floor.order { picks[index] = sorted[at] }
   picks
 }
 
-// A line is cheapest at the widest spacing that passes. This returns the closest one that takes no
+// A board is cheapest at the widest spacing that passes. This picks the closest one that takes no
 // more joists than that, since it makes a stiffer floor for nothing.
-fn best_offer(room: Room, timber: Timber, line: Size, ascending: [Spacing], kerf: Kerf) -> Offer? {
-  (width, breadth) = (room.width_mm, timber.breadth_mm)
-  roomy = ascending[ascending.partition_point(it => not layout.has_room(width, breadth, it))..]
-  passing = roomy[..roomy.partition_point(it => framing.refusal(room, timber, it) is none)]
-  takeoff = framing.takeoff(room, timber, try passing.last(), kerf)
-  closest = passing.partition_point(it => layout.joist_count(width, breadth, it) > takeoff.joists)
-  Offer { cost: takeoff.cost.units, joists: takeoff.joists, line, spacing: passing[closest] }
+fn Context.pick(self, best: Best, lane: Int, room: Room) -> Pick? {
+  joists = try best.joists[lane].to_int()
+  board = try best.board[lane].to_int()
+  breadth = @list.entries[@shelf.boards[board]].kind.breadth()
+  closest = max((room.width_mm - breadth).ceil_div(joists - 1), 2 * breadth)
+  range = @ranges[@ranges.partition_point(it => it.high < closest)]
+  Pick { timber: u32(board), spacing: u16(max(closest, range.low)) }
+}
+
+// Unpacks just the timbers that were picked.
+fn Context.outcome(self, picks: [Pick?]) -> Outcome {
+  var unframed = List<Size>()
+  for index, pick in picks {
+    if pick is none { unframed.push(index) }
+  }
+
+  if not unframed.is_empty() { return :unframed(unframed) }
+
+  var timbers = List<Timber>(), places = List<u32?>.filled(@shelf.boards.size, none)
+  renumbered = picks.map(found => {
+    pick = found else panic("every room has one")
+    place = places[pick.timber] else u32(timbers.size)
+    if place == timbers.size { timbers.push(@timber(pick.timber)) }
+    places[pick.timber] = place
+    Pick { ..pick, timber: place }
+  })
+
+  :framed(timbers, renumbered)
+}
+
+fn Context.timber(self, board: u32) -> Timber { @list.timber(@list.entries[@shelf.boards[board]]) }
+
+// These are whole numbers, and exact. No cost reaches 2⁵³.
+type Wide = [F64; lanes]
+
+// Each room's best offer so far. The least wins, so a tie in cost goes to fewer joists, and then to
+// the earlier line.
+data Best {
+  cost: Wide = [F64.infinity(); lanes],
+  joists: Wide = [F64.infinity(); lanes],
+  line: Wide = [0.0; lanes],
+  board: Wide = [0.0; lanes],
+}
+
+simd fn search_group(context: Context, number: Size) -> Best {
+  group = context.floor.groups[number]
+  depth = F32(context.shelf.depth)
+  var best = Best {}, cutoff: Row = [F32.max_value(); lanes]
+  for section in context.shelf.sections {
+    widest = screen.widest(section, depth, group, context.ranges)
+    var joists = joist_counts(section, group, widest.spacing)
+
+    // Even with no offcuts, most sections would cost more than what's been found.
+    hopeful = masks.bitmask_x16(k => joists[k] * group.pitch[k] * section.rate <= cutoff[k])
+    if hopeful == 0 { continue }
+
+    doubtful = hopeful & masks.bitmask_x16(k => widest.spacing[k] > widest.sure[k])
+    if doubtful != 0 {
+      joists =
+        joist_counts(section, group, context.settle(number, section, widest.spacing, doubtful))
+    }
+
+    try_boards(context, section, group, joists, edit best)
+    for k in 0..lanes {
+      cost = F32(best.cost[k]) * leniency
+      cutoff[k] = if cost < cutoff[k] { cost } else { cutoff[k] }
+    }
+  }
+
+  best
+}
+
+// Gives infinity to a room that's too crowded. Here and below, what's divided is a whole number
+// under 2²³, so rounding never takes a quotient to a whole number.
+inline fn joist_counts(section: Section, group: Group, spacing: Row) -> Row {
+  var joists: Row = [0.0; lanes]
+  for k in 0..lanes {
+    count = ((group.width[k] - section.breadth) / spacing[k]).ceil() + 1.0
+    has_room = (spacing[k] >= 2.0 * section.breadth) & (group.width[k] >= 2.0 * section.breadth)
+    joists[k] = if has_room { count } else { F32.infinity() }
+  }
+
+  joists
+}
+
+// Has the plain version find the widest spacing that passes, in the lanes that are in doubt.
+fn Context.settle(self, number: Size, section: Section, screened: Row, doubtful: u16) -> Row {
+  hint.no_inline()
+
+  timber = @timber(section.first)
+  var settled = screened
+  for lane in 0..lanes {
+    if doubtful >> lane & 1 == 0 { continue }
+    room = @floor.rooms[@floor.order[number * lanes + lane]]
+    spacing = screened[lane].to_int() else panic("the screen gives a listed spacing")
+    if beam.passes(room, timber, spacing) { continue }
+    passing = @ascending.partition_point(it => beam.passes(room, timber, it))
+    settled[lane] = F32(@ascending[..passing].last() else 0)
+  }
+
+  settled
+}
+
+inline fn try_boards(
+  context: Context,
+  section: Section,
+  group: Group,
+  joists: Row,
+  edit best: Best,
+) {
+  var useful = group.least_pitch  // A shorter board gives no room more joists than a cheaper one.
+  for board in section.first..section.end {
+    entry = context.list.entries[context.shelf.boards[board]]
+    length = entry.kind.length() + context.kerf
+    if length < useful { continue }
+    useful = (Int(u32(length) / u32(group.most_pitch)) + 1) * group.least_pitch
+
+    var boards: Row = [0.0; lanes]  // This is infinite if the board is too short.
+    for k in 0..lanes {
+      boards[k] = (joists[k] / (F32(length) / group.pitch[k]).floor()).ceil()
+    }
+
+    (price, line) = (F64(entry.price), F64(entry.line))
+    for k in 0..lanes {
+      (cost, count) = (F64(boards[k]) * price, F64(joists[k]))
+      wins_tie = (count < best.joists[k]) | (count == best.joists[k]) & (line < best.line[k])
+      wins = (cost < F64.infinity()) & ((cost < best.cost[k]) | (cost == best.cost[k]) & wins_tie)
+      best.cost[k] = if wins { cost } else { best.cost[k] }
+      best.joists[k] = if wins { count } else { best.joists[k] }
+      best.line[k] = if wins { line } else { best.line[k] }
+      best.board[k] = if wins { F64(board) } else { best.board[k] }
+    }
+  }
 }

@@ -108,7 +108,7 @@ inline fn Shortlist.offer(edit self, entry: Entry) -> Size? {
 
   @entries.push(Entry { ..entry, grade: short_grade("") })
   @slots[slot] = u32(@entries.size)
-  if 3 * @entries.size > @slots.size { @spread_out() }
+  if 3 * @entries.size > @slots.size { @index(2 * @slots.size) }
   @entries.size - 1
 }
 
@@ -117,8 +117,8 @@ inline fn home(kind: Kind, slots: Size) -> Size {
   Int(mixed.mul_high(u64(slots)))
 }
 
-fn Shortlist.spread_out(edit self) {
-  @slots = List.filled(2 * @slots.size, 0)
+fn Shortlist.index(edit self, slots: Size) {
+  @slots = List.filled(slots, 0)
   for at, entry in @entries {
     var slot = home(entry.kind, @slots.size)
     while @slots[slot] != 0 { slot = (slot + 1) & (@slots.size - 1) }
@@ -158,16 +158,10 @@ pub fn Shortlist.merge(edit self, other: Shortlist) {
 
 pub fn Shortlist.is_empty(self) -> Bool { @entries.is_empty() and @left_out.is_empty() }
 
-pub fn Shortlist.at_depth(self, depth: Depth) -> Shortlist {
-  var part = Shortlist {
-    entries: @entries.filter(it => it.kind.depth() == depth),
-    long_grades: @long_grades,
-  }
-
-  if @left_out.get(depth) is some(lines) { part.leave_out(depth, lines) }
-  var list = Shortlist.new()
-  list.merge(part)
-  list
+pub fn Shortlist.keep_depth(edit self, depth: Depth) {
+  @entries.retain(entry => entry.kind.depth() == depth)
+  @left_out.retain((other, _) => other == depth)
+  @index(@slots.size)
 }
 
 pub fn Shortlist.timber(self, entry: Entry) -> Timber {

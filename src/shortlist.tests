@@ -57,5 +57,6 @@ test "keeps the cheapest of a kind with its own grade, in whatever order parts a
   list.add_all(timbers[cut..], cut)
   list.merge(Shortlist.of(timbers[..cut]))
   expect_list_of(list, timbers)
-  expect_list_of(list.at_depth(195), timbers.filter(it => it.depth_mm == 195))
+  list.keep_depth(195)
+  expect_list_of(list, timbers.filter(it => it.depth_mm == 195))
 }

@@ -7,6 +7,23 @@ pub type Spacings { pub readonly ascending: List<Spacing> }
 // Floor sheets of the usual lengths end on a joist at these.
 pub fn Spacings.usual() -> Spacings { Spacings { ascending: [300, 400, 450, 600] } }
 
+// Every whole millimeter from `low` to `high`.
+pub data Range { low: Spacing, high: Spacing }
+
+// The same spacings, in as few ranges as they make.
+pub fn Spacings.ranges(self) -> List<Range> {
+  var ranges = List<Range>()
+  for spacing in @ascending {
+    if edit ranges.last() is some(range) and range.high + 1 == spacing {
+      range.high = spacing
+    } else {
+      ranges.push(Range { low: spacing, high: spacing })
+    }
+  }
+
+  ranges
+}
+
 pub Spacings is Shown, FromText {
   misfit = "must be millimeters from 1 to 5000, as in 300,400 or 300-600"
 
@@ -29,6 +46,9 @@ pub Spacings is Shown, FromText {
 fn read_spacing(text: Str) -> Spacing? { Spacing.of(try text.trim().parse_digits(10)) }
 
 expect Spacings.read("600, 399-401,400")?.ascending == [399, 400, 401, 600]
+
+expect Spacings.read("600, 399-401,400")?.ranges()
+  == [Range { low: 399, high: 401 }, Range { low: 600, high: 600 }]
 
 test "anything but whole millimeters is refused" {
   expect Spacings.read(each("", "0", "400,", "406.4", "-400", "600-300", "1-5001")) is none

@@ -1,0 +1,81 @@
+// The shortlist's boards at one depth, laid out for the search.
+import ./beam
+import ./cutting { Kerf }
+import ./gauge
+import ./rooms { Depth }
+import ./shortlist { Shortlist }
+
+// Boards that differ only in length, which the beam formulas can't tell apart.
+pub data Section {
+  own_weight: F32,
+  bending: F32,   // b d² times the strength
+  shear: F32,     // b d times the strength
+  rigidity: F32,  // b d³ E
+  breadth: F32,
+  rate: F32,   // The lowest price for a millimeter, counting a saw cut as part of each board.
+  first: u32,  // Its boards, from the shortest. Each is dearer than the last, or later in a tie.
+  end: u32,
+}
+
+// A board is a place among the shortlist's entries. Sections with low rates come first, so that an
+// early pick rules out most of the rest.
+pub type Shelf {
+  pub readonly depth: Depth,
+  pub readonly sections: List<Section> = [],
+  pub readonly boards: List<u32> = [],
+}
+
+// The places of the entries at each depth, in order of depth. Some depths may have none, since all
+// their lines were left out.
+pub fn by_depth(list: Shortlist) -> List<(Depth, List<u32>)> {
+  var found = Map<Depth, List<u32>>()
+  for depth, _ in list.left_out { found[depth] = [] }
+  for at, entry in list.entries { found.get_or_insert(entry.kind.depth(), []).push(u32(at)) }
+  found.keys().sorted().map(depth => (depth, found.swap_remove(depth) else panic("that's a key")))
+}
+
+pub fn Shelf.of(list: Shortlist, depth: Depth, places: [u32], kerf: Kerf) -> Shelf {
+  entries = list.entries
+  var order = copy places
+  order.sort_by(at => (entries[at].kind.section(), -entries[at].kind.length()))
+
+  var shelf = Shelf { depth }
+  for group in order.chunks_by(at => entries[at].kind.section()) {
+    // A board is of no use if a longer one is cheaper.
+    first = shelf.boards.size
+    for at in group {
+      if shelf.boards.size == first
+          or entries[at].is_better_than(entries[shelf.boards[shelf.boards.size - 1]]) {
+        shelf.boards.push(at)
+      }
+    }
+
+    shelf.boards[first..].reverse()
+    shelf.sections.push(section(list, shelf.boards, first, kerf))
+  }
+
+  shelf.sections.sort_by(it => it.rate)
+  shelf
+}
+
+// The section whose boards are those from `first` on.
+fn section(list: Shortlist, boards: [u32], first: Size, kerf: Kerf) -> Section {
+  var rate = F32.infinity()
+  for at in boards[first..] {
+    entry = list.entries[at]
+    rate = min(rate, F32(entry.price) / F32(entry.kind.length() + kerf))
+  }
+
+  timber = list.timber(list.entries[boards[first]])
+  [bending, shear, rigidity, _] = gauge.capacities(timber)
+  Section {
+    own_weight: F32(beam.own_weight(timber) else panic("a shortlisted timber has every value")),
+    bending: F32(bending),
+    shear: F32(shear),
+    rigidity: F32(rigidity),
+    breadth: F32(timber.breadth_mm),
+    rate,
+    first: u32(first),
+    end: u32(boards.size),
+  }
+}
