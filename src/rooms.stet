@@ -5,6 +5,7 @@
 import csv
 import error
 import unicode
+import ./grid { Format, Grid, Words }
 
 pub type Name = Text where not it.is_blank(), "can't be blank"
 pub type Span = Int where 1 <= it <= 30_000
@@ -45,7 +46,80 @@ pub fn Room.working_span(self) -> Int { @span_mm + @bearing_mm }
 
 pub fn Room.cut_length(self) -> Int { @span_mm + 2 * @bearing_mm }
 
-pub fn read(text: Str) -> List<Room> {
+pub fn read(text: Str) -> List<Room> { read_simple(text) else read_any(text) }
+
+// The columns of numbers, in the order of Room's fields and with their ranges.
+const formats: List<(Text, Format)> = [
+  ("span_mm", Format { low: 1, high: 30_000 }),
+  ("width_mm", Format { low: 1, high: 100_000 }),
+  ("bearing_mm", Format { low: 0, high: 1000 }),
+  ("dead_kpa", Format { low: 0, high: 100_000, places: 3 }),
+  ("live_kpa", Format { low: 0, high: 100_000, places: 3 }),
+  ("safety_factor", Format { low: 100, high: 1000, places: 2 }),
+  ("max_gap_mm", Format { low: 1, high: 5000 }),
+  ("sag_ratio", Format { low: 1, high: 10_000 }),
+  ("min_hz", Format { low: 0, high: 1000, places: 1 }),
+  ("max_sag_mm", Format { low: 1, high: 100_000, places: 2, may_be_blank: true }),
+  ("max_depth_mm", Format { low: 1, high: 2000, may_be_blank: true }),
+]
+
+// Returns none unless the file is of the usual shape, and has no mistakes.
+fn read_simple(text: Str) -> List<Room>? {
+  (header, body) = text.cut('\n')
+  var cells = try Grid.of(text.first_bytes(header.size + 1))
+  name_column = try cells.find("room")
+  columns = formats.map(((name, _)) => cells.find(name))
+  if cells.width() != 1 + columns.count(it => it is not none) { return none }
+  if text.ends_with("\r") { return none }  // The newline below would hide that mistake.
+
+  padded = concat([" ".repeat(grid.lead), try body, "\n", " ".repeat(grid.trail)])
+  var rooms = List<Room>(), values = List<Words>.filled(formats.size, [grid.blank; grid.batch])
+  var at: Size = grid.lead
+  while at < padded.size - grid.trail {
+    at = try cells.split(padded, at, padded.size - grid.trail)
+    for field, (_, format) in formats {
+      is_read = if columns[field] is some(column) {
+        cells.numbers(column, format, edit values[field])
+      } else {
+        format.may_be_blank
+      }
+
+      if not is_read { return none }
+    }
+
+    for row in 0..cells.rows {
+      name = try (try cells.name(padded, name_column, row)).utf8()
+      rooms.push(room_of(name, values, row))
+    }
+  }
+
+  if rooms.is_empty() or has_same_names(rooms) { none } else { rooms }
+}
+
+fn room_of(name: Str, values: [Words], row: grid.Row) -> Room {
+  (max_sag, max_depth) = (values[9][row], values[10][row])
+  Room {
+    name,
+    span_mm: Int(values[0][row]),
+    width_mm: Int(values[1][row]),
+    bearing_mm: Int(values[2][row]),
+    dead_kpa: Thousandths.units(Int(values[3][row])),
+    live_kpa: Thousandths.units(Int(values[4][row])),
+    safety_factor: Hundredths.units(Int(values[5][row])),
+    max_gap_mm: Int(values[6][row]),
+    sag_ratio: Int(values[7][row]),
+    min_hz: Tenths.units(Int(values[8][row])),
+    max_sag_mm: if max_sag == grid.blank { none } else { Hundredths.units(Int(max_sag)) },
+    max_depth_mm: if max_depth == grid.blank { none } else { Int(max_depth) },
+  }
+}
+
+fn has_same_names(rooms: [Room]) -> Bool {
+  var names = Set<Text>()
+  rooms.any(room => not names.add(unicode.name_key(room.name)))
+}
+
+fn read_any(text: Str) -> List<Room> {
   var reader = csv.named_reader(text, ',')
   reader.rename_columns(name => name.trim().lower_ascii())
 

@@ -1,3 +1,5 @@
+import ./samples
+
 const header =
   "room,span_mm,width_mm,bearing_mm,dead_kpa,live_kpa,safety_factor,max_gap_mm,sag_ratio,min_hz"
 
@@ -33,4 +35,36 @@ test "a room that makes no sense is refused" {
     == "safety_factor: must be 1 to 10, on line 2"
   expect problem("{header}\nHall,3000,2000,50,0.5,,2.4,600,300,8\n")
     == "live_kpa: is empty, but must be a number with at most 3 decimal places, on line 2"
+}
+
+const cells = "Hall,3000,2000,50,0.5,1.5,2.4,600,300,8,12.5,200"
+
+test "the quick reader takes the usual files" {
+  ending = each("\n", "\r\n", "\n\n")
+  name = each("Den", "Salle à manger", "A long name".repeat(9))
+  text = "\u{feff}{header},max_sag_mm,Max_Depth_mm{ending}{cells}{ending}{name}{hall[4..]},,"
+  expect read_simple(text) == read_any(text)
+}
+
+test "the quick reader agrees with the library, whatever a cell holds" {
+  for column in 0..12 {
+    for odd in samples.odd_cells.split('|') {
+      var row = cells.split(',').map(cell => Text(cell))
+      row[column] = odd
+      for ending in ["\n", ""] {
+        text = "{header},max_sag_mm,max_depth_mm\n{row.join(",")}{ending}"
+        if read_simple(text) is some(rooms) { expect rooms == read_any(text) }
+      }
+    }
+  }
+}
+
+test "the quick reader goes on past a batch, and sees a name that's repeated there" {
+  rows = List.filled_by(
+    300,
+    n => "{"x".repeat(n % 90)}{n},{1 + 97 * n},2000,50,0.{n},1.5,2.4,600,300,8\n",
+  )
+  text = "{header}\n{rows.join("")}"
+  expect read_simple(text) == read_any(text)
+  expect problem(text + rows[1].upper_ascii()) == "line 302: an earlier room has the same name"
 }
