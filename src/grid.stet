@@ -106,13 +106,21 @@ fn Grid.ends_before(self, column: Size) -> read Words {
   if column == 0 { @before } else { @columns[column - 1].ends }
 }
 
-// Returns a cell that isn't blank and has nothing to trim.
-pub inline fn Grid.name(self, text: [u8], column: Size, row: Row) -> [u8]? {
+pub inline fn Grid.cell(self, text: [u8], column: Size, row: Row) -> [u8] {
   from text
 
-  cell = text[Int(@ends_before(column)[row]) + 1..Int(@columns[column].ends[row])]
-  if cell.is_empty() or cell[0] <= ' ' or cell[cell.size - 1] <= ' ' { return none }
-  if cell[0] >= 0x80 and (try cell.utf8()).is_blank() { none } else { cell }
+  text[Int(@ends_before(column)[row]) + 1..Int(@columns[column].ends[row])]
+}
+
+// Whether each of a column's cells isn't blank, and has nothing to trim.
+pub fn Grid.has_names(self, text: [u8], column: Size) -> Bool {
+  for row in 0..@rows {
+    cell = @cell(text, column, row)
+    if cell.is_empty() or cell[0] <= ' ' or cell[cell.size - 1] <= ' ' { return false }
+    if cell[0] >= 0x80 and cell.utf8_lossy().is_blank() { return false }
+  }
+
+  true
 }
 
 // What a column's numbers have to be, with the limits in units of the last decimal place.

@@ -1,4 +1,4 @@
-// The command line, the files and the exit codes. No other module uses a file or a stream.
+// The command line, the files and the exit codes. Only intake.stet reads a file for itself.
 import cli
 import io
 import system
@@ -7,6 +7,7 @@ import ./cells
 import ./compare { Listing }
 import ./relay
 import ./cutting { Kerf }
+import ./intake
 import ./plan
 import ./report
 import ./rooms { Depth, Room }
@@ -57,6 +58,10 @@ fn read_stock(file: cli.File) -> List<Timber> {
   stock.read(text) catch e { fail Failure.bad_input("{file.text()}: {e}") }
 }
 
+fn read_shortlist(file: cli.File) -> Shortlist {
+  intake.read(file.path()) else Shortlist.of(read_stock(file))
+}
+
 fn run_plan(options: Options, floor: [Room], take list: Shortlist, only: Depth?) {
   if only is some(depth) {
     list.keep_depth(depth)
@@ -92,7 +97,7 @@ fn print(block: [u8]) {
 fn run(options: Options) {
   match options.command {
     :plan(rooms_file, stock_file, chosen) =>
-      run_plan(options, read_rooms(rooms_file), Shortlist.of(read_stock(stock_file)), chosen.depth)
+      run_plan(options, read_rooms(rooms_file), read_shortlist(stock_file), chosen.depth)
     :compare(rooms_file, stock_file, chosen) =>
       run_compare(options, read_rooms(rooms_file), read_stock(stock_file), chosen.room)
   }

@@ -87,8 +87,9 @@ fn read_simple(text: Str) -> List<Room>? {
       if not is_read { return none }
     }
 
+    if not cells.has_names(padded, name_column) { return none }
     for row in 0..cells.rows {
-      name = try (try cells.name(padded, name_column, row)).utf8()
+      name = try cells.cell(padded, name_column, row).utf8()
       rooms.push(room_of(name, values, row))
     }
   }

@@ -32,8 +32,14 @@ pub fn Timber.has_every_value(self) -> Bool {
     and @density_kg_m3 is not none
 }
 
-// Other columns, such as a product code, are ignored.
 pub fn read(text: Str) -> List<Timber> {
+  timbers = read_lines(text)
+  if timbers.is_empty() { fail error.other("there's no timber") }
+  timbers
+}
+
+// Other columns, such as a product code, are ignored.
+pub fn read_lines(text: Str) -> List<Timber> {
   var reader = csv.named_reader(text, ',')
   reader.rename_columns(name => name.trim().lower_ascii())
 
@@ -43,6 +49,5 @@ pub fn read(text: Str) -> List<Timber> {
     timbers.push(reader.decode<Timber>(csv.RecordOptions { trim_cells: true }))
   }
 
-  if timbers.is_empty() { fail error.other("there's no timber") }
   timbers
 }

@@ -1,0 +1,169 @@
+// Reads a supplier's list into a shortlist on every core, a piece at a time, so that the list is
+// never all in memory.
+//
+// It gives up if the list has a mistake, isn't an ordinary file, or has a cell that runs from one
+// piece into the next. The caller then reads it whole with stock.read, which says what's wrong.
+import cores
+import io
+import ./grid { Format, Grid, Words }
+import ./shortlist { Kind, Shortlist }
+import ./stock
+
+const usual_piece_size = 64 * 1024
+
+// It isn't worth starting a core for fewer pieces than this.
+const pieces_per_core = 4
+
+// The columns of numbers, in the order of Timber's fields and with their ranges.
+const formats: List<(Text, Format)> = [
+  ("breadth_mm", Format { low: 1, high: 1000 }),
+  ("depth_mm", Format { low: 1, high: 2000 }),
+  ("length_mm", Format { low: 1, high: 100_000 }),
+  ("price", Format { low: 0, high: 10_000_000_000, places: 2 }),
+  ("bending_mpa", Format { low: 1, high: 20_000, places: 2, may_be_blank: true }),
+  ("shear_mpa", Format { low: 1, high: 20_000, places: 2, may_be_blank: true }),
+  ("stiffness_mpa", Format { low: 1, high: 100_000, may_be_blank: true }),
+  ("density_kg_m3", Format { low: 1, high: 2000, may_be_blank: true }),
+]
+
+type GaveUp {}
+
+// Hands out the pieces' numbers, so that a core that starts late takes fewer.
+type Dealer { dealt: Size = 0 }
+
+fn Dealer.next(edit self) -> Size { replace(edit @dealt, @dealt + 1) }
+
+locked port Pieces = Dealer { next }
+
+// The file, where a piece is the lines that start in one stretch of `piece_size` bytes.
+data Source { file: read io.File, size: Size, header: Text, piece_size: Size }
+
+pub fn read(path: Path, piece_size: Size = usual_piece_size) -> Shortlist? {
+  read_pieces(path, piece_size) catch _ { none }
+}
+
+fn read_pieces(path: Path, piece_size: Size) -> Shortlist? {
+  // A pipe mustn't be opened, since it couldn't be read again.
+  if (try io.stat(path)).kind is not :file { return none }
+
+  file = io.open(path)
+  file.fail_if_changed(() => {
+    size = file.size()
+    start = file.read_exact(0, min(size, 4096)) else fail GaveUp {}
+    header = try start[..1 + try start.find('\n')].utf8()
+    source = Source { file, size, header, piece_size }
+    workers = (size / (piece_size * pieces_per_core)).clamp(1, cores.count())
+    var parts = with Pieces = Dealer {} {
+      cores.map(List.filled(workers, 0), _ => read_some(source))
+    }
+
+    var list = parts.swap_remove(0)
+    for part in parts { list.merge(part) }
+    if list.is_empty() { none } else { some(list) }
+  })
+}
+
+// Reads pieces until there are no more.
+fn read_some(source: Source) -> Shortlist {
+  var sorter = Sorter.of(source.header) else fail GaveUp {}
+  var buffer = List<u8>()
+  loop {
+    offset = source.header.size + Pieces.next() * source.piece_size
+    if offset >= source.size { return take sorter.list }
+
+    (start, end) = source.load(offset, edit buffer)
+    _ = buffer[start..end].utf8() else fail GaveUp {}
+
+    // A piece has no more lines than bytes, so numbering them from its offset keeps them in order.
+    sorter.add_piece(source.header, buffer, start, end, offset)
+  }
+}
+
+// Loads the piece at an offset, and returns where its lines are in the buffer.
+fn Source.load(self, offset: Size, edit buffer: List<u8>) -> (Size, Size) {
+  // The byte before the stretch says whether a line starts there.
+  stretch = min(@piece_size, @size - offset)
+  var overrun = 256
+  loop {
+    count = min(1 + stretch + overrun, @size - (offset - 1))
+    buffer.grow_to(grid.lead + count + 1 + grid.trail, 0)
+    var end = grid.lead + count
+    if @file.read_at(offset - 1, edit buffer[grid.lead..end]) < count { fail GaveUp {} }
+
+    if offset - 1 + count == @size and buffer[end - 1] != '\n' {
+      if buffer[end - 1] == '\r' { fail GaveUp {} }  // A newline would hide that mistake.
+      buffer[end] = '\n'
+      end += 1
+    }
+
+    last = grid.lead + stretch
+    first = buffer[grid.lead..last].find('\n') else return (last, last)
+    if buffer[last..end].find('\n') is some(rest) {
+      return (grid.lead + first + 1, last + rest + 1)
+    }
+
+    overrun *= 4
+  }
+}
+
+// Takes the lines of one core's pieces.
+type Sorter {
+  cells: Grid,
+  grade_column: Size,
+  columns: List<Size>,  // For each of the formats.
+  values: List<Words> = List.filled(formats.size, [0; grid.batch]),
+  list: Shortlist = Shortlist.new(),
+}
+
+fn Sorter.of(header: Str) -> Sorter? {
+  cells = try Grid.of(header)
+  var columns = List<Size>()
+  for (name, _) in formats { columns.push(try cells.find(name)) }
+  Sorter { grade_column: try cells.find("grade"), cells, columns }
+}
+
+fn Sorter.add_piece(edit self, header: Str, text: [u8], start: Size, end: Size, first_line: Size) {
+  var at = start, line = first_line
+  while at < end {
+    if @split(text, at, end) is some(next) {
+      @add_batch(text, line)
+      (at, line) = (next, line + @cells.rows)
+    } else {
+      rest = text[at..end].utf8() else fail GaveUp {}
+      @list.add_all(stock.read_lines(header + rest) catch _ { fail GaveUp {} }, line)
+      return
+    }
+  }
+}
+
+// Reads the next batch and returns where it ends, or none if it isn't simple.
+fn Sorter.split(edit self, text: [u8], start: Size, end: Size) -> Size? {
+  next = try @cells.split(text, start, end)
+  for field, (_, format) in formats {
+    if not @cells.numbers(@columns[field], format, edit @values[field]) { return none }
+  }
+
+  if @cells.has_names(text, @grade_column) { next } else { none }
+}
+
+simd fn Sorter.add_batch(edit self, text: [u8], first_line: Size) {
+  [breadth, depth, length, price, bending, shear, stiffness, density] =
+    @values else panic("there's a row of values for each format")
+  for row in 0..@cells.rows {
+    if (bending[row] | shear[row] | stiffness[row] | density[row]) == grid.blank {
+      @list.leave_out(Int(depth[row]), 1)
+      continue
+    }
+
+    kind = Kind.of(
+      breadth[row],
+      depth[row],
+      length[row],
+      bending[row],
+      shear[row],
+      stiffness[row],
+      density[row],
+    )
+    @list.add(kind, Int(price[row]), first_line + row, @cells.cell(text, @grade_column, row))
+  }
+}
