@@ -15,8 +15,11 @@ pub data Label { text: Text, width: Size }
 
 const printable = ascii_set_where(c => c is ' '..='~')
 
+// Whether it can be printed as it is, and takes a column for each byte.
+pub inline fn is_plain(text: Str) -> Bool { text.skip(0, printable) == text.size }
+
 pub fn Label.of(take text: Text) -> Label {
-  if text.skip(0, printable) == text.size { return Label { width: text.size, text } }
+  if is_plain(text) { return Label { width: text.size, text } }
 
   // The library knows which characters to replace or leave out.
   var safe = unicode.format_table([[text]], [])
@@ -31,10 +34,10 @@ pub fn joist(timber: Timber) -> Label {
   Label.of("{timber.breadth_mm}x{timber.depth_mm} {timber.grade}")
 }
 
-pub fn number_width(number: Size) -> Size {
+pub inline fn number_width(number: Size) -> Size {
   var width = 1, rest = number
-  while rest >= 10 { (width, rest) = (width + 1, rest / 10) }
-  width
+  while rest >= 10_000 { (width, rest) = (width + 4, rest / 10_000) }
+  width + Int(rest >= 10) + Int(rest >= 100) + Int(rest >= 1000)
 }
 
 pub fn money_width(hundredths: Size) -> Size { number_width(hundredths / 100) + 3 }

@@ -1,10 +1,8 @@
-// The cells that the comparison and the cutting list have in common.
+// Cells as plain text, for the rare table of `compare` whose shares are too large for the gauge.
 import unicode
 import ./beam { Check }
 import ./rooms { Room, Spacing }
 import ./stock { Timber }
-
-pub fn joist(timber: Timber) -> Text { "{timber.breadth_mm}x{timber.depth_mm} {timber.grade}" }
 
 pub fn check_titles() -> List<Text> { Check.all.map(check => Text(check.title)) + ["Governs"] }
 

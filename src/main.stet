@@ -70,8 +70,11 @@ fn run_plan(options: Options, floor: [Room], take list: Shortlist, only: Depth?)
 
   findings = search.cheapest(floor, list, options.spacings, options.kerf)
   survey = plan.survey(floor, findings, options.kerf)
-  text = report.whole(survey, floor, list.left_out.values().sum())
-  io.with_stdout(add => add(text)) catch e { fail Failure.write_failed("{e}") }
+  pieces = report.whole(survey, floor, list.left_out.values().sum())
+  io.with_stdout(add => for piece in pieces { add(piece.text()) }) catch e {
+    fail Failure.write_failed("{e}")
+  }
+
   if survey.plans.is_empty() { fail Failure.no_layout }
 }
 

@@ -113,14 +113,14 @@ fn measure(all: [Run], source: Runs, labels: [Label], edit figures: Figures) -> 
 }
 
 fn add_header(places: Places, edit out: Sheet) {
-  edit row = out.add_blank_line(places.joist_width + places.verdict + "Result".size)
+  edit row = out.add_blanks(places.joist_width + places.verdict + "Result\n".size)
   cells.put_text(edit row, 0, "Joist")
   edit rest = row[places.joist_width..]
   cells.put_title(edit rest, places.board, "Board")
   cells.put_title(edit rest, places.spacing, "Spacing")
   cells.put_title(edit rest, places.cost, "Cost")
   cells.put_check_titles(edit rest, places.shares)
-  cells.put_text(edit rest, places.verdict, "Result")
+  cells.put_text(edit rest, places.verdict, "Result\n")
 }
 
 // Adds the rows that have any of the page's bytes in `start..end`. Returns where the first begins.

@@ -1,0 +1,122 @@
+// The plain version of the plan's text, which has the library line up its tables.
+import printf
+import ./beam
+import ./plain_compare
+import ./plan { Plan, Shortfall, Survey }
+import ./rooms { Room }
+import ./stock { Timber }
+
+const caution =
+  "These are simple beam formulas. Have an engineer check the floor before you build.\n"
+
+pub fn whole(survey: Survey, floor: [Room], lines_left_out: Int) -> Text {
+  remarks =
+    survey.shortfalls.map(short => shortfall(short, floor)).join("") + left_out(lines_left_out)
+  best = survey.plans.first() else return remarks
+  sections: List<Text> = [choices(survey.plans), remarks, cutting_list(best), caution]
+  sections.filter(section => not section.is_empty()).join("\n")
+}
+
+fn left_out(count: Int) -> Text {
+  if count == 0 { return "" }
+  "Left out for a missing value: {count.with_noun("line", "lines")} of the supplier's list\n"
+}
+
+fn money(hundredths: i128) -> Text { "{hundredths / 100}.{Int(hundredths % 100).zero_pad(2)}" }
+
+// Lists what each plan costs, and what governs in each of its rooms.
+fn choices(plans: [Plan]) -> Text {
+  var rows: List<List<Text>> = [["Depth", "Total", "Room", "Joist", "Spacing", "Cost", "Governs"]]
+  for plan in plans {
+    for index, framed in plan.framings {
+      governing = beam.usage(framed.room, framed.timber, framed.spacing).governing()
+        else panic("a framing has every value")
+      rows.push([
+        if index == 0 { "{plan.depth}" } else { "" },
+        if index == 0 { money(plan.cost) } else { "" },
+        framed.room.name,
+        plain_compare.joist(framed.timber),
+        "{framed.spacing}",
+        "{framed.takeoff.cost}",
+        governing.concern,
+      ])
+    }
+  }
+
+  "Layouts with a common depth, cheapest first\n" + plain_compare.aligned(rows, "rrllrrl")
+}
+
+fn shortfall(short: Shortfall, floor: [Room]) -> Text {
+  names = short.rooms.map(index => floor[index].name[..])
+  "At depth {short.depth}, nothing passes in: {printf.replace_control_chars(names.join(", "))}\n"
+}
+
+fn cutting_list(plan: Plan) -> Text {
+  [
+    "Cutting list for depth {plan.depth}\n{cuts(plan)}",
+    "Share of each limit that's used\n{checks(plan)}",
+    "Boards to buy\n{purchases(plan)}",
+    "Marks, from the first wall to each joist's near face\n{marks(plan)}",
+  ].join("\n")
+}
+
+fn cuts(plan: Plan) -> Text {
+  var rows: List<List<Text>> = [
+    ["Room", "Joist", "Count", "Cut to", "Board", "Per board", "Boards"],
+  ]
+  for framed in plan.framings {
+    rows.push([
+      framed.room.name,
+      plain_compare.joist(framed.timber),
+      "{framed.takeoff.joists}",
+      "{framed.room.cut_length()}",
+      "{framed.timber.length_mm}",
+      "{min(framed.takeoff.per_board, framed.takeoff.joists)}",
+      "{framed.takeoff.boards}",
+    ])
+  }
+
+  plain_compare.aligned(rows, "llrrrrr")
+}
+
+fn checks(plan: Plan) -> Text {
+  header: List<Text> = ["Room", "Spacing"]
+  var rows: List<List<Text>> = [header + ["Bending", "Shear", "Sag", "Bounce", "Governs"]]
+  for framed in plan.framings {
+    start: List<Text> = [framed.room.name, "{framed.spacing}"]
+    rows.push(start + plain_compare.checks(framed.room, framed.timber, framed.spacing))
+  }
+
+  plain_compare.aligned(rows, "lrrrrrl")
+}
+
+fn purchases(plan: Plan) -> Text {
+  var boards = Map<Timber, Int>()
+  for framed in plan.framings {
+    boards.get_or_insert(framed.timber, 0) += framed.takeoff.boards
+  }
+
+  var rows: List<List<Text>> = [["Joist", "Board", "Boards", "Price", "Cost"]]
+  for timber, count in boards {
+    cost = money(i128(timber.price.units) * count)
+    rows.push([
+      plain_compare.joist(timber),
+      "{timber.length_mm}",
+      "{count}",
+      "{timber.price}",
+      cost,
+    ])
+  }
+
+  rows.push(["Total", "", "", "", money(plan.cost)])
+  plain_compare.aligned(rows, "lrrrr")
+}
+
+fn marks(plan: Plan) -> Text {
+  var rows = List<List<Text>>()
+  for framed in plan.framings {
+    rows.push([framed.room.name, framed.marks().map(mark => "{mark}").join(" ")])
+  }
+
+  plain_compare.aligned(rows, "ll")
+}

@@ -1,0 +1,43 @@
+import sim
+import ./plain_report
+import ./samples { c24, hall, likely_room, likely_timber }
+import ./search
+import ./shortlist { Shortlist }
+import ./spacings { Spacings }
+
+fn expect_plain_report(floor: [Room], timbers: [Timber], listed: Str, left_out: Int) {
+  spacings = Spacings.read(listed) else panic("those are spacings")
+  findings = search.cheapest(floor, Shortlist.of(timbers), spacings, 3)
+  survey = plan.survey(floor, findings, 3)
+  expect whole(survey, floor, left_out).flat_map(piece => copy piece.text()).utf8_lossy()
+    == plain_report.whole(survey, floor, left_out)
+}
+
+test "says what the plain version does, for likely floors" (count: u8) {
+  floor = List.filled_by(1 + Int(count) % 4, _ => Room { ..likely_room(), name: any_name() })
+  timbers = List.filled_by(Int(count) % 30, _ => Timber { ..likely_timber(), grade: any_name() })
+  expect_plain_report(floor, timbers, "300,395-405,600", Sim.below(3))
+}
+
+fn any_name() -> Text {
+  sim.one_of([
+    "A",
+    "Living room",
+    "木材",
+    "é\u{301}\t",
+    "\u{200e}",
+    "👩‍🔧 \u{202e}",
+    "a\nb".repeat(99),
+  ])
+}
+
+test "a name may have any characters" (name: rooms.Name, grade: rooms.Name) {
+  timbers = [Timber { ..c24(), grade }, Timber { ..c24(), depth_mm: 50 }]
+  expect_plain_report([hall(), Room { ..hall(), name }], timbers, "400", 0)
+}
+
+test "the widest numbers line up" {
+  room = Room { ..hall(), span_mm: 1, bearing_mm: 0, width_mm: 100_000, max_gap_mm: 5000 }
+  timber = Timber { ..c24(), length_mm: each(1, 100_000), price: each(0, 100_000_000) }
+  expect_plain_report([room, Room { ..room, width_mm: 100 }], [timber], each("100", "5000"), 1)
+}
