@@ -7,7 +7,7 @@ import hint
 import masks
 
 // With a power of two, the columns would compete for the same places in the cache.
-pub const batch = 120
+pub const batch = 112
 
 // How many bytes have to come before and after the text, since it's read a word or a vector at a
 // time. They may hold anything.
@@ -18,19 +18,19 @@ pub const trail = 64
 const max_columns = 256
 
 // What `numbers` gives for an empty cell.
-pub const blank = u64.max_value()
+pub const blank = u32.max_value()
 
 pub type Row = Int where 0 <= it < batch
-pub type Words = [u64; batch]
+pub type Values = [u32; batch]
 
-// For each cell, the place of the comma or line ending that follows it, and the eight bytes before
-// that.
-data Column { ends: Words = [0; batch], words: Words = [0; batch] }
+// Each cell's size, or 255 if it's more, and the eight bytes that end where the cell does.
+pub data Column { sizes: [u8; batch] = [0; batch], words: [u64; batch] = [0; batch] }
 
+// Columns are split three at a time, so the last one or two may be spare.
 pub type Grid {
   names: List<Text>,
-  columns: List<Column>,
-  before: Words = [0; batch],  // The place before each row's first byte.
+  columns: List<[Column; 3]>,
+  starts: [Size; batch] = [0; batch],
   pub readonly rows: Int where 0 <= it <= batch = 0,
 }
 
@@ -39,12 +39,14 @@ pub fn Grid.of(header: Str) -> Grid? {
   var reader = csv.named_reader(header, ',', max_columns) catch _ { return none }
   reader.rename_columns(name => name.trim().lower_ascii()) catch _ { return none }
   if reader.names.is_empty() { return none }
-  Grid { names: reader.names, columns: List.filled(reader.names.size, Column {}) }
+  Grid { names: reader.names, columns: List.filled(reader.names.size.ceil_div(3), [Column {}; 3]) }
 }
 
 pub fn Grid.find(self, name: Str) -> Size? { @names.find_where(it => it == name) }
 
-pub fn Grid.width(self) -> Size { @columns.size }
+pub fn Grid.width(self) -> Size { @names.size }
+
+pub fn Grid.column(self, index: Size) -> read Column { @columns[index / 3][index % 3] }
 
 const cell_ends = ascii_set(",\r\n\"")
 
@@ -62,14 +64,17 @@ pub simd fn Grid.split(edit self, text: [u8], start: Size, end: Size) -> Size? {
       (byte == '\n') | (byte == '\r') | (byte == '"')
     })
 
-    @before[row] = u64(at - 1)
+    @starts[row] = at
     var marks = (commas | stops) & (stops ^ (stops -% 1)), stop = at + stops.trailing_zeros()
-    if stops != 0 and marks.count_ones() == @columns.size {
-      for edit column in @columns {
-        offset = marks.trailing_zeros()
-        column.ends[row] = u64(at + offset)
-        column.words[row] = window.load_le64(offset)
-        marks &= marks -% 1
+    if stops != 0 and marks.count_ones() == @names.size {
+      var first = 0
+      for edit three in @columns {
+        for k in 0..3 {
+          offset = marks.trailing_zeros()
+          three[k].sizes[row] = u8.wrap(offset - first)  // It's negative in a spare column.
+          three[k].words[row] = window.load_le64(offset)
+          (first, marks) = (offset + 1, marks & (marks -% 1))
+        }
       }
 
       row += 1
@@ -92,124 +97,133 @@ fn Grid.split_long_row(edit self, text: [u8], start: Size, row: Row) -> Size? {
   hint.no_inline()
 
   var stop = start - 1
-  for index in 0..@columns.size {
+  for index in 0..@names.size {
     if index > 0 and text[stop] != ',' { return none }
-    stop += 1 + try text[stop + 1..].find_in(cell_ends)
-    @columns[index].ends[row] = u64(stop)
-    @columns[index].words[row] = text.load_le64(stop - lead)
+    size = try text[stop + 1..].find_in(cell_ends)
+    stop += 1 + size
+    edit column = @columns[index / 3][index % 3]
+    column.sizes[row] = u8(min(size, 255))
+    column.words[row] = text.load_le64(stop - lead)
   }
 
   stop
 }
 
-fn Grid.ends_before(self, column: Size) -> read Words {
-  if column == 0 { @before } else { @columns[column - 1].ends }
-}
-
-pub inline fn Grid.cell(self, text: [u8], column: Size, row: Row) -> [u8] {
+// Returns a cell, if it isn't blank and has nothing to trim.
+pub fn Grid.name(self, text: [u8], column: Size, row: Row) -> Str? {
   from text
 
-  text[Int(@ends_before(column)[row]) + 1..Int(@columns[column].ends[row])]
+  var start = @starts[row]
+  for _ in 0..column { start += 1 + try text[start..].find(',') }
+  cell = try text[start..start + try text[start..].find_in(cell_ends)].utf8()
+  if cell.is_blank() or cell[0] <= ' ' or cell[cell.size - 1] <= ' ' { none } else { cell }
 }
 
-// Whether each of a column's cells isn't blank, and has nothing to trim.
-pub fn Grid.has_names(self, text: [u8], column: Size) -> Bool {
-  for row in 0..@rows {
-    cell = @cell(text, column, row)
-    if cell.is_empty() or cell[0] <= ' ' or cell[cell.size - 1] <= ' ' { return false }
-    if cell[0] >= 0x80 and cell.utf8_lossy().is_blank() { return false }
+// Gives each cell's bytes as a little-endian number, or 0 unless it's a name of up to seven that
+// starts and ends with visible ASCII.
+pub simd fn Column.short_names(self, edit names: [u64; batch]) {
+  for row in 0..batch {
+    (size, word) = (u64(@sizes[row]), @words[row])
+    name = word >> Int((0 -% size * 8) & 63)
+    is_short = (size -% 1 < 7) & is_visible(name & 0xff) & is_visible(word >> 56)
+    names[row] = if is_short { name } else { 0 }
   }
-
-  true
 }
+
+inline fn is_visible(byte: u64) -> Bool { (byte > 0x20) & (byte < 0x7f) }
 
 // What a column's numbers have to be, with the limits in units of the last decimal place.
 pub data Format {
-  low: u64,
-  high: u64,
+  low: u32,
+  high: u32,
   places: Int where 0 <= it <= 3 = 0,
   may_be_blank: Bool = false,
 }
 
-const ones: u64 = 0x0101_0101_0101_0101
-
 // Reads a column's numbers, each of up to eight characters, or returns false.
-pub simd fn Grid.numbers(self, column: Size, format: Format, edit values: Words) -> Bool {
-  before = @ends_before(column)
-  cells = @columns[column]
-  match format.places {
-    0 => convert(before, cells, @rows, format, 0, edit values)
-    1 => convert(before, cells, @rows, format, 1, edit values)
-    2 => convert(before, cells, @rows, format, 2, edit values)
-    else => convert(before, cells, @rows, format, 3, edit values)
+pub simd fn Grid.numbers(self, index: Size, format: Format, edit values: Values) -> Bool {
+  column = @column(index)
+  var longest: u8 = 0
+  for row in 0..@rows { longest = max(longest, column.sizes[row]) }
+
+  // Each call is compiled for its own constants.
+  if longest > 8 { return false }
+  match (format.places, longest > 4) {
+    (0, false) => convert(column, @rows, format, 0, false, edit values)
+    (0, true) => convert(column, @rows, format, 0, true, edit values)
+    (2, false) => convert(column, @rows, format, 2, false, edit values)
+    (2, true) => convert(column, @rows, format, 2, true, edit values)
+    else => convert(column, @rows, format, format.places, true, edit values)
   }
 }
 
-// Each lane holds a cell's characters, with the last in its top byte. Nothing here is meant to
-// overflow, but it may in a lane that has a fault, whose value isn't used.
+// A cell is taken as two halves of four characters, each with its last in the top byte. Nothing
+// here is meant to overflow, but it may in a lane that has a fault, whose value isn't used.
 inline fn convert(
-  before: Words,
-  cells: Column,
+  column: Column,
   rows: Int,
   format: Format,
   places: Int,
-  edit values: Words,
+  is_long: Bool,
+  edit values: Values,
 ) -> Bool {
   require 0 <= rows <= batch, 0 <= places <= 3
 
-  var faults: u64 = 0
-  blank_fault = u64(Int(not format.may_be_blank))
+  var faults: u32 = 0
+  blank_fault = u32(Int(not format.may_be_blank))
   for row in 0..rows {
-    size = cells.ends[row] -% before[row] -% 1
-    unused = Int((0 -% size *% 8) & 63)
-    var digits = ((cells.words[row] ^ (ones * '0')) >> unused) <<% unused
-    var scale: u64 = powers[places]
-    if places >= 1 {
-      (digits, scale) = without_point(digits, scale, size, 1, places)
-    }
+    size = u32(column.sizes[row])
+    front = if is_long & (size > 4) { digits_of(u32.wrap(column.words[row]), size) } else { 0 }
+    back = digits_of(u32(column.words[row] >> 32), min(size, 4))
 
-    if places >= 2 {
-      (digits, scale) = without_point(digits, scale, size, 2, places)
-    }
+    var number = Number { back, scale: powers[places], weight: 10_000 }
+    if places >= 3 { number = number.without_point(size, 3, places) }
+    if places >= 2 { number = number.without_point(size, 2, places) }
+    if places >= 1 { number = number.without_point(size, 1, places) }
 
-    if places >= 3 {
-      (digits, scale) = without_point(digits, scale, size, 3, places)
-    }
-
-    value = u64(u32.wrap(value_of(digits))) * u64(u32.wrap(scale))
-    not_digits = ((digits +% ones * 0x76) | digits) & (ones * 0x80)
-    is_outside = (size > 8) | (value < format.low) | (value > format.high)
-    faults |= if size == 0 { blank_fault } else if is_outside { 1 } else { not_digits }
+    digits = value_of(front) *% number.weight +% value_of(number.back)
+    value = digits *% number.scale
+    is_outside =
+      (value < format.low) | (value > format.high) | (number.scale > 1) & (digits > 4_000_000)
+    fault = if is_outside { 1 } else { not_digits(front) | not_digits(number.back) }
+    faults |= if size == 0 { blank_fault } else { fault }
     values[row] = if size == 0 { blank } else { value }
   }
 
   faults == 0
 }
 
-const powers: [u64; 4] = [1, 10, 100, 1000]
-
-// Takes out a point that has `decimals` digits after it and some before, unless one was taken out.
-inline fn without_point(
-  digits: u64,
-  scale: u64,
-  size: u64,
-  decimals: Int,
-  places: Int,
-) -> (u64, u64) {
-  require 1 <= decimals <= places <= 3
-
-  shift = 56 - 8 * decimals
-  is_point = ((digits >> shift) & 0xff == u64('.') ^ '0')
-    & (size > u64(decimals + 1))
-    & (scale == powers[places])
-  closed =
-    (digits & (u64.max_value() <<% (shift + 8))) | ((digits <<% (64 - shift)) >> (56 - shift))
-  (if is_point { closed } else { digits }, if is_point { powers[places - decimals] } else { scale })
+// Turns the top bytes from characters to digits, and clears the rest. Four are kept for a count of
+// 0 or 4, one for 1 or 5, and so on.
+inline fn digits_of(characters: u32, count: u32) -> u32 {
+  (characters ^ 0x3030_3030) & (u32.max_value() <<% Int((0 -% count *% 8) & 31))
 }
 
-// Adds up neighboring digits, then pairs of them, and then fours.
-inline fn value_of(digits: u64) -> u64 {
-  pairs = (digits *% 10 +% (digits >> 8)) & 0x00ff_00ff_00ff_00ff
-  fours = (pairs *% 100 +% (pairs >> 16)) & 0x0000_ffff_0000_ffff
-  u64(u32.wrap(fours)) * 10_000 + (fours >> 32)
+inline fn not_digits(digits: u32) -> u32 { ((digits +% 0x7676_7676) | digits) & 0x8080_8080 }
+
+// Adds up neighboring digits, and then the two pairs.
+inline fn value_of(digits: u32) -> u32 {
+  pairs = (digits *% 10 +% (digits >> 8)) & 0x00ff_00ff
+  (pairs *% ((100 << 16) + 1)) >> 16
+}
+
+const powers: [u32; 4] = [1, 10, 100, 1000]
+
+// The back half's digits, what a unit of the front half is worth in them, and what one of theirs is
+// worth in the last decimal place.
+data Number { back: u32, weight: u32, scale: u32 }
+
+// Takes out a point that has `decimals` digits after it and some before, unless one was taken out.
+inline fn Number.without_point(self, size: u32, decimals: Int, places: Int) -> Number {
+  require 1 <= decimals <= places <= 3
+
+  shift = 24 - 8 * decimals
+  is_point = ((@back >> shift) & 0xff == u32('.') ^ '0') & (size > u32(decimals + 1))
+  (after, before) = (@back & (u32.max_value() <<% (shift + 8)), @back & ((u32(1) << shift) - 1))
+  is_first = is_point & (@weight == 10_000)
+  Number {
+    back: if is_first { after | (before <<% 8) } else { @back },
+    weight: if is_first { 1000 } else { @weight },
+    scale: if is_first { powers[places - decimals] } else { @scale },
+  }
 }

@@ -5,8 +5,8 @@
 // piece into the next. The caller then reads it whole with stock.read, which says what's wrong.
 import cores
 import io
-import ./grid { Format, Grid, Words }
-import ./shortlist { Kind, Shortlist }
+import ./grid { Format, Grid, Values }
+import ./shortlist { Entry, Kind, Shortlist }
 import ./stock
 
 const usual_piece_size = 64 * 1024
@@ -14,12 +14,15 @@ const usual_piece_size = 64 * 1024
 // It isn't worth starting a core for fewer pieces than this.
 const pieces_per_core = 4
 
+// Room is made at once for this many kinds of board, if the file could hold them.
+const usual_kinds = 10_000
+
 // The columns of numbers, in the order of Timber's fields and with their ranges.
 const formats: List<(Text, Format)> = [
   ("breadth_mm", Format { low: 1, high: 1000 }),
   ("depth_mm", Format { low: 1, high: 2000 }),
   ("length_mm", Format { low: 1, high: 100_000 }),
-  ("price", Format { low: 0, high: 10_000_000_000, places: 2 }),
+  ("price", Format { low: 0, high: 4_000_000_000, places: 2 }),  // A higher one is for the library.
   ("bending_mpa", Format { low: 1, high: 20_000, places: 2, may_be_blank: true }),
   ("shear_mpa", Format { low: 1, high: 20_000, places: 2, may_be_blank: true }),
   ("stiffness_mpa", Format { low: 1, high: 100_000, may_be_blank: true }),
@@ -58,14 +61,14 @@ fn read_pieces(path: Path, piece_size: Size) -> Shortlist? {
     }
 
     var list = parts.swap_remove(0)
-    for part in parts { list.merge(part) }
+    for part in take parts { list.merge(part) }
     if list.is_empty() { none } else { some(list) }
   })
 }
 
 // Reads pieces until there are no more.
 fn read_some(source: Source) -> Shortlist {
-  var sorter = Sorter.of(source.header) else fail GaveUp {}
+  var sorter = Sorter.of(source.header, min(source.size / 40, usual_kinds)) else fail GaveUp {}
   var buffer = List<u8>()
   loop {
     offset = source.header.size + Pieces.next() * source.piece_size
@@ -111,22 +114,23 @@ type Sorter {
   cells: Grid,
   grade_column: Size,
   columns: List<Size>,  // For each of the formats.
-  values: List<Words> = List.filled(formats.size, [0; grid.batch]),
-  list: Shortlist = Shortlist.new(),
+  values: List<Values> = List.filled(formats.size, [0; grid.batch]),
+  grades: [u64; grid.batch] = [0; grid.batch],
+  list: Shortlist,
 }
 
-fn Sorter.of(header: Str) -> Sorter? {
+fn Sorter.of(header: Str, kinds: Size) -> Sorter? {
   cells = try Grid.of(header)
   var columns = List<Size>()
   for (name, _) in formats { columns.push(try cells.find(name)) }
-  Sorter { grade_column: try cells.find("grade"), cells, columns }
+  Sorter { grade_column: try cells.find("grade"), cells, columns, list: Shortlist.new(kinds) }
 }
 
 fn Sorter.add_piece(edit self, header: Str, text: [u8], start: Size, end: Size, first_line: Size) {
   var at = start, line = first_line
   while at < end {
     if @split(text, at, end) is some(next) {
-      @add_batch(text, line)
+      @add_batch(line)
       (at, line) = (next, line + @cells.rows)
     } else {
       rest = text[at..end].utf8() else fail GaveUp {}
@@ -143,18 +147,25 @@ fn Sorter.split(edit self, text: [u8], start: Size, end: Size) -> Size? {
     if not @cells.numbers(@columns[field], format, edit @values[field]) { return none }
   }
 
-  if @cells.has_names(text, @grade_column) { next } else { none }
+  @cells.column(@grade_column).short_names(edit @grades)
+  if @grades[..@cells.rows].has(0) {
+    for row in 0..@cells.rows {
+      if @grades[row] == 0 {
+        @grades[row] = @list.grade(try @cells.name(text, @grade_column, row))
+      }
+    }
+  }
+
+  next
 }
 
-simd fn Sorter.add_batch(edit self, text: [u8], first_line: Size) {
+simd fn Sorter.add_batch(edit self, first_line: Size) {
   [breadth, depth, length, price, bending, shear, stiffness, density] =
     @values else panic("there's a row of values for each format")
-  for row in 0..@cells.rows {
-    if (bending[row] | shear[row] | stiffness[row] | density[row]) == grid.blank {
-      @list.leave_out(Int(depth[row]), 1)
-      continue
-    }
 
+  // A line with a value missing gets a size that no kind has.
+  var sizes = [u64(0); grid.batch], strengths = [u64(0); grid.batch]
+  for row in 0..grid.batch {
     kind = Kind.of(
       breadth[row],
       depth[row],
@@ -164,6 +175,29 @@ simd fn Sorter.add_batch(edit self, text: [u8], first_line: Size) {
       stiffness[row],
       density[row],
     )
-    @list.add(kind, Int(price[row]), first_line + row, @cells.cell(text, @grade_column, row))
+    is_whole = (bending[row] | shear[row] | stiffness[row] | density[row]) != grid.blank
+    sizes[row] = if is_whole { kind.size } else { 0 }
+    strengths[row] = kind.strengths
+  }
+
+  var others = [u8(0); shortlist.batch]
+  grades = @grades
+  missed = @list.improve(
+    @cells.rows,
+    row => Entry {
+      kind: Kind { size: sizes[row], strengths: strengths[row] },
+      price: price[row],
+      line: first_line + row,
+      grade: grades[row],
+    },
+    edit others,
+  )
+  for row in others[..missed] {
+    if sizes[row] == 0 {
+      @list.leave_out(depth[row], 1)
+    } else {
+      kind = Kind { size: sizes[row], strengths: strengths[row] }
+      @list.add(Entry { kind, price: price[row], line: first_line + row, grade: grades[row] })
+    }
   }
 }

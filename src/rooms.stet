@@ -5,7 +5,7 @@
 import csv
 import error
 import unicode
-import ./grid { Format, Grid, Words }
+import ./grid { Format, Grid, Values }
 
 pub type Name = Text where not it.is_blank(), "can't be blank"
 pub type Span = Int where 1 <= it <= 30_000
@@ -73,7 +73,7 @@ fn read_simple(text: Str) -> List<Room>? {
   if text.ends_with("\r") { return none }  // The newline below would hide that mistake.
 
   padded = concat([" ".repeat(grid.lead), try body, "\n", " ".repeat(grid.trail)])
-  var rooms = List<Room>(), values = List<Words>.filled(formats.size, [grid.blank; grid.batch])
+  var rooms = List<Room>(), values = List<Values>.filled(formats.size, [grid.blank; grid.batch])
   var at: Size = grid.lead
   while at < padded.size - grid.trail {
     at = try cells.split(padded, at, padded.size - grid.trail)
@@ -87,9 +87,8 @@ fn read_simple(text: Str) -> List<Room>? {
       if not is_read { return none }
     }
 
-    if not cells.has_names(padded, name_column) { return none }
     for row in 0..cells.rows {
-      name = try cells.cell(padded, name_column, row).utf8()
+      name = try cells.name(padded, name_column, row)
       rooms.push(room_of(name, values, row))
     }
   }
@@ -97,7 +96,7 @@ fn read_simple(text: Str) -> List<Room>? {
   if rooms.is_empty() or has_same_names(rooms) { none } else { rooms }
 }
 
-fn room_of(name: Str, values: [Words], row: grid.Row) -> Room {
+fn room_of(name: Str, values: [Values], row: grid.Row) -> Room {
   (max_sag, max_depth) = (values[9][row], values[10][row])
   Room {
     name,

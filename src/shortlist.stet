@@ -9,19 +9,20 @@ pub data Kind {
   strengths: u64,  // Bending, shear, stiffness and density, likewise.
 }
 
-// The strengths are in the units of Timber's fields, and all have to be in their ranges.
+// The strengths are in the units of Timber's fields. The kind means nothing unless all are in their
+// ranges.
 pub inline fn Kind.of(
-  breadth: u64,
-  depth: u64,
-  length: u64,
-  bending: u64,
-  shear: u64,
-  stiffness: u64,
-  density: u64,
+  breadth: u32,
+  depth: u32,
+  length: u32,
+  bending: u32,
+  shear: u32,
+  stiffness: u32,
+  density: u32,
 ) -> Kind {
   Kind {
-    size: depth << 27 | breadth << 17 | length,
-    strengths: bending << 43 | shear << 28 | stiffness << 11 | density,
+    size: u64(depth) << 27 | u64(breadth) << 17 | u64(length),
+    strengths: u64(bending) <<% 43 | u64(shear) << 28 | u64(stiffness) << 11 | u64(density),
   }
 }
 
@@ -32,8 +33,11 @@ pub fn Kind.length(self) -> Length { Int(@size & 0x1_ffff) }
 // Kinds that differ only in length have the same section.
 pub fn Kind.section(self) -> (u64, u64) { (@size >> 17, @strengths) }
 
-// A name of up to seven bytes with its size in the top byte, or else a place among the long names.
+// A name of up to seven bytes as a little-endian number, or else `long` and a place among the other
+// names.
 pub type Grade = u64
+
+const long = u64(1) << 63
 
 // Only the order of lines matters, so their numbers may skip.
 pub data Entry { kind: Kind, price: Size, line: Size, grade: Grade }
@@ -45,13 +49,16 @@ pub fn Entry.is_better_than(self, other: Entry) -> Bool {
 pub type Shortlist {
   pub readonly entries: List<Entry> = [],
   pub readonly left_out: Map<Depth, Int> = Map(),  // How many lines have a value missing.
-  slots: List<u32> = List.filled(first_slots, 0),  // A hash table of places in entries, plus one.
-  long_grades: List<Text> = [],
+  slots: List<u32>,                                // A hash table of places in entries, plus one.
+  long_grades: Map<Text, Grade> = Map(),
 }
 
-const first_slots = 256
-
-pub fn Shortlist.new() -> Shortlist { Shortlist {} }
+// It starts with room for this many kinds, and grows if there are more.
+pub fn Shortlist.new(kinds: Size = 0) -> Shortlist {
+  var list = Shortlist { slots: List.filled(1 << max(3 * kinds, 16).bit_width(), 0) }
+  list.entries.reserve(list.slots.size / 3 + 1)
+  list
+}
 
 pub fn Shortlist.of(timbers: [Timber]) -> Shortlist {
   var list = Shortlist.new()
@@ -62,7 +69,8 @@ pub fn Shortlist.of(timbers: [Timber]) -> Shortlist {
 pub fn Shortlist.add_all(edit self, timbers: [Timber], first_line: Size) {
   for index, timber in timbers {
     if kind_of(timber) is some(kind) {
-      @add(kind, timber.price.units, first_line + index, timber.grade)
+      grade = @grade(timber.grade)
+      @add(Entry { kind, price: timber.price.units, line: first_line + index, grade })
     } else {
       @leave_out(timber.depth_mm, 1)
     }
@@ -71,13 +79,13 @@ pub fn Shortlist.add_all(edit self, timbers: [Timber], first_line: Size) {
 
 fn kind_of(timber: Timber) -> Kind? {
   Kind.of(
-    u64(timber.breadth_mm),
-    u64(timber.depth_mm),
-    u64(timber.length_mm),
-    u64((try timber.bending_mpa).units),
-    u64((try timber.shear_mpa).units),
-    u64(try timber.stiffness_mpa),
-    u64(try timber.density_kg_m3),
+    u32(timber.breadth_mm),
+    u32(timber.depth_mm),
+    u32(timber.length_mm),
+    u32((try timber.bending_mpa).units),
+    u32((try timber.shear_mpa).units),
+    u32(try timber.stiffness_mpa),
+    u32(try timber.density_kg_m3),
   )
 }
 
@@ -85,31 +93,67 @@ pub fn Shortlist.leave_out(edit self, depth: Depth, lines: Int) {
   @left_out.get_or_insert(depth, 0) += lines
 }
 
-// The grade has to be UTF-8.
-pub inline fn Shortlist.add(edit self, kind: Kind, price: Size, line: Size, grade: [u8]) {
-  entry = Entry { kind, price, line, grade: 0 }
-  if @offer(entry) is some(at) { @entries[at].grade = @grade_for(grade, @entries[at].grade) }
+pub fn Shortlist.grade(edit self, name: Str) -> Grade {
+  if name.size <= 7 and not name.has(0) { return name.bytes.load_le64_padded() }
+  @long_grades.get_or_insert(name, long | u64(@long_grades.size))
 }
 
-// Returns its place, if it's the best of its kind so far. The place keeps the grade that it had.
-inline fn Shortlist.offer(edit self, entry: Entry) -> Size? {
+pub fn Shortlist.add(edit self, entry: Entry) {
   var slot = home(entry.kind, @slots.size)
   while @slots[slot] != 0 {
-    at = Int(@slots[slot]) - 1
-    edit best = @entries[at]
+    edit best = @entries[Int(@slots[slot]) - 1]
     if best.kind == entry.kind {
-      if not entry.is_better_than(best) { return none }
-      (best.price, best.line) = (entry.price, entry.line)
-      return at
+      if entry.is_better_than(best) { best = entry }
+      return
     }
 
     slot = (slot + 1) & (@slots.size - 1)
   }
 
-  @entries.push(Entry { ..entry, grade: short_grade("") })
+  @entries.push(entry)
   @slots[slot] = u32(@entries.size)
   if 3 * @entries.size > @slots.size { @index(2 * @slots.size) }
-  @entries.size - 1
+}
+
+// The most entries that `improve` takes at once.
+pub const batch = 256
+
+// Adds those entries whose kind is found at the first try, which is most of them, with no branch
+// that depends on the data. Puts the places of the rest in `others`, and returns how many there
+// are.
+pub inline fn Shortlist.improve(
+  edit self,
+  count: Size,
+  entry: fn(Size) -> Entry,
+  edit others: [u8; batch],
+) -> Size {
+  require count <= batch
+
+  if @entries.is_empty() {
+    for at in 0..count { others[at] = u8(at) }
+    return count
+  }
+
+  var found = [u32(0); batch], missed: Size = 0
+  for at in 0..count {
+    found[at] = max(@slots[home(entry(at).kind, @slots.size)], 1) - 1
+    @entries.prefetch(Int(found[at]))
+  }
+
+  for at in 0..count {
+    offered = entry(at)
+    edit best = @entries[found[at]]
+    is_same =
+      ((best.kind.size ^ offered.kind.size) | (best.kind.strengths ^ offered.kind.strengths)) == 0
+    wins = is_same & offered.is_better_than(best)
+    best.price = if wins { offered.price } else { best.price }
+    best.line = if wins { offered.line } else { best.line }
+    best.grade = if wins { offered.grade } else { best.grade }
+    others[missed] = u8(at)
+    missed += Int(not is_same)
+  }
+
+  missed
 }
 
 inline fn home(kind: Kind, slots: Size) -> Size {
@@ -126,33 +170,19 @@ fn Shortlist.index(edit self, slots: Size) {
   }
 }
 
-inline fn short_grade(name: [u8]) -> Grade { name.load_le64_padded() | u64(name.size + 1) << 56 }
-
-fn is_long(grade: Grade) -> Bool { grade >> 56 == 0 }
-
-// A long name takes the place of the one that it replaces.
-inline fn Shortlist.grade_for(edit self, name: [u8], replaced: Grade) -> Grade {
-  if name.size <= 7 { return short_grade(name) }
-
-  text = name.utf8() else panic("a grade is UTF-8")
-  if not is_long(replaced) {
-    @long_grades.push(text)
-    return u64(@long_grades.size - 1)
+pub fn Shortlist.merge(edit self, take other: Shortlist) {
+  for depth, lines in other.left_out { @leave_out(depth, lines) }
+  if not other.long_grades.is_empty() {
+    grades = other.long_grades.map((name, _) => @grade(name))
+    for edit entry in other.entries {
+      if entry.grade >= long { entry.grade = grades[Int(entry.grade - long)] }
+    }
   }
 
-  if @long_grades[Int(replaced)] != text { @long_grades[Int(replaced)] = text }
-  replaced
-}
-
-pub fn Shortlist.merge(edit self, other: Shortlist) {
-  for depth, lines in other.left_out { @leave_out(depth, lines) }
-  for entry in other.entries {
-    at = @offer(entry) else continue
-    @entries[at].grade = if is_long(entry.grade) {
-      @grade_for(other.long_grades[Int(entry.grade)], @entries[at].grade)
-    } else {
-      entry.grade
-    }
+  var others = [u8(0); batch]
+  for entries in other.entries.chunks(batch) {
+    missed = @improve(entries.size, at => entries[at], edit others)
+    for at in others[..missed] { @add(entries[at]) }
   }
 }
 
@@ -165,10 +195,10 @@ pub fn Shortlist.keep_depth(edit self, depth: Depth) {
 }
 
 pub fn Shortlist.timber(self, entry: Entry) -> Timber {
-  name = if is_long(entry.grade) {
-    @long_grades[Int(entry.grade)]
+  name = if entry.grade >= long {
+    Text(@long_grades.key_at(Int(entry.grade - long)))
   } else {
-    entry.grade.le_bytes()[..Int(entry.grade >> 56) - 1].utf8_lossy()
+    entry.grade.le_bytes()[..entry.grade.bit_width().ceil_div(8)].utf8_lossy()
   }
 
   strengths = entry.kind.strengths
