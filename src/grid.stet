@@ -58,22 +58,20 @@ pub simd fn Grid.split(edit self, text: [u8], start: Size, end: Size) -> Size? {
   var at = start, row: Size = 0
   while row < batch and at < end {
     window = text[at - lead..at + trail]
-    commas = masks.bitmask_x64(k => window[lead + k] == ',')
-    stops = masks.bitmask_x64(k => {
-      byte = window[lead + k]
-      (byte == '\n') | (byte == '\r') | (byte == '"')
-    })
+    var bytes = [u8(0); trail]
+    for k in 0..trail { bytes[k] = window[lead + k] }
+    commas = masks.bitmask_x64(k => bytes[k] == ',')
+    stops = masks.bitmask_x64(k => (bytes[k] == '\n') | (bytes[k] == '\r') | (bytes[k] == '"'))
 
     @starts[row] = at
     var marks = (commas | stops) & (stops ^ (stops -% 1)), stop = at + stops.trailing_zeros()
     if stops != 0 and marks.count_ones() == @names.size {
-      var first = 0
       for edit three in @columns {
         for k in 0..3 {
           offset = marks.trailing_zeros()
-          three[k].sizes[row] = u8.wrap(offset - first)  // It's negative in a spare column.
+          three[k].sizes[row] = u8(offset)
           three[k].words[row] = window.load_le64(offset)
-          (first, marks) = (offset + 1, marks & (marks -% 1))
+          marks &= marks -% 1
         }
       }
 
@@ -88,6 +86,13 @@ pub simd fn Grid.split(edit self, text: [u8], start: Size, end: Size) -> Size? {
     at = stop + 1
   }
 
+  // So far each size is where the cell ends in its row, modulo 256, which was quicker to store.
+  for index in reverse 1..@names.size {
+    before = copy @column(index - 1).sizes
+    edit sizes = @columns[index / 3][index % 3].sizes
+    for k in 0..batch { sizes[k] = sizes[k] -% before[k] -% 1 }
+  }
+
   @rows = row
   at
 }
@@ -96,13 +101,14 @@ pub simd fn Grid.split(edit self, text: [u8], start: Size, end: Size) -> Size? {
 fn Grid.split_long_row(edit self, text: [u8], start: Size, row: Row) -> Size? {
   hint.no_inline()
 
-  var stop = start - 1
+  var stop = start - 1, end = u8.max_value()
   for index in 0..@names.size {
     if index > 0 and text[stop] != ',' { return none }
     size = try text[stop + 1..].find_in(cell_ends)
     stop += 1 + size
     edit column = @columns[index / 3][index % 3]
-    column.sizes[row] = u8(min(size, 255))
+    end = end +% 1 +% u8(min(size, 255))
+    column.sizes[row] = end
     column.words[row] = text.load_le64(stop - lead)
   }
 

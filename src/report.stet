@@ -14,41 +14,38 @@ import ./stock { Timber }
 const caution =
   "These are simple beam formulas. Have an engineer check the floor before you build.\n"
 
+// The rooms of a table are shared among the cores, this many at a time.
+const rooms_per_part = 500
+
+type Table = choices | cuts | checks | purchases | marks
+
+// The rows of a table for a plan's rooms from `first` to `end`.
+data Rows { table: Table, plan: read Plan, first: Size, end: Size, has_header: Bool }
+
 // A stretch of the report, which one core writes.
-type Part =
-  | words(Text)
-  | choices_header
-  | choices(read Plan)
-  | shortfall(read Shortfall)
-  | cuts(read Plan)
-  | checks(read Plan)
-  | purchases(read Plan)
-  | marks(read Plan)
+type Part = words(Text) | shortfall(read Shortfall) | rows(Rows)
 
 // Returns the text in pieces.
 pub fn whole(survey: Survey, floor: [Room], lines_left_out: Int) -> List<Sheet> {
   parts = outline(survey, lines_left_out)
   pens = parallel.map(parts, part => {
-    var measured = Pen.measuring()
-    if part is :choices_header | :choices(_) { add_rows(part, edit measured) }
-    measured
+    var measuring = Pen.measuring()
+    if part is :rows(rows) { add_rows(rows, edit measuring) }
+    measuring
   })
 
-  var widest = Pen.measuring()
-  for measured in pens { widest.widen(measured) }
+  var widest = Table.all.map(_ => Pen.measuring())
+  for at, part in parts {
+    if part is :rows(rows) { widest[Int(rows.table)].widen(pens[at]) }
+  }
 
   parallel.filled_by(parts.size, at => match parts[at] {
     :words(text) => Sheet.of(text)
     :shortfall(short) => shortfall(short, floor)
-    else => {
+    :rows(rows) => {
       var measured = copy pens[at]
-      if parts[at] is :choices_header | :choices(_) {
-        measured.widen(widest)
-      } else {
-        add_rows(parts[at], edit measured)
-      }
-
-      measured.write((edit writer) => add_rows(parts[at], edit writer))
+      measured.widen(widest[Int(rows.table)])
+      measured.write((edit writer) => add_rows(rows, edit writer))
     }
   })
 }
@@ -61,34 +58,58 @@ fn outline(survey: Survey, lines_left_out: Int) -> List<Part> {
   }
 
   best = survey.plans.first() else return remarks
-  var parts: List<Part> = [:words("Layouts with a common depth, cheapest first\n"), :choices_header]
-  for plan in survey.plans { parts.push(:choices(plan)) }
+  var parts: List<Part> = [:words("Layouts with a common depth, cheapest first\n")]
+  for rank, plan in survey.plans { parts.append(split(:choices, plan, has_header: rank == 0)) }
   if not remarks.is_empty() { parts.push(:words("\n")) }
   parts.append(remarks)
-  parts.append([
-    :words("\nCutting list for depth {best.depth}\n"),
-    :cuts(best),
-    :words("\nShare of each limit that's used\n"),
-    :checks(best),
-    :words("\nBoards to buy\n"),
-    :purchases(best),
-    :words("\nMarks, from the first wall to each joist's near face\n"),
-    :marks(best),
-    :words("\n{caution}"),
-  ])
+
+  parts.push(:words("\nCutting list for depth {best.depth}\n"))
+  parts.append(split(:cuts, best))
+  parts.push(:words("\nShare of each limit that's used\n"))
+  parts.append(split(:checks, best))
+  parts.push(:words("\nBoards to buy\n"))
+  parts.append(split(:purchases, best, size: best.framings.size))
+  parts.push(:words("\nMarks, from the first wall to each joist's near face\n"))
+  parts.append(split(:marks, best))
+  parts.push(:words("\n{caution}"))
   parts
 }
 
-fn add_rows(part: Part, edit writer: Pen) {
-  match part {
-    :choices_header =>
+fn split(
+  table: Table,
+  plan: Plan,
+  has_header: Bool = true,
+  size: Size = rooms_per_part,
+) -> List<Part> {
+  count = plan.framings.size
+  List.filled_by(count.ceil_div(size), number => {
+    (first, end) = (number * size, min((number + 1) * size, count))
+    Part.rows(Rows { table, plan, first, end, has_header: has_header and first == 0 })
+  })
+}
+
+fn add_rows(rows: Rows, edit writer: Pen) {
+  if rows.has_header { add_header(rows.table, edit writer) }
+  framings = rows.plan.framings[rows.first..rows.end]
+  match rows.table {
+    :choices => choices(framings, if rows.first == 0 { rows.plan } else { none }, edit writer)
+    :cuts => cuts(framings, edit writer)
+    :checks => checks(framings, edit writer)
+    :purchases => purchases(rows.plan, edit writer)
+    :marks => marks(framings, edit writer)
+  }
+}
+
+fn add_header(table: Table, edit writer: Pen) {
+  match table {
+    :choices =>
       writer.header(["Depth", "Total", "Room", "Joist", "Spacing", "Cost", "Governs"], "rrllrrl")
-    :choices(plan) => choices(plan, edit writer)
-    :cuts(plan) => cuts(plan, edit writer)
-    :checks(plan) => checks(plan, edit writer)
-    :purchases(plan) => purchases(plan, edit writer)
-    :marks(plan) => marks(plan, edit writer)
-    :words(_) | :shortfall(_) => {}
+    :cuts =>
+      writer.header(["Room", "Joist", "Count", "Cut to", "Board", "Per board", "Boards"], "llrrrrr")
+    :checks =>
+      writer.header(["Room", "Spacing"] + Check.all.map(it => it.title) + ["Governs"], "lrrrrrl")
+    :purchases => writer.header(["Joist", "Board", "Boards", "Price", "Cost"], "lrrrr")
+    :marks => {}
   }
 }
 
@@ -98,10 +119,10 @@ fn shares(framed: Framing) -> Shares {
   Gauge.of(Demands.of(framed.room), framed.timber).at(framed.room, framed.timber, framed.spacing)
 }
 
-// Lists what a plan costs, and what governs in each of its rooms.
-fn choices(plan: Plan, edit writer: Pen) {
-  for index, framed in plan.framings {
-    if index == 0 {
+// Lists what governs in each room. If a plan starts here, the first row has its depth and cost.
+fn choices(framings: [Framing], starting: read Plan?, edit writer: Pen) {
+  for index, framed in framings {
+    if index == 0 and starting is some(plan) {
       writer.number(plan.depth)
       writer.right(money(plan.cost))
     } else {
@@ -131,9 +152,8 @@ fn shortfall(short: Shortfall, floor: [Room]) -> Sheet {
   out
 }
 
-fn cuts(plan: Plan, edit writer: Pen) {
-  writer.header(["Room", "Joist", "Count", "Cut to", "Board", "Per board", "Boards"], "llrrrrr")
-  for framed in plan.framings {
+fn cuts(framings: [Framing], edit writer: Pen) {
+  for framed in framings {
     writer.left(framed.room.name)
     writer.joist(framed.timber)
     writer.number(framed.takeoff.joists)
@@ -145,10 +165,8 @@ fn cuts(plan: Plan, edit writer: Pen) {
   }
 }
 
-fn checks(plan: Plan, edit writer: Pen) {
-  titles = Check.all.map(check => check.title)
-  writer.header(["Room", "Spacing"] + titles + ["Governs"], "lrrrrrl")
-  for framed in plan.framings {
+fn checks(framings: [Framing], edit writer: Pen) {
+  for framed in framings {
     used = shares(framed)
     writer.left(framed.room.name)
     writer.number(framed.spacing)
@@ -158,7 +176,6 @@ fn checks(plan: Plan, edit writer: Pen) {
 }
 
 fn purchases(plan: Plan, edit writer: Pen) {
-  writer.header(["Joist", "Board", "Boards", "Price", "Cost"], "lrrrr")
   var boards = Map<Timber, Int>()
   for framed in plan.framings {
     boards.get_or_insert(framed.timber, 0) += framed.takeoff.boards
@@ -179,8 +196,8 @@ fn purchases(plan: Plan, edit writer: Pen) {
   writer.end_row()
 }
 
-fn marks(plan: Plan, edit writer: Pen) {
-  for framed in plan.framings {
+fn marks(framings: [Framing], edit writer: Pen) {
+  for framed in framings {
     writer.left(framed.room.name)
     writer.end_row_with((edit out) => {
       for mark in framed.marks() {

@@ -41,3 +41,9 @@ test "the widest numbers line up" {
   timber = Timber { ..c24(), length_mm: each(1, 100_000), price: each(0, 100_000_000) }
   expect_plain_report([room, Room { ..room, width_mm: 100 }], [timber], each("100", "5000"), 1)
 }
+
+test "a table that's written in parts is as wide as its widest row" {
+  var floor = List.filled_by(rooms_per_part + 2, n => Room { ..hall(), name: "{n}" })
+  floor[each(0, rooms_per_part + 1)] = Room { ..hall(), name: "Long gallery", width_mm: 100_000 }
+  expect_plain_report(floor, [c24(), Timber { ..c24(), depth_mm: 220 }], "400", 0)
+}

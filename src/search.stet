@@ -7,7 +7,7 @@ import ./beam
 import ./cutting { Kerf }
 import ./rooms { Depth, Room, Spacing }
 import ./screen { Group, Row, lanes, leniency }
-import ./shelf { Section, Shelf }
+import ./shelf { Board, Section, Shelf }
 import ./shortlist { Shortlist }
 import ./spacings { Range, Spacings }
 import ./stock { Timber }
@@ -52,25 +52,36 @@ pub fn cheapest(rooms: [Room], list: Shortlist, spacings: Spacings, kerf: Kerf) 
   parallel.map(shelf.by_depth(list), ((depth, places)) => {
     stocked = Shelf.of(list, depth, places, kerf)
     context = Context { floor, list, shelf: stocked, ascending: spacings.ascending, ranges, kerf }
-    Finding { depth, outcome: context.outcome(context.picks()) }
+    Finding { depth, outcome: context.outcome() }
   })
 }
 
-// A pick for each room, of one of the shelf's boards.
-fn Context.picks(self) -> List<Pick?> {
+// At a depth where some room fails, prices don't matter, and it's enough that anything passes.
+type Goal = cheapest | anything
+
+fn Context.outcome(self) -> Outcome {
+  // The longest rooms are the likeliest to fail.
+  longest = max(@floor.groups.size - 1, 0) * lanes
+  var trial = List<Pick?>.filled(@floor.order.size - longest, none)
+  @fill(longest, edit trial, :anything)
+  goal: Goal = if trial.has(none) { :anything } else { :cheapest }
+
   var sorted = List<Pick?>.filled(@floor.order.size, none)
-  sorted.parallel_chunks(8 * lanes, (start, edit chunk) => {
-    for at in 0..chunk.size by lanes {
-      best = search_group(self, (start + at) / lanes)
-      for lane in 0..min(lanes, chunk.size - at) {
-        chunk[at + lane] = @pick(best, lane, @floor.rooms[@floor.order[start + at + lane]])
-      }
-    }
-  })
+  sorted.parallel_chunks(16 * lanes, (start, edit chunk) => @fill(start, edit chunk, goal))
 
   var picks = List<Pick?>.filled(sorted.size, none)
   for at, index in @floor.order { picks[index] = sorted[at] }
-  picks
+  @unpack(picks)
+}
+
+// Picks one of the shelf's boards for each room from `start` on, in the order of the groups.
+fn Context.fill(self, start: Size, edit picks: [Pick?], goal: Goal) {
+  for at in 0..picks.size by lanes {
+    best = search_group(self, (start + at) / lanes, goal)
+    for lane in 0..min(lanes, picks.size - at) {
+      picks[at + lane] = @pick(best, lane, @floor.rooms[@floor.order[start + at + lane]])
+    }
+  }
 }
 
 // A board is cheapest at the widest spacing that passes. This picks the closest one that takes no
@@ -78,14 +89,14 @@ fn Context.picks(self) -> List<Pick?> {
 fn Context.pick(self, best: Best, lane: Int, room: Room) -> Pick? {
   joists = try best.joists[lane].to_int()
   board = try best.board[lane].to_int()
-  breadth = @list.entries[@shelf.boards[board]].kind.breadth()
+  breadth = @list.entries[@shelf.boards[board].entry].kind.breadth()
   closest = max((room.width_mm - breadth).ceil_div(joists - 1), 2 * breadth)
   range = @ranges[@ranges.partition_point(it => it.high < closest)]
   Pick { timber: u32(board), spacing: u16(max(closest, range.low)) }
 }
 
 // Unpacks just the timbers that were picked.
-fn Context.outcome(self, picks: [Pick?]) -> Outcome {
+fn Context.unpack(self, picks: [Pick?]) -> Outcome {
   var unframed = List<Size>()
   for index, pick in picks {
     if pick is none { unframed.push(index) }
@@ -105,7 +116,9 @@ fn Context.outcome(self, picks: [Pick?]) -> Outcome {
   :framed(timbers, renumbered)
 }
 
-fn Context.timber(self, board: u32) -> Timber { @list.timber(@list.entries[@shelf.boards[board]]) }
+fn Context.timber(self, board: u32) -> Timber {
+  @list.timber(@list.entries[@shelf.boards[board].entry])
+}
 
 // These are whole numbers, and exact. No cost reaches 2⁵³.
 type Wide = [F64; lanes]
@@ -119,7 +132,7 @@ data Best {
   board: Wide = [0.0; lanes],
 }
 
-simd fn search_group(context: Context, number: Size) -> Best {
+simd fn search_group(context: Context, number: Size, goal: Goal) -> Best {
   group = context.floor.groups[number]
   depth = F32(context.shelf.depth)
   var best = Best {}, cutoff: Row = [F32.max_value(); lanes]
@@ -139,8 +152,8 @@ simd fn search_group(context: Context, number: Size) -> Best {
 
     try_boards(context, section, group, joists, edit best)
     for k in 0..lanes {
-      cost = F32(best.cost[k]) * leniency
-      cutoff[k] = if cost < cutoff[k] { cost } else { cutoff[k] }
+      limit = if goal is :cheapest { F32(best.cost[k]) * leniency } else { -1.0 }
+      cutoff[k] = if F32(best.cost[k]) < F32.infinity() { limit } else { cutoff[k] }
     }
   }
 
@@ -187,14 +200,14 @@ inline fn try_boards(
 ) {
   var useful = group.least_pitch  // A shorter board gives no room more joists than a cheaper one.
   for board in section.first..section.end {
-    entry = context.list.entries[context.shelf.boards[board]]
-    length = entry.kind.length() + context.kerf
-    if length < useful { continue }
-    useful = (Int(u32(length) / u32(group.most_pitch)) + 1) * group.least_pitch
+    Board { entry: place, reach } = context.shelf.boards[board]
+    if reach < useful { continue }
+    useful = (Int(reach / u32(group.most_pitch)) + 1) * group.least_pitch
+    entry = context.list.entries[place]
 
     var boards: Row = [0.0; lanes]  // This is infinite if the board is too short.
     for k in 0..lanes {
-      boards[k] = (joists[k] / (F32(length) / group.pitch[k]).floor()).ceil()
+      boards[k] = (joists[k] / (F32(reach) / group.pitch[k]).floor()).ceil()
     }
 
     (price, line) = (F64(entry.price), F64(entry.line))

@@ -17,12 +17,14 @@ pub data Section {
   end: u32,
 }
 
-// A board is a place among the shortlist's entries. Sections with low rates come first, so that an
-// early pick rules out most of the rest.
+// Its place among the shortlist's entries, and its length with one saw cut.
+pub data Board { entry: u32, reach: u32 }
+
+// Sections with low rates come first, so that an early pick rules out most of the rest.
 pub type Shelf {
   pub readonly depth: Depth,
   pub readonly sections: List<Section> = [],
-  pub readonly boards: List<u32> = [],
+  pub readonly boards: List<Board> = [],
 }
 
 // The places of the entries at each depth, in order of depth. Some depths may have none, since all
@@ -37,21 +39,25 @@ pub fn by_depth(list: Shortlist) -> List<(Depth, List<u32>)> {
 pub fn Shelf.of(list: Shortlist, depth: Depth, places: [u32], kerf: Kerf) -> Shelf {
   entries = list.entries
   var order = copy places
-  order.sort_by(at => (entries[at].kind.section(), -entries[at].kind.length()))
+  order.sort_by_int(at => -entries[at].kind.length())
 
-  var shelf = Shelf { depth }
-  for group in order.chunks_by(at => entries[at].kind.section()) {
-    // A board is of no use if a longer one is cheaper.
-    first = shelf.boards.size
-    for at in group {
-      if shelf.boards.size == first
-          or entries[at].is_better_than(entries[shelf.boards[shelf.boards.size - 1]]) {
-        shelf.boards.push(at)
-      }
+  // A board is of no use if a longer one is cheaper.
+  var by_section = Map<(u64, u64), List<Board>>()
+  for at in order {
+    edit boards = by_section.get_or_insert(entries[at].kind.section(), [])
+    if boards.last() is some(longer) and entries[longer.entry].is_better_than(entries[at]) {
+      continue
     }
 
-    shelf.boards[first..].reverse()
-    shelf.sections.push(section(list, shelf.boards, first, kerf))
+    boards.push(Board { entry: at, reach: u32(entries[at].kind.length() + kerf) })
+  }
+
+  var shelf = Shelf { depth }
+  shelf.boards.reserve(order.size)
+  for _, boards in by_section {
+    first = shelf.boards.size
+    for board in reverse boards { shelf.boards.push(board) }
+    shelf.sections.push(section(list, shelf.boards, first))
   }
 
   shelf.sections.sort_by(it => it.rate)
@@ -59,14 +65,13 @@ pub fn Shelf.of(list: Shortlist, depth: Depth, places: [u32], kerf: Kerf) -> She
 }
 
 // The section whose boards are those from `first` on.
-fn section(list: Shortlist, boards: [u32], first: Size, kerf: Kerf) -> Section {
+fn section(list: Shortlist, boards: [Board], first: Size) -> Section {
   var rate = F32.infinity()
-  for at in boards[first..] {
-    entry = list.entries[at]
-    rate = min(rate, F32(entry.price) / F32(entry.kind.length() + kerf))
+  for board in boards[first..] {
+    rate = min(rate, F32(list.entries[board.entry].price) / F32(board.reach))
   }
 
-  timber = list.timber(list.entries[boards[first]])
+  timber = list.timber(list.entries[boards[first].entry])
   [bending, shear, rigidity, _] = gauge.capacities(timber)
   Section {
     own_weight: F32(beam.own_weight(timber) else panic("a shortlisted timber has every value")),
