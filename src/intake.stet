@@ -41,11 +41,20 @@ locked port Pieces = Dealer { next }
 // The file, where a piece is the lines that start in one stretch of `piece_size` bytes.
 data Source { file: read io.File, size: Size, header: Text, piece_size: Size }
 
-pub fn read(path: Path, piece_size: Size = usual_piece_size) -> Shortlist? {
-  read_pieces(path, piece_size) catch _ { none }
+// One core does `other_job` before it joins the rest, and that job's result is returned too.
+pub fn read<T: Copy + Owned>(
+  path: Path,
+  other_job: pure fn() -> T,
+  piece_size: Size = usual_piece_size,
+) -> (Shortlist, T)? {
+  read_pieces(path, other_job, piece_size) catch _ { none }
 }
 
-fn read_pieces(path: Path, piece_size: Size) -> Shortlist? {
+fn read_pieces<T: Copy + Owned>(
+  path: Path,
+  other_job: pure fn() -> T,
+  piece_size: Size,
+) -> (Shortlist, T)? {
   // A pipe mustn't be opened, since it couldn't be read again.
   if (try io.stat(path)).kind is not :file { return none }
 
@@ -57,12 +66,15 @@ fn read_pieces(path: Path, piece_size: Size) -> Shortlist? {
     source = Source { file, size, header, piece_size }
     workers = (size / (piece_size * pieces_per_core)).clamp(1, cores.count())
     var parts = with Pieces = Dealer {} {
-      cores.map(List.filled(workers, 0), _ => read_some(source))
+      cores.map(List.filled_by(workers, worker => worker), worker => {
+        done = if worker == 0 { some(other_job()) } else { none }
+        (read_some(source), done)
+      })
     }
 
-    var list = parts.swap_remove(0)
-    for part in take parts { list.merge(part) }
-    if list.is_empty() { none } else { some(list) }
+    var (list, done) = parts.swap_remove(0)
+    for (part, _) in take parts { list.merge(part) }
+    if list.is_empty() { none } else { (list, try done) }
   })
 }
 

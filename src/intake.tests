@@ -18,7 +18,8 @@ fn contents(list: Shortlist) -> (List<Timber>, Map<rooms.Depth, Int>) {
 // Returns whether the text was read, and checks what was read against the csv library.
 fn is_read(text: [u8], piece_size: Size) -> Bool {
   Fs.files["stock.csv"] = copy text
-  list = read("stock.csv", piece_size) else return false
+  (list, other) = read("stock.csv", () => 7, piece_size) else return false
+  expect other == 7
   expect contents(list) == contents(Shortlist.of(stock.read(text.utf8() else "")))
   true
 }
@@ -73,7 +74,7 @@ test "gives up on a list that it can't judge" {
     concat(["{header},note\n{line},", [0xff], "\n"]),
     concat(["{header},note\n{line},\"{"{line},\n".repeat(9)}\"\n"]),
   )
-  expect not is_read(text, 64) and read("absent.csv") is none
+  expect not is_read(text, 64) and read("absent.csv", () => 7) is none
 }
 
 test "cores that take pieces at the same time read each line once" {

@@ -48,8 +48,9 @@ fn read_text(file: cli.File) -> Text {
   io.read_text(file.path()) catch e { fail Failure.bad_input(e.unquoted()) }
 }
 
-fn read_rooms(file: cli.File) -> List<Room> {
-  text = read_text(file)
+fn read_rooms(file: cli.File) -> List<Room> { parse_rooms(file, read_text(file)) }
+
+fn parse_rooms(file: cli.File, text: Str) -> List<Room> {
   rooms.read(text) catch e { fail Failure.bad_input("{file.text()}: {e}") }
 }
 
@@ -58,8 +59,14 @@ fn read_stock(file: cli.File) -> List<Timber> {
   stock.read(text) catch e { fail Failure.bad_input("{file.text()}: {e}") }
 }
 
-fn read_shortlist(file: cli.File) -> Shortlist {
-  intake.read(file.path()) else Shortlist.of(read_stock(file))
+// Reads both files at once if it can. Otherwise it reads them in turn, and reports the first
+// mistake.
+fn read_for_plan(rooms_file: cli.File, stock_file: cli.File) -> (List<Room>, Shortlist) {
+  text = read_text(rooms_file)
+  match take intake.read(stock_file.path(), () => rooms.read(text) catch _ { none }) {
+    some((list, some(floor))) => (floor, list)
+    else => (parse_rooms(rooms_file, text), Shortlist.of(read_stock(stock_file)))
+  }
 }
 
 fn run_plan(options: Options, floor: [Room], take list: Shortlist, only: Depth?) {
@@ -68,10 +75,10 @@ fn run_plan(options: Options, floor: [Room], take list: Shortlist, only: Depth?)
     if list.is_empty() { fail Failure.bad_input("no timber is {depth} mm deep") }
   }
 
+  lines_left_out = list.left_out.values().sum()
   findings = search.cheapest(floor, list, options.spacings, options.kerf)
   survey = plan.survey(floor, findings, options.kerf)
-  pieces = report.whole(survey, floor, list.left_out.values().sum())
-  io.with_stdout(add => for piece in pieces { add(piece.text()) }) catch e {
+  io.with_stdout(add => report.write(survey, floor, lines_left_out, add)) catch e {
     fail Failure.write_failed("{e}")
   }
 
@@ -99,8 +106,10 @@ fn print(block: [u8]) {
 
 fn run(options: Options) {
   match options.command {
-    :plan(rooms_file, stock_file, chosen) =>
-      run_plan(options, read_rooms(rooms_file), read_shortlist(stock_file), chosen.depth)
+    :plan(rooms_file, stock_file, chosen) => {
+      (floor, list) = read_for_plan(rooms_file, stock_file)
+      run_plan(options, floor, list, chosen.depth)
+    }
     :compare(rooms_file, stock_file, chosen) =>
       run_compare(options, read_rooms(rooms_file), read_stock(stock_file), chosen.room)
   }

@@ -22,12 +22,13 @@ pub fn Pen.widen(edit self, other: Pen) {
   for column in 0..max_columns { @widths[column] = max(@widths[column], other.widths[column]) }
 }
 
-// Returns the text of the rows that this pen has measured.
-pub fn Pen.write(self, rows: fn(edit Pen)) -> Sheet {
+// Puts the rows that this pen has measured on an empty sheet.
+pub fn Pen.write(self, edit out: Sheet, rows: fn(edit Pen)) {
   var pen = Pen { widths: @widths, is_writing: true }
+  swap(edit pen.out, edit out)
   pen.out.reserve(@rows * (@widths.sum() + 100))  // What isn't used costs nothing.
   rows(edit pen)
-  take pen.out
+  swap(edit pen.out, edit out)
 }
 
 // Goes on to the next column. If the pen writes, `fill` gets the cell's blanks and where they end.

@@ -15,7 +15,7 @@ const caution =
   "These are simple beam formulas. Have an engineer check the floor before you build.\n"
 
 // The rooms of a table are shared among the cores, this many at a time.
-const rooms_per_part = 500
+const rooms_per_part = 250
 
 type Table = choices | cuts | checks | purchases | marks
 
@@ -25,8 +25,10 @@ data Rows { table: Table, plan: read Plan, first: Size, end: Size, has_header: B
 // A stretch of the report, which one core writes.
 type Part = words(Text) | shortfall(read Shortfall) | rows(Rows)
 
-// Returns the text in pieces.
-pub fn whole(survey: Survey, floor: [Room], lines_left_out: Int) -> List<Sheet> {
+// How many parts are in memory at once.
+const parts_at_once = 48
+
+pub fn write<E>(survey: Survey, floor: [Room], lines_left_out: Int, add: fn([u8]) fails E) {
   parts = outline(survey, lines_left_out)
   pens = parallel.map(parts, part => {
     var measuring = Pen.measuring()
@@ -39,15 +41,24 @@ pub fn whole(survey: Survey, floor: [Room], lines_left_out: Int) -> List<Sheet> 
     if part is :rows(rows) { widest[Int(rows.table)].widen(pens[at]) }
   }
 
-  parallel.filled_by(parts.size, at => match parts[at] {
-    :words(text) => Sheet.of(text)
-    :shortfall(short) => shortfall(short, floor)
-    :rows(rows) => {
-      var measured = copy pens[at]
-      measured.widen(widest[Int(rows.table)])
-      measured.write((edit writer) => add_rows(rows, edit writer))
-    }
-  })
+  var sheets = List.filled(parts_at_once, Sheet.new())
+  for first in 0..parts.size by parts_at_once {
+    count = min(parts_at_once, parts.size - first)
+    sheets[..count].parallel_each((at, edit out) => {
+      out.truncate(0)
+      match parts[first + at] {
+        :words(text) => out.add(text)
+        :shortfall(short) => shortfall(short, floor, edit out)
+        :rows(rows) => {
+          var measured = copy pens[first + at]
+          measured.widen(widest[Int(rows.table)])
+          measured.write(edit out, (edit writer) => add_rows(rows, edit writer))
+        }
+      }
+    })
+
+    for out in sheets[..count] { add(out.text()) }
+  }
 }
 
 fn outline(survey: Survey, lines_left_out: Int) -> List<Part> {
@@ -138,8 +149,7 @@ fn choices(framings: [Framing], starting: read Plan?, edit writer: Pen) {
   }
 }
 
-fn shortfall(short: Shortfall, floor: [Room]) -> Sheet {
-  var out = Sheet.new()
+fn shortfall(short: Shortfall, floor: [Room], edit out: Sheet) {
   out.reserve(100 + short.rooms.sum(index => floor[index].name.size + 2))
   out.add("At depth {short.depth}, nothing passes in: ")
   for at, index in short.rooms {
@@ -149,7 +159,6 @@ fn shortfall(short: Shortfall, floor: [Room]) -> Sheet {
   }
 
   out.add("\n")
-  out
 }
 
 fn cuts(framings: [Framing], edit writer: Pen) {

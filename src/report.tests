@@ -9,8 +9,9 @@ fn expect_plain_report(floor: [Room], timbers: [Timber], listed: Str, left_out: 
   spacings = Spacings.read(listed) else panic("those are spacings")
   findings = search.cheapest(floor, Shortlist.of(timbers), spacings, 3)
   survey = plan.survey(floor, findings, 3)
-  expect whole(survey, floor, left_out).flat_map(piece => copy piece.text()).utf8_lossy()
-    == plain_report.whole(survey, floor, left_out)
+  var out = List<u8>()
+  write(survey, floor, left_out, bytes => out.extend(bytes))
+  expect out.utf8_lossy() == plain_report.whole(survey, floor, left_out)
 }
 
 test "says what the plain version does, for likely floors" (count: u8) {

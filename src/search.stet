@@ -47,7 +47,12 @@ data Context {
 }
 
 // Returns a finding for each depth that's stocked, in order of depth.
-pub fn cheapest(rooms: [Room], list: Shortlist, spacings: Spacings, kerf: Kerf) -> List<Finding> {
+pub fn cheapest(
+  rooms: [Room],
+  take list: Shortlist,
+  spacings: Spacings,
+  kerf: Kerf,
+) -> List<Finding> {
   (floor, ranges) = (Floor.of(rooms, kerf), spacings.ranges())
   parallel.map(shelf.by_depth(list), ((depth, places)) => {
     stocked = Shelf.of(list, depth, places, kerf)

@@ -11,8 +11,6 @@ pub type Sheet { bytes: List<u8>, pub readonly size: Size }
 
 pub fn Sheet.new() -> Sheet { Sheet { bytes: [], size: 0 } }
 
-pub fn Sheet.of(text: [u8]) -> Sheet { Sheet { bytes: copy text, size: text.size } }
-
 // Saves moving the text as it grows to this size.
 pub fn Sheet.reserve(edit self, size: Size) {
   @bytes.reserve_exact(max(size + slack + growth - @bytes.size, 0))
