@@ -25,7 +25,7 @@ spec fn frames(plan: Plan, floor: [Room], kerf: Int) -> Bool {
 }
 
 pub fn survey(floor: [Room], findings: [Finding], kerf: Kerf) -> Survey {
-  tested claim every plan in result.plans { frames(plan, floor, kerf) }
+  claim every plan in result.plans { frames(plan, floor, kerf) }
 
   var plans = List<Plan>(), shortfalls = List<Shortfall>()
   for finding in findings {
@@ -41,8 +41,8 @@ pub fn survey(floor: [Room], findings: [Finding], kerf: Kerf) -> Survey {
 
 // Takes nothing on trust from the search.
 fn rechecked(floor: [Room], timbers: [Timber], depth: Depth, picks: [Pick], kerf: Kerf) -> Plan {
-  tested claim frames(result, floor, kerf)
-  tested claim every framed in result.framings { timbers.has(framed.timber) }
+  claim frames(result, floor, kerf)
+  claim every framed in result.framings { timbers.has(framed.timber) }
 
   framings = parallel.filled_by(floor.size, index => {
     timber = timbers[picks[index].timber]
