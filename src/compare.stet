@@ -8,7 +8,7 @@ import ./runs { Runs }
 import ./sheet { Sheet }
 import ./stock { Timber }
 
-// A reader of the list's text, who can skip ahead for a small part of what it takes to write it.
+// The text of the list, read from start to end. Skipping a part is much quicker than making it.
 pub type Listing {
   floor: [Room],
   timbers: [Timber],

@@ -2,7 +2,6 @@
 //
 // A share is a straight line in the spacing, which is worked out in floats. Where that comes too
 // close to a whole number to say which way it rounds, the plain version decides.
-import arrays
 import ./beam { Check, bounce_constant, micro }
 import ./rooms { Room, Spacing }
 import ./stock { Timber }
@@ -142,7 +141,9 @@ simd fn estimate(gauge: Gauge, spacings: [Spacing], edit shares: [Shares]) -> Bo
 
 fn exact_shares(room: Room, timber: Timber, spacing: Spacing) -> Shares {
   used = beam.usage(room, timber, spacing).per_mille
-  arrays.map([0, 1, 2, 3], check => i32(used[check] else unknown))
+  var shares: Shares = [0; 4]
+  for check, share in used { shares[check] = i32(share else unknown) }
+  shares
 }
 
 // The place in Check.all of the check that governs, or `undecided` if a share is unknown.

@@ -3,7 +3,6 @@
 // It gives up on anything else, such as a quote, a blank around a value, a long number or a
 // mistake. The caller then turns to the csv library, so that alone decides what's refused and why.
 import csv
-import hint
 import masks
 
 // With a power of two, the columns would compete for the same places in the cache.
@@ -99,8 +98,6 @@ pub simd fn Grid.split(edit self, text: [u8], start: Size, end: Size) -> Size? {
 
 // Returns where its last cell ends.
 fn Grid.split_long_row(edit self, text: [u8], start: Size, row: Row) -> Size? {
-  hint.no_inline()
-
   var stop = start - 1, end = u8.max_value()
   for index in 0..@names.size {
     if index > 0 and text[stop] != ',' { return none }

@@ -5,10 +5,10 @@ import system
 import unicode
 import ./cells
 import ./compare { Listing }
-import ./relay
 import ./cutting { Kerf }
 import ./intake
 import ./plan
+import ./relay
 import ./report
 import ./rooms { Depth, Room }
 import ./search

@@ -1,6 +1,5 @@
 // One of the tables that `compare` prints. It's measured first, so that any part of it can be
 // written without the rest.
-import hint
 import ./beam { Check }
 import ./cells { End, Label, gap }
 import ./columns
@@ -34,7 +33,7 @@ pub type Page {
   pattern: List<u8> = [],  // What the rows of a run have in common.
 }
 
-// Room for one run's.
+// Scratch space for the figures of one run.
 type Figures {
   shares: List<Shares> = List.filled(rows_per_table, [0; 4]),
   governors: List<Governor> = List.filled(rows_per_table, 0),
@@ -215,8 +214,6 @@ fn put_numbers(
   shares: [Shares],
 ) {
   require shares.size == spacings.size
-
-  hint.no_inline()
 
   (spacing_end, share_ends) = (places.spacing, places.shares)
   var start: Size = 0

@@ -1,6 +1,5 @@
 // Finds each room's cheapest framing at each depth, for 16 rooms at a time. The SIMD screen gives
 // each section's widest spacing, and the plain version decides where that's in doubt.
-import hint
 import masks
 import parallel
 import ./beam
@@ -180,8 +179,6 @@ inline fn joist_counts(section: Section, group: Group, spacing: Row) -> Row {
 
 // Has the plain version find the widest spacing that passes, in the lanes that are in doubt.
 fn Context.settle(self, number: Size, section: Section, screened: Row, doubtful: u16) -> Row {
-  hint.no_inline()
-
   timber = @timber(section.first)
   var settled = screened
   for lane in 0..lanes {
