@@ -11,6 +11,9 @@
   the same depth, though breadth, grade and spacing may differ from room to room.
 - **How economical is "economical"?** Each room buys its own boards, all from one line of the
   supplier's list. One room's offcuts aren't used in another, and rule 6 is about such plans.
+- **Do the SIMD loops have to visit "every combination" one by one?** They're taken not to. For
+  `plan`, they apply the four formulas to every size and set of strengths in every room, solved for
+  the widest spacing, which settles all the closer ones. `compare` works out every row.
 
 ## Rules that must always hold
 1. A joist that's proposed to me passes every limit that I gave, when the plain version rechecks it.

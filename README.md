@@ -51,11 +51,25 @@ and 3 if the output couldn't be written.
 
 The numbers in examples/ are only illustrations.
 
+## Speed
+
+On four cores, with `--spacings 300-600`:
+
+| Run | Time | Memory |
+|-|-|-|
+| `plan`, for 2,000 rooms and 200,000 lines of 8,160 kinds of board | 11 ms | 6 MB |
+| `plan`, if every one of those lines has its own strengths | 0.2 s | 33 MB |
+| `compare`, for 12 rooms and 2,000 lines, to a file | 0.25 s | 4 MB |
+
+That `compare` prints 716 MB, and the system takes 0.2 s just to write so much. CSV is read fastest
+from an ordinary file with no quotes, and no blanks around its values.
+
 ## How sure it is
 
-A SIMD loop screens every combination in floats (src/screen.stet), and a plain version in exact whole
-numbers decides (src/beam.stet). On four cores, 1,000 rooms, 100,000 kinds of board and 301 spacings
-take about a second.
+`plan` keeps the cheapest line for each kind of board (src/shortlist.stet). A SIMD loop then solves
+the four checks for the widest spacing, for every section in every room (src/screen.stet). Another
+works out the percentages (src/gauge.stet). Both use floats, and wherever those leave any doubt, a
+plain version in exact whole numbers decides (src/beam.stet). That also gives `compare` its verdicts.
 
 **Proved**
 - The plain version passes a joist exactly when the four beam formulas do, and never with a value
@@ -65,11 +79,12 @@ take about a second.
 - The boards for a room are enough for its joists, saw cuts included.
 
 **Checked on every run.** Each joist that the search picks is rechecked by the plain version, and
-against its plan's depth. It's proved that no plan skips this, leaves out a room or uses timber that
-isn't on the list. A failed recheck would stop the program.
+against its plan's depth. It's proved that no plan skips this or leaves out a room. A failed recheck would stop the program.
 
 **Only tested**
-- That the search finds the cheapest layout, against one that tries every combination exactly.
+- That the search finds the cheapest layout, and that its timber is a line of the list, against a
+  search that tries every combination exactly.
 - That the formulas and their units are right, against a hand calculation and versions in SI units.
 - Reading the files, and all that's printed, including the percentages, the governing check and costs.
+  The quick reader is compared with the csv library, and the printing with plain versions.
 - That the arithmetic can't overflow. If it did, the program would stop.
