@@ -79,7 +79,8 @@ plain version in exact whole numbers decides (src/beam.stet). That also gives `c
 - The boards for a room are enough for its joists, saw cuts included.
 
 **Checked on every run.** Each joist that the search picks is rechecked by the plain version, and
-against its plan's depth. It's proved that no plan skips this or leaves out a room. A failed recheck would stop the program.
+against its plan's depth. It's proved that no plan skips this or leaves out a room. A failed
+recheck would stop the program.
 
 **Only tested**
 - That the search finds the cheapest layout, and that its timber is a line of the list, against a

@@ -27,11 +27,19 @@ spec fn frames(plan: Plan, floor: [Room], kerf: Int) -> Bool {
 pub fn survey(floor: [Room], findings: [Finding], kerf: Kerf) -> Survey {
   claim every plan in result.plans { frames(plan, floor, kerf) }
 
+  by_depth = parallel.map(findings, finding => match finding.outcome {
+    :framed(timbers, picks) => some(rechecked(floor, timbers, finding.depth, picks, kerf))
+    :unframed(_) => none
+  })
+
   var plans = List<Plan>(), shortfalls = List<Shortfall>()
+  for found in take by_depth {
+    if take found is some(plan) { plans.push(plan) }
+  }
+
   for finding in findings {
-    match finding.outcome {
-      :framed(timbers, picks) => plans.push(rechecked(floor, timbers, finding.depth, picks, kerf))
-      :unframed(rooms) => shortfalls.push(Shortfall { depth: finding.depth, rooms })
+    if finding.outcome is :unframed(rooms) {
+      shortfalls.push(Shortfall { depth: finding.depth, rooms })
     }
   }
 
@@ -44,12 +52,15 @@ fn rechecked(floor: [Room], timbers: [Timber], depth: Depth, picks: [Pick], kerf
   claim frames(result, floor, kerf)
   claim every framed in result.framings { timbers.has(framed.timber) }
 
-  framings = parallel.filled_by(floor.size, index => {
+  var framings = List<Framing>()
+  framings.reserve(floor.size)
+  for index, room in floor {
     timber = timbers[picks[index].timber]
     if timber.depth_mm != depth { panic("the search picked a joist of another depth") }
-    Framing.of(floor[index], timber, picks[index].spacing, kerf)
+    framed = Framing.of(room, timber, picks[index].spacing, kerf)
       else panic("the search picked a joist that fails its recheck")
-  })
+    framings.push(framed)
+  }
 
   Plan { depth, framings, cost: framings.sum(it => i128(it.takeoff.cost.units)) }
 }
