@@ -3,6 +3,8 @@
 //
 // Below, L is the working span, b the breadth and d the depth, all in mm. A line load w is in
 // millionths of a newton per mm, which is what pascals times millimeters give.
+must only panic explicitly
+
 import ./rooms { Room, Spacing }
 import ./stock { Timber }
 
@@ -18,8 +20,10 @@ pub const micro = 1_000_000
 // π² g / 48 with g in mm/s², which is 2017.1, rounded down to be on the safe side.
 pub const bounce_constant = 2017
 
-// What a check asks of a joist and what the joist can give, in the same unit.
+// What a check asks of a joist and what the joist can give, in the same unit. The limit leaves room
+// to multiply by a thousand.
 pub data Ratio { demand: i128, capacity: i128 }
+  where 0 <= demand < 1 << 116 and 0 < capacity < 1 << 116
 
 pub fn Ratio.is_within(self) -> Bool { @demand <= @capacity }
 
@@ -97,9 +101,11 @@ pub fn passes(room: Room, timber: Timber, spacing: Spacing) -> Bool {
 }
 
 // How much of each limit a joist uses, in thousandths, in the order of Check's cases.
-pub data Usage { per_mille: List<i128?> }
+pub data Usage { per_mille: List<i128?> } where per_mille.size == 4
 
 pub fn usage(room: Room, timber: Timber, spacing: Spacing) -> Usage {
+  claim never panics
+
   Usage {
     per_mille: Check.all.map(check => ratio(check, room, timber, spacing).map(r => r.per_mille())),
   }

@@ -1,4 +1,6 @@
 // How many boards it takes to cut a room's joists.
+must only panic explicitly
+
 import ./stock { Length }
 
 // The width of a saw cut.

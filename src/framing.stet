@@ -1,4 +1,6 @@
 // One way to frame a room: a line of the supplier's list, at one spacing.
+must only panic explicitly
+
 import ./beam
 import ./cutting { Kerf }
 import ./layout
@@ -62,6 +64,8 @@ pub type Framing {
     <= @timber.length_mm
 
 pub fn Framing.of(room: Room, timber: Timber, spacing: Spacing, kerf: Kerf) -> Framing? {
+  claim never panics
+
   if refusal(room, timber, spacing) is not none { return none }
   Framing { room, timber, spacing, kerf, takeoff: takeoff(room, timber, spacing, kerf) }
 }

@@ -1,4 +1,6 @@
 // Where the joists go across a room. There's one against each wall.
+must only panic explicitly
+
 import ./rooms { Spacing, Width }
 import ./stock { Breadth }
 
@@ -20,7 +22,7 @@ pub fn is_covered(width: Width, breadth: Breadth, spacing: Spacing, joists: Int)
     result == (joist_count(width, breadth, spacing) <= joists)
   }
 
-  (joists - 1) * spacing >= width - breadth
+  (i128(joists) - 1) * spacing >= width - breadth
 }
 
 // Returns the distance from the first wall to each joist's near face. Two marks are as far apart as
