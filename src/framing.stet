@@ -16,8 +16,19 @@ pub table Refusal | text: Str {
   over_limit      | "over a limit"
 }
 
+// The timber passes every limit of the room at this spacing, and can be cut and laid out there.
+pub spec fn suits(room: Room, timber: Timber, spacing: Int) -> Bool {
+  beam.carries(room, timber, spacing)
+    and timber.length_mm >= room.span_mm + 2 * room.bearing_mm
+    and timber.depth_mm <= (room.max_depth_mm else timber.depth_mm)
+    and 2 * timber.breadth_mm <= spacing <= room.max_gap_mm
+    and 2 * timber.breadth_mm <= room.width_mm
+}
+
 // The plain version of the whole test. It returns none if the combination passes.
 pub fn refusal(room: Room, timber: Timber, spacing: Spacing) -> Refusal? {
+  claim (result is none) == suits(room, timber, spacing)
+
   if not timber.has_every_value() { return :missing_value }
   if misfit(room, timber, spacing) is some(reason) { return reason }
   if beam.passes(room, timber, spacing) { none } else { :over_limit }
@@ -33,7 +44,10 @@ pub fn misfit(room: Room, timber: Timber, spacing: Spacing) -> Refusal? {
 }
 
 // What to cut and buy for one room.
-pub data Takeoff { joists: Int, per_board: Int, boards: Int, cost: Hundredths }
+pub data Takeoff { joists: Count, per_board: Count, boards: Count, cost: Cost }
+
+pub type Count = Int where 1 <= it <= 100_000
+pub type Cost = Hundredths where 0 <= it <= 10_000_000_000_000
 
 pub fn takeoff(room: Room, timber: Timber, spacing: Spacing, kerf: Kerf) -> Takeoff {
   require misfit(room, timber, spacing) is none
@@ -63,8 +77,18 @@ pub type Framing {
   claim @takeoff.per_board * (@room.span_mm + 2 * @room.bearing_mm + @kerf) - @kerf
     <= @timber.length_mm
 
+  // No board is bought for nothing, and each is paid for at its price.
+  claim (@takeoff.per_board + 1) * (@room.span_mm + 2 * @room.bearing_mm + @kerf) - @kerf
+    > @timber.length_mm
+  claim (@takeoff.boards - 1) * @takeoff.per_board < @takeoff.joists
+  claim @takeoff.cost.units == @timber.price.units * @takeoff.boards
+
 pub fn Framing.of(room: Room, timber: Timber, spacing: Spacing, kerf: Kerf) -> Framing? {
   claim never panics
+  claim (result is not none) == suits(room, timber, spacing)
+  claim if result is some(made) {
+    made.room == room and made.timber == timber and made.spacing == spacing and made.kerf == kerf
+  }
 
   if refusal(room, timber, spacing) is not none { return none }
   Framing { room, timber, spacing, kerf, takeoff: takeoff(room, timber, spacing, kerf) }

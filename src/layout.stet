@@ -13,6 +13,10 @@ pub fn has_room(width: Width, breadth: Breadth, spacing: Spacing) -> Bool {
 pub fn joist_count(width: Width, breadth: Breadth, spacing: Spacing) -> Int {
   require has_room(width, breadth, spacing)
 
+  // That many reach the far wall, and one fewer wouldn't.
+  claim (result - 2) * spacing < width - breadth <= (result - 1) * spacing
+  claim 2 <= result <= width
+
   (width - breadth).ceil_div(spacing) + 1
 }
 

@@ -40,3 +40,13 @@ test "the closer spacing is chosen when it takes no more joists" {
     expect found.plans[0].framings[0].spacing == 400
   })
 }
+
+test "rooms that use the same line share a purchase" {
+  short = Timber { ..sized(200, 12), length_mm: 1600 }
+  with_survey([closet(), hall(), closet()], [sized(200, 30), short], found => {
+    expect found.plans[0].purchases() == [
+      Purchase { timber: short, boards: 6, cost: 7200 },
+      Purchase { timber: sized(200, 30), boards: 6, cost: 18_000 },
+    ]
+  })
+}

@@ -9,7 +9,6 @@ import ./pen { Pen }
 import ./plan { Plan, Shortfall, Survey }
 import ./rooms { Room }
 import ./sheet { Sheet }
-import ./stock { Timber }
 
 const caution =
   "These are simple beam formulas. Have an engineer check the floor before you build.\n"
@@ -185,17 +184,12 @@ fn checks(framings: [Framing], edit writer: Pen) {
 }
 
 fn purchases(plan: Plan, edit writer: Pen) {
-  var boards = Map<Timber, Int>()
-  for framed in plan.framings {
-    boards.get_or_insert(framed.timber, 0) += framed.takeoff.boards
-  }
-
-  for timber, count in boards {
-    writer.joist(timber)
-    writer.number(timber.length_mm)
-    writer.number(count)
-    writer.money(timber.price.units)
-    writer.right(money(i128(timber.price.units) * count))
+  for bought in plan.purchases() {
+    writer.joist(bought.timber)
+    writer.number(bought.timber.length_mm)
+    writer.number(Int(bought.boards))
+    writer.money(bought.timber.price.units)
+    writer.right(money(bought.cost))
     writer.end_row()
   }
 

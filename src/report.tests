@@ -4,8 +4,9 @@ import ./samples { c24, hall, likely_room, likely_timber }
 import ./search
 import ./shortlist { Shortlist }
 import ./spacings { Spacings }
+import ./stock
 
-fn expect_plain_report(floor: [Room], timbers: [Timber], listed: Str, left_out: Int) {
+fn expect_plain_report(floor: [Room], timbers: [stock.Timber], listed: Str, left_out: Int) {
   spacings = Spacings.read(listed) else panic("those are spacings")
   findings = search.cheapest(floor, Shortlist.of(timbers), spacings, 3)
   survey = plan.survey(floor, findings, 3)
@@ -16,7 +17,8 @@ fn expect_plain_report(floor: [Room], timbers: [Timber], listed: Str, left_out: 
 
 test "says what the plain version does, for likely floors" (count: u8) {
   floor = List.filled_by(1 + Int(count) % 4, _ => Room { ..likely_room(), name: any_name() })
-  timbers = List.filled_by(Int(count) % 30, _ => Timber { ..likely_timber(), grade: any_name() })
+  timbers =
+    List.filled_by(Int(count) % 30, _ => stock.Timber { ..likely_timber(), grade: any_name() })
   expect_plain_report(floor, timbers, "300,395-405,600", Sim.below(3))
 }
 
@@ -33,18 +35,18 @@ fn any_name() -> Text {
 }
 
 test "a name may have any characters" (name: rooms.Name, grade: rooms.Name) {
-  timbers = [Timber { ..c24(), grade }, Timber { ..c24(), depth_mm: 50 }]
+  timbers = [stock.Timber { ..c24(), grade }, stock.Timber { ..c24(), depth_mm: 50 }]
   expect_plain_report([hall(), Room { ..hall(), name }], timbers, "400", 0)
 }
 
 test "the widest numbers line up" {
   room = Room { ..hall(), span_mm: 1, bearing_mm: 0, width_mm: 100_000, max_gap_mm: 5000 }
-  timber = Timber { ..c24(), length_mm: each(1, 100_000), price: each(0, 100_000_000) }
+  timber = stock.Timber { ..c24(), length_mm: each(1, 100_000), price: each(0, 100_000_000) }
   expect_plain_report([room, Room { ..room, width_mm: 100 }], [timber], each("100", "5000"), 1)
 }
 
 test "a table that's written in parts is as wide as its widest row" {
   var floor = List.filled_by(rooms_per_part + 2, n => Room { ..hall(), name: "{n}" })
   floor[each(0, rooms_per_part + 1)] = Room { ..hall(), name: "Long gallery", width_mm: 100_000 }
-  expect_plain_report(floor, [c24(), Timber { ..c24(), depth_mm: 220 }], "400", 0)
+  expect_plain_report(floor, [c24(), stock.Timber { ..c24(), depth_mm: 220 }], "400", 0)
 }

@@ -12,7 +12,7 @@ import ./spacings { Range, Spacings }
 import ./stock { Timber }
 
 // A place in a list of timbers, and a spacing.
-pub data Pick { timber: u32, spacing: u16 }
+pub data Pick { timber: u32, spacing: u16 } where 1 <= spacing <= 5000
 
 pub type Outcome =
   | framed(timbers: List<Timber>, picks: List<Pick>)  // A pick for each room, in order.
