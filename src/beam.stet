@@ -5,8 +5,11 @@
 // millionths of a newton per mm, which is what pascals times millimeters give.
 must only panic explicitly
 
+part proofs/beam
+
 import ./rooms { Room, Spacing }
 import ./stock { Timber }
+import ./textbook { Fraction }
 
 pub table Check | title: Str | concern: Str {
   bending       | "Bending"  | "strength (bending)"
@@ -122,8 +125,8 @@ pub fn Usage.governing(self) -> Check? {
   worst
 }
 
-// The four checks as a textbook gives them, with their divisions multiplied out. They share no
-// arithmetic with the code above.
+// The four checks with their divisions multiplied out. They share no arithmetic with the code
+// above, but they do share its units, so two lemmas below tie them to textbook.stet.
 pub spec fn carries(room: Room, timber: Timber, spacing: Int) -> Bool {
   holds(:bending, room, timber, spacing)
     and holds(:shear, room, timber, spacing)
@@ -133,9 +136,22 @@ pub spec fn carries(room: Room, timber: Timber, spacing: Int) -> Bool {
 
 spec fn holds(check: Check, room: Room, timber: Timber, spacing: Int) -> Bool {
   density = timber.density_kg_m3 else return false
+  dead = room.dead_kpa.units * spacing + weight(timber, density)
+  bears(
+    check,
+    room,
+    timber,
+    if check is :bounce { dead } else { dead + room.live_kpa.units * spacing },
+  )
+}
+
+spec fn weight(timber: Timber, density: Int) -> Int {
+  (density * 981 * timber.breadth_mm * timber.depth_mm + 99_999) / 100_000
+}
+
+// Whether the joist passes one check under a line load of w.
+spec fn bears(check: Check, room: Room, timber: Timber, w: Int) -> Bool {
   (l, b, d) = (room.span_mm + room.bearing_mm, timber.breadth_mm, timber.depth_mm)
-  dead = room.dead_kpa.units * spacing + (density * 981 * b * d + 99_999) / 100_000
-  w = dead + room.live_kpa.units * spacing
   (factor, hz) = (room.safety_factor.units, room.min_hz.units)
   match check {
     :bending => timber.bending_mpa is some(strength)
@@ -145,7 +161,7 @@ spec fn holds(check: Check, room: Room, timber: Timber, spacing: Int) -> Bool {
     :sag => timber.stiffness_mpa is some(e)
       and sag_is_allowed(room, 5 * w * l * l * l * l, 32 * e * b * d * d * d * 1_000_000)
     :bounce => timber.stiffness_mpa is some(e)
-      and hz * hz * l * l * l * l * dead <= 100 * 2017 * e * b * d * d * d * 1_000_000
+      and hz * hz * l * l * l * l * w <= 100 * 2017 * e * b * d * d * d * 1_000_000
   }
 }
 
@@ -167,7 +183,42 @@ pub proof fn closer_is_safe(room: Room, timber: Timber, wide: Spacing, close: Sp
   require close <= wide, carries(room, timber, wide)
   claim carries(room, timber, close)
 
-  prove holds(:bending, room, timber, close)
-  prove holds(:shear, room, timber, close)
-  prove holds(:sag, room, timber, close)
+  if timber.density_kg_m3 is some(density) {
+    (dead, live) = (room.dead_kpa.units, room.live_kpa.units)
+    (light, heavy) = (dead * close + weight(timber, density), dead * wide + weight(timber, density))
+    lighter_is_safe(room, timber, light, heavy)
+    lighter_is_safe(room, timber, light + live * close, heavy + live * wide)
+  }
+}
+
+// No slip in a unit or a constant lets a weak joist through.
+pub proof fn passing_is_safe(room: Room, timber: Timber, spacing: Spacing) {
+  require carries(room, timber, spacing)
+  claim textbook.is_safe(room, timber, spacing, textbook.exact())
+
+  if timber.density_kg_m3 is some(density) {
+    dead = textbook.dead_load(room, timber, density, spacing, textbook.exact())
+    w = room.dead_kpa.units * spacing + weight(timber, density)
+    (load, full) = (textbook.full_load(room, spacing, dead), w + room.live_kpa.units * spacing)
+    bending_agrees(room, timber, load, full)
+    shear_agrees(room, timber, load, full)
+    sag_agrees(room, timber, load, full)
+    bounce_agrees(room, timber, dead, w)
+  }
+}
+
+// Nor does one turn down a joist that has anything to spare.
+pub proof fn safe_passes(room: Room, timber: Timber, spacing: Spacing) {
+  require textbook.is_safe(room, timber, spacing, textbook.cautious())
+  claim carries(room, timber, spacing)
+
+  if timber.density_kg_m3 is some(density) {
+    dead = textbook.dead_load(room, timber, density, spacing, textbook.cautious())
+    w = room.dead_kpa.units * spacing + weight(timber, density)
+    (load, full) = (textbook.full_load(room, spacing, dead), w + room.live_kpa.units * spacing)
+    bending_agrees(room, timber, load, full)
+    shear_agrees(room, timber, load, full)
+    sag_agrees(room, timber, load, full)
+    bounce_agrees(room, timber, dead, w)
+  }
 }

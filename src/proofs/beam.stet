@@ -1,0 +1,156 @@
+// Lemmas about one line load, whatever spacing it comes from.
+part of beam
+
+proof fn lighter_is_safe(room: Room, timber: Timber, light: Int, heavy: Int) {
+  require 0 <= light <= heavy
+  claim if bears(:bending, room, timber, heavy) { bears(:bending, room, timber, light) }
+  claim if bears(:shear, room, timber, heavy) { bears(:shear, room, timber, light) }
+  claim if bears(:sag, room, timber, heavy) { bears(:sag, room, timber, light) }
+  claim if bears(:bounce, room, timber, heavy) { bears(:bounce, room, timber, light) }
+}
+
+// A load is `above / below`, and a check is `load * demand <= capacity`.
+proof fn compares(above: Int, below: Int, w: Int, demand: Int, capacity: Int) {
+  require below > 0, demand >= 0
+  claim if above <= w * below and w * demand <= capacity { above * demand <= capacity * below }
+  claim if w * below <= above and above * demand <= capacity * below { w * demand <= capacity }
+}
+
+// A thousand of beam.stet's units of line load are one N/m.
+spec fn is_lighter(load: Fraction, w: Int) -> Bool { 1000 * load.above <= w * load.below }
+spec fn is_heavier(load: Fraction, w: Int) -> Bool { 1000 * load.above >= w * load.below }
+
+spec fn agrees(load: Fraction, w: Int, is_borne: Bool, is_safe: Bool) -> Bool {
+  (not is_lighter(load, w) or not is_borne or is_safe)
+    and (not is_heavier(load, w) or not is_safe or is_borne)
+}
+
+proof fn bending_agrees(room: Room, timber: Timber, load: Fraction, w: Int) {
+  require load.below > 0
+  claim agrees(load, w, bears(:bending, room, timber, w), textbook.bends_safely(room, timber, load))
+
+  (l, b, d) = (room.span_mm + room.bearing_mm, timber.breadth_mm, timber.depth_mm)
+  if timber.bending_mpa is some(strength) {
+    (demand, capacity) =
+      (6 * room.safety_factor.units * l * l, 8_000_000 * strength.units * b * d * d)
+    compares(1000 * load.above, load.below, w, demand, capacity)
+  }
+}
+
+proof fn shear_agrees(room: Room, timber: Timber, load: Fraction, w: Int) {
+  require load.below > 0
+  claim agrees(load, w, bears(:shear, room, timber, w), textbook.shears_safely(room, timber, load))
+
+  (l, b, d) = (room.span_mm + room.bearing_mm, timber.breadth_mm, timber.depth_mm)
+  if timber.shear_mpa is some(strength) {
+    (demand, capacity) = (3 * room.safety_factor.units * l, 4_000_000 * strength.units * b * d)
+    compares(1000 * load.above, load.below, w, demand, capacity)
+  }
+}
+
+// L⁴ in mm⁴, and b d³ E in mm⁴ MPa.
+spec fn fourth_of(room: Room) -> Int {
+  l = room.span_mm + room.bearing_mm
+  l * l * l * l
+}
+
+spec fn stiffness_of(timber: Timber, e: Int) -> Int {
+  e * timber.breadth_mm * timber.depth_mm * timber.depth_mm * timber.depth_mm
+}
+
+spec fn fourth_in_si(fourth: Int) -> Fraction {
+  Fraction { above: fourth, below: 1_000_000_000_000 }
+}
+
+spec fn stiffness_in_si(stiffness: Int) -> Fraction {
+  Fraction { above: 1_000_000 * stiffness, below: 12_000_000_000_000 }
+}
+
+// The products are too long for the prover, unless these two stand for most of their factors.
+proof fn in_short(room: Room, timber: Timber, e: Int, w: Int) {
+  require timber.stiffness_mpa is some(known) and known == e
+
+  spec fourth = fourth_of(room)
+  spec stiffness = stiffness_of(timber, e)
+  claim fourth > 0 and stiffness > 0
+  claim textbook.span_fourth(room) == fourth_in_si(fourth)
+  claim textbook.rigidity_of(timber, e) == stiffness_in_si(stiffness)
+  claim bears(:sag, room, timber, w) == sag_is_allowed(room, 5 * w * fourth, 32_000_000 * stiffness)
+  claim bears(:bounce, room, timber, w)
+    == (room.min_hz.units * room.min_hz.units * fourth * w <= 201_700_000_000 * stiffness)
+}
+
+// The limit is `most / per` mm.
+proof fn sag_limit_agrees(
+  load: Fraction,
+  w: Int,
+  fourth: Int,
+  stiffness: Int,
+  most: Int,
+  per: Int,
+) {
+  require load.below > 0, fourth > 0, per > 0
+  claim agrees(
+    load,
+    w,
+    5 * w * fourth * per <= most * 32_000_000 * stiffness,
+    textbook.sag(load, fourth_in_si(fourth), stiffness_in_si(stiffness))
+      .is_at_most(Fraction { above: most, below: 1000 * per }),
+  )
+
+  compares(1000 * load.above, load.below, w, 5 * fourth * per, most * 32_000_000 * stiffness)
+}
+
+proof fn sag_agrees(room: Room, timber: Timber, load: Fraction, w: Int) {
+  require load.below > 0
+  claim agrees(load, w, bears(:sag, room, timber, w), textbook.sags_safely(room, timber, load))
+
+  if timber.stiffness_mpa is some(e) {
+    (fourth, stiffness) = (fourth_of(room), stiffness_of(timber, e))
+    in_short(room, timber, e, w)
+    sag_limit_agrees(load, w, fourth, stiffness, room.span_mm + room.bearing_mm, room.sag_ratio)
+    if room.max_sag_mm is some(most) {
+      sag_limit_agrees(load, w, fourth, stiffness, most.units, 100)
+    }
+  }
+}
+
+// The constant for bounce lies between those that the two values of π give. The least square of the
+// frequency is in hundredths.
+proof fn frequency_agrees(load: Fraction, w: Int, fourth: Int, stiffness: Int, least: Int) {
+  require load.below > 0, fourth > 0, stiffness > 0, least >= 0
+
+  spec is_borne = least * fourth * w <= 201_700_000_000 * stiffness
+  spec limit = Fraction { above: least, below: 100 }
+  spec (span, rigidity) = (fourth_in_si(fourth), stiffness_in_si(stiffness))
+  claim if is_lighter(load, w) and is_borne {
+    limit.is_at_most(textbook.frequency_squared(load, span, rigidity, textbook.exact().pi))
+  }
+
+  claim if is_heavier(load, w)
+      and limit.is_at_most(
+        textbook.frequency_squared(load, span, rigidity, textbook.cautious().pi)
+      ) {
+    is_borne
+  }
+
+  compares(1000 * load.above, load.below, w, least * fourth, 201_700_000_000 * stiffness)
+}
+
+proof fn bounce_agrees(room: Room, timber: Timber, load: Fraction, w: Int) {
+  require load.below > 0
+  claim if is_lighter(load, w) and bears(:bounce, room, timber, w) {
+    textbook.bounces_safely(room, timber, load, textbook.exact().pi)
+  }
+
+  claim if is_heavier(load, w)
+      and textbook.bounces_safely(room, timber, load, textbook.cautious().pi) {
+    bears(:bounce, room, timber, w)
+  }
+
+  if timber.stiffness_mpa is some(e) {
+    in_short(room, timber, e, w)
+    least = room.min_hz.units * room.min_hz.units
+    frequency_agrees(load, w, fourth_of(room), stiffness_of(timber, e), least)
+  }
+}

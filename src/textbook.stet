@@ -1,0 +1,131 @@
+// The four beam formulas as a textbook prints them, in meters, newtons and exact fractions. It's
+// only for claims, and takes none of beam.stet's scaled units or constants.
+import ./rooms { Room }
+import ./stock { Timber }
+
+// What's below the line is positive.
+pub spec data Fraction { above: Int, below: Int = 1 }
+
+spec fn whole(n: Int) -> Fraction { Fraction { above: n } }
+
+spec fn exactly<D: Decimal>(x: D) -> Fraction {
+  Fraction { above: x.units, below: (10).power(D.places) }
+}
+
+spec fn Fraction.times(self, other: Fraction) -> Fraction {
+  Fraction { above: @above * other.above, below: @below * other.below }
+}
+
+spec fn Fraction.over(self, other: Fraction) -> Fraction {
+  Fraction { above: @above * other.below, below: @below * other.above }
+}
+
+spec fn Fraction.plus(self, other: Fraction) -> Fraction {
+  Fraction { above: @above * other.below + other.above * @below, below: @below * other.below }
+}
+
+spec fn Fraction.squared(self) -> Fraction { @times(self) }
+
+pub spec fn Fraction.is_at_most(self, other: Fraction) -> Bool {
+  @above * other.below <= other.above * @below
+}
+
+spec fn milli(x: Fraction) -> Fraction { x.over(whole(1000)) }
+spec fn kilo(x: Fraction) -> Fraction { x.times(whole(1000)) }
+spec fn mega(x: Fraction) -> Fraction { kilo(kilo(x)) }
+spec fn gravity() -> Fraction { Fraction { above: 981, below: 100 } }
+
+// A value to use for π, and a load in N/m to add to the joist's own weight.
+pub spec data Allowance { pi: Fraction, extra: Fraction }
+
+// π is a little more than this, and that only raises the frequency.
+pub spec fn exact() -> Allowance {
+  Allowance { pi: Fraction { above: 314_159, below: 100_000 }, extra: whole(0) }
+}
+
+// This is more than all of beam.stet's rounding.
+pub spec fn cautious() -> Allowance {
+  Allowance { pi: Fraction { above: 31_415, below: 10_000 }, extra: milli(whole(1)) }
+}
+
+spec fn span(room: Room) -> Fraction { milli(whole(room.span_mm + room.bearing_mm)) }
+pub spec fn span_fourth(room: Room) -> Fraction { span(room).squared().squared() }
+spec fn breadth(timber: Timber) -> Fraction { milli(whole(timber.breadth_mm)) }
+spec fn depth(timber: Timber) -> Fraction { milli(whole(timber.depth_mm)) }
+spec fn area(timber: Timber) -> Fraction { breadth(timber).times(depth(timber)) }
+
+// E I, where I is b d³ / 12.
+pub spec fn rigidity_of(timber: Timber, stiffness_mpa: Int) -> Fraction {
+  mega(whole(stiffness_mpa)).times(area(timber)).times(depth(timber).squared()).over(whole(12))
+}
+
+// The moment, w L² / 8, over the section's modulus, b d² / 6.
+pub spec fn bends_safely(room: Room, timber: Timber, load: Fraction) -> Bool {
+  moment = load.times(span(room).squared()).over(whole(8))
+  stress = moment.over(area(timber).times(depth(timber)).over(whole(6)))
+  timber.bending_mpa is some(strength)
+    and stress.times(exactly(room.safety_factor)).is_at_most(mega(exactly(strength)))
+}
+
+// The force at a support is w L / 2, and the greatest stress is 3/2 of the mean.
+pub spec fn shears_safely(room: Room, timber: Timber, load: Fraction) -> Bool {
+  force = load.times(span(room)).over(whole(2))
+  stress = force.over(area(timber)).times(Fraction { above: 3, below: 2 })
+  timber.shear_mpa is some(strength)
+    and stress.times(exactly(room.safety_factor)).is_at_most(mega(exactly(strength)))
+}
+
+// It's 5 w L⁴ / (384 E I).
+pub spec fn sag(load: Fraction, fourth: Fraction, rigidity: Fraction) -> Fraction {
+  whole(5).times(load).times(fourth).over(whole(384).times(rigidity))
+}
+
+pub spec fn sags_safely(room: Room, timber: Timber, load: Fraction) -> Bool {
+  stiffness = timber.stiffness_mpa else return false
+  found = sag(load, span_fourth(room), rigidity_of(timber, stiffness))
+  found.is_at_most(span(room).over(whole(room.sag_ratio)))
+    and if room.max_sag_mm is some(most) { found.is_at_most(milli(exactly(most))) } else { true }
+}
+
+// The frequency is π / (2 L²) √(E I / m), where m is the mass of a meter.
+pub spec fn frequency_squared(
+  dead: Fraction,
+  fourth: Fraction,
+  rigidity: Fraction,
+  pi: Fraction,
+) -> Fraction {
+  pi.squared().over(whole(4).times(fourth)).times(rigidity).over(dead.over(gravity()))
+}
+
+pub spec fn bounces_safely(room: Room, timber: Timber, dead: Fraction, pi: Fraction) -> Bool {
+  stiffness = timber.stiffness_mpa else return false
+  exactly(room.min_hz)
+    .squared()
+    .is_at_most(frequency_squared(dead, span_fourth(room), rigidity_of(timber, stiffness), pi))
+}
+
+// The floor's weight and the joist's, in N/m.
+pub spec fn dead_load(
+  room: Room,
+  timber: Timber,
+  density: Int,
+  spacing_mm: Int,
+  allowance: Allowance,
+) -> Fraction {
+  own_weight = whole(density).times(gravity()).times(area(timber)).plus(allowance.extra)
+  kilo(exactly(room.dead_kpa)).times(milli(whole(spacing_mm))).plus(own_weight)
+}
+
+pub spec fn full_load(room: Room, spacing_mm: Int, dead: Fraction) -> Fraction {
+  kilo(exactly(room.live_kpa)).times(milli(whole(spacing_mm))).plus(dead)
+}
+
+pub spec fn is_safe(room: Room, timber: Timber, spacing_mm: Int, allowance: Allowance) -> Bool {
+  density = timber.density_kg_m3 else return false
+  dead = dead_load(room, timber, density, spacing_mm, allowance)
+  load = full_load(room, spacing_mm, dead)
+  bends_safely(room, timber, load)
+    and shears_safely(room, timber, load)
+    and sags_safely(room, timber, load)
+    and bounces_safely(room, timber, dead, allowance.pi)
+}
