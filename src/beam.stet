@@ -31,10 +31,17 @@ pub data Ratio { demand: i128, capacity: i128 }
 pub fn Ratio.is_within(self) -> Bool { @demand <= @capacity }
 
 // This rounds up, so it's over 1000 exactly when the check fails.
-pub fn Ratio.per_mille(self) -> i128 { (1000 * @demand + @capacity - 1) / @capacity }
+pub fn Ratio.per_mille(self) -> i128 {
+  claim (result - 1) * @capacity < 1000 * @demand <= result * @capacity
+  claim result >= 0 and (result <= 1000) == @is_within()
+
+  (1000 * @demand + @capacity - 1) / @capacity
+}
+
+pub type Weight = Int where 1 <= it <= 40_000_000
 
 // The joist's own weight as a line load, rounded up.
-pub fn own_weight(timber: Timber) -> Int? {
+pub fn own_weight(timber: Timber) -> Weight? {
   density = try timber.density_kg_m3
   (density * 981 * timber.breadth_mm * timber.depth_mm).ceil_div(100_000)
 }
@@ -103,11 +110,19 @@ pub fn passes(room: Room, timber: Timber, spacing: Spacing) -> Bool {
     and meets(:bounce, room, timber, spacing)
 }
 
+// How much of one limit a joist uses, in thousandths.
+pub spec fn share(check: Check, room: Room, timber: Timber, spacing: Spacing) -> i128? {
+  (try ratio(check, room, timber, spacing)).per_mille()
+}
+
 // How much of each limit a joist uses, in thousandths, in the order of Check's cases.
 pub data Usage { per_mille: List<i128?> } where per_mille.size == 4
 
 pub fn usage(room: Room, timber: Timber, spacing: Spacing) -> Usage {
   claim never panics
+  claim every check: Check {
+    result.per_mille[Int(check)] == share(check, room, timber, spacing)
+  }
 
   Usage {
     per_mille: Check.all.map(check => ratio(check, room, timber, spacing).map(r => r.per_mille())),
@@ -117,6 +132,14 @@ pub fn usage(room: Room, timber: Timber, spacing: Spacing) -> Usage {
 // The check that's nearest its limit or furthest over it, and the first of them in a tie. With a
 // value missing, nobody can say which that is.
 pub fn Usage.governing(self) -> Check? {
+  claim (result is none) == @per_mille.has(none)
+  claim if result is some(worst) {
+    every k in 0..4 {
+      (share, most) = (@per_mille[k] else 0, @per_mille[Int(worst)] else 0)
+      if k < Int(worst) { share < most } else { share <= most }
+    }
+  }
+
   var worst = Check.bending
   for check in Check.all {
     if (try @per_mille[Int(check)]) > (try @per_mille[Int(worst)]) { worst = check }
@@ -150,7 +173,7 @@ spec fn weight(timber: Timber, density: Int) -> Int {
 }
 
 // Whether the joist passes one check under a line load of w.
-spec fn bears(check: Check, room: Room, timber: Timber, w: Int) -> Bool {
+pub spec fn bears(check: Check, room: Room, timber: Timber, w: Int) -> Bool {
   (l, b, d) = (room.span_mm + room.bearing_mm, timber.breadth_mm, timber.depth_mm)
   (factor, hz) = (room.safety_factor.units, room.min_hz.units)
   match check {
@@ -171,7 +194,7 @@ spec fn sag_is_allowed(room: Room, above: Int, below: Int) -> Bool {
     and if room.max_sag_mm is some(most) { above * 100 <= most.units * below } else { true }
 }
 
-proof fn tighter_limit_decides(room: Room, above: Int, below: Int) {
+pub proof fn tighter_limit_decides(room: Room, above: Int, below: Int) {
   require above >= 0, below > 0
   claim sag_is_allowed(room, above, below)
     == (above * sag_limit(room).1 <= sag_limit(room).0 * below)

@@ -41,3 +41,9 @@ test "a tie goes to the check that's further left" {
   expect governor([7, 7, 7, 7]) == 0 and governor([6, 7, 7, 7]) == 1
   expect governor([6, 6, 7, 7]) == 2 and governor([6, 6, 6, 7]) == 3
 }
+
+test "nothing governs if any share is unknown" {
+  var shares: Shares = [7; 4]
+  shares[each(0..4)] = unknown
+  expect governor(shares) == undecided
+}

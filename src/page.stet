@@ -40,6 +40,14 @@ type Figures {
 }
 
 fn Figures.work_out(edit self, source: Runs, run: Run) {
+  claim every at in 0..run.size() {
+    spacing = source.spacings[run.first + at]
+    if spacing <= source.spacings[run.end - 1] {
+      gauge.are_exact(@shares[at], source.room, source.timbers[run.line], spacing)
+        and @governors[at] == gauge.governor(@shares[at])
+    }
+  }
+
   spacings = source.spacings[run.first..run.end]
   timber = source.timbers[run.line]
   Gauge.of(source.demands, timber).read(source.room, timber, spacings, edit @shares[..run.size()])

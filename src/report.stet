@@ -126,6 +126,9 @@ fn add_header(table: Table, edit writer: Pen) {
 fn money(hundredths: i128) -> Text { "{hundredths / 100}.{Int(hundredths % 100).zero_pad(2)}" }
 
 fn shares(framed: Framing) -> Shares {
+  claim gauge.are_exact(result, framed.room, framed.timber, framed.spacing)
+  claim result.all(share => 0 <= share <= 1000)
+
   Gauge.of(Demands.of(framed.room), framed.timber).at(framed.room, framed.timber, framed.spacing)
 }
 

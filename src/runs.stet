@@ -31,6 +31,7 @@ pub type Runs {
   line: Size = 0,                // Where to look for the next run that fails.
   at: Place = 0,
 }
+  claim @demands.room == @room
 
 // A line can be built at the spacings in `roomy..allowed`, and passes at those in `roomy..strong`.
 data Zone { roomy: Place, strong: Place, allowed: Place }

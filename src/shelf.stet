@@ -1,7 +1,7 @@
 // The shortlist's boards at one depth, laid out for the search.
 import ./beam
 import ./cutting { Kerf }
-import ./gauge
+import ./factors
 import ./rooms { Depth }
 import ./shortlist { Shortlist }
 
@@ -72,12 +72,11 @@ fn section(list: Shortlist, boards: [Board], first: Size) -> Section {
   }
 
   timber = list.timber(list.entries[boards[first].entry])
-  [bending, shear, rigidity, _] = gauge.capacities(timber)
   Section {
     own_weight: F32(beam.own_weight(timber) else panic("a shortlisted timber has every value")),
-    bending: F32(bending),
-    shear: F32(shear),
-    rigidity: F32(rigidity),
+    bending: F32(factors.strength(:bending, timber)),
+    shear: F32(factors.strength(:shear, timber)),
+    rigidity: F32(factors.strength(:sag, timber)),
     breadth: F32(timber.breadth_mm),
     rate,
     first: u32(first),
