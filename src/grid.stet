@@ -143,8 +143,22 @@ pub data Format {
   may_be_blank: Bool = false,
 }
 
+// Whether it takes this many units of a number that has this many decimal places.
+pub spec fn Format.takes(self, units: Int, places: Int) -> Bool {
+  @places == places and @low <= units <= @high
+}
+
+// An empty cell gives `blank`, where that's allowed, and any other a number that's in range.
+pub spec fn Format.allows(self, value: u32, size: u8) -> Bool {
+  if size == 0 { @may_be_blank and value == blank } else { @low <= value <= @high }
+}
+
 // Reads a column's numbers, each of up to eight characters, or returns false.
 pub simd fn Grid.numbers(self, index: Size, format: Format, edit values: Values) -> Bool {
+  claim if result {
+    every row in 0..@rows { format.allows(values[row], @column(index).sizes[row]) }
+  }
+
   column = @column(index)
   var longest: u8 = 0
   for row in 0..@rows { longest = max(longest, column.sizes[row]) }
@@ -171,10 +185,17 @@ inline fn convert(
   edit values: Values,
 ) -> Bool {
   require 0 <= rows <= batch, 0 <= places <= 3
+  claim if result {
+    every row in 0..rows { format.allows(values[row], column.sizes[row]) }
+  }
 
   var faults: u32 = 0
   blank_fault = u32(Int(not format.may_be_blank))
   for row in 0..rows {
+    invariant if faults == 0 {
+      every i in 0..row { format.allows(values[i], column.sizes[i]) }
+    }
+
     size = u32(column.sizes[row])
     front = if is_long & (size > 4) { digits_of(u32.wrap(column.words[row]), size) } else { 0 }
     back = digits_of(u32(column.words[row] >> 32), min(size, 4))

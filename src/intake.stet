@@ -6,8 +6,10 @@
 import cores
 import io
 import ./grid { Format, Grid, Values }
-import ./shortlist { Entry, Kind, Shortlist }
-import ./stock
+import ./kind { Kind }
+import ./rooms { Depth, Hundredths }
+import ./shortlist { Entry, Shortlist }
+import ./stock { Breadth, Density, Length, Price, Stiffness, Strength }
 
 const usual_piece_size = 64 * 1024
 
@@ -28,6 +30,20 @@ const formats: List<(Text, Format)> = [
   ("stiffness_mpa", Format { low: 1, high: 100_000, may_be_blank: true }),
   ("density_kg_m3", Format { low: 1, high: 2000, may_be_blank: true }),
 ]
+
+// Those ranges are the fields' own, so one can't be changed without the other.
+pub proof fn formats_match_the_fields(n: u32) {
+  spec hundredths = Hundredths.units(n)
+  claim formats[0].1.takes(n, 0) == (Breadth.of(n) is not none)
+  claim formats[1].1.takes(n, 0) == (Depth.of(n) is not none)
+  claim formats[2].1.takes(n, 0) == (Length.of(n) is not none)
+  claim formats[3].1.takes(n, Hundredths.places)
+    == (Price.of(hundredths) is not none and n <= 4_000_000_000)
+  claim formats[4].1.takes(n, Hundredths.places) == (Strength.of(hundredths) is not none)
+  claim formats[5].1.takes(n, Hundredths.places) == (Strength.of(hundredths) is not none)
+  claim formats[6].1.takes(n, 0) == (Stiffness.of(n) is not none)
+  claim formats[7].1.takes(n, 0) == (Density.of(n) is not none)
+}
 
 type GaveUp {}
 
@@ -178,7 +194,7 @@ simd fn Sorter.add_batch(edit self, first_line: Size) {
   // A line with a value missing gets a size that no kind has.
   var sizes = [u64(0); grid.batch], strengths = [u64(0); grid.batch]
   for row in 0..grid.batch {
-    kind = Kind.of(
+    kind = Kind.packed(
       breadth[row],
       depth[row],
       length[row],

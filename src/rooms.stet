@@ -63,6 +63,23 @@ const formats: List<(Text, Format)> = [
   ("max_depth_mm", Format { low: 1, high: 2000, may_be_blank: true }),
 ]
 
+// Those ranges are the fields' own, so one can't be changed without the other.
+pub proof fn formats_match_the_fields(n: u32) {
+  spec (tenths, hundredths, thousandths) =
+    (Tenths.units(n), Hundredths.units(n), Thousandths.units(n))
+  claim formats[0].1.takes(n, 0) == (Span.of(n) is not none)
+  claim formats[1].1.takes(n, 0) == (Width.of(n) is not none)
+  claim formats[2].1.takes(n, 0) == (Bearing.of(n) is not none)
+  claim formats[3].1.takes(n, Thousandths.places) == (Load.of(thousandths) is not none)
+  claim formats[4].1.takes(n, Thousandths.places) == (Load.of(thousandths) is not none)
+  claim formats[5].1.takes(n, Hundredths.places) == (SafetyFactor.of(hundredths) is not none)
+  claim formats[6].1.takes(n, 0) == (Spacing.of(n) is not none)
+  claim formats[7].1.takes(n, 0) == (SagRatio.of(n) is not none)
+  claim formats[8].1.takes(n, Tenths.places) == (Frequency.of(tenths) is not none)
+  claim formats[9].1.takes(n, Hundredths.places) == (Sag.of(hundredths) is not none)
+  claim formats[10].1.takes(n, 0) == (Depth.of(n) is not none)
+}
+
 // Returns none unless the file is of the usual shape, and has no mistakes.
 fn read_simple(text: Str) -> List<Room>? {
   (header, body) = text.cut('\n')

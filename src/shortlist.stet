@@ -1,37 +1,8 @@
 // The supplier's list, cut down to the lines that a plan could use. Of the lines for one kind of
 // board, that's the cheapest, and the earliest in a tie.
+import ./kind { Kind }
 import ./rooms { Depth, Hundredths }
-import ./stock { Breadth, Length, Timber }
-
-// All that the checks and the cutting depend on. The grade is only a name.
-pub data Kind {
-  size: u64,       // The depth, the breadth and the length, from the high bits down.
-  strengths: u64,  // Bending, shear, stiffness and density, likewise.
-}
-
-// The strengths are in the units of Timber's fields. The kind means nothing unless all are in their
-// ranges.
-pub inline fn Kind.of(
-  breadth: u32,
-  depth: u32,
-  length: u32,
-  bending: u32,
-  shear: u32,
-  stiffness: u32,
-  density: u32,
-) -> Kind {
-  Kind {
-    size: u64(depth) << 27 | u64(breadth) << 17 | u64(length),
-    strengths: u64(bending) <<% 43 | u64(shear) << 28 | u64(stiffness) << 11 | u64(density),
-  }
-}
-
-pub fn Kind.depth(self) -> Depth { Int(@size >> 27) }
-pub fn Kind.breadth(self) -> Breadth { Int(@size >> 17 & 0x3ff) }
-pub fn Kind.length(self) -> Length { Int(@size & 0x1_ffff) }
-
-// Kinds that differ only in length have the same section.
-pub fn Kind.section(self) -> (u64, u64) { (@size >> 17, @strengths) }
+import ./stock { Timber }
 
 // A name of up to seven bytes as a little-endian number, or else `long` and a place among the other
 // names.
@@ -68,25 +39,13 @@ pub fn Shortlist.of(timbers: [Timber]) -> Shortlist {
 
 pub fn Shortlist.add_all(edit self, timbers: [Timber], first_line: Size) {
   for index, timber in timbers {
-    if kind_of(timber) is some(kind) {
+    if Kind.of(timber) is some(kind) {
       grade = @grade(timber.grade)
       @add(Entry { kind, price: timber.price.units, line: first_line + index, grade })
     } else {
       @leave_out(timber.depth_mm, 1)
     }
   }
-}
-
-fn kind_of(timber: Timber) -> Kind? {
-  Kind.of(
-    u32(timber.breadth_mm),
-    u32(timber.depth_mm),
-    u32(timber.length_mm),
-    u32((try timber.bending_mpa).units),
-    u32((try timber.shear_mpa).units),
-    u32(try timber.stiffness_mpa),
-    u32(try timber.density_kg_m3),
-  )
 }
 
 pub fn Shortlist.leave_out(edit self, depth: Depth, lines: Int) {
@@ -201,16 +160,15 @@ pub fn Shortlist.timber(self, entry: Entry) -> Timber {
     entry.grade.le_bytes()[..entry.grade.bit_width().ceil_div(8)].utf8_lossy()
   }
 
-  strengths = entry.kind.strengths
   Timber {
     grade: name,
     breadth_mm: entry.kind.breadth(),
     depth_mm: entry.kind.depth(),
     length_mm: entry.kind.length(),
     price: Hundredths.units(entry.price),
-    bending_mpa: Hundredths.units(Int(strengths >> 43)),
-    shear_mpa: Hundredths.units(Int(strengths >> 28 & 0x7fff)),
-    stiffness_mpa: Int(strengths >> 11 & 0x1_ffff),
-    density_kg_m3: Int(strengths & 0x7ff),
+    bending_mpa: Hundredths.units(entry.kind.bending()),
+    shear_mpa: Hundredths.units(entry.kind.shear()),
+    stiffness_mpa: entry.kind.stiffness(),
+    density_kg_m3: entry.kind.density(),
   }
 }
