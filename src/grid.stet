@@ -125,6 +125,8 @@ pub fn Grid.name(self, text: [u8], column: Size, row: Row) -> Str? {
 // Gives each cell's bytes as a little-endian number, or 0 unless it's a name of up to seven that
 // starts and ends with visible ASCII.
 pub simd fn Column.short_names(self, edit names: [u64; batch]) {
+  claim names.all(name => name < 1 << 56)
+
   for row in 0..batch {
     (size, word) = (u64(@sizes[row]), @words[row])
     name = word >> Int((0 -% size * 8) & 63)

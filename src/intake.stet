@@ -9,7 +9,7 @@ import ./grid { Format, Grid, Values }
 import ./kind { Kind }
 import ./rooms { Depth, Hundredths }
 import ./shortlist { Entry, Shortlist }
-import ./stock { Breadth, Density, Length, Price, Stiffness, Strength }
+import ./stock { Breadth, Density, Length, Price, Stiffness, Strength, Timber }
 
 const usual_piece_size = 64 * 1024
 
@@ -142,7 +142,7 @@ type Sorter {
   cells: Grid,
   grade_column: Size,
   columns: List<Size>,  // For each of the formats.
-  values: List<Values> = List.filled(formats.size, [0; grid.batch]),
+  values: [Values; 8] = [[0; grid.batch]; 8],
   grades: [u64; grid.batch] = [0; grid.batch],
   list: Shortlist,
 }
@@ -170,14 +170,24 @@ fn Sorter.add_piece(edit self, header: Str, text: [u8], start: Size, end: Size, 
 
 // Reads the next batch and returns where it ends, or none if it isn't simple.
 fn Sorter.split(edit self, text: [u8], start: Size, end: Size) -> Size? {
+  claim @list.lines == old @list.lines
+  claim if result is not none { @is_read() }
+
   next = try @cells.split(text, start, end)
   for field, (_, format) in formats {
+    invariant every done in 0..field {
+      every row in 0..@cells.rows { is_allowed(done, @values[done][row]) }
+    }
+
     if not @cells.numbers(@columns[field], format, edit @values[field]) { return none }
   }
 
   @cells.column(@grade_column).short_names(edit @grades)
   if @grades[..@cells.rows].has(0) {
     for row in 0..@cells.rows {
+      invariant @list.lines == old @list.lines
+        and every i in 0..grid.batch { @list.names.know(@grades[i]) }
+
       if @grades[row] == 0 {
         @grades[row] = @list.grade(try @cells.name(text, @grade_column, row))
       }
@@ -187,14 +197,58 @@ fn Sorter.split(edit self, text: [u8], start: Size, end: Size) -> Size? {
   next
 }
 
-simd fn Sorter.add_batch(edit self, first_line: Size) {
-  [breadth, depth, length, price, bending, shear, stiffness, density] =
-    @values else panic("there's a row of values for each format")
+// Each cell of the batch has been read, and is in its range or may be blank.
+spec fn Sorter.is_read(self) -> Bool {
+  every row in 0..@cells.rows {
+    @list.names.know(@grades[row])
+      and every field in 0..8 { is_allowed(field, @values[field][row]) }
+  }
+}
 
-  // A line with a value missing gets a size that no kind has.
-  var sizes = [u64(0); grid.batch], strengths = [u64(0); grid.batch]
-  for row in 0..grid.batch {
-    kind = Kind.packed(
+spec fn is_allowed(field: Int, value: u32) -> Bool {
+  formats.get(field) is some((_, format))
+    and (format.low <= value <= format.high or format.may_be_blank and value == grid.blank)
+}
+
+// The line of the supplier's list that a row of the batch has.
+spec fn Sorter.line(self, row: Int) -> Timber {
+  require @is_read(), 0 <= row < @cells.rows
+
+  (bending, shear) = (@values[4][row], @values[5][row])
+  (stiffness, density) = (@values[6][row], @values[7][row])
+  Timber {
+    grade: @list.names.name_of(@grades[row]),
+    breadth_mm: Int(@values[0][row]),
+    depth_mm: Int(@values[1][row]),
+    length_mm: Int(@values[2][row]),
+    price: Hundredths.units(Int(@values[3][row])),
+    bending_mpa: if bending == grid.blank { none } else { Hundredths.units(Int(bending)) },
+    shear_mpa: if shear == grid.blank { none } else { Hundredths.units(Int(shear)) },
+    stiffness_mpa: if stiffness == grid.blank { none } else { Int(stiffness) },
+    density_kg_m3: if density == grid.blank { none } else { Int(density) },
+  }
+}
+
+spec fn Sorter.lines(self) -> [Timber] {
+  require @is_read()
+
+  range_list(0, @cells.rows).map(row => @line(row))
+}
+
+simd fn Sorter.add_batch(edit self, first_line: Size) {
+  proved require @is_read()
+  claim @list.lines == old @list.lines + (old self).lines()
+
+  [breadth, depth, length, price, bending, shear, stiffness, density] = @values
+
+  var offers = List<Entry>()
+  offers.reserve(grid.batch)
+  for row in 0..@cells.rows {
+    invariant offers.size == row and every i in 0..row {
+      offers[i].source == @line(i) and (offers[i].is_blank() or offers[i].is_true(@list.names))
+    }
+
+    var kind = Kind.packed(
       breadth[row],
       depth[row],
       length[row],
@@ -203,29 +257,30 @@ simd fn Sorter.add_batch(edit self, first_line: Size) {
       stiffness[row],
       density[row],
     )
-    is_whole = (bending[row] | shear[row] | stiffness[row] | density[row]) != grid.blank
-    sizes[row] = if is_whole { kind.size } else { 0 }
-    strengths[row] = kind.strengths
-  }
+    if not is_whole(bending[row], shear[row], stiffness[row], density[row]) {
+      kind.strengths = shortlist.no_strengths
+    }
 
-  var others = [u8(0); shortlist.batch]
-  grades = @grades
-  missed = @list.improve(
-    @cells.rows,
-    row => Entry {
-      kind: Kind { size: sizes[row], strengths: strengths[row] },
+    source: ProofOnly<Timber> = proof_only(@line(row))
+    offers.push(Entry {
+      kind,
       price: price[row],
       line: first_line + row,
-      grade: grades[row],
-    },
-    edit others,
-  )
-  for row in others[..missed] {
-    if sizes[row] == 0 {
-      @list.leave_out(depth[row], 1)
-    } else {
-      kind = Kind { size: sizes[row], strengths: strengths[row] }
-      @list.add(Entry { kind, price: price[row], line: first_line + row, grade: grades[row] })
-    }
+      grade: @grades[row],
+      source,
+    })
   }
+
+  @list.add_batch(offers)
+}
+
+// No number that's read has its top bit set.
+inline fn is_whole(a: u32, b: u32, c: u32, d: u32) -> Bool {
+  claim if result {
+    a != grid.blank and b != grid.blank and c != grid.blank and d != grid.blank
+  }
+
+  claim if a < 1 << 31 and b < 1 << 31 and c < 1 << 31 and d < 1 << 31 { result }
+
+  (a | b | c | d) != grid.blank
 }

@@ -12,7 +12,8 @@ const header =
 const line = "C24,45,195,4800,27.60,24,4,11000,420"
 
 fn contents(list: Shortlist) -> (List<Timber>, Map<rooms.Depth, Int>) {
-  (list.entries.sorted_by(it => it.line).map(it => list.timber(it)), list.left_out)
+  places = List<Size>.filled_by(list.entries.size, place => place)
+  (places.sorted_by(it => list.entries[it].line).map(it => list.timber(it)), list.left_out)
 }
 
 // Returns whether the text was read, and checks what was read against the csv library.

@@ -78,3 +78,10 @@ pub inline fn Kind.packed(
 
 // Kinds that differ only in length have the same section.
 pub fn Kind.section(self) -> (u64, u64) { (@size >> 17, @strengths) }
+
+// Unlike ==, this takes no branch.
+pub inline fn Kind.is_same_as(self, other: Kind) -> Bool {
+  claim result == (self == other)
+
+  ((@size ^ other.size) | (@strengths ^ other.strengths)) == 0
+}

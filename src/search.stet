@@ -120,9 +120,7 @@ fn Context.unpack(self, picks: [Pick?]) -> Outcome {
   :framed(timbers, renumbered)
 }
 
-fn Context.timber(self, board: u32) -> Timber {
-  @list.timber(@list.entries[@shelf.boards[board].entry])
-}
+fn Context.timber(self, board: u32) -> Timber { @list.timber(@shelf.boards[board].entry) }
 
 // These are whole numbers, and exact. No cost reaches 2⁵³.
 type Wide = [F64; lanes]

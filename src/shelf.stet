@@ -71,7 +71,7 @@ fn section(list: Shortlist, boards: [Board], first: Size) -> Section {
     rate = min(rate, F32(list.entries[board.entry].price) / F32(board.reach))
   }
 
-  timber = list.timber(list.entries[boards[first].entry])
+  timber = list.timber(boards[first].entry)
   Section {
     own_weight: F32(beam.own_weight(timber) else panic("a shortlisted timber has every value")),
     bending: F32(factors.strength(:bending, timber)),

@@ -17,7 +17,8 @@ fn plain_shortlist(timbers: [Timber]) -> List<Timber> {
 }
 
 fn expect_list_of(list: Shortlist, timbers: [Timber]) {
-  expect list.entries.sorted_by(it => it.line).map(it => list.timber(it))
+  places = List<Size>.filled_by(list.entries.size, place => place)
+  expect places.sorted_by(it => list.entries[it].line).map(it => list.timber(it))
     == plain_shortlist(timbers)
   expect list.left_out.values().sum() == timbers.count(it => not it.has_every_value())
 }

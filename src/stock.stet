@@ -32,6 +32,21 @@ pub fn Timber.has_every_value(self) -> Bool {
     and @density_kg_m3 is not none
 }
 
+// The beam formulas can't tell the two apart.
+pub spec fn Timber.has_section_of(self, other: Timber) -> Bool {
+  @breadth_mm == other.breadth_mm
+    and @depth_mm == other.depth_mm
+    and @bending_mpa == other.bending_mpa
+    and @shear_mpa == other.shear_mpa
+    and @stiffness_mpa == other.stiffness_mpa
+    and @density_kg_m3 == other.density_kg_m3
+}
+
+// There's never a reason to buy the other in its place.
+pub spec fn Timber.serves_for(self, other: Timber) -> Bool {
+  @has_section_of(other) and @length_mm >= other.length_mm and @price <= other.price
+}
+
 pub fn read(text: Str) -> List<Timber> {
   timbers = read_lines(text)
   if timbers.is_empty() { fail error.other("there's no timber") }
