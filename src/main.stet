@@ -70,6 +70,12 @@ fn read_for_plan(rooms_file: cli.File, stock_file: cli.File) -> (List<Room>, Sho
 }
 
 fn run_plan(options: Options, floor: [Room], take list: Shortlist, only: Depth?) {
+  claim before report.write(survey, _, _, _) {
+    every proposed in survey.plans {
+      plan.frames(proposed, floor, options.kerf) and plan.is_from(proposed, (old list).lines)
+    }
+  }
+
   if only is some(depth) {
     list.keep_depth(depth)
     if list.is_empty() { fail Failure.bad_input("no timber is {depth} mm deep") }

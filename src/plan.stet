@@ -5,7 +5,7 @@ import parallel
 import ./cutting { Kerf }
 import ./framing { Framing }
 import ./rooms { Depth, Room }
-import ./search { Finding, Pick }
+import ./search { Findings, Pick }
 import ./stock { Timber }
 
 // The cost is in hundredths. Enough rooms could overflow a Decimal.
@@ -70,7 +70,7 @@ pub data Shortfall { depth: Depth, rooms: [Size] }
 pub data Survey { plans: List<Plan>, shortfalls: List<Shortfall> }
 
 // Every room is framed at the plan's depth.
-spec fn frames(plan: Plan, floor: [Room], kerf: Int) -> Bool {
+pub spec fn frames(plan: Plan, floor: [Room], kerf: Int) -> Bool {
   plan.framings.size == floor.size and every i in 0..floor.size {
     plan.framings[i].room == floor[i]
       and plan.framings[i].timber.depth_mm == plan.depth
@@ -78,17 +78,23 @@ spec fn frames(plan: Plan, floor: [Room], kerf: Int) -> Bool {
   }
 }
 
+// Each timber has the grade, the size, the strengths and the price of one line.
+pub spec fn is_from(plan: Plan, lines: [Timber]) -> Bool {
+  every framed in plan.framings { lines.has(framed.timber) }
+}
+
 spec fn Plan.comes_before(self, other: Plan) -> Bool {
   @cost < other.cost or @cost == other.cost and @depth < other.depth
 }
 
-pub fn survey(floor: [Room], findings: [Finding], kerf: Kerf) -> Survey {
+pub fn survey(floor: [Room], findings: Findings, kerf: Kerf) -> Survey {
   claim every plan in result.plans { frames(plan, floor, kerf) }
+  claim every plan in result.plans { is_from(plan, findings.lines) }
   claim every j in 0..result.plans.size {
     every i in 0..j { not result.plans[j].comes_before(result.plans[i]) }
   }
 
-  by_depth = parallel.map(findings, finding => match finding.outcome {
+  by_depth = parallel.map(findings.by_depth, finding => match finding.outcome {
     :framed(timbers, picks) => some(rechecked(floor, timbers, finding.depth, picks, kerf))
     :unframed(_) => none
   })
@@ -98,7 +104,7 @@ pub fn survey(floor: [Room], findings: [Finding], kerf: Kerf) -> Survey {
     if take found is some(plan) { plans.push(plan) }
   }
 
-  for finding in findings {
+  for finding in findings.by_depth {
     if finding.outcome is :unframed(rooms) {
       shortfalls.push(Shortfall { depth: finding.depth, rooms })
     }

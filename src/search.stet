@@ -20,6 +20,20 @@ pub type Outcome =
 
 pub data Finding { depth: Depth, outcome: Outcome }
 
+// There's one for each depth that's stocked, in order of depth.
+pub type Findings {
+  pub readonly by_depth: List<Finding>,
+  pub readonly lines: ProofOnly<List<Timber>>,  // The supplier's list.
+}
+  claim every finding in @by_depth { finding.outcome.is_from(@lines) }
+
+pub spec fn Outcome.is_from(self, lines: [Timber]) -> Bool {
+  match self {
+    :framed(timbers, _) => every timber in timbers { lines.has(timber) }
+    :unframed(_) => true
+  }
+}
+
 // The rooms in groups of nearly the same length, which mostly want the same boards.
 type Floor { rooms: [Room], order: List<Size>, groups: List<Group> }
 
@@ -45,25 +59,25 @@ data Context {
   kerf: Kerf,
 }
 
-// Returns a finding for each depth that's stocked, in order of depth.
-pub fn cheapest(
-  rooms: [Room],
-  take list: Shortlist,
-  spacings: Spacings,
-  kerf: Kerf,
-) -> List<Finding> {
+pub fn cheapest(rooms: [Room], take list: Shortlist, spacings: Spacings, kerf: Kerf) -> Findings {
+  claim result.lines == list.lines
+
   (floor, ranges) = (Floor.of(rooms, kerf), spacings.ranges())
-  parallel.map(shelf.by_depth(list), ((depth, places)) => {
+  by_depth = parallel.map(shelf.by_depth(list), ((depth, places)) => {
     stocked = Shelf.of(list, depth, places, kerf)
     context = Context { floor, list, shelf: stocked, ascending: spacings.ascending, ranges, kerf }
     Finding { depth, outcome: context.outcome() }
   })
+
+  Findings { by_depth, lines: list.lines }
 }
 
 // At a depth where some room fails, prices don't matter, and it's enough that anything passes.
 type Goal = cheapest | anything
 
 fn Context.outcome(self) -> Outcome {
+  claim result.is_from(@list.lines)
+
   // The longest rooms are the likeliest to fail.
   longest = max(@floor.groups.size - 1, 0) * lanes
   var trial = List<Pick?>.filled(@floor.order.size - longest, none)
@@ -101,6 +115,8 @@ fn Context.pick(self, best: Best, lane: Int, room: Room) -> Pick? {
 
 // Unpacks just the timbers that were picked.
 fn Context.unpack(self, picks: [Pick?]) -> Outcome {
+  claim result.is_from(@list.lines)
+
   var unframed = List<Size>()
   for index, pick in picks {
     if pick is none { unframed.push(index) }
@@ -110,6 +126,8 @@ fn Context.unpack(self, picks: [Pick?]) -> Outcome {
 
   var timbers = List<Timber>(), places = List<u32?>.filled(@shelf.boards.size, none)
   renumbered = picks.map(found => {
+    invariant every timber in timbers { @list.lines.has(timber) }
+
     pick = found else panic("every room has one")
     place = places[pick.timber] else u32(timbers.size)
     if place == timbers.size { timbers.push(@timber(pick.timber)) }

@@ -28,7 +28,7 @@ fn plain_cheapest(room: Room, timbers: [Timber], spacings: Spacings, kerf: Kerf)
 fn checked_floor(floor: [Room], timbers: [Timber], listed: Str, kerf: Kerf) -> List<Choice?> {
   spacings = Spacings.read(listed) else panic("those are spacings")
   expected = floor.map(room => plain_cheapest(room, timbers, spacings, kerf))
-  findings = cheapest(floor, Shortlist.of(timbers), spacings, kerf)
+  findings = cheapest(floor, Shortlist.of(timbers), spacings, kerf).by_depth
   expect findings.map(it => it.depth) == Set.of(timbers.map(it => it.depth_mm)).keys().sorted()
   for at, finding in findings {
     match finding.outcome {
