@@ -1,21 +1,17 @@
 import ./beam
 import ./rooms { Spacing }
 import ./samples { c24, hall, likely_room, likely_timber }
-import ./shelf { Shelf }
-import ./shortlist { Shortlist }
 import ./stock { Timber }
 
 // Returns the widest spacing that may pass, and the widest that's sure to.
 fn screened(room: Room, timber: Timber, spacings: [Spacing]) -> (F32, F32) {
-  list = Shortlist.of([timber])
-  if list.entries.is_empty() { return (0.0, 0.0) }
-  var group = Group {}
-  group.add(0, room, 3)
-  section = Shelf.of(list, timber.depth_mm, [0], 3).sections[0]
-  ranges = spacings.map(it => Range { low: it, high: it })
-  found = widest(section, F32(timber.depth_mm), group, ranges)
-  expect found.spacing[1..].all(unused => unused == 0.0)
-  (found.spacing[0], found.sure[0])
+  if not timber.has_every_value() { return (0.0, 0.0) }
+  var group = Group.new(3)
+  group.add(room)
+  listed = Spacings.read(spacings.map(it => "{it}").join(",")) else panic("those are spacings")
+  found = widest(Section.of(timber), timber.depth_mm, group, listed)
+  expect found.spacing[1..].all(unused => unused == 0)
+  (F32(found.spacing[0]), found.sure[0])
 }
 
 fn expect_kept_if_passing(room: Room, timber: Timber, spacing: Spacing) {

@@ -3,12 +3,13 @@
 import masks
 import parallel
 import ./beam
+import ./costs { beyond }
 import ./cutting { Kerf }
 import ./rooms { Depth, Room, Spacing }
-import ./screen { Group, Row, lanes, leniency }
-import ./shelf { Board, Section, Shelf }
+import ./screen { Group, Row, Section, Whole, Wholes, lanes, leniency }
+import ./shelf { Board, Family, Shelf }
 import ./shortlist { Shortlist }
-import ./spacings { Range, Spacings }
+import ./spacings { Spacings }
 import ./stock { Timber }
 
 // A place in a list of timbers, and a spacing.
@@ -41,8 +42,8 @@ fn Floor.of(rooms: [Room], kerf: Kerf) -> Floor {
   var order = List<Size>.filled_by(rooms.size, index => index)
   order.sort_by_int(index => rooms[index].cut_length())
   groups = order.chunks(lanes).map(members => {
-    var group = Group {}
-    for lane, index in members { group.add(lane, rooms[index], kerf) }
+    var group = Group.new(kerf)
+    for index in members { group.add(rooms[index]) }
     group
   })
 
@@ -50,22 +51,15 @@ fn Floor.of(rooms: [Room], kerf: Kerf) -> Floor {
 }
 
 // What the search of one shelf works with.
-data Context {
-  floor: read Floor,
-  list: read Shortlist,
-  shelf: read Shelf,
-  ascending: [Spacing],
-  ranges: [Range],
-  kerf: Kerf,
-}
+data Context { floor: read Floor, list: read Shortlist, shelf: read Shelf, spacings: read Spacings }
 
 pub fn cheapest(rooms: [Room], take list: Shortlist, spacings: Spacings, kerf: Kerf) -> Findings {
   claim result.lines == list.lines
 
-  (floor, ranges) = (Floor.of(rooms, kerf), spacings.ranges())
+  floor = Floor.of(rooms, kerf)
   by_depth = parallel.map(shelf.by_depth(list), ((depth, places)) => {
     stocked = Shelf.of(list, depth, places, kerf)
-    context = Context { floor, list, shelf: stocked, ascending: spacings.ascending, ranges, kerf }
+    context = Context { floor, list, shelf: stocked, spacings }
     Finding { depth, outcome: context.outcome() }
   })
 
@@ -105,11 +99,12 @@ fn Context.fill(self, start: Size, edit picks: [Pick?], goal: Goal) {
 // A board is cheapest at the widest spacing that passes. This picks the closest one that takes no
 // more joists than that, since it makes a stiffer floor for nothing.
 fn Context.pick(self, best: Best, lane: Int, room: Room) -> Pick? {
-  joists = try best.joists[lane].to_int()
-  board = try best.board[lane].to_int()
+  if best.cost[lane] == beyond { return none }
+
+  (joists, board) = (best.joists[lane], best.board[lane])
   breadth = @list.entries[@shelf.boards[board].entry].kind.breadth()
   closest = max((room.width_mm - breadth).ceil_div(joists - 1), 2 * breadth)
-  range = @ranges[@ranges.partition_point(it => it.high < closest)]
+  range = @spacings.ranges[@spacings.ranges.partition_point(it => it.high < closest)]
   Pick { timber: u32(board), spacing: u16(max(closest, range.low)) }
 }
 
@@ -140,70 +135,82 @@ fn Context.unpack(self, picks: [Pick?]) -> Outcome {
 
 fn Context.timber(self, board: u32) -> Timber { @list.timber(@shelf.boards[board].entry) }
 
-// These are whole numbers, and exact. No cost reaches 2⁵³.
-type Wide = [F64; lanes]
+type Wide = [Size; lanes]
 
 // Each room's best offer so far. The least wins, so a tie in cost goes to fewer joists, and then to
 // the earlier line.
 data Best {
-  cost: Wide = [F64.infinity(); lanes],
-  joists: Wide = [F64.infinity(); lanes],
-  line: Wide = [0.0; lanes],
-  board: Wide = [0.0; lanes],
+  cost: Wide = [beyond; lanes],
+  joists: Wide = [0; lanes],
+  line: Wide = [0; lanes],
+  board: Wide = [0; lanes],
 }
 
 simd fn search_group(context: Context, number: Size, goal: Goal) -> Best {
   group = context.floor.groups[number]
-  depth = F32(context.shelf.depth)
-  var best = Best {}, cutoff: Row = [F32.max_value(); lanes]
-  for section in context.shelf.sections {
-    widest = screen.widest(section, depth, group, context.ranges)
-    var joists = joist_counts(section, group, widest.spacing)
+  var best = Best {}, cutoff: Row = [F32(beyond) * leniency; lanes]
+  for family in context.shelf.families {
+    section = family.section
+    widest = screen.widest(section, context.shelf.depth, group, context.spacings)
 
-    // Even with no offcuts, most sections would cost more than what's been found.
-    hopeful = masks.bitmask_x16(k => joists[k] * group.pitch[k] * section.rate <= cutoff[k])
+    // Even with no offcuts, most sections would cost more than what's been found. For nearly all of
+    // those it's so before the joists are rounded up, which saves a division.
+    promising = masks.bitmask_x16(k => {
+      spacing = widest.spacing[k]
+      may_win(
+        group.width[k] - section.breadth + spacing,
+        spacing,
+        group.pitch[k],
+        family.rate,
+        cutoff[k],
+      )
+    })
+
+    if promising == 0 { continue }
+
+    var joists = joist_counts(section, group, widest.spacing)
+    hopeful = masks.bitmask_x16(
+      k => may_win(joists[k], min(joists[k], 1), group.pitch[k], family.rate, cutoff[k])
+    )
     if hopeful == 0 { continue }
 
-    doubtful = hopeful & masks.bitmask_x16(k => widest.spacing[k] > widest.sure[k])
+    doubtful = hopeful & masks.bitmask_x16(k => F32(widest.spacing[k]) > widest.sure[k])
     if doubtful != 0 {
       joists =
-        joist_counts(section, group, context.settle(number, section, widest.spacing, doubtful))
+        joist_counts(section, group, context.settle(number, family, widest.spacing, doubtful))
     }
 
-    try_boards(context, section, group, joists, edit best)
-    for k in 0..lanes {
-      limit = if goal is :cheapest { F32(best.cost[k]) * leniency } else { -1.0 }
-      cutoff[k] = if F32(best.cost[k]) < F32.infinity() { limit } else { cutoff[k] }
-    }
+    try_boards(context, family, group, joists, goal, edit best, edit cutoff)
   }
 
   best
 }
 
-// Gives infinity to a room that's too crowded. Here and below, what's divided is a whole number
-// under 2²³, so rounding never takes a quotient to a whole number.
-inline fn joist_counts(section: Section, group: Group, spacing: Row) -> Row {
-  var joists: Row = [0.0; lanes]
+// Gives 0 to a room that's too crowded.
+inline fn joist_counts(section: Section, group: Group, spacing: Wholes) -> Wholes {
+  var joists: Wholes = [0; lanes]
   for k in 0..lanes {
-    count = ((group.width[k] - section.breadth) / spacing[k]).ceil() + 1.0
-    has_room = (spacing[k] >= 2.0 * section.breadth) & (group.width[k] >= 2.0 * section.breadth)
-    joists[k] = if has_room { count } else { F32.infinity() }
+    joists[k] = joist_count(group.width[k], section.breadth, spacing[k])
   }
 
   joists
 }
 
+inline fn joist_count(width: Whole, breadth: Whole, spacing: Whole) -> Whole {
+  count = screen.divide_up(max(width - breadth, 0), max(spacing, 1)) + 1
+  if (spacing >= 2 * breadth) & (width >= 2 * breadth) { min(count, 200_000) } else { 0 }
+}
+
 // Has the plain version find the widest spacing that passes, in the lanes that are in doubt.
-fn Context.settle(self, number: Size, section: Section, screened: Row, doubtful: u16) -> Row {
-  timber = @timber(section.first)
+fn Context.settle(self, number: Size, family: Family, screened: Wholes, doubtful: u16) -> Wholes {
+  (timber, ascending) = (@timber(family.first), @spacings.ascending)
   var settled = screened
   for lane in 0..lanes {
     if doubtful >> lane & 1 == 0 { continue }
     room = @floor.rooms[@floor.order[number * lanes + lane]]
-    spacing = screened[lane].to_int() else panic("the screen gives a listed spacing")
-    if beam.passes(room, timber, spacing) { continue }
-    passing = @ascending.partition_point(it => beam.passes(room, timber, it))
-    settled[lane] = F32(@ascending[..passing].last() else 0)
+    if beam.passes(room, timber, screened[lane]) { continue }
+    passing = ascending.partition_point(it => beam.passes(room, timber, it))
+    settled[lane] = i32(ascending[..passing].last() else 0)
   }
 
   settled
@@ -211,32 +218,48 @@ fn Context.settle(self, number: Size, section: Section, screened: Row, doubtful:
 
 inline fn try_boards(
   context: Context,
-  section: Section,
+  family: Family,
   group: Group,
-  joists: Row,
+  joists: Wholes,
+  goal: Goal,
   edit best: Best,
+  edit cutoff: Row,
 ) {
-  var useful = group.least_pitch  // A shorter board gives no room more joists than a cheaper one.
-  for board in section.first..section.end {
+  // A shorter board gives no room more joists than a cheaper one.
+  var useful = Int(group.least_pitch)
+  for board in family.first..family.end {
     Board { entry: place, reach } = context.shelf.boards[board]
     if reach < useful { continue }
-    useful = (Int(reach / u32(group.most_pitch)) + 1) * group.least_pitch
+    useful = (Int(reach / group.most_pitch) + 1) * group.least_pitch
     entry = context.list.entries[place]
 
-    var boards: Row = [0.0; lanes]  // This is infinite if the board is too short.
+    var boards: Wholes = [0; lanes]  // This is 0 if there's no offer.
     for k in 0..lanes {
-      boards[k] = (joists[k] / (F32(reach) / group.pitch[k]).floor()).ceil()
+      per_board = screen.divide(reach, group.pitch[k])
+      count = screen.divide_up(joists[k], max(per_board, 1))
+      boards[k] = if per_board > 0 { count } else { 0 }
     }
 
-    (price, line) = (F64(entry.price), F64(entry.line))
+    (price, line) = (entry.price, entry.line)
+    if price > 10_000_000_000 { panic("it's a timber's price") }
     for k in 0..lanes {
-      (cost, count) = (F64(boards[k]) * price, F64(joists[k]))
+      limit = if goal is :cheapest { F32(boards[k]) * F32(price) * leniency } else { -1.0 }
+      cutoff[k] = if (boards[k] > 0) & (limit < cutoff[k]) { limit } else { cutoff[k] }
+    }
+
+    for k in 0..lanes {
+      (cost, count) = (Int(boards[k]) * price, Int(joists[k]))
       wins_tie = (count < best.joists[k]) | (count == best.joists[k]) & (line < best.line[k])
-      wins = (cost < F64.infinity()) & ((cost < best.cost[k]) | (cost == best.cost[k]) & wins_tie)
+      wins = (boards[k] > 0) & ((cost < best.cost[k]) | (cost == best.cost[k]) & wins_tie)
       best.cost[k] = if wins { cost } else { best.cost[k] }
       best.joists[k] = if wins { count } else { best.joists[k] }
       best.line[k] = if wins { line } else { best.line[k] }
-      best.board[k] = if wins { F64(board) } else { best.board[k] }
+      best.board[k] = if wins { Int(board) } else { best.board[k] }
     }
   }
+}
+
+// Whether `joists / per` joists could cost less than the cutoff.
+inline fn may_win(joists: i32, per: Whole, pitch: Whole, rate: F32, cutoff: F32) -> Bool {
+  (per > 0) & (F32(joists) * F32(pitch) * rate <= cutoff * F32(per))
 }

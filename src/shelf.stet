@@ -1,29 +1,24 @@
 // The shortlist's boards at one depth, laid out for the search.
-import ./beam
 import ./cutting { Kerf }
-import ./factors
 import ./rooms { Depth }
+import ./screen { Pitch, Section }
 import ./shortlist { Shortlist }
 
 // Boards that differ only in length, which the beam formulas can't tell apart.
-pub data Section {
-  own_weight: F32,
-  bending: F32,   // b d² times the strength
-  shear: F32,     // b d times the strength
-  rigidity: F32,  // b d³ E
-  breadth: F32,
+pub data Family {
+  section: Section,
   rate: F32,   // The lowest price for a millimeter, counting a saw cut as part of each board.
   first: u32,  // Its boards, from the shortest. Each is dearer than the last, or later in a tie.
   end: u32,
 }
 
 // Its place among the shortlist's entries, and its length with one saw cut.
-pub data Board { entry: u32, reach: u32 }
+pub data Board { entry: u32, reach: Pitch }
 
-// Sections with low rates come first, so that an early pick rules out most of the rest.
+// Families with low rates come first, so that an early pick rules out most of the rest.
 pub type Shelf {
   pub readonly depth: Depth,
-  pub readonly sections: List<Section> = [],
+  pub readonly families: List<Family> = [],
   pub readonly boards: List<Board> = [],
 }
 
@@ -49,7 +44,7 @@ pub fn Shelf.of(list: Shortlist, depth: Depth, places: [u32], kerf: Kerf) -> She
       continue
     }
 
-    boards.push(Board { entry: at, reach: u32(entries[at].kind.length() + kerf) })
+    boards.push(Board { entry: at, reach: i32(entries[at].kind.length() + kerf) })
   }
 
   var shelf = Shelf { depth }
@@ -57,29 +52,20 @@ pub fn Shelf.of(list: Shortlist, depth: Depth, places: [u32], kerf: Kerf) -> She
   for _, boards in by_section {
     first = shelf.boards.size
     for board in reverse boards { shelf.boards.push(board) }
-    shelf.sections.push(section(list, shelf.boards, first))
+    shelf.families.push(family(list, shelf.boards, first))
   }
 
-  shelf.sections.sort_by(it => it.rate)
+  shelf.families.sort_by(it => it.rate)
   shelf
 }
 
-// The section whose boards are those from `first` on.
-fn section(list: Shortlist, boards: [Board], first: Size) -> Section {
+// The family whose boards are those from `first` on.
+fn family(list: Shortlist, boards: [Board], first: Size) -> Family {
   var rate = F32.infinity()
   for board in boards[first..] {
     rate = min(rate, F32(list.entries[board.entry].price) / F32(board.reach))
   }
 
-  timber = list.timber(boards[first].entry)
-  Section {
-    own_weight: F32(beam.own_weight(timber) else panic("a shortlisted timber has every value")),
-    bending: F32(factors.strength(:bending, timber)),
-    shear: F32(factors.strength(:shear, timber)),
-    rigidity: F32(factors.strength(:sag, timber)),
-    breadth: F32(timber.breadth_mm),
-    rate,
-    first: u32(first),
-    end: u32(boards.size),
-  }
+  section = Section.of(list.timber(boards[first].entry))
+  Family { section, rate, first: u32(first), end: u32(boards.size) }
 }

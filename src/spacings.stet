@@ -1,19 +1,30 @@
 // The spacings to try, written as in "300,400,450-600". A range stands for every whole millimeter.
 import ./rooms { Spacing }
 
-// They're sorted, with no repeats.
-pub type Spacings { pub readonly ascending: List<Spacing> }
-
-// Floor sheets of the usual lengths end on a joist at these.
-pub fn Spacings.usual() -> Spacings { Spacings { ascending: [300, 400, 450, 600] } }
-
 // Every whole millimeter from `low` to `high`.
 pub data Range { low: Spacing, high: Spacing }
 
-// The same spacings, in as few ranges as they make.
-pub fn Spacings.ranges(self) -> List<Range> {
+pub type Spacings {
+  pub readonly ascending: List<Spacing>,  // There are no repeats.
+  pub readonly ranges: List<Range>,       // The same spacings, in as few ranges as they make.
+}
+  claim @ascending.is_sorted()
+  claim every spacing in @ascending { is_within(spacing, @ranges) }
+
+spec fn is_within(spacing: Spacing, ranges: [Range]) -> Bool {
+  any range in ranges { range.low <= spacing <= range.high }
+}
+
+// Floor sheets of the usual lengths end on a joist at these.
+pub fn Spacings.usual() -> Spacings { Spacings.of([300, 400, 450, 600]) }
+
+fn Spacings.of(take ascending: List<Spacing>) -> Spacings {
+  ascending.sort()
   var ranges = List<Range>()
-  for spacing in @ascending {
+  for done, spacing in ascending {
+    invariant every range in ranges { range.low <= range.high }
+    invariant every i in 0..done { is_within(ascending[i], ranges) }
+
     if edit ranges.last() is some(range) and range.high + 1 == spacing {
       range.high = spacing
     } else {
@@ -21,7 +32,7 @@ pub fn Spacings.ranges(self) -> List<Range> {
     }
   }
 
-  ranges
+  Spacings { ascending, ranges }
 }
 
 pub Spacings is Shown, FromText {
@@ -39,7 +50,7 @@ pub Spacings is Shown, FromText {
       for spacing in low..=high { _ = found.add(spacing) }
     }
 
-    Spacings { ascending: found.keys().sorted() }
+    Spacings.of(found.keys())
   }
 }
 
@@ -47,7 +58,7 @@ fn read_spacing(text: Str) -> Spacing? { Spacing.of(try text.trim().parse_digits
 
 expect Spacings.read("600, 399-401,400")?.ascending == [399, 400, 401, 600]
 
-expect Spacings.read("600, 399-401,400")?.ranges()
+expect Spacings.read("600, 399-401,400")?.ranges
   == [Range { low: 399, high: 401 }, Range { low: 600, high: 600 }]
 
 test "anything but whole millimeters is refused" {
