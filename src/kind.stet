@@ -79,6 +79,11 @@ pub inline fn Kind.packed(
 // Kinds that differ only in length have the same section.
 pub fn Kind.section(self) -> (u64, u64) { (@size >> 17, @strengths) }
 
+pub proof fn same_section(a: Kind, b: Kind) {
+  require a.section() == b.section()
+  claim a.depth() == b.depth() and a.breadth() == b.breadth() and a.strengths == b.strengths
+}
+
 // Unlike ==, this takes no branch.
 pub inline fn Kind.is_same_as(self, other: Kind) -> Bool {
   claim result == (self == other)

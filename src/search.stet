@@ -51,15 +51,16 @@ fn Floor.of(rooms: [Room], kerf: Kerf) -> Floor {
 }
 
 // What the search of one shelf works with.
-data Context { floor: read Floor, list: read Shortlist, shelf: read Shelf, spacings: read Spacings }
+data Context { floor: read Floor, shelf: read Shelf, spacings: read Spacings }
 
 pub fn cheapest(rooms: [Room], take list: Shortlist, spacings: Spacings, kerf: Kerf) -> Findings {
   claim result.lines == list.lines
 
   floor = Floor.of(rooms, kerf)
-  by_depth = parallel.map(shelf.by_depth(list), ((depth, places)) => {
-    stocked = Shelf.of(list, depth, places, kerf)
-    context = Context { floor, list, shelf: stocked, spacings }
+  places = shelf.by_depth(list)
+  by_depth = parallel.map(places.keys().sorted(), depth => {
+    stocked = Shelf.of(list, depth, places[depth], kerf)
+    context = Context { floor, shelf: stocked, spacings }
     Finding { depth, outcome: context.outcome() }
   })
 
@@ -70,7 +71,7 @@ pub fn cheapest(rooms: [Room], take list: Shortlist, spacings: Spacings, kerf: K
 type Goal = cheapest | anything
 
 fn Context.outcome(self) -> Outcome {
-  claim result.is_from(@list.lines)
+  claim result.is_from(@shelf.list.lines)
 
   // The longest rooms are the likeliest to fail.
   longest = max(@floor.groups.size - 1, 0) * lanes
@@ -102,7 +103,7 @@ fn Context.pick(self, best: Best, lane: Int, room: Room) -> Pick? {
   if best.cost[lane] == beyond { return none }
 
   (joists, board) = (best.joists[lane], best.board[lane])
-  breadth = @list.entries[@shelf.boards[board].entry].kind.breadth()
+  breadth = @shelf.list.entries[@shelf.boards[board].entry].kind.breadth()
   closest = max((room.width_mm - breadth).ceil_div(joists - 1), 2 * breadth)
   range = @spacings.ranges[@spacings.ranges.partition_point(it => it.high < closest)]
   Pick { timber: u32(board), spacing: u16(max(closest, range.low)) }
@@ -110,7 +111,7 @@ fn Context.pick(self, best: Best, lane: Int, room: Room) -> Pick? {
 
 // Unpacks just the timbers that were picked.
 fn Context.unpack(self, picks: [Pick?]) -> Outcome {
-  claim result.is_from(@list.lines)
+  claim result.is_from(@shelf.list.lines)
 
   var unframed = List<Size>()
   for index, pick in picks {
@@ -121,7 +122,7 @@ fn Context.unpack(self, picks: [Pick?]) -> Outcome {
 
   var timbers = List<Timber>(), places = List<u32?>.filled(@shelf.boards.size, none)
   renumbered = picks.map(found => {
-    invariant every timber in timbers { @list.lines.has(timber) }
+    invariant every timber in timbers { @shelf.list.lines.has(timber) }
 
     pick = found else panic("every room has one")
     place = places[pick.timber] else u32(timbers.size)
@@ -133,7 +134,7 @@ fn Context.unpack(self, picks: [Pick?]) -> Outcome {
   :framed(timbers, renumbered)
 }
 
-fn Context.timber(self, board: u32) -> Timber { @list.timber(@shelf.boards[board].entry) }
+fn Context.timber(self, board: u32) -> Timber { @shelf.list.timber(@shelf.boards[board].entry) }
 
 type Wide = [Size; lanes]
 
@@ -228,10 +229,10 @@ inline fn try_boards(
   // A shorter board gives no room more joists than a cheaper one.
   var useful = Int(group.least_pitch)
   for board in family.first..family.end {
-    Board { entry: place, reach } = context.shelf.boards[board]
+    Board { entry: place, reach, .. } = context.shelf.boards[board]
     if reach < useful { continue }
     useful = (Int(reach / group.most_pitch) + 1) * group.least_pitch
-    entry = context.list.entries[place]
+    entry = context.shelf.list.entries[place]
 
     var boards: Wholes = [0; lanes]  // This is 0 if there's no offer.
     for k in 0..lanes {
@@ -241,7 +242,6 @@ inline fn try_boards(
     }
 
     (price, line) = (entry.price, entry.line)
-    if price > 10_000_000_000 { panic("it's a timber's price") }
     for k in 0..lanes {
       limit = if goal is :cheapest { F32(boards[k]) * F32(price) * leniency } else { -1.0 }
       cutoff[k] = if (boards[k] > 0) & (limit < cutoff[k]) { limit } else { cutoff[k] }

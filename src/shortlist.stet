@@ -5,9 +5,12 @@ import ./kind { Kind }
 import ./rooms { Depth, Hundredths }
 import ./stock { Timber }
 
+// The units of a Price.
+pub type Cents = Int where 0 <= it <= 10_000_000_000
+
 // Only the order of lines matters, so their numbers may skip. The source is the line itself, which
 // only proofs keep.
-pub data Entry { kind: Kind, price: Size, line: Size, grade: Grade, source: ProofOnly<Timber> }
+pub data Entry { kind: Kind, price: Cents, line: Size, grade: Grade, source: ProofOnly<Timber> }
 
 // A line with a value missing is offered with these strengths, which no kind has.
 pub const no_strengths = 0
