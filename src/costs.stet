@@ -73,7 +73,7 @@ pub proof fn only_groups(found: Int, count: Int, size: Int) {
 }
 
 // More than any framing costs, so it's only a least cost where nothing suits.
-pub const beyond = 2_000_000_000_000_000
+pub const beyond = 4_000_000_000_000_000
 
 pub proof fn nothing_suits(room: Room, timber: Timber, spacings: [Spacing], kerf: Kerf) {
   require at_least(beyond, room, timber, spacings, kerf)

@@ -72,11 +72,10 @@ pub type Group {
   pub readonly pitch: [Pitch; lanes] = [1; lanes],  // A joist's length and one saw cut.
   pub readonly least_pitch: Pitch = 200_000,
   pub readonly most_pitch: Pitch = 1,
-  pub readonly size: Int where 0 <= it <= lanes = 0,
   pub readonly kerf: Kerf,
-  pub readonly rooms: ProofOnly<List<Room>> = proof_only([]),
+  pub readonly rooms: List<read Room> = [],
 }
-  claim @rooms.size == @size and @size <= lanes
+  claim @rooms.size <= lanes
   claim every k, room in @rooms {
     identical(@bending[k], give(:bending, room))
       and identical(@shear[k], give(:shear, room))
@@ -101,10 +100,11 @@ pub fn Group.new(kerf: Kerf) -> Group {
 }
 
 pub fn Group.add(edit self, room: Room) {
-  require @size < lanes
+  from room
+  require @rooms.size < lanes
   claim @rooms == old @rooms + [room] and @kerf == old @kerf
 
-  lane = @size
+  lane = @rooms.size
   @bending[lane] = give(:bending, room)
   @shear[lane] = give(:shear, room)
   @sag[lane] = give(:sag, room)
@@ -118,8 +118,7 @@ pub fn Group.add(edit self, room: Room) {
   pitch = i32(room.cut_length() + @kerf)
   @pitch[lane] = pitch
   (@least_pitch, @most_pitch) = (min(@least_pitch, pitch), max(@most_pitch, pitch))
-  @size += 1
-  @rooms = proof_only(@rooms + [room])
+  @rooms.push(room)
 }
 
 // These two stand in for infinity, which a proof can't follow. No line load reaches the first, and
@@ -178,14 +177,14 @@ inline fn solve(section: Section, group: Group, k: Int, factor: F32) -> F32 {
 
 inline fn most_allowed(section: Section, depth: Depth, group: Group, k: Int) -> Whole {
   require 0 <= k < lanes
-  claim if k < group.size and section.timber.depth_mm == depth {
+  claim if k < group.rooms.size and section.timber.depth_mm == depth {
     every spacing: Spacing {
       spacing <= result or not allows(group.rooms[k], section.timber, spacing)
     }
   }
 
   lenient = i32(solve(section, group, k, leniency).to_int_clamped(0, 5000))
-  prove if k < group.size {
+  prove if k < group.rooms.size {
     every spacing: Spacing {
       spacing <= lenient or not beam.carries(group.rooms[k], section.timber, spacing)
     }

@@ -1,13 +1,11 @@
-// Finds each room's cheapest framing at each depth, for 16 rooms at a time. The SIMD screen gives
-// each section's widest spacing, and the plain version decides where that's in doubt.
-import masks
+// Finds each room's cheapest framing at each depth.
 import parallel
-import ./beam
+import ./bidding { Auction, Best, Goal }
 import ./costs { beyond }
 import ./cutting { Kerf }
-import ./rooms { Depth, Room, Spacing }
-import ./screen { Group, Row, Section, Whole, Wholes, lanes, leniency }
-import ./shelf { Board, Family, Shelf }
+import ./rooms { Depth, Room }
+import ./screen { Group, lanes }
+import ./shelf { Shelf }
 import ./shortlist { Shortlist }
 import ./spacings { Spacings }
 import ./stock { Timber }
@@ -39,6 +37,8 @@ pub spec fn Outcome.is_from(self, lines: [Timber]) -> Bool {
 type Floor { rooms: [Room], order: List<Size>, groups: List<Group> }
 
 fn Floor.of(rooms: [Room], kerf: Kerf) -> Floor {
+  claim every group in result.groups { group.kerf == kerf }
+
   var order = List<Size>.filled_by(rooms.size, index => index)
   order.sort_by_int(index => rooms[index].cut_length())
   groups = order.chunks(lanes).map(members => {
@@ -51,7 +51,8 @@ fn Floor.of(rooms: [Room], kerf: Kerf) -> Floor {
 }
 
 // What the search of one shelf works with.
-data Context { floor: read Floor, shelf: read Shelf, spacings: read Spacings }
+type Context { floor: read Floor, shelf: read Shelf, spacings: read Spacings }
+  claim every group in @floor.groups { group.kerf == @shelf.kerf }
 
 pub fn cheapest(rooms: [Room], take list: Shortlist, spacings: Spacings, kerf: Kerf) -> Findings {
   claim result.lines == list.lines
@@ -66,9 +67,6 @@ pub fn cheapest(rooms: [Room], take list: Shortlist, spacings: Spacings, kerf: K
 
   Findings { by_depth, lines: list.lines }
 }
-
-// At a depth where some room fails, prices don't matter, and it's enough that anything passes.
-type Goal = cheapest | anything
 
 fn Context.outcome(self) -> Outcome {
   claim result.is_from(@shelf.list.lines)
@@ -90,7 +88,8 @@ fn Context.outcome(self) -> Outcome {
 // Picks one of the shelf's boards for each room from `start` on, in the order of the groups.
 fn Context.fill(self, start: Size, edit picks: [Pick?], goal: Goal) {
   for at in 0..picks.size by lanes {
-    best = search_group(self, (start + at) / lanes, goal)
+    group = @floor.groups[(start + at) / lanes]
+    best = Auction { shelf: @shelf, spacings: @spacings, group, goal }.run()
     for lane in 0..min(lanes, picks.size - at) {
       picks[at + lane] = @pick(best, lane, @floor.rooms[@floor.order[start + at + lane]])
     }
@@ -135,131 +134,3 @@ fn Context.unpack(self, picks: [Pick?]) -> Outcome {
 }
 
 fn Context.timber(self, board: u32) -> Timber { @shelf.list.timber(@shelf.boards[board].entry) }
-
-type Wide = [Size; lanes]
-
-// Each room's best offer so far. The least wins, so a tie in cost goes to fewer joists, and then to
-// the earlier line.
-data Best {
-  cost: Wide = [beyond; lanes],
-  joists: Wide = [0; lanes],
-  line: Wide = [0; lanes],
-  board: Wide = [0; lanes],
-}
-
-simd fn search_group(context: Context, number: Size, goal: Goal) -> Best {
-  group = context.floor.groups[number]
-  var best = Best {}, cutoff: Row = [F32(beyond) * leniency; lanes]
-  for family in context.shelf.families {
-    section = family.section
-    widest = screen.widest(section, context.shelf.depth, group, context.spacings)
-
-    // Even with no offcuts, most sections would cost more than what's been found. For nearly all of
-    // those it's so before the joists are rounded up, which saves a division.
-    promising = masks.bitmask_x16(k => {
-      spacing = widest.spacing[k]
-      may_win(
-        group.width[k] - section.breadth + spacing,
-        spacing,
-        group.pitch[k],
-        family.rate,
-        cutoff[k],
-      )
-    })
-
-    if promising == 0 { continue }
-
-    var joists = joist_counts(section, group, widest.spacing)
-    hopeful = masks.bitmask_x16(
-      k => may_win(joists[k], min(joists[k], 1), group.pitch[k], family.rate, cutoff[k])
-    )
-    if hopeful == 0 { continue }
-
-    doubtful = hopeful & masks.bitmask_x16(k => F32(widest.spacing[k]) > widest.sure[k])
-    if doubtful != 0 {
-      joists =
-        joist_counts(section, group, context.settle(number, family, widest.spacing, doubtful))
-    }
-
-    try_boards(context, family, group, joists, goal, edit best, edit cutoff)
-  }
-
-  best
-}
-
-// Gives 0 to a room that's too crowded.
-inline fn joist_counts(section: Section, group: Group, spacing: Wholes) -> Wholes {
-  var joists: Wholes = [0; lanes]
-  for k in 0..lanes {
-    joists[k] = joist_count(group.width[k], section.breadth, spacing[k])
-  }
-
-  joists
-}
-
-inline fn joist_count(width: Whole, breadth: Whole, spacing: Whole) -> Whole {
-  count = screen.divide_up(max(width - breadth, 0), max(spacing, 1)) + 1
-  if (spacing >= 2 * breadth) & (width >= 2 * breadth) { min(count, 200_000) } else { 0 }
-}
-
-// Has the plain version find the widest spacing that passes, in the lanes that are in doubt.
-fn Context.settle(self, number: Size, family: Family, screened: Wholes, doubtful: u16) -> Wholes {
-  (timber, ascending) = (@timber(family.first), @spacings.ascending)
-  var settled = screened
-  for lane in 0..lanes {
-    if doubtful >> lane & 1 == 0 { continue }
-    room = @floor.rooms[@floor.order[number * lanes + lane]]
-    if beam.passes(room, timber, screened[lane]) { continue }
-    passing = ascending.partition_point(it => beam.passes(room, timber, it))
-    settled[lane] = i32(ascending[..passing].last() else 0)
-  }
-
-  settled
-}
-
-inline fn try_boards(
-  context: Context,
-  family: Family,
-  group: Group,
-  joists: Wholes,
-  goal: Goal,
-  edit best: Best,
-  edit cutoff: Row,
-) {
-  // A shorter board gives no room more joists than a cheaper one.
-  var useful = Int(group.least_pitch)
-  for board in family.first..family.end {
-    Board { entry: place, reach, .. } = context.shelf.boards[board]
-    if reach < useful { continue }
-    useful = (Int(reach / group.most_pitch) + 1) * group.least_pitch
-    entry = context.shelf.list.entries[place]
-
-    var boards: Wholes = [0; lanes]  // This is 0 if there's no offer.
-    for k in 0..lanes {
-      per_board = screen.divide(reach, group.pitch[k])
-      count = screen.divide_up(joists[k], max(per_board, 1))
-      boards[k] = if per_board > 0 { count } else { 0 }
-    }
-
-    (price, line) = (entry.price, entry.line)
-    for k in 0..lanes {
-      limit = if goal is :cheapest { F32(boards[k]) * F32(price) * leniency } else { -1.0 }
-      cutoff[k] = if (boards[k] > 0) & (limit < cutoff[k]) { limit } else { cutoff[k] }
-    }
-
-    for k in 0..lanes {
-      (cost, count) = (Int(boards[k]) * price, Int(joists[k]))
-      wins_tie = (count < best.joists[k]) | (count == best.joists[k]) & (line < best.line[k])
-      wins = (boards[k] > 0) & ((cost < best.cost[k]) | (cost == best.cost[k]) & wins_tie)
-      best.cost[k] = if wins { cost } else { best.cost[k] }
-      best.joists[k] = if wins { count } else { best.joists[k] }
-      best.line[k] = if wins { line } else { best.line[k] }
-      best.board[k] = if wins { Int(board) } else { best.board[k] }
-    }
-  }
-}
-
-// Whether `joists / per` joists could cost less than the cutoff.
-inline fn may_win(joists: i32, per: Whole, pitch: Whole, rate: F32, cutoff: F32) -> Bool {
-  (per > 0) & (F32(joists) * F32(pitch) * rate <= cutoff * F32(per))
-}

@@ -1,6 +1,6 @@
 import sim
 import ./framing
-import ./rooms { Hundredths }
+import ./rooms { Hundredths, Spacing }
 import ./samples { c24, hall, likely_room, likely_timber }
 
 data Choice { line: Size, spacing: Spacing }

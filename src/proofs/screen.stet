@@ -103,7 +103,7 @@ proof fn rounds_down_to(found: F32, spacing: Spacing) {
 }
 
 proof fn solve_is_lenient(section: Section, group: Group, k: Int, spacing: Spacing) {
-  require 0 <= k < group.size, beam.carries(group.rooms[k], section.timber, spacing)
+  require 0 <= k < group.rooms.size, beam.carries(group.rooms[k], section.timber, spacing)
   claim solve(section, group, k, leniency).to_int_clamped(0, 5000) >= spacing
 
   (room, timber) = (group.rooms[k], section.timber)
