@@ -71,9 +71,13 @@ fn read_for_plan(rooms_file: cli.File, stock_file: cli.File) -> (List<Room>, Sho
 
 fn run_plan(options: Options, floor: [Room], take list: Shortlist, only: Depth?) {
   claim before report.write(survey, _, _, _) {
-    every proposed in survey.plans {
-      plan.frames(proposed, floor, options.kerf) and plan.is_from(proposed, (old list).lines)
-    }
+    lines = (old list).lines
+    survey.answers(search.Question {
+      rooms: floor,
+      lines: if only is some(depth) { lines.filter(line => line.depth_mm == depth) } else { lines },
+      spacings: options.spacings.ascending,
+      kerf: options.kerf,
+    })
   }
 
   if only is some(depth) {

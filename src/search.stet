@@ -1,17 +1,17 @@
 // Finds each room's cheapest framing at each depth.
 import parallel
-import ./bidding { Auction, Best, Goal }
+import ./bidding { Auction, Best, Cost, Goal }
 import ./costs { beyond }
 import ./cutting { Kerf }
-import ./rooms { Depth, Room }
+import ./rooms { Depth, Room, Spacing }
 import ./screen { Group, lanes }
 import ./shelf { Shelf }
 import ./shortlist { Shortlist }
 import ./spacings { Spacings }
 import ./stock { Timber }
 
-// A place in a list of timbers, and a spacing.
-pub data Pick { timber: u32, spacing: u16 } where 1 <= spacing <= 5000
+// A place in a list of timbers, a spacing, and a cost that nothing beats.
+pub data Pick { timber: u32, spacing: u16, least: Cost } where 1 <= spacing <= 5000
 
 pub type Outcome =
   | framed(timbers: List<Timber>, picks: List<Pick>)  // A pick for each room, in order.
@@ -19,118 +19,227 @@ pub type Outcome =
 
 pub data Finding { depth: Depth, outcome: Outcome }
 
-// There's one for each depth that's stocked, in order of depth.
-pub type Findings {
-  pub readonly by_depth: List<Finding>,
-  pub readonly lines: ProofOnly<List<Timber>>,  // The supplier's list.
-}
-  claim every finding in @by_depth { finding.outcome.is_from(@lines) }
+// All that a plan depends on.
+pub spec data Question { rooms: [Room], lines: [Timber], spacings: [Spacing], kerf: Kerf }
 
-pub spec fn Outcome.is_from(self, lines: [Timber]) -> Bool {
-  match self {
-    :framed(timbers, _) => every timber in timbers { lines.has(timber) }
-    :unframed(_) => true
+// No line of this depth frames the room for less, at any of the spacings.
+pub spec fn Question.needs(self, least: Int, room: Room, depth: Depth) -> Bool {
+  every line in @lines {
+    line.depth_mm != depth or costs.at_least(least, room, line, @spacings, @kerf)
   }
 }
 
-// The rooms in groups of nearly the same length, which mostly want the same boards.
-type Floor { rooms: [Room], order: List<Size>, groups: List<Group> }
+pub spec fn Question.allows(self, pick: Pick, room: Room, depth: Depth) -> Bool {
+  @needs(pick.least, room, depth) and @spacings.has(pick.spacing)
+}
 
-fn Floor.of(rooms: [Room], kerf: Kerf) -> Floor {
-  claim every group in result.groups { group.kerf == kerf }
+// It names a room, and nothing of this depth suits any that it names.
+pub spec fn Question.rules_out(self, places: [Size], depth: Depth) -> Bool {
+  places.size > 0 and every at in places { at < @rooms.size and @needs(beyond, @rooms[at], depth) }
+}
+
+pub spec fn Question.has_answer(self, outcome: Outcome, depth: Depth) -> Bool {
+  match outcome {
+    :framed(timbers, picks) => picks.size == @rooms.size
+      and (every timber in timbers { @lines.has(timber) })
+      and every at, pick in picks { @allows(pick, @rooms[at], depth) }
+    :unframed(places) => @rules_out(places, depth)
+  }
+}
+
+// There's one for each depth that's stocked, in order of depth.
+pub type Findings {
+  pub readonly by_depth: List<Finding>,
+  pub readonly question: ProofOnly<Question>,
+}
+  claim every finding in @by_depth { @question.has_answer(finding.outcome, finding.depth) }
+  claim every line in @question.lines {
+    not line.has_every_value() or any finding in @by_depth { finding.depth == line.depth_mm }
+  }
+
+// Rooms of nearly the same length, which mostly want the same boards, and their places in the
+// floor.
+data Batch { group: Group, places: List<Size> }
+
+spec fn Batch.is_of(self, rooms: [Room], kerf: Kerf) -> Bool {
+  @group.kerf == kerf
+    and @places.size == @group.rooms.size
+    and every lane, at in @places { at < rooms.size and rooms[at] == @group.rooms[lane] }
+}
+
+// The longest rooms come last.
+fn batches_of(rooms: [Room], kerf: Kerf) -> List<Batch> {
+  claim every batch in result { batch.is_of(rooms, kerf) }
 
   var order = List<Size>.filled_by(rooms.size, index => index)
   order.sort_by_int(index => rooms[index].cut_length())
-  groups = order.chunks(lanes).map(members => {
-    var group = Group.new(kerf)
-    for index in members { group.add(rooms[index]) }
-    group
-  })
+  order.chunks(lanes).map(places => Batch.of(rooms, places, kerf))
+}
 
-  Floor { rooms, order, groups }
+fn Batch.of(rooms: [Room], places: [Size], kerf: Kerf) -> Batch {
+  from rooms
+  claim result.is_of(rooms, kerf)
+
+  var group = Group.new(kerf)
+  for done, at in places {
+    invariant group.kerf == kerf and group.rooms.size == done
+    invariant every lane in 0..done {
+      places[lane] < rooms.size and rooms[places[lane]] == group.rooms[lane]
+    }
+
+    group.add(rooms[at])
+  }
+
+  Batch { group, places }
 }
 
 // What the search of one shelf works with.
-type Context { floor: read Floor, shelf: read Shelf, spacings: read Spacings }
-  claim every group in @floor.groups { group.kerf == @shelf.kerf }
+type Context { rooms: [Room], batches: [Batch], shelf: read Shelf, spacings: read Spacings }
+  claim every batch in @batches { batch.is_of(@rooms, @shelf.kerf) }
+
+spec fn Context.question(self) -> Question {
+  Question {
+    rooms: @rooms,
+    lines: @shelf.list.lines,
+    spacings: @spacings.ascending,
+    kerf: @shelf.kerf,
+  }
+}
 
 pub fn cheapest(rooms: [Room], take list: Shortlist, spacings: Spacings, kerf: Kerf) -> Findings {
-  claim result.lines == list.lines
+  claim result.question == Question { rooms, lines: list.lines, spacings: spacings.ascending, kerf }
 
-  floor = Floor.of(rooms, kerf)
-  places = shelf.by_depth(list)
+  (batches, places) = (batches_of(rooms, kerf), shelf.by_depth(list))
   by_depth = parallel.map(places.keys().sorted(), depth => {
     stocked = Shelf.of(list, depth, places[depth], kerf)
-    context = Context { floor, shelf: stocked, spacings }
-    Finding { depth, outcome: context.outcome() }
+    Finding { depth, outcome: Context { rooms, batches, shelf: stocked, spacings }.outcome() }
   })
 
-  Findings { by_depth, lines: list.lines }
+  Findings {
+    by_depth,
+    question: proof_only(Question { rooms, lines: list.lines, spacings: spacings.ascending, kerf }),
+  }
+}
+
+// Until it's unpacked, a pick's timber is a place among the shelf's boards.
+type Offer = unsearched | nothing | pick(Pick)
+
+spec fn Context.is_true(self, offer: Offer, room: Room) -> Bool {
+  match offer {
+    :unsearched => true
+    :nothing => @question().needs(beyond, room, @shelf.depth)
+    :pick(pick) => @question().allows(pick, room, @shelf.depth)
+  }
 }
 
 fn Context.outcome(self) -> Outcome {
-  claim result.is_from(@shelf.list.lines)
+  claim @question().has_answer(result, @shelf.depth)
 
   // The longest rooms are the likeliest to fail.
-  longest = max(@floor.groups.size - 1, 0) * lanes
-  var trial = List<Pick?>.filled(@floor.order.size - longest, none)
-  @fill(longest, edit trial, :anything)
-  goal: Goal = if trial.has(none) { :anything } else { :cheapest }
+  is_doomed = @batches.size > 0 and @offers(@batches.size - 1, :anything).has(:nothing)
+  goal: Goal = if is_doomed { :anything } else { :cheapest }
+  found = parallel.map(
+    List<Size>.filled_by(@batches.size, number => number),
+    number => @offers(number, goal),
+  )
 
-  var sorted = List<Pick?>.filled(@floor.order.size, none)
-  sorted.parallel_chunks(16 * lanes, (start, edit chunk) => @fill(start, edit chunk, goal))
+  var offers = List<Offer>.filled(@rooms.size, :unsearched)
+  for number, batch in @batches {
+    invariant offers.size == @rooms.size
+      and every at, offer in offers { @is_true(offer, @rooms[at]) }
 
-  var picks = List<Pick?>.filled(sorted.size, none)
-  for at, index in @floor.order { picks[index] = sorted[at] }
-  @unpack(picks)
+    for lane, at in batch.places {
+      invariant offers.size == @rooms.size
+        and every i, offer in offers { @is_true(offer, @rooms[i]) }
+
+      offers[at] = found[number][lane]
+    }
+  }
+
+  @unpack(offers)
 }
 
-// Picks one of the shelf's boards for each room from `start` on, in the order of the groups.
-fn Context.fill(self, start: Size, edit picks: [Pick?], goal: Goal) {
-  for at in 0..picks.size by lanes {
-    group = @floor.groups[(start + at) / lanes]
-    best = Auction { shelf: @shelf, spacings: @spacings, group, goal }.run()
-    for lane in 0..min(lanes, picks.size - at) {
-      picks[at + lane] = @pick(best, lane, @floor.rooms[@floor.order[start + at + lane]])
+// There's one for each room of the batch.
+fn Context.offers(self, number: Size, goal: Goal) -> List<Offer> {
+  require number < @batches.size
+  spec rooms = @batches[number].group.rooms
+  claim result.size == rooms.size and every lane, offer in result { @is_true(offer, rooms[lane]) }
+
+  group = @batches[number].group
+  best = Auction { shelf: @shelf, spacings: @spacings, group, goal }.run()
+  var offers = List<Offer>()
+  offers.reserve(lanes)
+  for lane, room in group.rooms {
+    invariant offers.size == lane and every done, offer in offers { @is_true(offer, rooms[done]) }
+
+    least = bidding.least(best.cost[lane], goal)
+    proof shelf_decides(self, least, room)
+    offers.push(if least == beyond { :nothing } else { :pick(@pick(best, lane, room, least)) })
+  }
+
+  offers
+}
+
+proof fn shelf_decides(context: Context, least: Int, room: Room) {
+  spec (boards, spacings, kerf) =
+    (context.shelf.boards, context.spacings.ascending, context.shelf.kerf)
+
+  require every board in boards { costs.at_least(least, room, board.source, spacings, kerf) }
+
+  claim context.question().needs(least, room, context.shelf.depth)
+
+  prove every line in context.shelf.list.lines {
+    line.depth_mm != context.shelf.depth or costs.at_least(least, room, line, spacings, kerf)
+  } by {
+    if boards.first_where(board => board.source.serves_for(line)) is some(board) {
+      costs.served_is_no_cheaper(least, room, board.source, line, spacings, kerf)
     }
   }
 }
 
 // A board is cheapest at the widest spacing that passes. This picks the closest one that takes no
 // more joists than that, since it makes a stiffer floor for nothing.
-fn Context.pick(self, best: Best, lane: Int, room: Room) -> Pick? {
-  if best.cost[lane] == beyond { return none }
+fn Context.pick(self, best: Best, lane: Int, room: Room, least: Cost) -> Pick {
+  claim result.least == least and @spacings.ascending.has(result.spacing)
 
   (joists, board) = (best.joists[lane], best.board[lane])
   breadth = @shelf.list.entries[@shelf.boards[board].entry].kind.breadth()
   closest = max((room.width_mm - breadth).ceil_div(joists - 1), 2 * breadth)
-  range = @spacings.ranges[@spacings.ranges.partition_point(it => it.high < closest)]
-  Pick { timber: u32(board), spacing: u16(max(closest, range.low)) }
+  Pick { timber: u32(board), spacing: u16(@spacings.first_from(closest)), least }
 }
 
 // Unpacks just the timbers that were picked.
-fn Context.unpack(self, picks: [Pick?]) -> Outcome {
-  claim result.is_from(@shelf.list.lines)
+fn Context.unpack(self, offers: [Offer]) -> Outcome {
+  proved require offers.size == @rooms.size
+    and every at, offer in offers { @is_true(offer, @rooms[at]) }
+  claim @question().has_answer(result, @shelf.depth)
 
   var unframed = List<Size>()
-  for index, pick in picks {
-    if pick is none { unframed.push(index) }
+  for index, offer in offers {
+    invariant every at in unframed { at < offers.size and offers[at] is :nothing }
+
+    if offer is :nothing { unframed.push(index) }
   }
 
   if not unframed.is_empty() { return :unframed(unframed) }
 
   var timbers = List<Timber>(), places = List<u32?>.filled(@shelf.boards.size, none)
-  renumbered = picks.map(found => {
+  var picks = List<Pick>()
+  picks.reserve(offers.size)
+  for index, offer in offers {
     invariant every timber in timbers { @shelf.list.lines.has(timber) }
+    invariant picks.size == index
+      and every at, pick in picks { @question().allows(pick, @rooms[at], @shelf.depth) }
 
-    pick = found else panic("every room has one")
+    :pick(pick) = offer else panic("every room is in a batch")
     place = places[pick.timber] else u32(timbers.size)
-    if place == timbers.size { timbers.push(@timber(pick.timber)) }
+    if place == timbers.size {
+      timbers.push(@shelf.list.timber(@shelf.boards[pick.timber].entry))
+    }
+
     places[pick.timber] = place
-    Pick { ..pick, timber: place }
-  })
+    picks.push(Pick { ..pick, timber: place })
+  }
 
-  :framed(timbers, renumbered)
+  :framed(timbers, picks)
 }
-
-fn Context.timber(self, board: u32) -> Timber { @shelf.list.timber(@shelf.boards[board].entry) }

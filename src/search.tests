@@ -36,6 +36,12 @@ fn checked_floor(floor: [Room], timbers: [Timber], listed: Str, kerf: Kerf) -> L
         expect picks.map(it => some((copy picked[it.timber], Int(it.spacing)))) == expected.map(
           choices => choices[at].map(it => (copy timbers[it.line], Int(it.spacing)))
         )
+
+        // The recheck would stop the program if this weren't so.
+        for index, pick in picks {
+          takeoff = framing.takeoff(floor[index], picked[pick.timber], pick.spacing, kerf)
+          expect pick.least == takeoff.cost.units
+        }
       }
       :unframed(indexes) => {
         expect not indexes.is_empty()

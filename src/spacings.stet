@@ -10,6 +10,11 @@ pub type Spacings {
 }
   claim @ascending.is_sorted()
   claim every spacing in @ascending { is_within(spacing, @ranges) }
+  claim every range in @ranges { is_listed(range, @ascending) }
+
+spec fn is_listed(range: Range, spacings: [Spacing]) -> Bool {
+  range.low <= range.high and every spacing in range.low..=range.high { spacings.has(spacing) }
+}
 
 spec fn is_within(spacing: Spacing, ranges: [Range]) -> Bool {
   any range in ranges { range.low <= spacing <= range.high }
@@ -22,7 +27,7 @@ fn Spacings.of(take ascending: List<Spacing>) -> Spacings {
   ascending.sort()
   var ranges = List<Range>()
   for done, spacing in ascending {
-    invariant every range in ranges { range.low <= range.high }
+    invariant every range in ranges { is_listed(range, ascending) }
     invariant every i in 0..done { is_within(ascending[i], ranges) }
 
     if edit ranges.last() is some(range) and range.high + 1 == spacing {
@@ -33,6 +38,14 @@ fn Spacings.of(take ascending: List<Spacing>) -> Spacings {
   }
 
   Spacings { ascending, ranges }
+}
+
+// The closest one that's at least this wide. There has to be one.
+pub fn Spacings.first_from(self, least: Int) -> Spacing {
+  claim @ascending.has(result)
+
+  range = @ranges[@ranges.partition_point(it => it.high < least)]
+  max(least, range.low)
 }
 
 pub Spacings is Shown, FromText {
