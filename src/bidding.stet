@@ -1,5 +1,7 @@
 // Finds the cheapest of a shelf's boards for 16 rooms at a time. The SIMD screen gives each
 // section's widest spacing, and the plain version decides where that's in doubt.
+must only panic explicitly
+
 part proofs/bidding
 
 import masks
@@ -201,7 +203,9 @@ fn Auction.settle(self, family: Family, screened: Wholes, doubtful: u16) -> Whol
       screen.none_is_wider(settled[k], other, family.section.timber, @spacings.ascending)
     }
 
-    if doubtful >> lane & 1 == 0 or beam.passes(room, timber, screened[lane]) { continue }
+    if doubtful >> lane & 1 == 0 { continue }
+    spacing = Spacing.of(screened[lane]) else panic("a lane that's in doubt has a spacing")
+    if beam.passes(room, timber, spacing) { continue }
     settled[lane] = widest_passing(room, timber, @spacings.ascending, family.section.timber)
   }
 

@@ -163,3 +163,17 @@ test "picks what the plain version does, for any board that's long enough" (
   long = Timber { ..timber, length_mm: max(timber.length_mm, room.cut_length()) }
   _ = checked_picks(roomy, [long], "{max(spacing, 2 * timber.breadth_mm)}", kerf)
 }
+
+test "the dearest floor there can be is costed exactly" {
+  room = Room { ..hall(), span_mm: 1, bearing_mm: 0, width_mm: 100_000, dead_kpa: 0, live_kpa: 0 }
+  dear = Timber { ..c24(), breadth_mm: 1, length_mm: 1, price: 100_000_000 }
+  timbers = [dear, Timber { ..dear, stiffness_mpa: 9000, price: 99_999_999.99 }]
+  expect checked_picks(room, timbers, "2", 3) == [Choice { line: 1, spacing: 2 }]
+}
+
+test "the cheaper of two sections wins by a cent, though its rate is the higher" {
+  long = Timber { ..c24(), length_mm: 8000, price: each(30, 3_000_000) }
+  exact = Timber { ..long, breadth_mm: 51, length_mm: 4050, price: long.price - 0.01 }
+  room = Room { ..hall(), width_mm: 3051 }
+  expect checked_picks(room, [long, exact], "600", 0) == [Choice { line: 1, spacing: 600 }]
+}
