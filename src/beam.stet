@@ -66,6 +66,10 @@ pub fn ratio(check: Check, room: Room, timber: Timber, spacing: Spacing) -> Rati
   dead = i128(room.dead_kpa.units * spacing + try own_weight(timber))
   load = dead + room.live_kpa.units * spacing
 
+  // With the load named, what's left is to match two products.
+  prove holds(check, room, timber, spacing)
+    == bears(check, room, timber, if check is :bounce { dead } else { load })
+
   match check {
     // The stress, (w L² / 8) / (b d² / 6), times the safety factor.
     :bending => Ratio {
@@ -83,6 +87,7 @@ pub fn ratio(check: Check, room: Room, timber: Timber, spacing: Spacing) -> Rati
       stiffness = try timber.stiffness_mpa
       above = 5 * load * span * span * span * span
       below = 32 * breadth * depth * depth * depth * stiffness * micro
+      prove bears(:sag, room, timber, load) == sag_is_allowed(room, above, below)
       proof tighter_limit_decides(room, above, below)
       Ratio { demand: above * per, capacity: limit * below }
     }
