@@ -199,10 +199,6 @@ fn Auction.settle(self, family: Family, screened: Wholes, doubtful: u16) -> Whol
   timber = @shelf.list.timber(@shelf.boards[family.first].entry)
   var settled = screened
   for lane, room in @group.rooms {
-    invariant every k, other in @group.rooms {
-      screen.none_is_wider(settled[k], other, family.section.timber, @spacings.ascending)
-    }
-
     if doubtful >> lane & 1 == 0 { continue }
     spacing = Spacing.of(screened[lane]) else panic("a lane that's in doubt has a spacing")
     if beam.passes(room, timber, spacing) { continue }
@@ -223,7 +219,6 @@ fn widest_passing(
 
   passing = ascending.partition_point(it => beam.passes(room, timber, it))
   prove passing == ascending.size or not beam.passes(room, timber, ascending[passing])
-  prove passing == ascending.size or not beam.carries(room, timber, ascending[passing])
   prove every i in passing..ascending.size { not beam.carries(room, _twin, ascending[i]) } by {
     prove every j in passing..i + 1 { ascending[passing] <= ascending[j] }
     costs.same_section_carries(room, timber, _twin, ascending[i])
@@ -343,12 +338,6 @@ inline fn keep_winners(
   }
 
   for k in 0..lanes {
-    invariant every i in 0..k {
-      best.cost[i] == after_offer((old best).cost[i], boards[i], price)
-    }
-
-    invariant every i in k..lanes { best.cost[i] == (old best).cost[i] }
-
     (cost, count) = (Int(boards[k]) * price, Int(joists[k]))
     wins_tie = (count < best.joists[k]) | (count == best.joists[k]) & (line < best.line[k])
     wins = (boards[k] > 0) & ((cost < best.cost[k]) | (cost == best.cost[k]) & wins_tie)

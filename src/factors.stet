@@ -66,12 +66,6 @@ pub proof fn decide_the_check(check: Check, room: Room, timber: Timber, load: In
     beam.tighter_limit_decides(room, 5 * load * l * l * l * l, 32 * e * b * d * d * d * micro)
     regroups(5 * load * l * l * l * l * per, load, l, 5, per, side)
   }
-
-  if check is :bounce {
-    regroups(hz * hz * l * l * l * l * load, load, l, hz, hz, side)
-  }
-
-  cases check
 }
 
 pub proof fn make_the_ratio(check: Check, room: Room, timber: Timber, spacing: Spacing) {
@@ -88,17 +82,11 @@ pub proof fn make_the_ratio(check: Check, room: Room, timber: Timber, spacing: S
       (pascals(check, room) * spacing + weight, room.working_span(), room.min_hz.units)
     if check is :sag {
       per = beam.sag_limit(room).1
-      prove found.demand == 5 * load * l * l * l * l * per
       regroups(found.demand, load, l, 5, per, side)
     }
 
-    if check is :bounce {
-      prove found.demand == hz * load * l * l * l * l * hz
-      regroups(found.demand, load, l, hz, hz, side)
-    }
+    if check is :bounce { regroups(found.demand, load, l, hz, hz, side) }
   }
-
-  cases check
 }
 
 proof fn regroups(demand: Int, load: Int, l: Int, a: Int, b: Int, side: Severity) {

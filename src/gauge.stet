@@ -83,8 +83,6 @@ pub fn Gauge.of(demands: Demands, timber: Timber) -> Gauge {
   own_weight = beam.own_weight(timber)
   var base: Row = [0.0; 4], per_mm: Row = [0.0; 4]
   for k in 0..4 {
-    invariant every i in 0..k { follows(base[i], per_mm[i], i, demands.room, timber) }
-
     strength = factors.strength(Check.all[k], timber)
     (base[k], per_mm[k]) = line(demands.severity[k], demands.pascals[k], strength, own_weight)
     proof line_follows(k, demands.room, timber)
@@ -113,12 +111,6 @@ pub fn Gauge.reaches(self, spacing: Spacing) -> Bool {
 
   var is_reached = true
   for k in 0..4 {
-    invariant if is_reached {
-      every i in 0..k {
-        every closer in 1..=spacing { exact(i, @room, @timber, closer) <= max_share }
-      }
-    }
-
     is_within = @base[k] + @per_mm[k] * F64(spacing) < F64(max_share - 1)
     prove every closer in 1..=spacing {
       not is_within or exact(k, @room, @timber, closer) <= max_share
@@ -178,7 +170,7 @@ simd fn estimate(gauge: Gauge, spacings: [Spacing], edit shares: [Shares]) -> Bo
 
   var rounded = Rounding {}
   for at, spacing in spacings {
-    invariant rounded.is_number()
+    // A doubt never goes away, so if there's none at the end, there was none for any spacing.
     invariant if rounded.is_sure() {
       every i in 0..at { is_read(gauge, spacings[i], shares[i]) }
     }

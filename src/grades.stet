@@ -54,8 +54,7 @@ proof fn reads_back(name: Str) {
   spec grade = name.bytes.load_le64_padded()
   claim grade < long and short_name(grade) == name
 
-  prove grade.bit_width().ceil_div(8) == name.size by { cases name.size }
-  prove grade.le_bytes()[..name.size] == name.bytes by { cases name.size }
+  prove grade.le_bytes()[..name.size] == name.bytes
 }
 
 pub fn Grades.name(self, grade: Grade) -> Name {

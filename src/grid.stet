@@ -194,10 +194,6 @@ inline fn convert(
   var faults: u32 = 0
   blank_fault = u32(Int(not format.may_be_blank))
   for row in 0..rows {
-    invariant if faults == 0 {
-      every i in 0..row { format.allows(values[i], column.sizes[i]) }
-    }
-
     size = u32(column.sizes[row])
     front = if is_long & (size > 4) { digits_of(u32.wrap(column.words[row]), size) } else { 0 }
     back = digits_of(u32(column.words[row] >> 32), min(size, 4))

@@ -185,9 +185,6 @@ fn Sorter.split(edit self, text: [u8], start: Size, end: Size) -> Size? {
   @cells.column(@grade_column).short_names(edit @grades)
   if @grades[..@cells.rows].has(0) {
     for row in 0..@cells.rows {
-      invariant @list.lines == old @list.lines
-        and every i in 0..grid.batch { @list.names.know(@grades[i]) }
-
       if @grades[row] == 0 {
         @grades[row] = @list.grade(try @cells.name(text, @grade_column, row))
       }

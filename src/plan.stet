@@ -42,7 +42,6 @@ pub fn Plan.purchases(self) -> List<Purchase> {
   for done, framed in @framings {
     invariant every timber, at in places { at < purchases.size and purchases[at].timber == timber }
     invariant every at, bought in purchases { places.get(bought.timber) == at }
-    invariant every i in 0..done { places.has(@framings[i].timber) }
     invariant every timber: Timber {
       places.has(timber) or boards_of(@framings[..done], timber) == 0
     }
@@ -122,7 +121,6 @@ pub proof fn nobody_does_better(found: Survey, question: Question, rival: Plan) 
 
   if found.plans.find_where(plan => plan.depth == rival.depth) is some(at) {
     is_no_dearer(question, found.plans[at], rival)
-    prove not found.plans[at].comes_before(found.plans[0])
   }
 }
 
@@ -166,7 +164,6 @@ pub fn survey(floor: [Room], findings: Findings, kerf: Kerf) -> Survey {
   }
 
   for done, found in take by_depth {
-    invariant every plan in plans { plan.answers(question) and plan.is_cheapest(question) }
     invariant every short in shortfalls { question.rules_out(short.rooms, short.depth) }
     invariant every i in 0..done {
       Survey { plans, shortfalls }.mentions(findings.by_depth[i].depth)

@@ -21,11 +21,6 @@ proof fn product_is_near(a: Digit, b: Factor, high: Factor, low: Digit) {
   claim is_near(F64(a) * F64(b), F64(high) * 1e18 + F64(low), 1e-15)
 }
 
-proof fn halves_compare(high: Factor, low: Digit, other_high: Factor, other_low: Digit) {
-  require high * base + low <= other_high * base + other_low
-  claim F64(high) * 1e18 + F64(low) <= (F64(other_high) * 1e18 + F64(other_low)) * (1.0 + 2e-15)
-}
-
 pub proof fn products_compare(a: Digit, b: Factor, c: Digit, d: Factor) {
   require a * b <= c * d
   claim F64(a) * F64(b) <= F64(c) * F64(d) * (1.0 + 1e-14)
@@ -50,21 +45,7 @@ proof fn cut_products_compare(
   require high * base + low <= other_high * base + other_low
   claim F64(a) * F64(b) <= F64(c) * F64(d) * (1.0 + 1e-14)
 
+  // Each product is near the sum of its halves, and those can be compared.
   product_is_near(a, b, high, low)
   product_is_near(c, d, other_high, other_low)
-  halves_compare(high, low, other_high, other_low)
-  chain(
-    F64(a) * F64(b),
-    F64(high) * 1e18 + F64(low),
-    F64(other_high) * 1e18 + F64(other_low),
-    F64(c) * F64(d),
-  )
-}
-
-proof fn chain(first: F64, second: F64, third: F64, last: F64) {
-  require 1.0 <= first <= 1e38, 0.0 <= second <= 1e38, 0.0 <= third <= 1e38, 1.0 <= last <= 1e38
-  require is_near(first, second, 1e-15),
-    second <= third * (1.0 + 2e-15),
-    is_near(last, third, 1e-15)
-  claim first <= last * (1.0 + 1e-14)
 }

@@ -83,9 +83,6 @@ fn Batch.of(rooms: [Room], places: [Size], kerf: Kerf) -> Batch {
   var group = Group.new(kerf)
   for done, at in places {
     invariant group.kerf == kerf and group.rooms.size == done
-    invariant every lane in 0..done {
-      places[lane] < rooms.size and rooms[places[lane]] == group.rooms[lane]
-    }
 
     group.add(rooms[at])
   }
@@ -148,12 +145,7 @@ fn Context.outcome(self) -> Outcome {
     invariant offers.size == @rooms.size
       and every at, offer in offers { @is_true(offer, @rooms[at]) }
 
-    for lane, at in batch.places {
-      invariant offers.size == @rooms.size
-        and every i, offer in offers { @is_true(offer, @rooms[i]) }
-
-      offers[at] = found[number][lane]
-    }
+    for lane, at in batch.places { offers[at] = found[number][lane] }
   }
 
   @unpack(offers)
@@ -216,8 +208,6 @@ fn Context.unpack(self, offers: [Offer]) -> Outcome {
 
   var unframed = List<Size>()
   for index, offer in offers {
-    invariant every at in unframed { at < offers.size and offers[at] is :nothing }
-
     if offer is :nothing { unframed.push(index) }
   }
 
@@ -227,7 +217,6 @@ fn Context.unpack(self, offers: [Offer]) -> Outcome {
   var picks = List<Pick>()
   picks.reserve(offers.size)
   for index, offer in offers {
-    invariant every timber in timbers { @shelf.list.lines.has(timber) }
     invariant picks.size == index
       and every at, pick in picks { @question().allows(pick, @rooms[at], @shelf.depth) }
 

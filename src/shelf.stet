@@ -173,7 +173,6 @@ inline fn add_board(edit boards: List<Board>, list: Shortlist, at: u32, _depth: 
   if boards.last() is some(last)
       and last.reach >= reach
       and list.entries[last.entry].is_better_than(entry) {
-    proof kind.same_section(list.entries[last.entry].kind, entry.kind)
     return
   }
 

@@ -68,11 +68,7 @@ pub fn Shortlist.of(timbers: [Timber]) -> Shortlist {
 pub fn Shortlist.add_all(edit self, timbers: [Timber], first_line: Size) {
   claim @lines == old @lines + timbers
 
-  for index, timber in timbers {
-    invariant @lines == old @lines + timbers[..index]
-
-    @add(timber, first_line + index)
-  }
+  for index, timber in timbers { @add(timber, first_line + index) }
 }
 
 fn Shortlist.add(edit self, timber: Timber, line: Size) {
@@ -272,7 +268,6 @@ inline fn improve(
   }
 
   for at, entry in offers {
-    invariant are_among(entries, lines, names) and improves(entries, old entries)
     invariant missed <= at and every i in 0..missed { others[i] < at }
     invariant every done in 0..at {
       covers(entries, offers[done].source) or any i in 0..missed { others[i] == done }

@@ -26,9 +26,8 @@ pub fn Spacings.usual() -> Spacings { Spacings.of([300, 400, 450, 600]) }
 fn Spacings.of(take ascending: List<Spacing>) -> Spacings {
   ascending.sort()
   var ranges = List<Range>()
-  for done, spacing in ascending {
+  for spacing in ascending {
     invariant every range in ranges { is_listed(range, ascending) }
-    invariant every i in 0..done { is_within(ascending[i], ranges) }
 
     if edit ranges.last() is some(range) and range.high + 1 == spacing {
       range.high = spacing

@@ -59,9 +59,6 @@ proof fn lowered_is_cutoff(
 proof fn offer_is_cutoff(boards: Whole, price: Cents, cost: Cost, after: Cost) {
   require boards >= 1, price >= 1, cost == Int(boards) * price, after <= cost
   claim is_cutoff(F32(boards) * F32(price) * leniency, after)
-
-  prove is_near(F64(boards) * F64(price), F64(cost), 1e-15)
-  prove F64(cost) * 1.000_008 <= F64(F32(boards) * F32(price) * leniency)
 }
 
 // The cost is no more than that of cutting this many joists from such boards, if that can be done.
@@ -88,10 +85,6 @@ proof fn offered_is_tried(
 
   claim is_tried(cost, joists, pitch, board)
   claim could_cut(cost, joists, board.reach / most_pitch, board.source.price.units)
-
-  if board.reach >= most_pitch {
-    costs.fewer_groups(joists, board.reach / pitch, joists, board.reach / most_pitch)
-  }
 }
 
 proof fn skipped_is_tried(
@@ -108,9 +101,6 @@ proof fn skipped_is_tried(
   claim is_tried(cost, joists, pitch, board)
 
   costs.gives_no_more(board.reach, most, least_pitch, pitch)
-  if board.reach >= pitch {
-    costs.fewer_groups(joists, most, joists, board.reach / pitch)
-  }
 }
 
 // If the cost is no more than the board's at the widest spacing, it's no more at any that suits.
@@ -141,7 +131,6 @@ proof fn widest_decides(
   } by {
     if framing.suits(room, timber, spacing) {
       costs.same_section_carries(room, timber, twin, spacing)
-      prove spacing <= widest
       costs.fewer_groups(
         room.width_mm - twin.breadth_mm,
         widest,
@@ -149,15 +138,10 @@ proof fn widest_decides(
         spacing,
       )
       prove 1 <= joists <= costs.joists(room, timber, spacing)
-      costs.no_dearer(
-        joists,
-        costs.joists(room, timber, spacing),
-        pitch,
-        board.reach,
-        board.reach,
-        price,
-        price,
-      )
+
+      // A closer spacing takes at least as many joists, and so at least as many boards.
+      more = costs.joists(room, timber, spacing)
+      costs.no_dearer(joists, more, pitch, board.reach, board.reach, price, price)
     }
   }
 }
@@ -211,7 +195,6 @@ proof fn loser_is_tried(
   if not is_tried(lowest, joists, pitch, board) and lowest > 0 {
     (boards, price) = (costs.groups(joists, board.reach / pitch), board.source.price.units)
     costs.boards_are_long_enough(joists, pitch, board.reach)
-    prove above * pitch <= joists * per * pitch <= boards * board.reach * per
     cheaper_may_win(lowest, above, per, pitch, i32(boards), board.reach, price, rate, cutoff)
   }
 }
@@ -242,7 +225,6 @@ proof fn cheaper_may_win(
       Int(boards) * reach,
       Int(boards) * reach * per,
     )
-    cost_is_less(boards, price, Int(boards) * price, lowest, cutoff)
     floats_may_win(
       F32(above) * F32(pitch),
       F64(boards),
@@ -275,18 +257,6 @@ proof fn length_is_less(
   claim F64(F32(above) * F32(pitch)) <= F64(boards) * F64(F32(reach)) * F64(F32(per)) * 1.000_001
 
   prove F64(F32(above) * F32(pitch)) <= F64(needed) * 1.000_000_3
-  prove F64(needed) <= F64(scaled) * 1.000_000_01
-  prove is_near(F64(boards) * F64(reach), F64(bought), 1e-15)
-  prove is_near(F64(bought) * F64(per), F64(scaled), 1e-15)
-  prove F64(scaled) <= F64(boards) * F64(F32(reach)) * F64(F32(per)) * 1.000_000_3
-}
-
-proof fn cost_is_less(boards: Pitch, price: Cents, cost: Long, lowest: Cost, cutoff: F32) {
-  require price >= 1, cost == boards * price, cost <= lowest, is_cutoff(cutoff, lowest)
-  claim F64(boards) * F64(F32(price)) * 1.000_004 <= F64(cutoff)
-
-  prove is_near(F64(boards) * F64(price), F64(cost), 1e-15)
-  prove F64(cost) * 1.000_004_9 <= F64(cutoff)
 }
 
 proof fn floats_may_win(
@@ -307,9 +277,6 @@ proof fn floats_may_win(
   prove F64(needed * rate) <= F64(needed) * F64(price / reach) * 1.000_000_2
   prove F64(needed) * F64(price / reach)
     <= boards * F64(reach) * F64(per) * F64(price / reach) * 1.000_001_1
-  prove boards * F64(reach) * F64(per) * F64(price / reach)
-    <= boards * F64(price) * F64(per) * 1.000_000_2
-  prove boards * F64(price) * F64(per) * 1.000_003 <= F64(cutoff * per)
 }
 
 proof fn unpromising_is_settled(
@@ -330,7 +297,6 @@ proof fn unpromising_is_settled(
   claim auction.is_settled(lowest, auction.group.rooms[k], family)
 
   (joists, boards) = (joist_count(width, breadth, widest), auction.shelf.boards)
-  prove if joists > 0 { width - breadth + widest <= joists * widest }
   prove every at in Int(family.first)..Int(family.end) {
     is_tried(lowest, joists, pitch, boards[at])
   } by {

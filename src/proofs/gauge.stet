@@ -115,8 +115,6 @@ proof fn ideal_compares(
     ideal(span, demand, strength, divisor) >= F64(share) - 2e-8
   }
 
-  prove is_near(F64(divisor) * F64(share), F64(product), 1e-15)
-
   if span * demand <= strength * product {
     rounding.products_compare(span, demand, strength, product)
   }

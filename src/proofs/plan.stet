@@ -9,7 +9,6 @@ proof fn needs_no_more(question: Question, least: Int, rival: Plan, at: Int) {
   framed = rival.framings[at]
   costs.is_the_takeoffs(framed)
   prove framing.suits(framed.room, framed.timber, framed.spacing)
-  prove costs.at_least(least, framed.room, framed.timber, question.spacings, question.kerf)
 }
 
 proof fn is_no_dearer(question: Question, plan: Plan, rival: Plan) {
@@ -22,12 +21,4 @@ proof fn is_no_dearer(question: Question, plan: Plan, rival: Plan) {
   } by {
     needs_no_more(question, framed.takeoff.cost.units, rival, i)
   }
-
-  totals_compare(plan.framings, rival.framings)
-}
-
-proof fn totals_compare(cheap: [Framing], dear: [Framing]) {
-  require cheap.size == dear.size
-  require every i in 0..cheap.size { cheap[i].takeoff.cost.units <= dear[i].takeoff.cost.units }
-  claim cheap.sum(it => it.takeoff.cost.units) <= dear.sum(it => it.takeoff.cost.units)
 }
