@@ -67,25 +67,46 @@ from an ordinary file with no quotes, and no blanks around its values.
 ## How sure it is
 
 `plan` keeps the cheapest line for each kind of board (src/shortlist.stet). A SIMD loop then solves
-the four checks for the widest spacing, for every section in every room (src/screen.stet). Another
-works out the percentages (src/gauge.stet). Both use floats, and wherever those leave any doubt, a
-plain version in exact whole numbers decides (src/beam.stet). That also gives `compare` its verdicts.
+the four checks for the widest spacing, for every section in every room (src/screen.stet), and costs
+the boards (src/bidding.stet). Another works out the percentages (src/gauge.stet). They use floats,
+and wherever those leave any doubt, a plain version in exact whole numbers decides (src/beam.stet).
+That also gives `compare` its verdicts.
+
+The proofs start from the rooms and the lines as they were read, and end at the figures that are
+handed to the printing. The claim on `run_plan` in src/main.stet is the place to start reading.
 
 **Proved**
-- The plain version passes a joist exactly when the four beam formulas do, and never with a value
-  missing. The joist's weight and the constant for bounce are rounded toward safety.
-- A proposed joist meets those four checks at each gap as it's laid out, and the limit on depth.
+- The plain version passes a joist only if a textbook's four formulas do, in meters, newtons and
+  exact fractions (src/textbook.stet), and never with a value missing. It passes any joist that
+  would meet them with 0.001 N/m more weight and with 3.1415 for π.
+- A plan frames every room at one depth, and at spacings that you listed. Each joist meets the four
+  checks at each gap as it's laid out, and the limit on depth.
+- A plan's timber has the grade, size, strengths and price of one line, and that line had no blank.
 - No gap is wider than allowed, even the last. The joists reach both walls, and don't overlap.
-- The boards for a room are enough for its joists, saw cuts included.
+- The boards for a room are enough for its joists, saw cuts included, and one fewer wouldn't be.
+- For any plan that can be made from the list, with one line to a room, one of the same depth is
+  shown that's no dearer. If a room is named as having nothing that passes, nothing does.
+- A room's cost is its boards times their price, and a total is the sum of its rooms. The boards to
+  buy are those of the rooms, and cost that total. Plans are in order of cost, and then of depth.
+- The percentages that come from floats are the plain version's, rounded up to a tenth, and the
+  largest governs. In `compare`, that's given that a line's rows are in order of spacing.
+- The arithmetic of the formulas, the layout, the costs and totals, the percentages and the search's
+  SIMD loop can't overflow.
+- The quick readers' ranges are the fields' own, and a shortlist's bits can hold any timber. Widening
+  a field alone fails the proof. (A price over 40,000,000 is left to the csv library.)
 
-**Checked on every run.** Each joist that the search picks is rechecked by the plain version, and
-against its plan's depth. It's proved that no plan skips this or leaves out a room. A failed
-recheck would stop the program.
+**Checked on every run.** The search is proved to miss nothing, but not to pick only what passes. So
+each pick is rechecked by the plain version, against its plan's depth, and against the cost that's
+proved to be the least. A failed recheck would stop the program, and what's proved of a plan rests on
+it. Other indexes and counts, such as a table's widths, would also stop it if they were out of range.
 
 **Only tested**
-- That the search finds the cheapest layout, and that its timber is a line of the list, against a
-  search that tries every combination exactly.
-- That the formulas and their units are right, against a hand calculation and versions in SI units.
-- Reading the files, and all that's printed, including the percentages, the governing check and costs.
-  The quick reader is compared with the csv library, and the printing with plain versions.
-- That the arithmetic can't overflow. If it did, the program would stop.
+- Turning the files' text into rooms and lines: the digits, which column is which, and that every
+  line is read once when the cores share a file. The quick reader is compared with the csv library.
+- That the recheck never fails, that every room with nothing that passes is named, and which of two
+  equally cheap choices wins, against a search that tries every combination exactly.
+- Which rows `compare` lists, their order, and the cost and verdict that each is given, against a
+  version that works out every row by itself.
+- Turning figures into text, against plain versions, and the count of lines that were left out.
+- That the textbook's formulas are the right ones, against a hand calculation and two more versions
+  in SI units.
