@@ -1,4 +1,6 @@
+import random
 import sim
+import tasks
 import ./samples { c24, likely_timber }
 
 fn is_same_kind(a: Timber, b: Timber) -> Bool {
@@ -60,4 +62,29 @@ test "keeps the cheapest of a kind with its own grade, in whatever order parts a
   expect_list_of(list, timbers)
   list.keep_depth(195)
   expect_list_of(list, timbers.filter(it => it.depth_mm == 195))
+}
+
+// Whatever the hash is, anyone can try kinds until they have many that land in one part of the
+// table.
+fn crowded_timbers(count: Int, part: Int) -> List<Timber> {
+  var rng = random.new(1), timbers = List<Timber>(), timber = c24()
+  while timbers.size < count {
+    timber.length_mm = 1 + rng.below(100_000)
+    timber.stiffness_mpa = 1 + rng.below(100_000)
+    if Kind.of(timber) is some(kind) and home(kind, 16) == part { timbers.push(timber) }
+  }
+
+  timbers
+}
+
+test "kinds that were chosen to crowd together are added, merged and filtered in good time" {
+  timbers = crowded_timbers(20_000, each(0, 15))
+  kinds = tasks.isolated(limits: tasks.Limits { cpu: :total(1s) }, () => {
+    var list = Shortlist.of(timbers)
+    list.merge(Shortlist.of(timbers))
+    list.keep_depth(200)
+    list.entries.size
+  })
+
+  expect kinds == Set.of(timbers).size
 }
