@@ -39,7 +39,7 @@ pub spec fn covers(entries: [Entry], line: Timber) -> Bool {
 pub type Shortlist {
   pub readonly entries: List<Entry> = [],
   pub readonly left_out: Map<Depth, Int> = Map(),  // How many lines have a value missing.
-  slots: List<u32>,                                // A hash table of places in entries, plus one.
+  places: Places,
   pub readonly names: Grades = Grades.new(),
   pub readonly lines: ProofOnly<List<Timber>> = proof_only([]),  // Every line that it was given.
 }
@@ -52,8 +52,8 @@ pub type Shortlist {
 pub fn Shortlist.new(kinds: Size = 0) -> Shortlist {
   claim result.lines == []
 
-  var list = Shortlist { slots: List.filled(1 << max(3 * kinds, 16).bit_width(), 0) }
-  list.entries.reserve(list.slots.size / 3 + 1)
+  var list = Shortlist { places: Places.of([], 1 << max(3 * kinds, 16).bit_width()) }
+  list.entries.reserve(list.places.slots.size / 3 + 1)
   list
 }
 
@@ -78,7 +78,7 @@ fn Shortlist.add(edit self, timber: Timber, line: Size) {
     grade = @grade(timber.grade)
     @lines = proof_only(@lines + [timber])
     entry = Entry { kind, price: timber.price.units, line, grade, source: proof_only(timber) }
-    put(edit @entries, edit @slots, entry, @lines, @names)
+    put(edit @entries, edit @places, entry, @lines, @names)
   } else {
     @lines = proof_only(@lines + [timber])
     @left_out.increment(timber.depth_mm)
@@ -101,7 +101,7 @@ pub inline fn Shortlist.add_batch(edit self, offers: [Entry]) {
   claim @lines == old @lines + offers.map(entry => entry.source)
 
   @lines = proof_only(@lines + offers.map(entry => entry.source))
-  put_batch(edit @entries, edit @slots, edit @left_out, offers, @lines, @names)
+  put_batch(edit @entries, edit @places, edit @left_out, offers, @lines, @names)
 }
 
 pub fn Shortlist.merge(edit self, take other: Shortlist) {
@@ -131,7 +131,7 @@ pub fn Shortlist.merge(edit self, take other: Shortlist) {
     invariant every i in 0..first { covers(@entries, offers[i].source) }
 
     end = min(first + batch, offers.size)
-    put_batch(edit @entries, edit @slots, edit @left_out, offers[first..end], @lines, @names)
+    put_batch(edit @entries, edit @places, edit @left_out, offers[first..end], @lines, @names)
     first = end
   }
 }
@@ -144,7 +144,7 @@ pub fn Shortlist.keep_depth(edit self, depth: Depth) {
   @entries.retain(entry => entry.kind.depth() == depth)
   @lines = proof_only(@lines.filter(line => line.depth_mm == depth))
   @left_out.retain((other, _) => other == depth)
-  @slots = index(@entries, @slots.size)
+  @places = Places.of(@entries, @places.slots.size)
 }
 
 // Rebuilds the line that an entry came from.
@@ -175,7 +175,7 @@ spec fn improves(now: [Entry], before: [Entry]) -> Bool {
 
 fn put(
   edit entries: List<Entry>,
-  edit slots: List<u32>,
+  edit places: Places,
   entry: Entry,
   _lines: ProofOnly<List<Timber>>,
   _names: Grades,
@@ -184,20 +184,16 @@ fn put(
   claim are_among(entries, _lines, _names)
   claim improves(entries, old entries) and covers(entries, entry.source)
 
-  var slot = home(entry.kind, slots.size)
-  while slots[slot] != 0 {
-    edit best = entries[Int(slots[slot]) - 1]
-    if best.kind == entry.kind {
-      if entry.is_better_than(best) { best = entry }
-      return
-    }
-
-    slot = (slot + 1) & (slots.size - 1)
+  place = places.find_or_add(entry.kind, entries)
+  if place < entries.size {
+    edit best = entries[place]
+    if best.kind != entry.kind { panic("a kind's place holds that kind") }
+    if entry.is_better_than(best) { best = entry }
+    return
   }
 
   entries.push(entry)
-  slots[slot] = u32(entries.size)
-  if 3 * entries.size > slots.size { slots = index(entries, 2 * slots.size) }
+  if 3 * entries.size > places.slots.size { places = Places.of(entries, 2 * places.slots.size) }
 }
 
 spec fn may_be_offered(offers: [Entry], lines: [Timber], names: Grades) -> Bool {
@@ -208,7 +204,7 @@ spec fn may_be_offered(offers: [Entry], lines: [Timber], names: Grades) -> Bool 
 
 inline fn put_batch(
   edit entries: List<Entry>,
-  edit slots: List<u32>,
+  edit places: Places,
   edit left_out: Map<Depth, Int>,
   offers: [Entry],
   lines: ProofOnly<List<Timber>>,
@@ -220,7 +216,7 @@ inline fn put_batch(
   claim every entry in offers { entry.is_blank() or covers(entries, entry.source) }
 
   var others = [u8(0); batch]
-  missed = improve(edit entries, slots, offers, edit others, lines, names)
+  missed = improve(edit entries, places.slots, offers, edit others, lines, names)
   spec improved = entries
   for done in 0..missed {
     invariant are_among(entries, lines, names) and improves(entries, improved)
@@ -232,7 +228,7 @@ inline fn put_batch(
     if entry.kind.strengths == no_strengths {
       left_out.increment(entry.kind.depth())
     } else {
-      put(edit entries, edit slots, entry, lines, names)
+      put(edit entries, edit places, entry, lines, names)
     }
   }
 }
@@ -309,13 +305,32 @@ inline fn home(kind: Kind, slots: Size) -> Size {
   Int(mixed.mul_high(u64(slots)))
 }
 
-fn index(entries: [Entry], size: Size) -> List<u32> {
-  var slots = List<u32>.filled(size, 0)
-  for at, entry in entries {
-    var slot = home(entry.kind, slots.size)
-    while slots[slot] != 0 { slot = (slot + 1) & (slots.size - 1) }
-    slots[slot] = u32(at + 1)
+// Where each kind is among the entries. `home` is quick, but a supplier could choose kinds that all
+// have the same one. So a slot is only for the first kind to want it, and the rest go in a Map,
+// whose hash can't be foreseen.
+type Places {
+  slots: List<u32>,  // A place plus one, or 0 if the slot is free.
+  displaced: Map<Kind, u32> = Map(),
+}
+
+fn Places.of(entries: [Entry], slots: Size) -> Places {
+  var places = Places { slots: List.filled(slots, 0) }
+  for at, entry in entries { _ = places.find_or_add(entry.kind, entries[..at]) }
+  places
+}
+
+// A new kind is given the place that follows the entries.
+inline fn Places.find_or_add(edit self, kind: Kind, entries: [Entry]) -> Size {
+  edit slot = @slots[home(kind, @slots.size)]
+  if slot == 0 {
+    slot = u32(entries.size + 1)
+    return entries.size
   }
 
-  slots
+  first = Int(slot) - 1
+  if entries[first].kind == kind {
+    first
+  } else {
+    @displaced.get_or_insert(kind, u32(entries.size))
+  }
 }
