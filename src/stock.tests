@@ -14,6 +14,12 @@ test "a blank value is missing, and other columns are ignored" {
   expect timbers[1].bending_mpa is none and not timbers[1].has_every_value()
 }
 
+test "other columns are ignored even if two have the same name" {
+  line = "C24,45,195,4800,27.60,24,4,11000,420"
+  others = each("Unit,Unit", "Note,note", " , ")
+  expect read("{header},{others}\n{line},mm,each\n") == read("{header}\n{line}\n")
+}
+
 test "a strength that isn't a positive number of MPa is refused" {
   strength = each("0", "-24", "n/a", "NaN", "inf", "1200")
   expect problem("{header}\nC24,45,195,4800,27.60,{strength},4,11000,420\n").contains("bending_mpa")
