@@ -1,3 +1,6 @@
+import sim
+import ./samples
+
 const header =
   "grade,breadth_mm,depth_mm,length_mm,price,bending_mpa,shear_mpa,stiffness_mpa,density_kg_m3"
 
@@ -18,6 +21,46 @@ test "other columns are ignored even if two have the same name" {
   line = "C24,45,195,4800,27.60,24,4,11000,420"
   others = each("Unit,Unit", "Note,note", " , ")
   expect read("{header},{others}\n{line},mm,each\n") == read("{header}\n{line}\n")
+}
+
+fn text_of(rows: [List<Text>]) -> Text {
+  var text = ""
+  for row in rows { csv.add_exact_row(edit text, row, ',') }
+  text
+}
+
+// What's read, or else the mistake. A hint may name other columns, so it's left out.
+fn outcome(rows: [List<Text>]) -> (List<Timber>, Text) {
+  (read(text_of(rows)), "") catch csv.RecordError(e) { ([], "{e.column}: {e.message}") }
+}
+
+test "other columns change nothing, whatever they're called and wherever they are" (
+  others: List<(Text, Text)>,
+) {
+  odd = sim.one_of(samples.odd_cells.split('|').list())
+  var rows = [header, "C24,45,195,4800,27.60,24,4,11000,420", "Old,50,200,4000,9,,3,9000,450"].map(
+    line => line.split(',').map(cell => Text(cell))
+  )
+  if Sim.below(3) == 0 { rows[2][Sim.below(9)] = odd }
+
+  var wider = copy rows
+  for (any_name, cell) in others {
+    name = sim.one_of([any_name, "Note", "note ", "", " ", "a\nb", "1", "1:note"])
+    if rows[0].has(name.trim().lower_ascii()) { continue }
+    at = Sim.below(wider[0].size + 1)
+    for index, edit row in wider {
+      row.insert(at, if index == 0 { name } else { cell })
+    }
+  }
+
+  expect outcome(wider) == outcome(rows)
+}
+
+test "a column that's used can't be given twice, even among others that are" {
+  name = each(header.split(',').list())
+  (spelling, others) = (each(Text(name), " {name.upper_ascii()}"), each("a,b", "a,a"))
+  expect problem("{header},{spelling},{others}\nC24,45,195,4800,27.60,24,4,11000,420,1,1,1\n")
+    == "two columns have the same name, on line 1"
 }
 
 test "a strength that isn't a positive number of MPa is refused" {
