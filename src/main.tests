@@ -104,6 +104,22 @@ test "bad input is refused with its file and line" with scenarios {
   })
 }
 
+test "both commands ignore other columns of one name, and still name a mistake's line"
+    with scenarios {
+  with_tool(() => {
+    (command, line) = (each("plan", "compare"), "C24,45,245,4800,38.40,24,4,11000,420")
+    write_file("plain.csv", "{stock_header}\n{line}\n")
+    wide = "\u{feff}\"Sold\nby\",{stock_header},\"Sold\nby\"\nA,{line},B\n"
+    write_file("stock.csv", wide)
+    expect run_command("{command} rooms.csv stock.csv")
+      == CommandResult { stdout: run_command("{command} rooms.csv plain.csv").stdout }
+
+    write_file("stock.csv", "{wide}A,{line.replace("245", "0")},B\n")
+    expect run_command("{command} rooms.csv stock.csv")
+      == refused("stock.csv: depth_mm: must be 1 to 2000, on line 5")
+  })
+}
+
 test "a reader that goes away ends the tool with 141" with scenarios {
   with_tool(() => {
     process = start_command("compare rooms.csv stock.csv")

@@ -55,6 +55,10 @@ pub fn read(text: Str) -> List<Timber> {
 
 // Other columns, such as a product code, are ignored.
 pub fn read_lines(text: Str) -> List<Timber> {
+  decode(text) catch csv.ParseError { kind: :duplicate_column, .. } { decode(number_others(text)) }
+}
+
+fn decode(text: Str) -> List<Timber> {
   var reader = csv.named_reader(text, ',')
   reader.rename_columns(name => name.trim().lower_ascii())
 
@@ -65,4 +69,21 @@ pub fn read_lines(text: Str) -> List<Timber> {
   }
 
   timbers
+}
+
+// The library refuses any two columns of one name, so this puts each other column's number before
+// its name.
+fn number_others(text: Str) -> Text {
+  var header = csv.reader(text, ','), changes = List<csv.Change>()
+  _ = header.next()
+  known = csv.column_names<Timber>()
+  for column, name in header.row {
+    if not known.has(name.trim().lower_ascii()) {
+      changes.push(:set(header.row_number, column, "{column + 1}:{name}"))
+    }
+  }
+
+  csv.with_changes(text, csv.Writer.for_programs(','), changes) catch csv.MissingRow(_) {
+    panic("the header is a row of the text")
+  }
 }
