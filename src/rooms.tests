@@ -1,3 +1,4 @@
+import tasks
 import ./samples
 
 const header =
@@ -67,4 +68,9 @@ test "the quick reader goes on past a batch, and sees a name that's repeated the
   text = "{header}\n{rows.join("")}"
   expect read_simple(text) == read_any(text)
   expect problem(text + rows[1].upper_ascii()) == "line 302: an earlier room has the same name"
+}
+
+test "no memory is set aside for the rooms that blank lines might have been" {
+  text = "{header}\n{"\n".repeat(100_000)}{hall}\n"
+  expect tasks.isolated(limits: tasks.Limits { memory: 1 << 20 }, () => read(text)).size == 1
 }
