@@ -1,4 +1,5 @@
 // These tests run the real main on a simulated machine.
+import tasks
 import server/scenarios { CommandResult, run_command, start_command, write_file }
 
 const example_rooms: [u8] = embed "../examples/rooms.csv"
@@ -126,4 +127,27 @@ test "a reader that goes away ends the tool with 141" with scenarios {
     process.close_output()
     expect process.wait_for_exit(1m) == 141
   })
+}
+
+// Returns how many rooms or lines there are, or 0 if the text is refused.
+fn count_read(is_stock: Bool, text: Str) -> Size {
+  (if is_stock { stock.read(text).size } else { rooms.read(text).size }) catch _ { 0 }
+}
+
+test "what isn't a room or a line takes no more than a few times its size in memory" {
+  (is_stock, example, count) = each((false, example_rooms, 3), (true, example_stock, 14))
+  sample = example.utf8_lossy()
+  commas = ",".repeat(sample.lines()[0].count(","))
+  (filler, is_skipped) = each(
+    (Text("\n"), true),
+    (Text("\r\n"), true),
+    ("{commas}\n", true),
+    (Text("x\n"), false),
+    (Text("\"\n\""), false),
+    (Text(","), false),
+  )
+  text = sample + filler.repeat(100_000 / filler.size)
+  found =
+    tasks.isolated(limits: tasks.Limits { memory: 8 * text.size }, () => count_read(is_stock, text))
+  expect found == if is_skipped { count } else { 0 }
 }
