@@ -91,7 +91,6 @@ fn read_simple(text: Str) -> List<Room>? {
 
   padded = concat([" ".repeat(grid.lead), try body, "\n", " ".repeat(grid.trail)])
   var rooms = List<Room>(), values = List<Values>.filled(formats.size, [grid.blank; grid.batch])
-  rooms.reserve(text.count("\n"))
   var at: Size = grid.lead
   while at < padded.size - grid.trail {
     at = try cells.split(padded, at, padded.size - grid.trail)
