@@ -90,6 +90,15 @@ test "compare lists every combination, with the cheapest that passes first" with
   })
 }
 
+test "compare follows --kerf" with scenarios {
+  with_tool(() => {
+    write_file("tight.csv", "{stock_header}\nC24,70,245,4403,10,24,4,11000,420\n")
+    command = "compare rooms.csv tight.csv --room Store --spacings 600"
+    expect run_command(command).stdout.contains("  600  30.00  ")
+    expect run_command("{command} --kerf 4").stdout.contains("  600  50.00  ")
+  })
+}
+
 test "bad input is refused with its file and line" with scenarios {
   with_tool(() => {
     expect run_command("compare x stock.csv") == refused("x: no such file or folder")
@@ -123,7 +132,7 @@ test "both commands ignore other columns of one name, and still name a mistake's
 
 test "a reader that goes away ends the tool with 141" with scenarios {
   with_tool(() => {
-    process = start_command("compare rooms.csv stock.csv")
+    process = start_command("{each("plan", "compare")} rooms.csv stock.csv")
     process.close_output()
     expect process.wait_for_exit(1m) == 141
   })

@@ -23,6 +23,12 @@ expect_text() {
 expect_exit 0 plan "$examples/rooms.csv" "$examples/stock.csv"
 diff "$examples/plan.txt" out
 
+# A plan that can't be written isn't a success.
+code=0
+"$PROGRAM" plan "$examples/rooms.csv" "$examples/stock.csv" >&- 2> err || code=$?
+[ "$code" = 3 ] || { echo "expected exit code 3 with no output to write to, but got $code"; exit 1; }
+expect_text err 'the output is incomplete'
+
 expect_exit 2 plan missing "$examples/stock.csv"
 expect_text err 'no such file or folder'
 
