@@ -28,6 +28,8 @@ spec fn boards_of(framings: [Framing], timber: Timber) -> Int {
 
 // They're in the order in which the rooms first need them.
 pub fn Plan.purchases(self) -> List<Purchase> {
+  claim never panics
+
   // Each room's timber is listed once, with the boards of all the rooms that use it.
   claim every framed in @framings { result.any(bought => bought.timber == framed.timber) }
   claim every j in 0..result.size {
@@ -51,6 +53,7 @@ pub fn Plan.purchases(self) -> List<Purchase> {
         and bought.cost == bought.timber.price.units * bought.boards
     }
 
+    invariant every bought in purchases { 0 <= bought.cost <= done * 1_000_000_000_000_000 }
     invariant purchases.sum(it => it.cost) == @framings[..done].sum(it => it.takeoff.cost.units)
 
     at = places.get_or_insert(framed.timber, purchases.size)
