@@ -70,9 +70,15 @@ fn read_for_plan(rooms_file: cli.File, stock_file: cli.File) -> (List<Room>, Sho
 }
 
 fn run_plan(options: Options, floor: [Room], take list: Shortlist, only: Depth?) {
-  claim before report.write(survey, _, _, _) {
+  // It reports if there's any timber to use, and succeeds only once the whole report is out.
+  claim every line in (old list).lines {
+    if line.has_every_value() and line.depth_mm == (only else line.depth_mm) { report.write called }
+  }
+
+  claim if succeeds { report.write returned _ and io.with_stdout returned _ }
+  claim before report.write(survey, named, _, _) {
     lines = (old list).lines
-    survey.answers(search.Question {
+    named == floor and survey.answers(search.Question {
       rooms: floor,
       lines: if only is some(depth) { lines.filter(line => line.depth_mm == depth) } else { lines },
       spacings: options.spacings.ascending,
