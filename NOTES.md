@@ -6,11 +6,17 @@
 - **Are a supplier's strengths ready for design, or raw?** It varies, so each room has to give a
   `safety_factor`, and there's no default.
 - **What is "bounce"?** It's taken as the joist's lowest natural frequency under the dead load. The
-  dip under a single footstep isn't checked.
+  dip under a single footstep isn't checked, and a light floor does well on frequency. Over 3 m at
+  0.15 kPa, a 45x145 C24 uses 21% of an 8 Hz limit, though 1 kN bends one such joist by 4.7 mm.
 - **Does "a common floor depth" allow packing?** It's taken not to: every joist of a plan has exactly
   the same depth, though breadth, grade and spacing may differ from room to room.
 - **How economical is "economical"?** Each room buys its own boards, all from one line of the
-  supplier's list. One room's offcuts aren't used in another, and rule 6 is about such plans.
+  supplier's list. One room's offcuts aren't used in another, and rule 6 is about such plans. Mixing
+  lengths can be cheaper: five joists take three double boards at 27.60, or 82.80, where two of those
+  and a single at 17.00 make 72.20. Two such rooms buy six boards, where five would do.
+- **May joists be closer than twice their breadth?** It's taken that they may not, which leaves room
+  to move the last but one. So a 160 mm joist at 300 mm is "too crowded" and no plan uses it, even if
+  it meets every limit. The alternative is to refuse only joists that would overlap.
 - **Do the SIMD loops have to visit "every combination" one by one?** They're taken not to. For
   `plan`, they apply the four formulas to every size and set of strengths in every room, solved for
   the widest spacing, which settles all the closer ones. `compare` works out every row.
@@ -35,7 +41,8 @@
 - Percentages are rounded up to a tenth. If two are equal, the one further left governs.
 - A strength that's 0 or isn't a number refuses the whole file. Only a blank means "missing".
 - An unknown column is refused in the rooms, where it may be a misspelled limit, and ignored in the
-  stock. Two rooms can't have the same name.
+  stock, even if its name is repeated. A known column can't be given twice, and two rooms can't have
+  the same name.
 - Numbers have ranges far beyond any timber floor's, such as a span of 30 m, and a refusal gives the
   range.
 - `compare` lists what passes first, from the cheapest, and repeats its header every 1,000 rows.

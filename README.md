@@ -28,7 +28,7 @@ fails. The one for bounce is (lowest frequency allowed / the joist's frequency)Â
 
 `--spacings` is 300,400,450,600 by default, and a range means every whole millimeter. `--kerf` is the
 width of a saw cut, 3 mm by default. The exit code is 1 if no depth suits every room, 2 for bad input
-and 3 if the output couldn't be written.
+and 3 if the output couldn't be written. A closed pipe, as with `| head`, ends it quietly with 141.
 
 ## The two CSV files
 
@@ -40,7 +40,7 @@ and 3 if the output couldn't be written.
 | `dead_kpa`, `live_kpa` | The floor's weight apart from the joists, and what it carries |
 | `safety_factor` | Bending and shear stresses are multiplied by this. It has to suit the supplier's strengths: raw ones, like the 24 MPa of C24, need far more than 1 |
 | `max_gap_mm` | The most that the flooring may span, between the joists' centers |
-| `sag_ratio` | 300 allows a sag of span/300, under the dead and live loads together |
+| `sag_ratio` | 300 allows a sag of 1/300 of the span between the bearings' middles, under the dead and live loads together |
 | `min_hz` | The lowest natural frequency allowed, under the dead load. 0 sets no limit |
 | `max_sag_mm`, `max_depth_mm` | Further limits, which may be blank or left out |
 
@@ -84,8 +84,11 @@ handed to the printing. The claim on `run_plan` in src/main.stet is the place to
 - A plan's timber has the grade, size, strengths and price of one line, and that line had no blank.
 - No gap is wider than allowed, even the last. The joists reach both walls, and don't overlap.
 - The boards for a room are enough for its joists, saw cuts included, and one fewer wouldn't be.
-- For any plan that can be made from the list, with one line to a room, one of the same depth is
-  shown that's no dearer. If a room is named as having nothing that passes, nothing does.
+- For any plan in which each room buys its own boards, from one line, and passes at a spacing that
+  you listed, one of the same depth is shown that's no dearer. If a room is named as having nothing
+  that passes, no line does at those spacings. A spacing under twice the joist's breadth never passes.
+- If any line has no blank, and is of the `--depth` if you gave one, `plan` goes on to print its
+  report. If that can't be written, it fails.
 - A room's cost is its boards times their price, and a total is the sum of its rooms. The boards to
   buy are those of the rooms, and cost that total. Plans are in order of cost, and then of depth.
 - The percentages that come from floats are the plain version's, rounded up to a tenth, and the
@@ -107,6 +110,9 @@ it. Other indexes and counts, such as a table's widths, would also stop it if th
   equally cheap choices wins, against a search that tries every combination exactly.
 - Which rows `compare` lists, their order, and the cost and verdict that each is given, against a
   version that works out every row by itself.
+- Reading the options, and which exit code each failure gets.
+- That a list which was made to crowd the shortlist's hash table is still read in good time, and that
+  blank lines don't swell the memory.
 - Turning figures into text, against plain versions, and the count of lines that were left out.
 - That the textbook's formulas are the right ones, against a hand calculation and two more versions
   in SI units.
