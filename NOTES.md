@@ -1,41 +1,35 @@
 # Notes
 
 ## Open questions
-- **Is the "allowed gap" measured between centers, or between faces?** It's taken between centers,
-  as makers of floor boards quote it. That's the stricter reading.
-- **Are a supplier's strengths ready for design, or raw?** It varies, so each room has to give a
-  `safety_factor`, and there's no default.
-- **What is "bounce"?** It's taken as the joist's lowest natural frequency under the dead load. The
-  dip under a single footstep isn't checked, and a light floor does well on frequency. Over 3 m at
-  0.15 kPa, a 45x145 C24 uses 21% of an 8 Hz limit, though 1 kN bends one such joist by 4.7 mm.
-- **Does "a common floor depth" allow packing?** It's taken not to: every joist of a plan has exactly
-  the same depth, though breadth, grade and spacing may differ from room to room.
-- **How economical is "economical"?** Each room buys its own boards, all from one line of the
-  supplier's list. One room's offcuts aren't used in another, and rule 6 is about such plans. Mixing
-  lengths can be cheaper: five joists take three double boards at 27.60, or 82.80, where two of those
-  and a single at 17.00 make 72.20. Two such rooms buy six boards, where five would do.
-- **May joists be closer than twice their breadth?** It's taken that they may not, which leaves room
-  to move the last but one. So a 160 mm joist at 300 mm is "too crowded" and no plan uses it, even if
-  it meets every limit. The alternative is to refuse only joists that would overlap.
-- **Do the SIMD loops have to visit "every combination" one by one?** They're taken not to. For
-  `plan`, they apply the four formulas to every size and set of strengths in every room, solved for
-  the widest spacing, which settles all the closer ones. `compare` works out every row.
+None.
 
 ## Rules that must always hold
-1. A joist that's proposed to me passes every limit that I gave, when the plain version rechecks it.
+1. A joist or a pair that's proposed to me passes every limit that I gave, with its parts of my loads,
+   when the plain version rechecks it.
 2. No two neighboring joists are further apart than I allowed, even at the last one. They're at whole
-   millimeters, they reach both walls, and they don't overlap.
+   millimeters, they reach both walls, and no joist or twin overlaps another.
 3. Timber with a missing strength value never counts as a pass.
 4. A plan frames every one of my rooms, all at the same depth.
-5. The boards that I'm told to buy are enough to cut every joist, saw cuts included.
+5. The boards that I'm told to buy are enough to cut every joist and twin, saw cuts included.
 6. I'm never shown a dearer plan, or none, when a cheaper one of that depth passes.
+7. No weight is lost: a load's parts add up to at least its weight.
+8. A joist has a twin only if it takes a part of a load and fails alone.
 
 ## Other rules
+- The allowed gap is measured between centers.
+- Each room has to give a `safety_factor`, with no default, since a supplier's strengths may be raw.
+- Bounce is the joist's lowest natural frequency under the dead load. A footstep isn't checked.
+- Every joist of a plan has exactly the same depth, with no packing. Breadth, grade and spacing may
+  differ from room to room.
+- Each room buys its own boards, all from one line of the supplier's list. Lengths aren't mixed and
+  offcuts aren't shared, and rule 6 is about such plans.
+- `plan` needn't visit each spacing where solving for the widest settles the closer ones. `compare`
+  works out every row.
 - The formulas use the clear span plus one bearing, and a joist is cut to the span plus two.
 - Every joist is checked at the full spacing, even one by a wall.
 - There's a joist against each wall, and only the last gap is short. If the last two joists would
   overlap, the last two gaps share what's left.
-- A spacing or a room that's narrower than two joists is "too crowded".
+- A spacing or a room that's narrower than two joists is "too crowded", even if it meets every limit.
 - A tie in cost goes to fewer joists, then to the supplier's earlier line, then to the closer spacing.
   A tie between depths goes to the shallower.
 - Percentages are rounded up to a tenth. If two are equal, the one further left governs.
@@ -46,3 +40,25 @@
 - Numbers have ranges far beyond any timber floor's, such as a span of 30 m, and a refusal gives the
   range.
 - `compare` lists what passes first, from the cheapest, and repeats its header every 1,000 rows.
+
+### Loads
+- A load weighs 0.001 to 100 kN, and a room has up to 100, whose names may repeat. An unknown room, a
+  101st load, or a rectangle that's empty, backwards or beyond the width or the span is refused with
+  its line.
+- The loads are read as the rooms are, and a room's name is matched as `--room` matches it. A file
+  with just the header has no loads, but one that lacks a column is refused.
+- The joists are laid out as if there were no loads. Each bit of a load goes to the two joists beside
+  it by the lever rule, between their centers, and outside an end joist's center it all goes to that
+  joist. Each joist's part of each load, P, is rounded up to whole newtons.
+- Take a load that's c long, with its middle a and b from the bearings' middles, and L = a + b. For
+  bending, sag and bounce it adds 4Pab(2L − c)/L⁴ to the dead load, rounded up to whole N/m. For shear
+  it instead adds P·max(a, b)/L to the force, rounded up to whole newtons. Each load is rounded alone.
+- A joist that takes a part and fails alone gets one twin, even if it would fail without that part.
+  The pair has twice the breadth and twice the one's own weight, and carries what the one did.
+- Working from the first wall, a twin lies against its joist's near face, or else its far face. If
+  neither has room, that's "too crowded", whether or not anything is over a limit too.
+- Twins count as joists in counts, boards, costs, ties and marks.
+- Each of a room's percentages is the worst among its joists, with pairs checked as pairs.
+- "Joists under the loads" lists each joist that takes a part, and is left out if there are no loads.
+- In `compare`, a loaded room's row that's refused for any reason but "over a limit" has "-" for its
+  cost, and "?" for its percentages and what governs.
