@@ -19,27 +19,49 @@ pub type Tenths = Decimal(1)
 pub type Hundredths = Decimal(2)
 pub type Thousandths = Decimal(3)
 
-pub type Load = Thousandths where 0 <= it <= 100  // In kPa, so its units are pascals.
+pub type Pressure = Thousandths where 0 <= it <= 100  // In kPa, so its units are pascals.
 pub type SafetyFactor = Hundredths where 1 <= it <= 10
 pub type Frequency = Tenths where 0 <= it <= 100
 pub type Sag = Hundredths where 0 < it <= 1000
+
+pub type Newtons = Int where 1 <= it <= 100_000
+pub type Across = Int where 0 <= it <= 100_000  // From the first wall.
+pub type Along = Int where 0 <= it <= 30_000    // From the first support's face.
+
+// Something that stands in one place, with its weight spread evenly over a rectangle.
+pub data Load {
+  weight: Newtons,
+  across_from_mm: Across,
+  across_to_mm: Across,
+  along_from_mm: Along,
+  along_to_mm: Along,
+} where across_from_mm < across_to_mm and along_from_mm < along_to_mm
+
+pub const max_loads = 100
 
 pub data Room {
   name: Name,
   span_mm: Span,        // The clear distance between the supports.
   width_mm: Width,      // From wall to wall, across the joists.
   bearing_mm: Bearing,  // How far a joist rests on each support.
-  dead_kpa: Load,       // The floor's own weight, apart from the joists.
-  live_kpa: Load,
+  dead_kpa: Pressure,   // The floor's own weight, apart from the joists.
+  live_kpa: Pressure,
   safety_factor: SafetyFactor,
   max_gap_mm: Spacing,
   sag_ratio: SagRatio,  // A joist may sag by its span divided by this.
   min_hz: Frequency,
   max_sag_mm: Sag? = none,
   max_depth_mm: Depth? = none,
+  loads: List<Load> = [],  // These come from a file of their own.
 }
+  where loads.size <= max_loads and every load in loads {
+    load.across_to_mm <= width_mm and load.along_to_mm <= span_mm
+  }
 
-Room is csv.Csv { name as "room" }
+Room is csv.Csv {
+  name as "room"
+  skip loads
+}
 
 // The span that the beam formulas use, from the middle of one bearing to the middle of the other.
 pub fn Room.working_span(self) -> Int { @span_mm + @bearing_mm }
@@ -70,8 +92,8 @@ pub proof fn formats_match_the_fields(n: u32) {
   claim formats[0].1.takes(n, 0) == (Span.of(n) is not none)
   claim formats[1].1.takes(n, 0) == (Width.of(n) is not none)
   claim formats[2].1.takes(n, 0) == (Bearing.of(n) is not none)
-  claim formats[3].1.takes(n, Thousandths.places) == (Load.of(thousandths) is not none)
-  claim formats[4].1.takes(n, Thousandths.places) == (Load.of(thousandths) is not none)
+  claim formats[3].1.takes(n, Thousandths.places) == (Pressure.of(thousandths) is not none)
+  claim formats[4].1.takes(n, Thousandths.places) == (Pressure.of(thousandths) is not none)
   claim formats[5].1.takes(n, Hundredths.places) == (SafetyFactor.of(hundredths) is not none)
   claim formats[6].1.takes(n, 0) == (Spacing.of(n) is not none)
   claim formats[7].1.takes(n, 0) == (SagRatio.of(n) is not none)
@@ -136,16 +158,21 @@ fn has_same_names(rooms: [Room]) -> Bool {
   rooms.any(room => not names.add(unicode.name_key(room.name)))
 }
 
-fn read_any(text: Str) -> List<Room> {
+// Refuses any other column, since a misspelled limit would be dropped without a word.
+pub fn strict_reader(text: Str, known: [Text]) -> csv.Reader {
+  from text
+
   var reader = csv.named_reader(text, ',')
   reader.rename_columns(name => name.trim().lower_ascii())
-
-  // A misspelled limit would otherwise be dropped without a word.
-  known = csv.column_names<Room>()
   for column in reader.names {
     if not known.has(column) { fail error.other("there's no column called {column}") }
   }
 
+  reader
+}
+
+fn read_any(text: Str) -> List<Room> {
+  var reader = strict_reader(text, csv.column_names<Room>())
   options = csv.RecordOptions { allow_missing: ["max_sag_mm", "max_depth_mm"], trim_cells: true }
   var rooms = List<Room>(), names = Set<Text>()
   while reader.next() {

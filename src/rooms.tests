@@ -22,6 +22,7 @@ test "reads a room, with or without the optional limits" {
 
 test "a misspelled limit is refused, and not dropped" {
   expect problem("{header},max_sag\n{hall},12\n") == "there's no column called max_sag"
+  expect problem("{header},loads\n{hall},\n") == "there's no column called loads"
 }
 
 test "a room that makes no sense is refused" {
