@@ -1,5 +1,5 @@
-// The plain version of the beam formulas, for one simply supported joist under an even load. It
-// works in whole numbers, so a joist that's a hair over a limit fails.
+// The plain version of the beam formulas, for a simply supported joist or pair under an even load.
+// It works in whole numbers, so a joist that's a hair over a limit fails.
 //
 // Below, L is the working span, b the breadth and d the depth, all in mm. A line load w is in
 // millionths of a newton per mm, which is what pascals times millimeters give.
@@ -23,10 +23,23 @@ pub const micro = 1_000_000
 // π² g / 48 with g in mm/s², which is 2017.1, rounded down to be on the safe side.
 pub const bounce_constant = 2017
 
-// What a check asks of a joist and what the joist can give, in the same unit. The limit leaves room
-// to multiply by a thousand.
+// A joist alone, or with its twin.
+pub type Plies = Int where 1 <= it <= 2
+
+// What a joist carries besides the floor, and whether a twin helps it.
+pub data Duty {
+  line_load: Int = 0,  // In N/m, which is added to the dead load for all but shear.
+  force: Int = 0,      // In newtons, which is added to the shear force.
+  plies: Plies = 1,
+} where 0 <= line_load <= 20_000_000_000 and 0 <= force <= 10_000_000
+
+// A single joist that carries only the floor.
+pub const bare = Duty {}
+
+// What a check asks of a joist and what the joist can give, in the same unit. The limits leave room
+// to multiply the capacity, or the quotient, by a thousand.
 pub data Ratio { demand: i128, capacity: i128 }
-  where 0 <= demand < 1 << 116 and 0 < capacity < 1 << 116
+  where 0 <= demand < 1 << 125 and micro <= capacity < 1 << 116
 
 pub fn Ratio.is_within(self) -> Bool { @demand <= @capacity }
 
@@ -35,7 +48,8 @@ pub fn Ratio.per_mille(self) -> i128 {
   claim (result - 1) * @capacity < 1000 * @demand <= result * @capacity
   claim result >= 0 and (result <= 1000) == @is_within()
 
-  (1000 * @demand + @capacity - 1) / @capacity
+  (whole, rest) = (@demand / @capacity, @demand % @capacity)
+  1000 * whole + (1000 * rest + @capacity - 1) / @capacity
 }
 
 pub type Weight = Int where 1 <= it <= 40_000_000
@@ -57,18 +71,25 @@ pub fn sag_limit(room: Room) -> (Int, Int) {
 }
 
 // Returns none if the check needs a value that the supplier left out.
-pub fn ratio(check: Check, room: Room, timber: Timber, spacing: Spacing) -> Ratio? {
-  claim holds(check, room, timber, spacing) == (result is some(found) and found.is_within())
+pub fn ratio(
+  check: Check,
+  room: Room,
+  timber: Timber,
+  spacing: Spacing,
+  duty: Duty = bare,
+) -> Ratio? {
+  claim holds(check, room, timber, spacing, duty) == (result is some(found) and found.is_within())
 
   span = i128(room.working_span())
-  breadth = i128(timber.breadth_mm)
+  breadth = i128(duty.plies * timber.breadth_mm)
   depth = i128(timber.depth_mm)
-  dead = i128(room.dead_kpa.units * spacing + try own_weight(timber))
+  added = if check is :shear { 0 } else { 1000 * duty.line_load }
+  dead = i128(room.dead_kpa.units * spacing + duty.plies * (try own_weight(timber)) + added)
   load = dead + room.live_kpa.units * spacing
 
   // With the load named, what's left is to match two products.
-  prove holds(check, room, timber, spacing)
-    == bears(check, room, timber, if check is :bounce { dead } else { load })
+  prove holds(check, room, timber, spacing, duty)
+    == bears(check, room, timber, if check is :bounce { dead } else { load }, duty)
 
   match check {
     // The stress, (w L² / 8) / (b d² / 6), times the safety factor.
@@ -76,9 +97,9 @@ pub fn ratio(check: Check, room: Room, timber: Timber, spacing: Spacing) -> Rati
       demand: 3 * load * span * span * room.safety_factor.units,
       capacity: 4 * breadth * depth * depth * (try timber.bending_mpa).units * micro,
     }
-    // The stress, 1.5 (w L / 2) / (b d), times the safety factor.
+    // The stress, 1.5 (w L / 2 + force) / (b d), times the safety factor.
     :shear => Ratio {
-      demand: 3 * load * span * room.safety_factor.units,
+      demand: 3 * (load * span + 2 * micro * duty.force) * room.safety_factor.units,
       capacity: 4 * breadth * depth * (try timber.shear_mpa).units * micro,
     }
     // The sag is 5 w L⁴ / (384 E I), where I is b d³ / 12.
@@ -87,7 +108,7 @@ pub fn ratio(check: Check, room: Room, timber: Timber, spacing: Spacing) -> Rati
       stiffness = try timber.stiffness_mpa
       above = 5 * load * span * span * span * span
       below = 32 * breadth * depth * depth * depth * stiffness * micro
-      prove bears(:sag, room, timber, load) == sag_is_allowed(room, above, below)
+      prove bears(:sag, room, timber, load, duty) == sag_is_allowed(room, above, below)
       proof tighter_limit_decides(room, above, below)
       Ratio { demand: above * per, capacity: limit * below }
     }
@@ -101,36 +122,38 @@ pub fn ratio(check: Check, room: Room, timber: Timber, spacing: Spacing) -> Rati
   }
 }
 
-fn meets(check: Check, room: Room, timber: Timber, spacing: Spacing) -> Bool {
-  ratio(check, room, timber, spacing) is some(found) and found.is_within()
+fn meets(check: Check, room: Room, timber: Timber, spacing: Spacing, duty: Duty) -> Bool {
+  ratio(check, room, timber, spacing, duty) is some(found) and found.is_within()
 }
 
-pub fn passes(room: Room, timber: Timber, spacing: Spacing) -> Bool {
-  claim result == carries(room, timber, spacing)
+pub fn passes(room: Room, timber: Timber, spacing: Spacing, duty: Duty = bare) -> Bool {
+  claim result == carries(room, timber, spacing, duty)
   claim if result { timber.has_every_value() }
 
-  meets(:bending, room, timber, spacing)
-    and meets(:shear, room, timber, spacing)
-    and meets(:sag, room, timber, spacing)
-    and meets(:bounce, room, timber, spacing)
+  meets(:bending, room, timber, spacing, duty)
+    and meets(:shear, room, timber, spacing, duty)
+    and meets(:sag, room, timber, spacing, duty)
+    and meets(:bounce, room, timber, spacing, duty)
 }
 
 // How much of one limit a joist uses, in thousandths.
-pub spec fn share(check: Check, room: Room, timber: Timber, spacing: Spacing) -> i128? {
-  (try ratio(check, room, timber, spacing)).per_mille()
+pub spec fn share(check: Check, room: Room, timber: Timber, spacing: Spacing, duty: Duty) -> i128? {
+  (try ratio(check, room, timber, spacing, duty)).per_mille()
 }
 
 // How much of each limit a joist uses, in thousandths, in the order of Check's cases.
 pub data Usage { per_mille: List<i128?> } where per_mille.size == 4
 
-pub fn usage(room: Room, timber: Timber, spacing: Spacing) -> Usage {
+pub fn usage(room: Room, timber: Timber, spacing: Spacing, duty: Duty = bare) -> Usage {
   claim never panics
   claim every check: Check {
-    result.per_mille[Int(check)] == share(check, room, timber, spacing)
+    result.per_mille[Int(check)] == share(check, room, timber, spacing, duty)
   }
 
   Usage {
-    per_mille: Check.all.map(check => ratio(check, room, timber, spacing).map(r => r.per_mille())),
+    per_mille: Check.all.map(
+      check => ratio(check, room, timber, spacing, duty).map(r => r.per_mille())
+    ),
   }
 }
 
@@ -155,37 +178,39 @@ pub fn Usage.governing(self) -> Check? {
 
 // The four checks with their divisions multiplied out. They share no arithmetic with the code
 // above, but they do share its units, so two lemmas below tie them to textbook.stet.
-pub spec fn carries(room: Room, timber: Timber, spacing: Int) -> Bool {
-  holds(:bending, room, timber, spacing)
-    and holds(:shear, room, timber, spacing)
-    and holds(:sag, room, timber, spacing)
-    and holds(:bounce, room, timber, spacing)
+pub spec fn carries(room: Room, timber: Timber, spacing: Int, duty: Duty) -> Bool {
+  holds(:bending, room, timber, spacing, duty)
+    and holds(:shear, room, timber, spacing, duty)
+    and holds(:sag, room, timber, spacing, duty)
+    and holds(:bounce, room, timber, spacing, duty)
 }
 
-spec fn holds(check: Check, room: Room, timber: Timber, spacing: Int) -> Bool {
+spec fn holds(check: Check, room: Room, timber: Timber, spacing: Int, duty: Duty) -> Bool {
   density = timber.density_kg_m3 else return false
-  dead = room.dead_kpa.units * spacing + weight(timber, density)
-  bears(
-    check,
-    room,
-    timber,
-    if check is :bounce { dead } else { dead + room.live_kpa.units * spacing },
-  )
+  dead = room.dead_kpa.units * spacing + duty.plies * weight(timber, density)
+  full = dead + room.live_kpa.units * spacing
+  w = match check {
+    :bending | :sag => full + 1000 * duty.line_load
+    :shear => full
+    :bounce => dead + 1000 * duty.line_load
+  }
+
+  bears(check, room, timber, w, duty)
 }
 
 spec fn weight(timber: Timber, density: Int) -> Int {
   (density * 981 * timber.breadth_mm * timber.depth_mm + 99_999) / 100_000
 }
 
-// Whether the joist passes one check under a line load of w.
-pub spec fn bears(check: Check, room: Room, timber: Timber, w: Int) -> Bool {
-  (l, b, d) = (room.span_mm + room.bearing_mm, timber.breadth_mm, timber.depth_mm)
+// Whether the joist passes one check under a line load of w, which has the duty's in it.
+pub spec fn bears(check: Check, room: Room, timber: Timber, w: Int, duty: Duty) -> Bool {
+  (l, b, d) = (room.span_mm + room.bearing_mm, duty.plies * timber.breadth_mm, timber.depth_mm)
   (factor, hz) = (room.safety_factor.units, room.min_hz.units)
   match check {
     :bending => timber.bending_mpa is some(strength)
       and factor * w * l * l * 6 <= strength.units * 8 * b * d * d * 1_000_000
     :shear => timber.shear_mpa is some(strength)
-      and factor * 3 * w * l <= strength.units * 4 * b * d * 1_000_000
+      and factor * 3 * (w * l + duty.force * 2_000_000) <= strength.units * 4 * b * d * 1_000_000
     :sag => timber.stiffness_mpa is some(e)
       and sag_is_allowed(room, 5 * w * l * l * l * l, 32 * e * b * d * d * d * 1_000_000)
     :bounce => timber.stiffness_mpa is some(e)
@@ -207,46 +232,48 @@ pub proof fn tighter_limit_decides(room: Room, above: Int, below: Int) {
 
 // The checks are made at the full spacing, so the closer joists by the last wall mustn't be worse
 // off.
-pub proof fn closer_is_safe(room: Room, timber: Timber, wide: Spacing, close: Spacing) {
-  require close <= wide, carries(room, timber, wide)
-  claim carries(room, timber, close)
+pub proof fn closer_is_safe(room: Room, timber: Timber, wide: Spacing, close: Spacing, duty: Duty) {
+  require close <= wide, carries(room, timber, wide, duty)
+  claim carries(room, timber, close, duty)
 
   if timber.density_kg_m3 is some(density) {
     (dead, live) = (room.dead_kpa.units, room.live_kpa.units)
-    (light, heavy) = (dead * close + weight(timber, density), dead * wide + weight(timber, density))
-    lighter_is_safe(room, timber, light, heavy)
-    lighter_is_safe(room, timber, light + live * close, heavy + live * wide)
+    (own, added) = (duty.plies * weight(timber, density), 1000 * duty.line_load)
+    (light, heavy) = (dead * close + own, dead * wide + own)
+    lighter_is_safe(room, timber, light + added, heavy + added, duty)
+    lighter_is_safe(room, timber, light + live * close, heavy + live * wide, duty)
+    lighter_is_safe(room, timber, light + live * close + added, heavy + live * wide + added, duty)
   }
 }
 
 // No slip in a unit or a constant lets a weak joist through.
-pub proof fn passing_is_safe(room: Room, timber: Timber, spacing: Spacing) {
-  require carries(room, timber, spacing)
-  claim textbook.is_safe(room, timber, spacing, textbook.exact())
+pub proof fn passing_is_safe(room: Room, timber: Timber, spacing: Spacing, duty: Duty) {
+  require carries(room, timber, spacing, duty)
+  claim textbook.is_safe(room, timber, spacing, duty, textbook.exact())
 
   if timber.density_kg_m3 is some(density) {
-    dead = textbook.dead_load(room, timber, density, spacing, textbook.exact())
-    w = room.dead_kpa.units * spacing + weight(timber, density)
+    dead = textbook.dead_load(room, timber, density, spacing, duty, textbook.exact())
+    w = room.dead_kpa.units * spacing + duty.plies * weight(timber, density)
     (load, full) = (textbook.full_load(room, spacing, dead), w + room.live_kpa.units * spacing)
-    bending_agrees(room, timber, load, full)
-    shear_agrees(room, timber, load, full)
-    sag_agrees(room, timber, load, full)
-    bounce_agrees(room, timber, dead, w)
+    bending_agrees(room, timber, textbook.burdened(load, duty), full + 1000 * duty.line_load, duty)
+    shear_agrees(room, timber, load, full, duty)
+    sag_agrees(room, timber, textbook.burdened(load, duty), full + 1000 * duty.line_load, duty)
+    bounce_agrees(room, timber, textbook.burdened(dead, duty), w + 1000 * duty.line_load, duty)
   }
 }
 
 // Nor does one turn down a joist that has anything to spare.
-pub proof fn safe_passes(room: Room, timber: Timber, spacing: Spacing) {
-  require textbook.is_safe(room, timber, spacing, textbook.cautious())
-  claim carries(room, timber, spacing)
+pub proof fn safe_passes(room: Room, timber: Timber, spacing: Spacing, duty: Duty) {
+  require textbook.is_safe(room, timber, spacing, duty, textbook.cautious())
+  claim carries(room, timber, spacing, duty)
 
   if timber.density_kg_m3 is some(density) {
-    dead = textbook.dead_load(room, timber, density, spacing, textbook.cautious())
-    w = room.dead_kpa.units * spacing + weight(timber, density)
+    dead = textbook.dead_load(room, timber, density, spacing, duty, textbook.cautious())
+    w = room.dead_kpa.units * spacing + duty.plies * weight(timber, density)
     (load, full) = (textbook.full_load(room, spacing, dead), w + room.live_kpa.units * spacing)
-    bending_agrees(room, timber, load, full)
-    shear_agrees(room, timber, load, full)
-    sag_agrees(room, timber, load, full)
-    bounce_agrees(room, timber, dead, w)
+    bending_agrees(room, timber, textbook.burdened(load, duty), full + 1000 * duty.line_load, duty)
+    shear_agrees(room, timber, load, full, duty)
+    sag_agrees(room, timber, textbook.burdened(load, duty), full + 1000 * duty.line_load, duty)
+    bounce_agrees(room, timber, textbook.burdened(dead, duty), w + 1000 * duty.line_load, duty)
   }
 }

@@ -219,11 +219,13 @@ fn widest_passing(
 
   passing = ascending.partition_point(it => beam.passes(room, timber, it))
   prove passing == ascending.size or not beam.passes(room, timber, ascending[passing])
-  prove every i in passing..ascending.size { not beam.carries(room, _twin, ascending[i]) } by {
+  prove every i in passing..ascending.size {
+    not beam.carries(room, _twin, ascending[i], beam.bare)
+  } by {
     prove every j in passing..i + 1 { ascending[passing] <= ascending[j] }
     costs.same_section_carries(room, timber, _twin, ascending[i])
-    if beam.carries(room, timber, ascending[i]) {
-      beam.closer_is_safe(room, timber, ascending[i], ascending[passing])
+    if beam.carries(room, timber, ascending[i], beam.bare) {
+      beam.closer_is_safe(room, timber, ascending[i], ascending[passing], beam.bare)
     }
   }
 

@@ -103,7 +103,8 @@ pub proof fn no_dearer(
 
 pub proof fn same_section_carries(room: Room, timber: Timber, other: Timber, spacing: Spacing) {
   require timber.has_section_of(other)
-  claim beam.carries(room, timber, spacing) == beam.carries(room, other, spacing)
+  claim beam.carries(room, timber, spacing, beam.bare)
+    == beam.carries(room, other, spacing, beam.bare)
 }
 
 // A line can be dropped if another serves for it.

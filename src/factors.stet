@@ -57,7 +57,7 @@ pub proof fn decide_the_check(check: Check, room: Room, timber: Timber, load: In
   require load >= 0, strength(check, timber) > 0
 
   spec side = severity(check, room)
-  claim beam.bears(check, room, timber, load)
+  claim beam.bears(check, room, timber, load, beam.bare)
     == (load * side.span * side.factor <= strength(check, timber) * side.divisor)
 
   (l, hz) = (room.working_span(), room.min_hz.units)

@@ -18,7 +18,7 @@ pub table Refusal | text: Str {
 
 // The timber passes every limit of the room at this spacing, and can be cut and laid out there.
 pub spec fn suits(room: Room, timber: Timber, spacing: Int) -> Bool {
-  beam.carries(room, timber, spacing)
+  beam.carries(room, timber, spacing, beam.bare)
     and timber.length_mm >= room.span_mm + 2 * room.bearing_mm
     and timber.depth_mm <= (room.max_depth_mm else timber.depth_mm)
     and 2 * timber.breadth_mm <= spacing <= room.max_gap_mm
@@ -66,7 +66,7 @@ pub type Framing {
   pub readonly kerf: Kerf,
   pub readonly takeoff: Takeoff,
 }
-  claim beam.carries(@room, @timber, @spacing) and @timber.has_every_value()
+  claim beam.carries(@room, @timber, @spacing, beam.bare) and @timber.has_every_value()
   claim if @room.max_depth_mm is some(most) { @timber.depth_mm <= most }
   claim @spacing <= @room.max_gap_mm
   claim layout.has_room(@room.width_mm, @timber.breadth_mm, @spacing)
@@ -102,11 +102,15 @@ pub fn Framing.marks(self) -> List<Int> {
   }
 
   // The joist is strong and stiff enough for each gap as it's really laid out.
-  claim every i in 1..result.size { beam.carries(@room, @timber, result[i] - result[i - 1]) }
+  claim every i in 1..result.size {
+    beam.carries(@room, @timber, result[i] - result[i - 1], beam.bare)
+  }
 
   placed = layout.marks(@room.width_mm, @timber.breadth_mm, @spacing)
-  prove every i in 1..placed.size { beam.carries(@room, @timber, placed[i] - placed[i - 1]) } by {
-    beam.closer_is_safe(@room, @timber, @spacing, placed[i] - placed[i - 1])
+  prove every i in 1..placed.size {
+    beam.carries(@room, @timber, placed[i] - placed[i - 1], beam.bare)
+  } by {
+    beam.closer_is_safe(@room, @timber, @spacing, placed[i] - placed[i - 1], beam.bare)
   }
 
   placed

@@ -31,7 +31,7 @@ type Row = [F64; 4]
 pub spec fn exact(lane: Int, room: Room, timber: Timber, spacing: Spacing) -> Int {
   require 0 <= lane < 4
 
-  beam.share(Check.all[lane], room, timber, spacing) else unknown
+  beam.share(Check.all[lane], room, timber, spacing, beam.bare) else unknown
 }
 
 pub spec fn are_exact(shares: Shares, room: Room, timber: Timber, spacing: Spacing) -> Bool {

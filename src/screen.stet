@@ -139,7 +139,7 @@ fn reciprocal(pascals: Pascals) -> F32 {
 
 // The timber passes the four checks, and the room's limits on the gap and the depth.
 pub spec fn allows(room: Room, timber: Timber, spacing: Spacing) -> Bool {
-  beam.carries(room, timber, spacing)
+  beam.carries(room, timber, spacing, beam.bare)
     and spacing <= room.max_gap_mm
     and timber.depth_mm <= (room.max_depth_mm else timber.depth_mm)
 }
@@ -186,13 +186,13 @@ inline fn most_allowed(section: Section, depth: Depth, group: Group, k: Int) -> 
   lenient = i32(solve(section, group, k, leniency).to_int_clamped(0, 5000))
   prove if k < group.rooms.size {
     every spacing: Spacing {
-      spacing <= lenient or not beam.carries(group.rooms[k], section.timber, spacing)
+      spacing <= lenient or not beam.carries(group.rooms[k], section.timber, spacing, beam.bare)
     }
   } by {
     prove every spacing: Spacing {
-      spacing <= lenient or not beam.carries(group.rooms[k], section.timber, spacing)
+      spacing <= lenient or not beam.carries(group.rooms[k], section.timber, spacing, beam.bare)
     } by {
-      if beam.carries(group.rooms[k], section.timber, spacing) {
+      if beam.carries(group.rooms[k], section.timber, spacing, beam.bare) {
         solve_is_lenient(section, group, k, spacing)
       }
     }

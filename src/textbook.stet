@@ -1,5 +1,6 @@
 // The four beam formulas as a textbook prints them, in meters, newtons and exact fractions. It's
 // only for claims, and takes none of beam.stet's scaled units or constants.
+import ./beam { Duty }
 import ./rooms { Room }
 import ./stock { Timber }
 
@@ -35,7 +36,7 @@ spec fn kilo(x: Fraction) -> Fraction { x.times(whole(1000)) }
 spec fn mega(x: Fraction) -> Fraction { kilo(kilo(x)) }
 spec fn gravity() -> Fraction { Fraction { above: 981, below: 100 } }
 
-// A value to use for π, and a load in N/m to add to the joist's own weight.
+// A value to use for π, and a load in N/m to add to each joist's own weight.
 pub spec data Allowance { pi: Fraction, extra: Fraction }
 
 // π is a little more than this, and that only raises the frequency.
@@ -50,27 +51,35 @@ pub spec fn cautious() -> Allowance {
 
 spec fn span(room: Room) -> Fraction { milli(whole(room.span_mm + room.bearing_mm)) }
 pub spec fn span_fourth(room: Room) -> Fraction { span(room).squared().squared() }
-spec fn breadth(timber: Timber) -> Fraction { milli(whole(timber.breadth_mm)) }
+
+spec fn breadth(timber: Timber, duty: Duty) -> Fraction {
+  milli(whole(duty.plies * timber.breadth_mm))
+}
+
 spec fn depth(timber: Timber) -> Fraction { milli(whole(timber.depth_mm)) }
-spec fn area(timber: Timber) -> Fraction { breadth(timber).times(depth(timber)) }
+spec fn area(timber: Timber, duty: Duty) -> Fraction { breadth(timber, duty).times(depth(timber)) }
 
 // E I, where I is b d³ / 12.
-pub spec fn rigidity_of(timber: Timber, stiffness_mpa: Int) -> Fraction {
-  mega(whole(stiffness_mpa)).times(area(timber)).times(depth(timber).squared()).over(whole(12))
+pub spec fn rigidity_of(timber: Timber, stiffness_mpa: Int, duty: Duty) -> Fraction {
+  mega(whole(stiffness_mpa))
+    .times(area(timber, duty))
+    .times(depth(timber).squared())
+    .over(whole(12))
 }
 
 // The moment, w L² / 8, over the section's modulus, b d² / 6.
-pub spec fn bends_safely(room: Room, timber: Timber, load: Fraction) -> Bool {
+pub spec fn bends_safely(room: Room, timber: Timber, load: Fraction, duty: Duty) -> Bool {
   moment = load.times(span(room).squared()).over(whole(8))
-  stress = moment.over(area(timber).times(depth(timber)).over(whole(6)))
+  stress = moment.over(area(timber, duty).times(depth(timber)).over(whole(6)))
   timber.bending_mpa is some(strength)
     and stress.times(exactly(room.safety_factor)).is_at_most(mega(exactly(strength)))
 }
 
-// The force at a support is w L / 2, and the greatest stress is 3/2 of the mean.
-pub spec fn shears_safely(room: Room, timber: Timber, load: Fraction) -> Bool {
-  force = load.times(span(room)).over(whole(2))
-  stress = force.over(area(timber)).times(Fraction { above: 3, below: 2 })
+// The force at a support is w L / 2 and what the loads add, and the greatest stress is 3/2 of the
+// mean.
+pub spec fn shears_safely(room: Room, timber: Timber, load: Fraction, duty: Duty) -> Bool {
+  force = load.times(span(room)).over(whole(2)).plus(whole(duty.force))
+  stress = force.over(area(timber, duty)).times(Fraction { above: 3, below: 2 })
   timber.shear_mpa is some(strength)
     and stress.times(exactly(room.safety_factor)).is_at_most(mega(exactly(strength)))
 }
@@ -80,9 +89,9 @@ pub spec fn sag(load: Fraction, fourth: Fraction, rigidity: Fraction) -> Fractio
   whole(5).times(load).times(fourth).over(whole(384).times(rigidity))
 }
 
-pub spec fn sags_safely(room: Room, timber: Timber, load: Fraction) -> Bool {
+pub spec fn sags_safely(room: Room, timber: Timber, load: Fraction, duty: Duty) -> Bool {
   stiffness = timber.stiffness_mpa else return false
-  found = sag(load, span_fourth(room), rigidity_of(timber, stiffness))
+  found = sag(load, span_fourth(room), rigidity_of(timber, stiffness, duty))
   found.is_at_most(span(room).over(whole(room.sag_ratio)))
     and if room.max_sag_mm is some(most) { found.is_at_most(milli(exactly(most))) } else { true }
 }
@@ -97,11 +106,19 @@ pub spec fn frequency_squared(
   pi.squared().over(whole(4).times(fourth)).times(rigidity).over(dead.over(gravity()))
 }
 
-pub spec fn bounces_safely(room: Room, timber: Timber, dead: Fraction, pi: Fraction) -> Bool {
+pub spec fn bounces_safely(
+  room: Room,
+  timber: Timber,
+  dead: Fraction,
+  duty: Duty,
+  pi: Fraction,
+) -> Bool {
   stiffness = timber.stiffness_mpa else return false
   exactly(room.min_hz)
     .squared()
-    .is_at_most(frequency_squared(dead, span_fourth(room), rigidity_of(timber, stiffness), pi))
+    .is_at_most(
+      frequency_squared(dead, span_fourth(room), rigidity_of(timber, stiffness, duty), pi)
+    )
 }
 
 // The floor's weight and the joist's, in N/m.
@@ -110,9 +127,11 @@ pub spec fn dead_load(
   timber: Timber,
   density: Int,
   spacing_mm: Int,
+  duty: Duty,
   allowance: Allowance,
 ) -> Fraction {
-  own_weight = whole(density).times(gravity()).times(area(timber)).plus(allowance.extra)
+  extra = allowance.extra.times(whole(duty.plies))
+  own_weight = whole(density).times(gravity()).times(area(timber, duty)).plus(extra)
   kilo(exactly(room.dead_kpa)).times(milli(whole(spacing_mm))).plus(own_weight)
 }
 
@@ -120,12 +139,20 @@ pub spec fn full_load(room: Room, spacing_mm: Int, dead: Fraction) -> Fraction {
   kilo(exactly(room.live_kpa)).times(milli(whole(spacing_mm))).plus(dead)
 }
 
-pub spec fn is_safe(room: Room, timber: Timber, spacing_mm: Int, allowance: Allowance) -> Bool {
+pub spec fn burdened(load: Fraction, duty: Duty) -> Fraction { load.plus(whole(duty.line_load)) }
+
+pub spec fn is_safe(
+  room: Room,
+  timber: Timber,
+  spacing_mm: Int,
+  duty: Duty,
+  allowance: Allowance,
+) -> Bool {
   density = timber.density_kg_m3 else return false
-  dead = dead_load(room, timber, density, spacing_mm, allowance)
+  dead = dead_load(room, timber, density, spacing_mm, duty, allowance)
   load = full_load(room, spacing_mm, dead)
-  bends_safely(room, timber, load)
-    and shears_safely(room, timber, load)
-    and sags_safely(room, timber, load)
-    and bounces_safely(room, timber, dead, allowance.pi)
+  bends_safely(room, timber, burdened(load, duty), duty)
+    and shears_safely(room, timber, load, duty)
+    and sags_safely(room, timber, burdened(load, duty), duty)
+    and bounces_safely(room, timber, burdened(dead, duty), duty, allowance.pi)
 }

@@ -1,12 +1,12 @@
 // Lemmas about one line load, whatever spacing it comes from.
 part of beam
 
-proof fn lighter_is_safe(room: Room, timber: Timber, light: Int, heavy: Int) {
+proof fn lighter_is_safe(room: Room, timber: Timber, light: Int, heavy: Int, duty: Duty) {
   require 0 <= light <= heavy
-  claim if bears(:bending, room, timber, heavy) { bears(:bending, room, timber, light) }
-  claim if bears(:shear, room, timber, heavy) { bears(:shear, room, timber, light) }
-  claim if bears(:sag, room, timber, heavy) { bears(:sag, room, timber, light) }
-  claim if bears(:bounce, room, timber, heavy) { bears(:bounce, room, timber, light) }
+  claim if bears(:bending, room, timber, heavy, duty) { bears(:bending, room, timber, light, duty) }
+  claim if bears(:shear, room, timber, heavy, duty) { bears(:shear, room, timber, light, duty) }
+  claim if bears(:sag, room, timber, heavy, duty) { bears(:sag, room, timber, light, duty) }
+  claim if bears(:bounce, room, timber, heavy, duty) { bears(:bounce, room, timber, light, duty) }
 }
 
 // A load is `above / below`, and a check is `load * demand <= capacity`.
@@ -25,11 +25,16 @@ spec fn agrees(load: Fraction, w: Int, is_borne: Bool, is_safe: Bool) -> Bool {
     and (not is_heavier(load, w) or not is_safe or is_borne)
 }
 
-proof fn bending_agrees(room: Room, timber: Timber, load: Fraction, w: Int) {
+proof fn bending_agrees(room: Room, timber: Timber, load: Fraction, w: Int, duty: Duty) {
   require load.below > 0
-  claim agrees(load, w, bears(:bending, room, timber, w), textbook.bends_safely(room, timber, load))
+  claim agrees(
+    load,
+    w,
+    bears(:bending, room, timber, w, duty),
+    textbook.bends_safely(room, timber, load, duty),
+  )
 
-  (l, b, d) = (room.span_mm + room.bearing_mm, timber.breadth_mm, timber.depth_mm)
+  (l, b, d) = (room.span_mm + room.bearing_mm, duty.plies * timber.breadth_mm, timber.depth_mm)
   if timber.bending_mpa is some(strength) {
     (demand, capacity) =
       (6 * room.safety_factor.units * l * l, 8_000_000 * strength.units * b * d * d)
@@ -37,13 +42,20 @@ proof fn bending_agrees(room: Room, timber: Timber, load: Fraction, w: Int) {
   }
 }
 
-proof fn shear_agrees(room: Room, timber: Timber, load: Fraction, w: Int) {
+proof fn shear_agrees(room: Room, timber: Timber, load: Fraction, w: Int, duty: Duty) {
   require load.below > 0
-  claim agrees(load, w, bears(:shear, room, timber, w), textbook.shears_safely(room, timber, load))
+  claim agrees(
+    load,
+    w,
+    bears(:shear, room, timber, w, duty),
+    textbook.shears_safely(room, timber, load, duty),
+  )
 
-  (l, b, d) = (room.span_mm + room.bearing_mm, timber.breadth_mm, timber.depth_mm)
+  (l, b, d) = (room.span_mm + room.bearing_mm, duty.plies * timber.breadth_mm, timber.depth_mm)
   if timber.shear_mpa is some(strength) {
-    (demand, capacity) = (3 * room.safety_factor.units * l, 4_000_000 * strength.units * b * d)
+    demand = 3 * room.safety_factor.units * l
+    capacity =
+      4_000_000 * strength.units * b * d - 6_000_000 * room.safety_factor.units * duty.force
     compares(1000 * load.above, load.below, w, demand, capacity)
   }
 }
@@ -54,8 +66,8 @@ spec fn fourth_of(room: Room) -> Int {
   l * l * l * l
 }
 
-spec fn stiffness_of(timber: Timber, e: Int) -> Int {
-  e * timber.breadth_mm * timber.depth_mm * timber.depth_mm * timber.depth_mm
+spec fn stiffness_of(timber: Timber, e: Int, duty: Duty) -> Int {
+  e * duty.plies * timber.breadth_mm * timber.depth_mm * timber.depth_mm * timber.depth_mm
 }
 
 spec fn fourth_in_si(fourth: Int) -> Fraction {
@@ -67,16 +79,17 @@ spec fn stiffness_in_si(stiffness: Int) -> Fraction {
 }
 
 // The products are too long for the prover, unless these two stand for most of their factors.
-proof fn in_short(room: Room, timber: Timber, e: Int, w: Int) {
+proof fn in_short(room: Room, timber: Timber, e: Int, w: Int, duty: Duty) {
   require timber.stiffness_mpa is some(known) and known == e
 
   spec fourth = fourth_of(room)
-  spec stiffness = stiffness_of(timber, e)
+  spec stiffness = stiffness_of(timber, e, duty)
   claim fourth > 0 and stiffness > 0
   claim textbook.span_fourth(room) == fourth_in_si(fourth)
-  claim textbook.rigidity_of(timber, e) == stiffness_in_si(stiffness)
-  claim bears(:sag, room, timber, w) == sag_is_allowed(room, 5 * w * fourth, 32_000_000 * stiffness)
-  claim bears(:bounce, room, timber, w)
+  claim textbook.rigidity_of(timber, e, duty) == stiffness_in_si(stiffness)
+  claim bears(:sag, room, timber, w, duty)
+    == sag_is_allowed(room, 5 * w * fourth, 32_000_000 * stiffness)
+  claim bears(:bounce, room, timber, w, duty)
     == (room.min_hz.units * room.min_hz.units * fourth * w <= 201_700_000_000 * stiffness)
 }
 
@@ -101,13 +114,18 @@ proof fn sag_limit_agrees(
   compares(1000 * load.above, load.below, w, 5 * fourth * per, most * 32_000_000 * stiffness)
 }
 
-proof fn sag_agrees(room: Room, timber: Timber, load: Fraction, w: Int) {
+proof fn sag_agrees(room: Room, timber: Timber, load: Fraction, w: Int, duty: Duty) {
   require load.below > 0
-  claim agrees(load, w, bears(:sag, room, timber, w), textbook.sags_safely(room, timber, load))
+  claim agrees(
+    load,
+    w,
+    bears(:sag, room, timber, w, duty),
+    textbook.sags_safely(room, timber, load, duty),
+  )
 
   if timber.stiffness_mpa is some(e) {
-    (fourth, stiffness) = (fourth_of(room), stiffness_of(timber, e))
-    in_short(room, timber, e, w)
+    (fourth, stiffness) = (fourth_of(room), stiffness_of(timber, e, duty))
+    in_short(room, timber, e, w, duty)
     sag_limit_agrees(load, w, fourth, stiffness, room.span_mm + room.bearing_mm, room.sag_ratio)
     if room.max_sag_mm is some(most) {
       sag_limit_agrees(load, w, fourth, stiffness, most.units, 100)
@@ -137,20 +155,20 @@ proof fn frequency_agrees(load: Fraction, w: Int, fourth: Int, stiffness: Int, l
   compares(1000 * load.above, load.below, w, least * fourth, 201_700_000_000 * stiffness)
 }
 
-proof fn bounce_agrees(room: Room, timber: Timber, load: Fraction, w: Int) {
+proof fn bounce_agrees(room: Room, timber: Timber, load: Fraction, w: Int, duty: Duty) {
   require load.below > 0
-  claim if is_lighter(load, w) and bears(:bounce, room, timber, w) {
-    textbook.bounces_safely(room, timber, load, textbook.exact().pi)
+  claim if is_lighter(load, w) and bears(:bounce, room, timber, w, duty) {
+    textbook.bounces_safely(room, timber, load, duty, textbook.exact().pi)
   }
 
   claim if is_heavier(load, w)
-      and textbook.bounces_safely(room, timber, load, textbook.cautious().pi) {
-    bears(:bounce, room, timber, w)
+      and textbook.bounces_safely(room, timber, load, duty, textbook.cautious().pi) {
+    bears(:bounce, room, timber, w, duty)
   }
 
   if timber.stiffness_mpa is some(e) {
-    in_short(room, timber, e, w)
+    in_short(room, timber, e, w, duty)
     least = room.min_hz.units * room.min_hz.units
-    frequency_agrees(load, w, fourth_of(room), stiffness_of(timber, e), least)
+    frequency_agrees(load, w, fourth_of(room), stiffness_of(timber, e, duty), least)
   }
 }

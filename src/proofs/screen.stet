@@ -18,7 +18,7 @@ proof fn quotient_is_enough(side: Severity, strength: Large, load: LineLoad, pro
 }
 
 proof fn give_is_enough(check: Check, room: Room, timber: Timber, load: LineLoad) {
-  require beam.bears(check, room, timber, load)
+  require beam.bears(check, room, timber, load, beam.bare)
   claim is_enough(F32(factors.strength(check, timber)) * give(check, room), load)
 
   (side, strength) = (factors.severity(check, room), factors.strength(check, timber))
@@ -52,7 +52,8 @@ proof fn rounds_down_to(found: F32, spacing: Spacing) {
 }
 
 proof fn solve_is_lenient(section: Section, group: Group, k: Int, spacing: Spacing) {
-  require 0 <= k < group.rooms.size, beam.carries(group.rooms[k], section.timber, spacing)
+  require 0 <= k < group.rooms.size,
+    beam.carries(group.rooms[k], section.timber, spacing, beam.bare)
   claim solve(section, group, k, leniency).to_int_clamped(0, 5000) >= spacing
 
   (room, timber) = (group.rooms[k], section.timber)
