@@ -29,31 +29,31 @@ pub fn is_covered(width: Width, breadth: Breadth, spacing: Spacing, joists: Int)
   (i128(joists) - 1) * spacing >= width - breadth
 }
 
-// Returns the distance from the first wall to each joist's near face. Two marks are as far apart as
-// their joists' centers, and unlike a center, a mark is a whole number for an odd breadth too.
+// A joist's number, from 0 at the first wall.
+pub type Index = Int where 0 <= it <= 100_000
+
+// The distance from the first wall to a joist's near face, or to the last one's if there are fewer.
+// Two marks are as far apart as their joists' centers, and unlike a center, a mark is a whole
+// number for an odd breadth too.
+pub fn mark(width: Width, breadth: Breadth, spacing: Spacing, index: Index) -> Int {
+  require has_room(width, breadth, spacing)
+  claim 0 <= result <= width - breadth
+
+  (at, last) = (index * spacing, width - breadth)
+  if at >= last { return last }
+
+  // If a full step would run into the last joist, the last two gaps share what's left.
+  if last - at < breadth { (at - spacing + last) / 2 } else { at }
+}
+
 pub fn marks(width: Width, breadth: Breadth, spacing: Spacing) -> List<Int> {
   require has_room(width, breadth, spacing)
   claim result.size == joist_count(width, breadth, spacing) and result.size >= 2
   claim result[0] == 0 and result[result.size - 1] + breadth == width
   claim every i in 1..result.size { breadth <= result[i] - result[i - 1] <= spacing }
 
-  last = width - breadth
-  var placed: List<Int> = [0], at = 0
-  while last - at > spacing {
-    invariant placed.size >= 1 and placed[0] == 0 and placed[placed.size - 1] == at
-
-    // There's always room left for the last joist.
-    invariant last - at >= breadth
-
-    // Every step is a full one, apart from a shared one, which ends the loop.
-    invariant at == (placed.size - 1) * spacing
-      or last - at <= spacing and last <= placed.size * spacing
-
-    // If a full step would run into the last joist, the last two gaps share what's left.
-    at += if last - at - spacing < breadth { (last - at) / 2 } else { spacing }
-    placed.push(at)
-  }
-
-  placed.push(last)
-  placed
+  List.filled_by(
+    joist_count(width, breadth, spacing),
+    index => mark(width, breadth, spacing, index),
+  )
 }

@@ -1,6 +1,6 @@
 // Rooms and timber for the tests, both fixed and drawn at random.
 import sim
-import ./rooms { Hundredths, Room, Tenths, Thousandths }
+import ./rooms { Hundredths, Load, Room, Tenths, Thousandths }
 import ./stock { Timber }
 
 pub fn hall() -> Room {
@@ -75,3 +75,26 @@ pub const odd_cells = [
   "1_0|1:|1/|x| | 5|5 |\t5|5\t|5\r|\"5\"|5\"|\"\"|\"a,b\"|\"a\nb\"|1,1|a b",
   "é|\u{a0}|\u{3000}|\u{feff}5|\u{b}|\u{0}",
 ].join("|")
+
+// A load that's as long as the span.
+pub fn across(room: Room, weight: Int, across_from_mm: Int, across_to_mm: Int) -> Load {
+  Load { weight, across_from_mm, across_to_mm, along_from_mm: 0, along_to_mm: room.span_mm }
+}
+
+// A wall, a post or a bath, which is often against a wall or a support.
+pub fn likely_load(room: Room) -> Load {
+  (across_from_mm, across_to_mm) = likely_stretch(room.width_mm)
+  (along_from_mm, along_to_mm) = likely_stretch(room.span_mm)
+  weight = 1 + Sim.below(sim.one_of([10, 2000, 6000, 20_000]))
+  Load { weight, across_from_mm, across_to_mm, along_from_mm, along_to_mm }
+}
+
+fn likely_stretch(whole: Int) -> (Int, Int) {
+  size = min(sim.one_of([1, 100, whole, 1 + Sim.below(whole)]), whole)
+  start = sim.one_of([0, whole - size, Sim.below(whole - size + 1)])
+  (start, start + size)
+}
+
+pub fn with_likely_loads(room: Room) -> Room {
+  Room { ..room, loads: List.filled_by(1 + Sim.below(3), _ => likely_load(room)) }
+}

@@ -1,7 +1,7 @@
 // The four beam formulas as a textbook prints them, in meters, newtons and exact fractions. It's
 // only for claims, and takes none of beam.stet's scaled units or constants.
 import ./beam { Duty }
-import ./rooms { Room }
+import ./rooms { Load, Room }
 import ./stock { Timber }
 
 // What's below the line is positive.
@@ -24,6 +24,8 @@ spec fn Fraction.over(self, other: Fraction) -> Fraction {
 spec fn Fraction.plus(self, other: Fraction) -> Fraction {
   Fraction { above: @above * other.below + other.above * @below, below: @below * other.below }
 }
+
+spec fn Fraction.minus(self, other: Fraction) -> Fraction { @plus(other.times(whole(-1))) }
 
 spec fn Fraction.squared(self) -> Fraction { @times(self) }
 
@@ -155,4 +157,31 @@ pub spec fn is_safe(
     and shears_safely(room, timber, load, duty)
     and sags_safely(room, timber, burdened(load, duty), duty)
     and bounces_safely(room, timber, burdened(dead, duty), duty, allowance.pi)
+}
+
+// From the middle of each bearing to the middle of a load.
+spec fn arms(room: Room, load: Load) -> (Fraction, Fraction) {
+  middle = milli(whole(load.along_from_mm + load.along_to_mm)).over(whole(2))
+  half_bearing = milli(whole(room.bearing_mm)).over(whole(2))
+  (half_bearing.plus(middle), half_bearing.plus(milli(whole(room.span_mm))).minus(middle))
+}
+
+// The even load that bends a joist as much as its part of a load does, 4 P a b (2 L - c) / L⁴.
+pub spec fn even_load(room: Room, load: Load, part: Int) -> Fraction {
+  ((a, b), c) = (arms(room, load), milli(whole(load.along_to_mm - load.along_from_mm)))
+  whole(4 * part)
+    .times(a)
+    .times(b)
+    .times(whole(2).times(span(room)).minus(c))
+    .over(span_fourth(room))
+}
+
+// What that part puts on the nearer support, P max(a, b) / L.
+pub spec fn reaction(room: Room, load: Load, part: Int) -> Fraction {
+  (a, b) = arms(room, load)
+  whole(part).times(if a.is_at_most(b) { b } else { a }).over(span(room))
+}
+
+pub spec fn Fraction.rounds_up_to(self, n: Int) -> Bool {
+  @is_at_most(whole(n)) and not @is_at_most(whole(n - 1))
 }

@@ -1,0 +1,109 @@
+// Shares a room's loads among its joists by the lever rule, and says what that adds to each one's
+// checks. Lengths here are in half millimeters, so that a center or a middle is a whole number.
+must only panic explicitly
+
+import ./beam { Duty }
+import ./layout { Index }
+import ./rooms { Load, Room, Spacing, Width }
+import ./stock { Breadth }
+import ./textbook
+
+// From a joist's center to its neighbor's, or 0 if there's only the wall on that side.
+type Gap = Int where 0 <= it <= 10_000
+
+pub data Seat { center: Int, before: Gap, after: Gap } where 0 <= center <= 200_000
+
+pub fn Seat.of(width: Width, breadth: Breadth, spacing: Spacing, index: Index) -> Seat {
+  require layout.has_room(width, breadth, spacing), index < width
+
+  mark = layout.mark(width, breadth, spacing, index)
+  Seat {
+    center: 2 * mark + breadth,
+    before: 2 * (mark - layout.mark(width, breadth, spacing, max(index - 1, 0))),
+    after: 2 * (layout.mark(width, breadth, spacing, index + 1) - mark),
+  }
+}
+
+// Whether any of the load stands between the neighbors' centers.
+pub fn Seat.is_under(self, load: Load) -> Bool {
+  (@before == 0 or 2 * load.across_to_mm > @center - @before)
+    and (@after == 0 or 2 * load.across_from_mm < @center + @after)
+}
+
+type Offset = Int where -200_000 <= it <= 200_000
+
+// How much of a load's breadth a joist takes from one side of its center, as a numerator and a
+// denominator. The load's edges are measured toward that side.
+fn taken(near: Offset, far: Offset, gap: Gap) -> (Int, Int) {
+  require near <= far
+
+  if gap == 0 { return (max(far, 0) - max(near, 0), 1) }
+
+  // The stretch that's in this gap acts at its own middle.
+  (start, end) = (near.clamp(0, gap), far.clamp(0, gap))
+  ((end - start) * (2 * gap - start - end), 2 * gap)
+}
+
+// In newtons.
+pub type Part = Int where 0 <= it <= 100_000
+
+pub fn part(load: Load, seat: Seat) -> Part {
+  claim (result > 0) == seat.is_under(load)
+
+  if not seat.is_under(load) { return 0 }
+  (first, last) = (2 * load.across_from_mm, 2 * load.across_to_mm)
+  (before, per_before) = taken(seat.center - last, seat.center - first, seat.before)
+  (after, per_after) = taken(first - seat.center, last - seat.center, seat.after)
+  (load.weight * (before * per_after + after * per_before)).ceil_div(
+    (last - first) * per_before * per_after
+  )
+}
+
+// From the middle of each bearing to the middle of a load.
+fn arms(room: Room, load: Load) -> (Int, Int) {
+  first = room.bearing_mm + load.along_from_mm + load.along_to_mm
+  (first, 2 * room.working_span() - first)
+}
+
+// In N/m. The four in the formula cancels the halves of the two arms.
+fn even_load(room: Room, load: Load, newtons: Part) -> Int {
+  require load.along_to_mm <= room.span_mm
+  claim textbook.even_load(room, load, newtons).rounds_up_to(result)
+  claim 0 <= result <= 2000 * newtons
+
+  ((a, b), span) = (arms(room, load), room.working_span())
+  above = i128(1000 * newtons) * (a * b * (2 * span - (load.along_to_mm - load.along_from_mm)))
+  below = span * span * span * span
+  Int((above + below - 1) / below)
+}
+
+// In newtons.
+fn reaction(room: Room, load: Load, newtons: Part) -> Int {
+  require load.along_to_mm <= room.span_mm
+  claim textbook.reaction(room, load, newtons).rounds_up_to(result)
+  claim 0 <= result <= newtons
+
+  (a, b) = arms(room, load)
+  (newtons * max(a, b)).ceil_div(2 * room.working_span())
+}
+
+// The sum of one joist's parts, and what they ask of it alone.
+pub data Burden { newtons: Size = 0, duty: Duty = beam.bare }
+
+pub fn burden(room: Room, seat: Seat) -> Burden {
+  claim never panics
+  claim result.newtons == room.loads.sum(load => part(load, seat)) and result.duty.plies == 1
+  claim result.duty.line_load == room.loads.sum(load => even_load(room, load, part(load, seat)))
+  claim result.duty.force == room.loads.sum(load => reaction(room, load, part(load, seat)))
+
+  var newtons = 0, line_load = 0, force = 0
+  for load in room.loads {
+    share = part(load, seat)
+    if share == 0 { continue }
+    newtons += share
+    line_load += even_load(room, load, share)
+    force += reaction(room, load, share)
+  }
+
+  Burden { newtons, duty: Duty { line_load, force } }
+}
