@@ -1,14 +1,11 @@
-// Cells as plain text, for the rare table of `compare` whose shares are too large for the gauge.
+// Cells as plain text, for a table of `compare` whose shares are beyond the gauge.
 import unicode
-import ./beam { Check }
-import ./rooms { Room, Spacing }
-import ./stock { Timber }
+import ./beam { Check, Usage }
 
 pub fn check_titles() -> List<Text> { Check.all.map(check => Text(check.title)) + ["Governs"] }
 
 // How much of each limit is used, and then the check that governs.
-pub fn checks(room: Room, timber: Timber, spacing: Spacing) -> List<Text> {
-  usage = beam.usage(room, timber, spacing)
+pub fn checks(usage: Usage) -> List<Text> {
   governing = usage.governing()?.concern else "?"
   usage.per_mille.map(used => percent(used)) + [Text(governing)]
 }

@@ -1,6 +1,6 @@
 import sim
 import ./plain_compare
-import ./samples { c24, hall, likely_room, likely_timber }
+import ./samples { across, c24, hall, likely_room, likely_timber, with_likely_loads }
 import ./spacings { Spacings }
 
 fn expect_plain_listing(room: Room, timbers: [Timber], listed: Str, kerf: Kerf) {
@@ -14,7 +14,9 @@ fn expect_plain_listing(room: Room, timbers: [Timber], listed: Str, kerf: Kerf) 
 test "lists what the plain version does, for likely floors" (count: u8, kerf: Kerf) {
   timbers = List.filled_by(Int(count) % 12, _ => likely_timber())
   listed = sim.one_of(["300,400,450,600", "395-405", "80,140,319,320,601"])
-  expect_plain_listing(likely_room(), timbers, listed, kerf)
+  room = likely_room()
+  expect_plain_listing(room, timbers, listed, kerf)
+  expect_plain_listing(with_likely_loads(room), timbers, listed, kerf)
 }
 
 test "lists what the plain version does, for any input" (
@@ -33,7 +35,8 @@ test "a run may be split between tables, whether it passes or fails" {
     Timber { ..c24(), length_mm: 3000 },
     c24(),
   ]
-  expect_plain_listing(hall(), timbers, each("1-700", "101-500"), 3)
+  room = each(hall(), Room { ..hall(), loads: [across(hall(), 2000, 900, 1000)] })
+  expect_plain_listing(room, timbers, each("1-700", "101-500"), 3)
 }
 
 test "any part can be had without those before it, across tables and rooms" {

@@ -2,7 +2,9 @@
 // claims.
 import ./beam
 import ./cutting { Kerf }
+import ./doubling { Trial }
 import ./framing { Framing }
+import ./layout
 import ./rooms { Room, Spacing }
 import ./stock { Timber }
 
@@ -17,9 +19,12 @@ pub spec fn groups(count: Int, size: Int) -> Int {
 // A joist's length and one saw cut.
 pub spec fn pitch(room: Room, kerf: Kerf) -> Int { room.span_mm + 2 * room.bearing_mm + kerf }
 
-// There's one more joist than there are gaps.
+// There's one more joist than there are gaps, and then the twins.
 pub spec fn joists(room: Room, timber: Timber, spacing: Spacing) -> Int {
-  groups(max(room.width_mm - timber.breadth_mm, 0), spacing) + 1
+  require layout.has_room(room.width_mm, timber.breadth_mm, spacing)
+
+  trial = Trial { room, timber, spacing }
+  groups(room.width_mm - timber.breadth_mm, spacing) + 1 + trial.twins(trial.size())
 }
 
 // The reach is a board's length and one saw cut.

@@ -73,6 +73,11 @@ pub spec fn Trial.holds(self) -> Bool {
   every i in 0..@size() { beam.carries(@room, @timber, @spacing, @duty(i)) }
 }
 
+pub spec fn Trial.stands(self) -> Bool { @is_roomy() and @holds() }
+
+// The joists and their twins.
+pub spec fn Trial.total(self) -> Int { @size() + @twins(@size()) }
+
 // A joist with any twin's mark, the sum of its parts, and whether it or the pair passes.
 pub data Joist { mark: Int, twin: Int?, newtons: Size, duty: Duty, passes: Bool }
 
@@ -132,6 +137,25 @@ pub fn Trial.joists(self) -> List<Joist>? {
   joists
 }
 
+// Counts the joists and their twins, but gives up once one is crowded or fails, or there are too
+// many.
+pub fn Trial.count_up_to(self, most: Int) -> Int? {
+  claim (result is not none) == (@stands() and @total() <= most)
+  claim if result is some(count) { count == @total() }
+
+  var count = @size(), edge = 0
+  if count > most { return none }
+  for index in 0..@size() {
+    invariant edge == @edge(index) and count == @size() + @twins(index) and count <= most
+
+    joist = try @place(index, edit edge)
+    if joist.twin is not none { count += 1 }
+    if not joist.passes or count > most { return none }
+  }
+
+  count
+}
+
 pub fn Trial.count_twins(self) -> Size {
   claim result == @twins(@size())
 
@@ -145,6 +169,21 @@ pub fn Trial.count_twins(self) -> Size {
   }
 
   twins
+}
+
+// The marks of the joists and their twins, in order.
+pub fn Trial.marks(self, joists: [Joist]) -> List<Int> {
+  var marks = List<Int>()
+  for joist in joists {
+    if joist.twin is some(twin) {
+      marks.push(min(joist.mark, twin))
+      marks.push(max(joist.mark, twin))
+    } else {
+      marks.push(joist.mark)
+    }
+  }
+
+  marks
 }
 
 // The most of each limit that any of the joists or pairs uses.

@@ -3,6 +3,7 @@ must only panic explicitly
 
 import ./beam
 import ./cutting { Kerf }
+import ./doubling { Joist, Trial }
 import ./layout
 import ./rooms { Hundredths, Room, Spacing }
 import ./stock { Timber }
@@ -17,12 +18,12 @@ pub table Refusal | text: Str {
 }
 
 // The timber passes every limit of the room at this spacing, and can be cut and laid out there.
-pub spec fn suits(room: Room, timber: Timber, spacing: Int) -> Bool {
-  beam.carries(room, timber, spacing, beam.bare)
-    and timber.length_mm >= room.span_mm + 2 * room.bearing_mm
+pub spec fn suits(room: Room, timber: Timber, spacing: Spacing) -> Bool {
+  timber.length_mm >= room.span_mm + 2 * room.bearing_mm
     and timber.depth_mm <= (room.max_depth_mm else timber.depth_mm)
     and 2 * timber.breadth_mm <= spacing <= room.max_gap_mm
     and 2 * timber.breadth_mm <= room.width_mm
+    and Trial { room, timber, spacing }.stands()
 }
 
 // The plain version of the whole test. It returns none if the combination passes.
@@ -31,7 +32,12 @@ pub fn refusal(room: Room, timber: Timber, spacing: Spacing) -> Refusal? {
 
   if not timber.has_every_value() { return :missing_value }
   if misfit(room, timber, spacing) is some(reason) { return reason }
-  if beam.passes(room, timber, spacing) { none } else { :over_limit }
+  if room.loads.is_empty() {
+    return if beam.passes(room, timber, spacing) { none } else { :over_limit }
+  }
+
+  joists = Trial { room, timber, spacing }.joists() else return :too_crowded
+  if joists.all(joist => joist.passes) { none } else { :over_limit }
 }
 
 // Says why a combination can't be built, whatever its strength.
@@ -43,16 +49,17 @@ pub fn misfit(room: Room, timber: Timber, spacing: Spacing) -> Refusal? {
   none
 }
 
-// What to cut and buy for one room.
+// What to cut and buy for one room. Twins count as joists.
 pub data Takeoff { joists: Count, per_board: Count, boards: Count, cost: Cost }
 
-pub type Count = Int where 1 <= it <= 100_000
-pub type Cost = Hundredths where 0 <= it <= 10_000_000_000_000
+pub type Count = Int where 1 <= it <= 200_000
+pub type Cost = Hundredths where 0 <= it <= 20_000_000_000_000
 
 pub fn takeoff(room: Room, timber: Timber, spacing: Spacing, kerf: Kerf) -> Takeoff {
   require misfit(room, timber, spacing) is none
 
-  joists = layout.joist_count(room.width_mm, timber.breadth_mm, spacing)
+  trial = Trial { room, timber, spacing }
+  joists = trial.size() + trial.count_twins()
   per_board = cutting.joists_per_board(timber.length_mm, room.cut_length(), kerf)
   boards = cutting.boards_needed(joists, per_board)
   Takeoff { joists, per_board, boards, cost: timber.price * boards }
@@ -66,11 +73,12 @@ pub type Framing {
   pub readonly kerf: Kerf,
   pub readonly takeoff: Takeoff,
 }
-  claim beam.carries(@room, @timber, @spacing, beam.bare) and @timber.has_every_value()
+  claim @timber.has_every_value()
   claim if @room.max_depth_mm is some(most) { @timber.depth_mm <= most }
   claim @spacing <= @room.max_gap_mm
   claim layout.has_room(@room.width_mm, @timber.breadth_mm, @spacing)
-  claim @takeoff.joists == layout.joist_count(@room.width_mm, @timber.breadth_mm, @spacing)
+  claim Trial { room: @room, timber: @timber, spacing: @spacing }.stands()
+  claim @takeoff.joists == Trial { room: @room, timber: @timber, spacing: @spacing }.total()
 
   // The boards are enough, and the joists cut from one of them fit in it.
   claim @takeoff.boards * @takeoff.per_board >= @takeoff.joists
@@ -94,6 +102,12 @@ pub fn Framing.of(room: Room, timber: Timber, spacing: Spacing, kerf: Kerf) -> F
   Framing { room, timber, spacing, kerf, takeoff: takeoff(room, timber, spacing, kerf) }
 }
 
+pub fn Framing.trial(self) -> Trial { Trial { room: @room, timber: @timber, spacing: @spacing } }
+
+pub fn Framing.joists(self) -> List<Joist> {
+  @trial().joists() else panic("a framing has room for its twins")
+}
+
 pub fn Framing.marks(self) -> List<Int> {
   claim result.size == @takeoff.joists and result.size >= 2
   claim result[0] == 0 and result[result.size - 1] + @timber.breadth_mm == @room.width_mm
@@ -102,10 +116,13 @@ pub fn Framing.marks(self) -> List<Int> {
   }
 
   // The joist is strong and stiff enough for each gap as it's really laid out.
-  claim every i in 1..result.size {
-    beam.carries(@room, @timber, result[i] - result[i - 1], beam.bare)
+  claim if @room.loads.is_empty() {
+    every i in 1..result.size {
+      beam.carries(@room, @timber, result[i] - result[i - 1], beam.bare)
+    }
   }
 
+  if not @room.loads.is_empty() { return @trial().marks(@joists()) }
   placed = layout.marks(@room.width_mm, @timber.breadth_mm, @spacing)
   prove every i in 1..placed.size {
     beam.carries(@room, @timber, placed[i] - placed[i - 1], beam.bare)

@@ -1,4 +1,4 @@
-import ./samples { c24, hall }
+import ./samples { across, c24, hall }
 
 test "each reason to refuse, and the value just short of it" {
   expect refusal(hall(), Timber { ..c24(), shear_mpa: none }, 400) == :missing_value
@@ -22,4 +22,22 @@ test "a long board gives two joists, if there's room for the saw" {
 test "only a combination that passes makes a framing" {
   expect Framing.of(hall(), c24(), 601, 3) is none
   expect Framing.of(hall(), c24(), 600, 3)?.marks() == [0, 600, 1200, 1800, 2400, 2950]
+}
+
+fn hall_with(weight: Int, start: Int, end: Int) -> Room {
+  Room { ..hall(), min_hz: 0, loads: [across(hall(), weight, start, end)] }
+}
+
+test "twins count as joists in the marks, the boards and the cost" {
+  (room, timber) = (hall_with(6000, 0, 625), c24())
+  framed = Framing.of(room, timber, 600, 3) else panic("the pairs pass")
+  expect framed.marks() == [0, 50, 550, 600, 1200, 1800, 2400, 2950]
+  expect framed.takeoff == Takeoff { joists: 8, per_board: 1, boards: 8, cost: 240 }
+}
+
+test "with no room for a twin it's too crowded, even if a pair is over a limit too" {
+  expect refusal(hall_with(100_000, 0, 3000), c24(), 600) == :over_limit
+  expect refusal(hall_with(100_000, 0, 3000), c24(), 480) == :too_crowded
+  expect refusal(hall_with(5000, 2990, 3000), c24(), 580) == :too_crowded
+  expect refusal(hall_with(5000, 2990, 3000), c24(), 570) is none
 }

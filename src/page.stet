@@ -1,8 +1,10 @@
 // One of the tables that `compare` prints. It's measured first, so that any part of it can be
 // written without the rest.
-import ./beam { Check }
+import parallel
+import ./beam { Check, Usage }
 import ./cells { End, Label, gap }
 import ./columns
+import ./doubling { Trial }
 import ./framing { Refusal }
 import ./gauge { Gauge, Governor, Shares }
 import ./rooms { Spacing }
@@ -69,7 +71,8 @@ pub fn Page.turn(edit self, heading: Str, edit source: Runs, labels: [Label]) {
   }
 
   if rows > 0 {
-    if measure(@runs, source, labels, edit @figures) is some(places) {
+    if source.room.loads.is_empty()
+        and measure(@runs, source, labels, edit @figures) is some(places) {
       @places = places
       add_header(places, edit @opening)
     } else {
@@ -239,18 +242,27 @@ fn verdict(run: Run) -> Str {
   if run.refusal is some(reason) { refusals[Int(reason)] } else { "passes" }
 }
 
-// For a table with a share of 100,000% or more, which is beyond the gauge.
+// For a room with loads, or a table with a share of 100,000% or more. Both are beyond the gauge.
 fn exact_table(all: [Run], source: Runs, labels: [Label]) -> Text {
   titles: List<Text> = ["Joist", "Board", "Spacing", "Cost"]
-  var rows: List<List<Text>> = [titles + columns.check_titles() + ["Result"]]
-  for run in all {
+  by_run = parallel.map(all, run => {
     timber = source.timbers[run.line]
     cost = if run.cost is some(known) { "{known}" } else { "-" }
-    for spacing in source.spacings[run.first..run.end] {
+    source.spacings[run.first..run.end].map(spacing => {
       start: List<Text> = [labels[run.line].text, "{timber.length_mm}", "{spacing}", cost]
-      rows.push(start + columns.checks(source.room, timber, spacing) + [Text(verdict(run))])
-    }
-  }
+      start + columns.checks(usage(source, run, spacing)) + [Text(verdict(run))]
+    })
+  })
 
+  var rows: List<List<Text>> = [titles + columns.check_titles() + ["Result"]]
+  for more in take by_run { rows.append(more) }
   columns.aligned(rows, "lrrrrrrrll")
+}
+
+fn usage(source: Runs, run: Run, spacing: Spacing) -> Usage {
+  (room, timber) = (source.room, source.timbers[run.line])
+  if room.loads.is_empty() { return beam.usage(room, timber, spacing) }
+  if run.cost is none { return Usage { per_mille: List.filled(4, none) } }
+  trial = Trial { room, timber, spacing }
+  trial.usage(trial.joists() else panic("a run that has a cost has room for its twins"))
 }

@@ -1,19 +1,25 @@
 // The plain version of `compare`, which works out every row by itself in exact arithmetic.
 import printf
 import unicode
-import ./beam
+import ./beam { Usage }
 import ./cutting { Kerf }
+import ./doubling { Joist, Trial }
 import ./framing { Refusal }
 import ./rooms { Hundredths, Room, Spacing }
 import ./stock { Timber }
 
 data Outcome { line: Size, spacing: Spacing, refusal: Refusal?, cost: Hundredths? }
 
+// A loaded room's row that's refused for any reason but "over a limit" shows no figures.
+fn is_blanked(room: Room, timber: Timber, spacing: Spacing) -> Bool {
+  room.loads.size > 0 and framing.refusal(room, timber, spacing) is some(why) and why != :over_limit
+}
+
 fn outcomes(room: Room, timbers: [Timber], spacings: [Spacing], kerf: Kerf) -> List<Outcome> {
   var all = List<Outcome>()
   for line, timber in timbers {
     for spacing in spacings {
-      fits = framing.misfit(room, timber, spacing) is none
+      fits = framing.misfit(room, timber, spacing) is none and not is_blanked(room, timber, spacing)
       cost = if fits { framing.takeoff(room, timber, spacing, kerf).cost } else { none }
       all.push(Outcome { line, spacing, refusal: framing.refusal(room, timber, spacing), cost })
     }
@@ -53,8 +59,22 @@ fn row(room: Room, timber: Timber, outcome: Outcome) -> List<Text> {
 
 pub fn joist(timber: Timber) -> Text { "{timber.breadth_mm}x{timber.depth_mm} {timber.grade}" }
 
+pub fn joists(room: Room, timber: Timber, spacing: Spacing) -> List<Joist> {
+  Trial { room, timber, spacing }.joists() else panic("there's room for the twins")
+}
+
+pub fn worst(room: Room, timber: Timber, spacing: Spacing) -> Usage {
+  if room.loads.is_empty() { return beam.usage(room, timber, spacing) }
+  if is_blanked(room, timber, spacing) { return Usage { per_mille: [none, none, none, none] } }
+  all = joists(room, timber, spacing).map(one => beam.usage(room, timber, spacing, one.duty))
+  Usage { per_mille: List.filled_by(4, k => all.filter_map(usage => usage.per_mille[k]).max()) }
+}
+
 pub fn checks(room: Room, timber: Timber, spacing: Spacing) -> List<Text> {
-  usage = beam.usage(room, timber, spacing)
+  figures(worst(room, timber, spacing))
+}
+
+pub fn figures(usage: Usage) -> List<Text> {
   governing = usage.governing()?.concern else "?"
   usage.per_mille.map(used => if used is some(n) { "{n / 10}.{n % 10}%" } else { "?" })
     + [Text(governing)]

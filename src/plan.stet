@@ -53,7 +53,7 @@ pub fn Plan.purchases(self) -> List<Purchase> {
         and bought.cost == bought.timber.price.units * bought.boards
     }
 
-    invariant every bought in purchases { 0 <= bought.cost <= done * 1_000_000_000_000_000 }
+    invariant every bought in purchases { 0 <= bought.cost <= done * 2_000_000_000_000_000 }
     invariant purchases.sum(it => it.cost) == @framings[..done].sum(it => it.takeoff.cost.units)
 
     at = places.get_or_insert(framed.timber, purchases.size)

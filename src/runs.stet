@@ -1,5 +1,6 @@
 // Puts a room's combinations in the order that `compare` lists them, a stretch of spacings at a
 // time.
+import parallel
 import ./beam
 import ./cutting { Kerf }
 import ./framing { Refusal }
@@ -19,6 +20,7 @@ pub fn Run.size(self) -> Int { Int(@end) - Int(@first) }
 
 // Those that pass come first, from the cheapest. The rest follow in the supplier's order. A run is
 // only worked out when it's nearly due, so the memory goes with the lines and not with the rows.
+// But loads leave no order among the spacings, so with those every run is worked out at the start.
 pub type Runs {
   pub readonly room: read Room,
   pub readonly timbers: [Timber],
@@ -30,6 +32,7 @@ pub type Runs {
   offered: Size = 0,             // How many spacings of the first offer have been given out.
   line: Size = 0,                // Where to look for the next run that fails.
   at: Place = 0,
+  loaded: List<Run> = [],  // In a room with loads, those that are still to come, backwards.
 }
   claim @demands.room == @room
 
@@ -45,6 +48,11 @@ fn is_before(a: Offer, b: Offer) -> Bool {
 // The spacings have to be in ascending order.
 pub fn Runs.of(room: Room, timbers: [Timber], spacings: [Spacing], kerf: Kerf) -> Runs {
   var runs = Runs { room, timbers, spacings, demands: Demands.of(room), kerf }
+  if not room.loads.is_empty() {
+    runs.loaded = loaded_runs(room, timbers, spacings, kerf)
+    return runs
+  }
+
   allowed = spacings[..spacings.partition_point(it => it <= room.max_gap_mm)]
   runs.zones = timbers.map(timber => Zone.of(room, timber, allowed))
   for line in 0..timbers.size {
@@ -54,6 +62,39 @@ pub fn Runs.of(room: Room, timbers: [Timber], spacings: [Spacing], kerf: Kerf) -
   }
 
   runs
+}
+
+fn loaded_runs(room: Room, timbers: [Timber], spacings: [Spacing], kerf: Kerf) -> List<Run> {
+  by_line = parallel.filled_by(timbers.size, line => {
+    var runs = List<Run>()
+    for at, spacing in spacings {
+      refusal = framing.refusal(room, timbers[line], spacing)
+      cost = if refusal is none | some(:over_limit) {
+        framing.takeoff(room, timbers[line], spacing, kerf).cost
+      } else {
+        none
+      }
+
+      if edit runs.last() is some(run) and run.refusal == refusal and run.cost == cost {
+        run.end += 1
+      } else {
+        runs.push(Run { line, first: Place(at), end: Place(at + 1), refusal, cost })
+      }
+    }
+
+    runs
+  })
+
+  var all = List<Run>()
+  for runs in take by_line { all.append(runs) }
+  all.sort_by_int(run => if run.refusal is none and run.cost is some(cost) {
+    cost.units
+  } else {
+    Int.max_value()
+  })
+
+  all.reverse()
+  all
 }
 
 // A line's cheapest run that passes before `end`, which is its last, since wider spacings take
@@ -87,11 +128,22 @@ inline fn prefix(spacings: [Spacing], test: fn(Spacing) -> Bool) -> Size {
   if test(spacings[spacings.size - 1]) { spacings.size } else { spacings.partition_point(test) }
 }
 
-pub fn Runs.count_passing(self) -> Int { @zones.sum(zone => Int(zone.strong) - Int(zone.roomy)) }
+pub fn Runs.count_passing(self) -> Int {
+  @zones.sum(zone => Int(zone.strong) - Int(zone.roomy))
+    + @loaded.sum(run => if run.refusal is none { run.size() } else { 0 })
+}
 
 // Returns the next run, or as much of it as has `most` spacings.
 pub fn Runs.next(edit self, most: Int) -> Run? {
   require most >= 1
+
+  if not @room.loads.is_empty() {
+    run = try @loaded.pop()
+    if run.size() <= most { return run }
+    middle = Place(Int(run.first) + most)
+    @loaded.push(Run { ..run, first: middle })
+    return Run { ..run, end: middle }
+  }
 
   if @offers.peek() is some(offer) {
     first = Int(offer.first) + @offered

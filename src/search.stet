@@ -3,6 +3,7 @@ import parallel
 import ./bidding { Auction, Best, Cost, Goal }
 import ./costs { beyond }
 import ./cutting { Kerf }
+import ./loaded
 import ./rooms { Depth, Room, Spacing }
 import ./screen { Group, lanes }
 import ./shelf { Shelf }
@@ -67,11 +68,12 @@ spec fn Batch.is_of(self, rooms: [Room], kerf: Kerf) -> Bool {
     and every lane, at in @places { at < rooms.size and rooms[at] == @group.rooms[lane] }
 }
 
-// The longest rooms come last.
+// The rooms that have no loads. The longest come last.
 fn batches_of(rooms: [Room], kerf: Kerf) -> List<Batch> {
   claim every batch in result { batch.is_of(rooms, kerf) }
 
   var order = List<Size>.filled_by(rooms.size, index => index)
+  order.retain(index => rooms[index].loads.is_empty())
   order.sort_by_int(index => rooms[index].cut_length())
   order.chunks(lanes).map(places => Batch.of(rooms, places, kerf))
 }
@@ -91,7 +93,13 @@ fn Batch.of(rooms: [Room], places: [Size], kerf: Kerf) -> Batch {
 }
 
 // What the search of one shelf works with.
-type Context { rooms: [Room], batches: [Batch], shelf: read Shelf, spacings: read Spacings }
+type Context {
+  rooms: [Room],
+  batches: [Batch],
+  with_loads: [Size],
+  shelf: read Shelf,
+  spacings: read Spacings,
+}
   claim every batch in @batches { batch.is_of(@rooms, @shelf.kerf) }
 
 spec fn Context.question(self) -> Question {
@@ -107,9 +115,12 @@ pub fn cheapest(rooms: [Room], take list: Shortlist, spacings: Spacings, kerf: K
   claim result.question == Question { rooms, lines: list.lines, spacings: spacings.ascending, kerf }
 
   (batches, places) = (batches_of(rooms, kerf), shelf.by_depth(list))
+  with_loads =
+    List<Size>.filled_by(rooms.size, at => at).filter(at => not rooms[at].loads.is_empty())
   by_depth = parallel.map(places.keys().sorted(), depth => {
     stocked = Shelf.of(list, depth, places[depth], kerf)
-    Finding { depth, outcome: Context { rooms, batches, shelf: stocked, spacings }.outcome() }
+    context = Context { rooms, batches, with_loads, shelf: stocked, spacings }
+    Finding { depth, outcome: context.outcome() }
   })
 
   Findings {
@@ -148,7 +159,23 @@ fn Context.outcome(self) -> Outcome {
     for lane, at in batch.places { offers[at] = found[number][lane] }
   }
 
+  singly = parallel.map(@with_loads, at => @loaded_offer(@rooms[at]))
+  for number, at in @with_loads {
+    invariant offers.size == @rooms.size and every i, offer in offers { @is_true(offer, @rooms[i]) }
+
+    offers[at] = singly[number]
+  }
+
   @unpack(offers)
+}
+
+fn Context.loaded_offer(self, room: Room) -> Offer {
+  claim @is_true(result, room)
+
+  best = loaded.cheapest(room, @shelf, @spacings.ascending)
+  proof shelf_decides(self, loaded.least(best), room)
+  bid = best else return :nothing
+  :pick(Pick { timber: u32(bid.board), spacing: u16(bid.spacing), least: bid.cost })
 }
 
 // There's one for each room of the batch.
@@ -220,7 +247,7 @@ fn Context.unpack(self, offers: [Offer]) -> Outcome {
     invariant picks.size == index
       and every at, pick in picks { @question().allows(pick, @rooms[at], @shelf.depth) }
 
-    :pick(pick) = offer else panic("every room is in a batch")
+    :pick(pick) = offer else panic("every room is searched")
     place = places[pick.timber] else u32(timbers.size)
     if place == timbers.size {
       timbers.push(@shelf.list.timber(@shelf.boards[pick.timber].entry))

@@ -1,7 +1,7 @@
 import sim
 import ./framing
 import ./rooms { Hundredths, Spacing }
-import ./samples { c24, hall, likely_room, likely_timber }
+import ./samples { across, c24, hall, likely_room, likely_timber, with_likely_loads }
 
 data Choice { line: Size, spacing: Spacing }
 
@@ -176,4 +176,39 @@ test "the cheaper of two sections wins by a cent, though its rate is the higher"
   exact = Timber { ..long, breadth_mm: 51, length_mm: 4050, price: long.price - 0.01 }
   room = Room { ..hall(), width_mm: 3051 }
   expect checked_picks(room, [long, exact], "600", 0) == [Choice { line: 1, spacing: 600 }]
+}
+
+test "picks what the plain version does, for likely floors with loads" (count: u8, kerf: Kerf) {
+  floor = List.filled_by(1 + Int(count) % 3, _ => {
+    room = Room { ..likely_room(), span_mm: 1000 + Sim.below(2500) }
+    if Sim.below(4) == 0 { room } else { with_likely_loads(room) }
+  })
+
+  timbers = List
+    .filled_by(Int(count) % 20, _ => likely_timber())
+    .flat_map(timber => List.filled_by(2, _ => Timber {
+      ..timber,
+      length_mm: sim.one_of([2400, 3600, 7200]),
+      price: Hundredths.units(1000 * Sim.below(5)),
+    }))
+
+  listed = sim.one_of(["300,400,450,600", "395-405", "80,100,140,319,320,601"])
+  _ = checked_floor(floor, numbered(timbers), listed, kerf)
+}
+
+test "under a load, a spacing may pass though a closer one doesn't" {
+  room = Room { ..hall(), min_hz: 0, loads: [across(hall(), 14_000, 820, 830)] }
+  expect checked_picks(room, [c24()], "400", 3) == [none]
+  expect checked_picks(room, [c24()], "400,533", 3) == [Choice { line: 0, spacing: 533 }]
+}
+
+test "a closer spacing wins if it saves enough twins" {
+  room = Room { ..hall(), min_hz: 0, loads: [across(hall(), 14_000, 0, 3000)] }
+  expect checked_picks(room, [c24()], "375,600", 3) == [Choice { line: 0, spacing: 375 }]
+}
+
+test "timber that fails alone even with no load wins, if every joist is doubled" {
+  room = Room { ..hall(), loads: [across(hall(), 100, 0, 3000)] }
+  weak = Timber { ..c24(), bending_mpa: 10, price: 10 }
+  expect checked_picks(room, [c24(), weak], "600", 3) == [Choice { line: 1, spacing: 600 }]
 }

@@ -1,0 +1,84 @@
+// Finds the cheapest of a shelf's boards for a room that has loads.
+//
+// The screen is of no use here. A closer spacing may move a joist under a load, or leave no room
+// for a twin, and a section that's too weak alone passes if every joist is doubled. So the plain
+// version tries each spacing, until it's clear that it takes too many joists to win.
+must only panic explicitly
+
+import ./bidding { Cost }
+import ./costs { beyond }
+import ./cutting
+import ./doubling { Trial }
+import ./framing { Count }
+import ./rooms { Room, Spacing }
+import ./shelf { Board, Family, Shelf }
+import ./stock { Timber }
+
+// The least wins, so a tie in cost goes to fewer joists, and then to the earlier line.
+pub data Bid { cost: Cost, joists: Count, line: Size, board: Size, spacing: Spacing }
+
+fn Bid.beats(self, other: Bid) -> Bool {
+  (@cost, @joists, @line) < (other.cost, other.joists, other.line)
+}
+
+// What the best bid shows that no framing can beat.
+pub fn least(best: Bid?) -> Cost { best?.cost else beyond }
+
+pub fn cheapest(room: Room, shelf: Shelf, spacings: [Spacing]) -> Bid? {
+  claim every board in shelf.boards {
+    costs.at_least(least(result), room, board.source, spacings, shelf.kerf)
+  }
+
+  claim if result is some(bid) { spacings.has(bid.spacing) }
+
+  var best: Bid? = none
+  for family in shelf.families { try_family(room, shelf, family, spacings, edit best) }
+  best
+}
+
+fn try_family(room: Room, shelf: Shelf, family: Family, spacings: [Spacing], edit best: Bid?) {
+  most = most_joists(room, shelf, family, least(best))
+  section = Timber { ..shelf.list.timber(shelf.boards[family.first].entry), length_mm: 100_000 }
+  (joists, spacing) = fewest_joists(room, section, spacings, most) else return
+  for board in Int(family.first)..Int(family.end) {
+    per_board = joists_per_board(room, shelf, board)
+    if per_board == 0 { continue }
+    entry = shelf.list.entries[shelf.boards[board].entry]
+    cost = entry.price * cutting.boards_needed(joists, per_board)
+    bid = Bid { cost, joists, line: entry.line, board, spacing }
+    if best is some(rival) and not bid.beats(rival) { continue }
+    best = bid
+  }
+}
+
+fn joists_per_board(room: Room, shelf: Shelf, board: Size) -> Size {
+  shelf.boards[board].reach / (room.cut_length() + shelf.kerf)
+}
+
+// No room has more joists and twins than this.
+const any_count = 200_000
+
+// The most joists that any of the family's boards gives for this cost.
+fn most_joists(room: Room, shelf: Shelf, family: Family, cost: Cost) -> Int {
+  var most = 0
+  for board in Int(family.first)..Int(family.end) {
+    price = shelf.list.entries[shelf.boards[board].entry].price
+    boards = if price == 0 { any_count } else { min(cost / price, any_count) }
+    most = max(most, boards * joists_per_board(room, shelf, board))
+  }
+
+  most
+}
+
+// The fewest joists that the timber suits the room with, unless that's over `most`, and the closest
+// spacing that takes so few. Fewer never cost more, so that's the best for a board of any length.
+fn fewest_joists(room: Room, timber: Timber, spacings: [Spacing], most: Int) -> (Count, Spacing)? {
+  var found: (Count, Spacing)? = none, limit = most
+  for spacing in reverse spacings {
+    if framing.misfit(room, timber, spacing) is not none { continue }
+    joists = Trial { room, timber, spacing }.count_up_to(limit) else continue
+    (found, limit) = ((joists, spacing), joists)
+  }
+
+  found
+}
