@@ -7,6 +7,7 @@ import ./cells
 import ./compare { Listing }
 import ./cutting { Kerf }
 import ./intake
+import ./loads
 import ./plan
 import ./relay
 import ./report
@@ -19,7 +20,8 @@ import ./stock { Timber }
 // Tests timber sizes, grades and spacings against a planned floor. Lengths are in millimeters.
 data Options {
   spacings: Spacings = Spacings.usual(),  // spacings to try, where 300-600 is every millimeter
-  kerf: Kerf = 3,                         // the width of a saw cut
+  kerf: Kerf = 3,  // the width of a saw cut
+  loads: cli.File?,  // walls, baths, stoves and whatever else stands in one place
   command: Command,
 }
 
@@ -36,7 +38,7 @@ data CompareOptions {
 }
 
 Options is cli.Cli {
-  spacings as "--spacings LIST", kerf as "--kerf MM", command as "COMMAND"
+  spacings as "--spacings LIST", kerf as "--kerf MM", loads as "--loads FILE", command as "COMMAND"
 }
 
 PlanOptions is cli.Cli { depth as "--depth MM" }
@@ -57,6 +59,15 @@ fn parse_rooms(file: cli.File, text: Str) -> List<Room> {
 fn read_stock(file: cli.File) -> List<Timber> {
   text = read_text(file)
   stock.read(text) catch e { fail Failure.bad_input("{file.text()}: {e}") }
+}
+
+fn with_loads(take floor: List<Room>, loads_file: cli.File?) -> List<Room> {
+  if loads_file is some(file) {
+    text = read_text(file)
+    loads.add(edit floor, text) catch e { fail Failure.bad_input("{file.text()}: {e}") }
+  }
+
+  floor
 }
 
 // Reads both files at once if it can. Otherwise it reads them in turn, and reports the first
@@ -124,10 +135,12 @@ fn run(options: Options) {
   match options.command {
     :plan(rooms_file, stock_file, chosen) => {
       (floor, list) = read_for_plan(rooms_file, stock_file)
-      run_plan(options, floor, list, chosen.depth)
+      run_plan(options, with_loads(floor, options.loads), list, chosen.depth)
     }
-    :compare(rooms_file, stock_file, chosen) =>
-      run_compare(options, read_rooms(rooms_file), read_stock(stock_file), chosen.room)
+    :compare(rooms_file, stock_file, chosen) => {
+      (floor, timbers) = (read_rooms(rooms_file), read_stock(stock_file))
+      run_compare(options, with_loads(floor, options.loads), timbers, chosen.room)
+    }
   }
 }
 

@@ -160,3 +160,274 @@ test "what isn't a room or a line takes no more than a few times its size in mem
     tasks.isolated(limits: tasks.Limits { memory: 8 * text.size }, () => count_read(is_stock, text))
   expect found == if is_skipped { count } else { 0 }
 }
+
+const rooms_header =
+  "room,span_mm,width_mm,bearing_mm,dead_kpa,live_kpa,safety_factor,max_gap_mm,sag_ratio,min_hz"
+
+const loads_header = "room,load,weight_kn,across_from_mm,across_to_mm,along_from_mm,along_to_mm"
+
+fn write_lines(name: Str, header: Str, lines: [Str]) {
+  write_file(name, "{header}\n{lines.map(line => "{line}\n").join("")}")
+}
+
+test "plan doubles the joists under a bath and a wall, and leaves the other room alone"
+    with scenarios {
+  with_tool(() => {
+    write_lines("rooms.csv", rooms_header, [
+      "Bathroom,3300,3045,50,0.5,1.5,2.4,600,300,8", "Bedroom,3000,2500,50,0.5,1.5,2.4,600,300,8",
+    ])
+    write_lines("stock.csv", stock_header, [
+      "C24,45,120,3600,12.80,24,4,11000,420", "C24,45,195,3600,20.70,24,4,11000,420",
+      "C24,45,245,3600,28.80,24,4,11000,420",
+    ])
+    write_lines("loads.csv", loads_header, [
+      "Bathroom,Bath,3,0,700,800,2500", "Bathroom,Wall,3,1900,2000,0,3300",
+    ])
+    expected = """
+      Layouts with a common depth, cheapest first
+      Depth   Total  Room      Joist       Spacing    Cost  Governs
+        195  310.50  Bathroom  45x195 C24      600  186.30  strength (bending)
+                     Bedroom   45x195 C24      600  124.20  strength (bending)
+        245  345.60  Bathroom  45x245 C24      600  172.80  strength (bending)
+                     Bedroom   45x245 C24      600  172.80  strength (bending)
+
+      At depth 120, nothing passes in: Bathroom, Bedroom
+
+      Cutting list for depth 195
+      Room      Joist       Count  Cut to  Board  Per board  Boards
+      Bathroom  45x195 C24      9    3400   3600          1       9
+      Bedroom   45x195 C24      6    3100   3600          1       6
+
+      Share of each limit that's used
+      Room      Spacing  Bending  Shear    Sag  Bounce  Governs
+      Bathroom      600    70.4%  24.6%  68.7%   59.3%  strength (bending)
+      Bedroom       600    50.5%  19.4%  44.8%   25.2%  strength (bending)
+
+      Joists under the loads
+      Room      Mark  Twin  Newtons  Bending  Shear    Sag  Bounce  Governs
+      Bathroom     0    45     1383    46.5%  14.5%  45.4%   53.9%  bounce
+      Bathroom   600   555     1597    48.9%  15.1%  47.7%   59.1%  bounce
+      Bathroom  1200     -       22    61.3%  21.4%  59.9%   37.7%  strength (bending)
+      Bathroom  1800  1755     2363    49.0%  17.0%  47.8%   59.3%  bounce
+      Bathroom  2400     -      638    70.4%  24.6%  68.7%   57.8%  strength (bending)
+
+      Boards to buy
+      Joist       Board  Boards  Price    Cost
+      45x195 C24   3600      15  20.70  310.50
+      Total                             310.50
+
+      Marks, from the first wall to each joist's near face
+      Bathroom  0 45 555 600 1200 1755 1800 2400 3000
+      Bedroom   0 600 1200 1800 2400 2455
+
+      These are simple beam formulas. Have an engineer check the floor before you build.
+
+      """
+    expect run_command("plan rooms.csv stock.csv --loads loads.csv --spacings 400,600")
+      == CommandResult { stdout: expected }
+  })
+}
+
+test "a wall across the joists may double every one" with scenarios {
+  with_tool(() => {
+    write_lines("rooms.csv", rooms_header, ["Hall,3400,1845,50,0.5,1.5,2.4,600,300,8"])
+    write_lines("stock.csv", stock_header, [
+      "C16,45,170,3600,14.00,16,3.2,8000,370", "C24,45,170,3600,18.00,24,4,11000,420",
+    ])
+    write_lines("loads.csv", loads_header, ["Hall,Wall,2.7,0,1845,1650,1750"])
+    expected = """
+      Layouts with a common depth, cheapest first
+      Depth   Total  Room  Joist       Spacing    Cost  Governs
+        170  140.00  Hall  45x170 C16      450  140.00  bounce
+
+      Cutting list for depth 170
+      Room  Joist       Count  Cut to  Board  Per board  Boards
+      Hall  45x170 C16     10    3500   3600          1      10
+
+      Share of each limit that's used
+      Room  Spacing  Bending  Shear    Sag  Bounce  Governs
+      Hall      450    68.7%  14.6%  72.6%   83.6%  bounce
+
+      Joists under the loads
+      Room  Mark  Twin  Newtons  Bending  Shear    Sag  Bounce  Governs
+      Hall     0    45      363    60.0%  13.5%  63.4%   62.1%  sag
+      Hall   450   405      659    68.7%  14.6%  72.6%   83.6%  bounce
+      Hall   900   855      659    68.7%  14.6%  72.6%   83.6%  bounce
+      Hall  1350  1305      659    68.7%  14.6%  72.6%   83.6%  bounce
+      Hall  1800  1755      363    60.0%  13.5%  63.4%   62.1%  sag
+
+      Boards to buy
+      Joist       Board  Boards  Price    Cost
+      45x170 C16   3600      10  14.00  140.00
+      Total                             140.00
+
+      Marks, from the first wall to each joist's near face
+      Hall  0 45 405 450 855 900 1305 1350 1755 1800
+
+      These are simple beam formulas. Have an engineer check the floor before you build.
+
+      """
+    expect run_command("plan rooms.csv stock.csv --loads loads.csv --spacings 450,600")
+      == CommandResult { stdout: expected }
+  })
+}
+
+test "posts by the supports are governed by shear" with scenarios {
+  with_tool(() => {
+    write_lines("rooms.csv", rooms_header, ["Store,1700,1845,50,0.5,1.5,2.4,600,300,8"])
+    write_lines("stock.csv", stock_header, ["C24,45,145,3600,15.40,24,4,11000,420"])
+    write_lines("loads.csv", loads_header, [
+      "Store,Post,8,0,20,0,100", "Store,Post,8,1825,1845,1600,1700",
+      "Store,Box,0.5,600,645,700,1000",
+    ])
+    expected = """
+      Layouts with a common depth, cheapest first
+      Depth  Total  Room   Joist       Spacing   Cost  Governs
+        145  92.40  Store  45x145 C24      600  92.40  strength (shear)
+
+      Cutting list for depth 145
+      Room   Joist       Count  Cut to  Board  Per board  Boards
+      Store  45x145 C24      6    1800   3600          1       6
+
+      Share of each limit that's used
+      Room   Spacing  Bending  Shear    Sag  Bounce  Governs
+      Store      600    42.3%  60.5%  29.0%   18.0%  strength (shear)
+
+      Joists under the loads
+      Room   Mark  Twin  Newtons  Bending  Shear    Sag  Bounce  Governs
+      Store     0    45     8005    33.0%  60.5%  22.7%   18.0%  strength (shear)
+      Store   600     -      491    42.3%  18.3%  29.0%   16.6%  strength (bending)
+      Store  1200     -        5    30.0%  14.9%  20.6%    6.6%  strength (bending)
+      Store  1800  1755     8000    33.0%  60.4%  22.6%   17.9%  strength (shear)
+
+      Boards to buy
+      Joist       Board  Boards  Price   Cost
+      45x145 C24   3600       6  15.40  92.40
+      Total                             92.40
+
+      Marks, from the first wall to each joist's near face
+      Store  0 45 600 1200 1755 1800
+
+      These are simple beam formulas. Have an engineer check the floor before you build.
+
+      """
+    expect run_command("plan rooms.csv stock.csv --loads loads.csv --spacings 600")
+      == CommandResult { stdout: expected }
+  })
+}
+
+test "compare shows a loaded room's figures only if it passes or is over a limit" with scenarios {
+  with_tool(() => {
+    write_lines("rooms.csv", rooms_header, ["Snug,3300,1300,50,0.5,1.5,2.4,500,300,8"])
+    write_lines("stock.csv", stock_header, [
+      "C24,45,220,3600,24.10,24,4,11000,420", "C16,45,145,3600,13.00,16,3.2,8000,370",
+      "C24,45,245,3000,24.00,24,4,11000,420", "Reclaimed,50,220,3600,9.00,,,9000,450",
+    ])
+    write_lines("loads.csv", loads_header, ["Snug,Stove,4,800,1300,1400,1900"])
+    expected = """
+      Snug: 2 of 12 pass
+      Joist             Board  Spacing    Cost  Bending  Shear     Sag  Bounce  Governs  Result
+      45x220 C24         3600      400  120.50    71.4%  21.1%   61.8%   94.6%  bounce   passes
+      45x220 C24         3600      450  120.50    70.6%  21.6%   61.1%   87.2%  bounce   passes
+      45x220 C24         3600      600       -        ?      ?       ?       ?  ?        no: gap too wide
+      45x145 C16         3600      400       -        ?      ?       ?       ?  ?        no: too crowded
+      45x145 C16         3600      450   91.00   146.9%  26.7%  176.7%  277.8%  bounce   no: over a limit
+      45x145 C16         3600      600       -        ?      ?       ?       ?  ?        no: gap too wide
+      45x245 C24         3000      400       -        ?      ?       ?       ?  ?        no: board too short
+      45x245 C24         3000      450       -        ?      ?       ?       ?  ?        no: board too short
+      45x245 C24         3000      600       -        ?      ?       ?       ?  ?        no: board too short
+      50x220 Reclaimed   3600      400       -        ?      ?       ?       ?  ?        no: value missing
+      50x220 Reclaimed   3600      450       -        ?      ?       ?       ?  ?        no: value missing
+      50x220 Reclaimed   3600      600       -        ?      ?       ?       ?  ?        no: value missing
+
+      """
+    expect run_command("compare rooms.csv stock.csv --loads loads.csv --spacings 400,450,600")
+      == CommandResult { stdout: expected }
+  })
+}
+
+test "a load that no pair can carry leaves no plan" with scenarios {
+  with_tool(() => {
+    write_lines("rooms.csv", rooms_header, [
+      "Bathroom,3300,3045,50,0.5,1.5,2.4,600,300,8", "Bedroom,3000,2500,50,0.5,1.5,2.4,600,300,8",
+    ])
+    write_lines("stock.csv", stock_header, [
+      "C24,45,195,3600,20.70,24,4,11000,420", "C24,45,220,3600,24.10,24,4,11000,420",
+    ])
+    write_lines("loads.csv", loads_header, ["Bedroom,Pillar,30,1000,1300,1350,1650"])
+    expect run_command("plan rooms.csv stock.csv --loads loads.csv") == CommandResult {
+      exit_code: 1,
+      stdout: "At depth 195, nothing passes in: Bedroom\nAt depth 220, nothing passes in: Bedroom\n",
+      stderr: "joists: no depth suits every room, and `joists compare` shows why\n",
+    }
+  })
+}
+
+test "a list with no loads changes nothing" with scenarios {
+  with_tool(() => {
+    write_lines("rooms.csv", rooms_header, ["Bedroom,3000,2500,50,0.5,1.5,2.4,600,300,8"])
+    write_lines("stock.csv", stock_header, ["C24,45,195,3600,20.70,24,4,11000,420"])
+    write_lines("loads.csv", loads_header, [])
+    expected = """
+      Layouts with a common depth, cheapest first
+      Depth   Total  Room     Joist       Spacing    Cost  Governs
+        195  124.20  Bedroom  45x195 C24      600  124.20  strength (bending)
+
+      Cutting list for depth 195
+      Room     Joist       Count  Cut to  Board  Per board  Boards
+      Bedroom  45x195 C24      6    3100   3600          1       6
+
+      Share of each limit that's used
+      Room     Spacing  Bending  Shear    Sag  Bounce  Governs
+      Bedroom      600    50.5%  19.4%  44.8%   25.2%  strength (bending)
+
+      Boards to buy
+      Joist       Board  Boards  Price    Cost
+      45x195 C24   3600       6  20.70  124.20
+      Total                             124.20
+
+      Marks, from the first wall to each joist's near face
+      Bedroom  0 600 1200 1800 2400 2455
+
+      These are simple beam formulas. Have an engineer check the floor before you build.
+
+      """
+    expect run_command("plan rooms.csv stock.csv --loads loads.csv")
+      == CommandResult { stdout: expected }
+  })
+}
+
+test "a load beyond the span is refused with its line" with scenarios {
+  with_tool(() => {
+    write_lines("rooms.csv", rooms_header, [
+      "Bathroom,3300,3045,50,0.5,1.5,2.4,600,300,8", "Bedroom,3000,2500,50,0.5,1.5,2.4,600,300,8",
+    ])
+    write_lines("stock.csv", stock_header, ["C24,45,195,3600,20.70,24,4,11000,420"])
+    write_lines("loads.csv", loads_header, [
+      "Bathroom,Wall,3,1900,2000,0,3300", "Bedroom,Wall,3,1900,2000,0,3001",
+    ])
+    expect run_command("plan rooms.csv stock.csv --loads loads.csv")
+      == refused("loads.csv: line 3: along_to_mm is beyond the room's span")
+  })
+}
+
+test "a load in an unknown room is refused with its line" with scenarios {
+  with_tool(() => {
+    write_lines("rooms.csv", rooms_header, ["Bedroom,3000,2500,50,0.5,1.5,2.4,600,300,8"])
+    write_lines("stock.csv", stock_header, ["C24,45,195,3600,20.70,24,4,11000,420"])
+    write_lines("loads.csv", loads_header, ["Bedrom,Wall,3,1900,2000,0,3000"])
+    expect run_command("compare rooms.csv stock.csv --loads loads.csv")
+      == refused("loads.csv: line 2: there's no such room")
+  })
+}
+
+test "compare --room takes the loads of the other rooms, and lists a room with none as before"
+    with scenarios {
+  with_tool(() => {
+    write_lines("loads.csv", loads_header, ["Kitchen,Stove,2,0,600,0,600"])
+    command = "compare rooms.csv stock.csv --room Store"
+    expect run_command("{command} --loads loads.csv")
+      == CommandResult { stdout: run_command(command).stdout }
+    expect run_command("{command} --loads x") == refused("x: no such file or folder")
+  })
+}

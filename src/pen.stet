@@ -5,7 +5,7 @@ import ./gauge { Share }
 import ./sheet { Sheet }
 import ./stock { Timber }
 
-const max_columns = 7
+const max_columns = 9
 
 pub type Pen {
   widths: [Size; max_columns] = [0; max_columns],

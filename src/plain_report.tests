@@ -29,7 +29,7 @@ fn choices(plans: [Plan]) -> Text {
   var rows: List<List<Text>> = [["Depth", "Total", "Room", "Joist", "Spacing", "Cost", "Governs"]]
   for plan in plans {
     for index, framed in plan.framings {
-      governing = beam.usage(framed.room, framed.timber, framed.spacing).governing()
+      governing = plain_compare.worst(framed.room, framed.timber, framed.spacing).governing()
         else panic("a framing has every value")
       rows.push([
         if index == 0 { "{plan.depth}" } else { "" },
@@ -54,7 +54,7 @@ fn shortfall(short: Shortfall, floor: [Room]) -> Text {
 fn cutting_list(plan: Plan) -> Text {
   [
     "Cutting list for depth {plan.depth}\n{cuts(plan)}",
-    "Share of each limit that's used\n{checks(plan)}",
+    "Share of each limit that's used\n{checks(plan)}{burdens(plan)}",
     "Boards to buy\n{purchases(plan)}",
     "Marks, from the first wall to each joist's near face\n{marks(plan)}",
   ].join("\n")
@@ -88,6 +88,23 @@ fn checks(plan: Plan) -> Text {
   }
 
   plain_compare.aligned(rows, "lrrrrrl")
+}
+
+fn burdens(plan: Plan) -> Text {
+  var rows: List<List<Text>> = [
+    ["Room", "Mark", "Twin", "Newtons", "Bending", "Shear", "Sag", "Bounce", "Governs"],
+  ]
+  for framed in plan.framings {
+    for joist in framed.joists().filter(it => it.newtons > 0) {
+      twin = if joist.twin is some(mark) { "{mark}" } else { "-" }
+      start: List<Text> = [framed.room.name, "{joist.mark}", twin, "{joist.newtons}"]
+      usage = beam.usage(framed.room, framed.timber, framed.spacing, joist.duty)
+      rows.push(start + plain_compare.figures(usage))
+    }
+  }
+
+  if rows.size == 1 { return "" }
+  "\nJoists under the loads\n" + plain_compare.aligned(rows, "lrrrrrrrl")
 }
 
 fn purchases(plan: Plan) -> Text {

@@ -1,10 +1,10 @@
 // Puts plans into words: the choice of depths, and the cutting list for one of them.
 import parallel
 import printf
-import ./beam { Check }
+import ./beam { Check, Usage }
 import ./cells
 import ./framing { Framing }
-import ./gauge { Demands, Gauge, Shares }
+import ./gauge { Demands, Gauge, Share, Shares }
 import ./pen { Pen }
 import ./plan { Plan, Shortfall, Survey }
 import ./rooms { Room }
@@ -16,7 +16,7 @@ const caution =
 // The rooms of a table are shared among the cores, this many at a time.
 const rooms_per_part = 250
 
-type Table = choices | cuts | checks | purchases | marks
+type Table = choices | cuts | checks | burdens | purchases | marks
 
 // The rows of a table for a plan's rooms from `first` to `end`.
 data Rows { table: Table, plan: read Plan, first: Size, end: Size, has_header: Bool }
@@ -77,6 +77,11 @@ fn outline(survey: Survey, lines_left_out: Int) -> List<Part> {
   parts.append(split(:cuts, best))
   parts.push(:words("\nShare of each limit that's used\n"))
   parts.append(split(:checks, best))
+  if best.framings.any(framed => not framed.room.loads.is_empty()) {
+    parts.push(:words("\nJoists under the loads\n"))
+    parts.append(split(:burdens, best))
+  }
+
   parts.push(:words("\nBoards to buy\n"))
   parts.append(split(:purchases, best, size: best.framings.size))
   parts.push(:words("\nMarks, from the first wall to each joist's near face\n"))
@@ -105,6 +110,7 @@ fn add_rows(rows: Rows, edit writer: Pen) {
     :choices => choices(framings, if rows.first == 0 { rows.plan } else { none }, edit writer)
     :cuts => cuts(framings, edit writer)
     :checks => checks(framings, edit writer)
+    :burdens => burdens(framings, edit writer)
     :purchases => purchases(rows.plan, edit writer)
     :marks => marks(framings, edit writer)
   }
@@ -118,6 +124,10 @@ fn add_header(table: Table, edit writer: Pen) {
       writer.header(["Room", "Joist", "Count", "Cut to", "Board", "Per board", "Boards"], "llrrrrr")
     :checks =>
       writer.header(["Room", "Spacing"] + Check.all.map(it => it.title) + ["Governs"], "lrrrrrl")
+    :burdens => writer.header(
+      ["Room", "Mark", "Twin", "Newtons"] + Check.all.map(it => it.title) + ["Governs"],
+      "lrrrrrrrl",
+    )
     :purchases => writer.header(["Joist", "Board", "Boards", "Price", "Cost"], "lrrrr")
     :marks => {}
   }
@@ -126,10 +136,23 @@ fn add_header(table: Table, edit writer: Pen) {
 fn money(hundredths: i128) -> Text { "{hundredths / 100}.{Int(hundredths % 100).zero_pad(2)}" }
 
 fn shares(framed: Framing) -> Shares {
-  claim gauge.are_exact(result, framed.room, framed.timber, framed.spacing)
+  claim if framed.room.loads.is_empty() {
+    gauge.are_exact(result, framed.room, framed.timber, framed.spacing)
+  }
+
   claim result.all(share => 0 <= share <= 1000)
 
+  if not framed.room.loads.is_empty() { return shares_of(framed.trial().usage(framed.joists())) }
   Gauge.of(Demands.of(framed.room), framed.timber).at(framed.room, framed.timber, framed.spacing)
+}
+
+fn shares_of(usage: Usage) -> Shares {
+  var found: Shares = [0; 4]
+  for k in 0..4 {
+    found[k] = Share(usage.per_mille[k] else panic("a framing has every value"))
+  }
+
+  found
 }
 
 // Lists what governs in each room. If a plan starts here, the first row has its depth and cost.
@@ -178,12 +201,32 @@ fn cuts(framings: [Framing], edit writer: Pen) {
 
 fn checks(framings: [Framing], edit writer: Pen) {
   for framed in framings {
-    used = shares(framed)
     writer.left(framed.room.name)
     writer.number(framed.spacing)
-    for share in used { writer.share(share) }
-    writer.end_row_with((edit out) => out.add(cells.concern(gauge.governor(used))))
+    end_with_shares(shares(framed), edit writer)
   }
+}
+
+fn burdens(framings: [Framing], edit writer: Pen) {
+  for framed in framings {
+    if framed.room.loads.is_empty() { continue }
+    for joist in framed.joists() {
+      if joist.newtons == 0 { continue }
+      writer.left(framed.room.name)
+      writer.number(joist.mark)
+      if joist.twin is some(twin) { writer.number(twin) } else { writer.right("-") }
+      writer.number(joist.newtons)
+      end_with_shares(
+        shares_of(beam.usage(framed.room, framed.timber, framed.spacing, joist.duty)),
+        edit writer,
+      )
+    }
+  }
+}
+
+fn end_with_shares(used: Shares, edit writer: Pen) {
+  for share in used { writer.share(share) }
+  writer.end_row_with((edit out) => out.add(cells.concern(gauge.governor(used))))
 }
 
 fn purchases(plan: Plan, edit writer: Pen) {

@@ -1,6 +1,6 @@
 import sim
 import ./plain_report
-import ./samples { c24, hall, likely_room, likely_timber }
+import ./samples { across, c24, hall, likely_room, likely_timber, with_likely_loads }
 import ./search
 import ./shortlist { Shortlist }
 import ./spacings { Spacings }
@@ -20,6 +20,8 @@ test "says what the plain version does, for likely floors" (count: u8) {
   timbers =
     List.filled_by(Int(count) % 30, _ => stock.Timber { ..likely_timber(), grade: any_name() })
   expect_plain_report(floor, timbers, "300,395-405,600", Sim.below(3))
+  loaded = floor.map(room => if Sim.below(3) == 0 { copy room } else { with_likely_loads(room) })
+  expect_plain_report(loaded, timbers, "300,395-405,600", 0)
 }
 
 fn any_name() -> Text {
@@ -49,4 +51,10 @@ test "a table that's written in parts is as wide as its widest row" {
   var floor = List.filled_by(rooms_per_part + 2, n => Room { ..hall(), name: "{n}" })
   floor[each(0, rooms_per_part + 1)] = Room { ..hall(), name: "Long gallery", width_mm: 100_000 }
   expect_plain_report(floor, [c24(), stock.Timber { ..c24(), depth_mm: 220 }], "400", 0)
+}
+
+test "the loads' table has one header, whichever part its rooms are in" {
+  var floor = List.filled_by(rooms_per_part + 2, n => Room { ..hall(), name: "{n}" })
+  floor[each(0, rooms_per_part + 1)] = Room { ..hall(), loads: [across(hall(), 2000, 900, 1000)] }
+  expect_plain_report(floor, [c24()], "400", 0)
 }
