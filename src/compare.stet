@@ -35,6 +35,8 @@ pub fn Listing.of(
 
 pub fn Listing.rows(self) -> Int { @floor.size * @timbers.size * @spacings.size }
 
+pub fn Listing.has_loads(self) -> Bool { @floor.any(room => not room.loads.is_empty()) }
+
 // Returns `size` bytes from `start`, or as many as there are. A part can't begin before the last
 // one's end.
 pub fn Listing.part(edit self, start: Size, size: Size) -> edit [u8] {

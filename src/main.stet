@@ -119,8 +119,14 @@ fn run_compare(options: Options, take floor: List<Room>, timbers: [Timber], only
   }
 
   labels = timbers.map(timber => cells.joist(timber))
-  listing = Listing.of(floor, timbers, labels, options.spacings.ascending, options.kerf)
-  relay.run(listing, block => print(block))
+
+  // Rooms with loads and those without share the cores in different ways.
+  var is_first = true
+  for alike in floor.chunks_by(room => room.loads.is_empty()) {
+    if not replace(edit is_first, false) { print("\n") }
+    listing = Listing.of(alike, timbers, labels, options.spacings.ascending, options.kerf)
+    relay.run(listing, block => print(block))
+  }
 }
 
 // Any core may call this, which isn't so of io.with_stdout.

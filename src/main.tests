@@ -431,3 +431,14 @@ test "compare --room takes the loads of the other rooms, and lists a room with n
     expect run_command("{command} --loads x") == refused("x: no such file or folder")
   })
 }
+
+test "compare lists the rooms in order, a blank line apart, whichever have loads" with scenarios {
+  with_tool(() => {
+    write_lines("loads.csv", loads_header, ["{each("Living room", "Kitchen")},Stove,2,0,600,0,600"])
+    command = "compare rooms.csv stock.csv --loads loads.csv"
+    singly = ["\"Living room\"", "Kitchen", "Store"].map(
+      name => run_command("{command} --room {name}").stdout
+    )
+    expect run_command(command) == CommandResult { stdout: singly.join("\n") }
+  })
+}

@@ -38,7 +38,9 @@ locked port Turns = Baton { is_at, pass }
 
 // Passes the whole of a listing to `print`, in order.
 pub fn run<E: Copy>(listing: Listing, print: concurrent fn([u8]) fails E) {
-  runners = if listing.rows() < min_rows { 1 } else { min(cores.count(), max_runners) }
+  // With loads, a part is as slow to skip as to make, and the cores already share each table.
+  is_alone = listing.rows() < min_rows or listing.has_loads()
+  runners = if is_alone { 1 } else { min(cores.count(), max_runners) }
   run_at(Pace { runners }, listing, print)
 }
 
