@@ -26,12 +26,16 @@ pub const bounce_constant = 2017
 // A joist alone, or with its twin.
 pub type Plies = Int where 1 <= it <= 2
 
+// In N/m and in newtons, up to the most that a room's loads can add.
+type LineLoad = Int where 0 <= it <= 20_000_000_000
+type Force = Int where 0 <= it <= 10_000_000
+
 // What a joist carries besides the floor, and whether a twin helps it.
 pub data Duty {
-  line_load: Int = 0,  // In N/m, which is added to the dead load for all but shear.
-  force: Int = 0,      // In newtons, which is added to the shear force.
+  line_load: LineLoad = 0,  // This is added to the dead load, for all but shear.
+  force: Force = 0,         // This is added to the shear force.
   plies: Plies = 1,
-} where 0 <= line_load <= 20_000_000_000 and 0 <= force <= 10_000_000
+}
 
 // A single joist that carries only the floor.
 pub const bare = Duty {}
@@ -254,11 +258,9 @@ pub proof fn passing_is_safe(room: Room, timber: Timber, spacing: Spacing, duty:
   if timber.density_kg_m3 is some(density) {
     dead = textbook.dead_load(room, timber, density, spacing, duty, textbook.exact())
     w = room.dead_kpa.units * spacing + duty.plies * weight(timber, density)
-    (load, full) = (textbook.full_load(room, spacing, dead), w + room.live_kpa.units * spacing)
-    bending_agrees(room, timber, textbook.burdened(load, duty), full + 1000 * duty.line_load, duty)
-    shear_agrees(room, timber, load, full, duty)
-    sag_agrees(room, timber, textbook.burdened(load, duty), full + 1000 * duty.line_load, duty)
-    bounce_agrees(room, timber, textbook.burdened(dead, duty), w + 1000 * duty.line_load, duty)
+    prove 100_000 * weight(timber, density) >= density * 981 * timber.breadth_mm * timber.depth_mm
+    prove is_lighter(dead, w) by { cases duty.plies }
+    all_agree(room, timber, spacing, duty, dead, w)
   }
 }
 
@@ -270,10 +272,7 @@ pub proof fn safe_passes(room: Room, timber: Timber, spacing: Spacing, duty: Dut
   if timber.density_kg_m3 is some(density) {
     dead = textbook.dead_load(room, timber, density, spacing, duty, textbook.cautious())
     w = room.dead_kpa.units * spacing + duty.plies * weight(timber, density)
-    (load, full) = (textbook.full_load(room, spacing, dead), w + room.live_kpa.units * spacing)
-    bending_agrees(room, timber, textbook.burdened(load, duty), full + 1000 * duty.line_load, duty)
-    shear_agrees(room, timber, load, full, duty)
-    sag_agrees(room, timber, textbook.burdened(load, duty), full + 1000 * duty.line_load, duty)
-    bounce_agrees(room, timber, textbook.burdened(dead, duty), w + 1000 * duty.line_load, duty)
+    prove is_heavier(dead, w)
+    all_agree(room, timber, spacing, duty, dead, w)
   }
 }

@@ -8,6 +8,7 @@ import masks
 import ./beam
 import ./costs { beyond }
 import ./cutting { Kerf }
+import ./doubling
 import ./framing
 import ./rooms { Room, Spacing }
 import ./rounding { is_near }
@@ -223,7 +224,7 @@ fn widest_passing(
     not beam.carries(room, _twin, ascending[i], beam.bare)
   } by {
     prove every j in passing..i + 1 { ascending[passing] <= ascending[j] }
-    costs.same_section_carries(room, timber, _twin, ascending[i])
+    costs.same_section_carries(room, timber, _twin, ascending[i], beam.bare)
     if beam.carries(room, timber, ascending[i], beam.bare) {
       beam.closer_is_safe(room, timber, ascending[i], ascending[passing], beam.bare)
     }

@@ -1,6 +1,6 @@
 // What a framing costs, and why the search's short cuts can't miss a cheaper one. It's only for
 // claims.
-import ./beam
+import ./beam { Duty }
 import ./cutting { Kerf }
 import ./doubling { Trial }
 import ./framing { Framing }
@@ -67,9 +67,16 @@ pub proof fn is_the_takeoffs(framed: Framing) {
   )
 
   takeoff = framed.takeoff
-  only_groups(takeoff.joists - 1, room.width_mm - timber.breadth_mm, framed.spacing)
+  is_the_total(framed.trial())
   prove takeoff.per_board == (timber.length_mm + kerf) / pitch(room, kerf)
   only_groups(takeoff.boards, takeoff.joists, takeoff.per_board)
+}
+
+pub proof fn is_the_total(trial: Trial) {
+  claim joists(trial.room, trial.timber, trial.spacing) == trial.total()
+    and 2 <= trial.total() <= 200_000
+
+  only_groups(trial.size() - 1, trial.room.width_mm - trial.timber.breadth_mm, trial.spacing)
 }
 
 pub proof fn only_groups(found: Int, count: Int, size: Int) {
@@ -106,10 +113,24 @@ pub proof fn no_dearer(
   fewer_groups(count, reach / pitch, more, shorter / pitch)
 }
 
-pub proof fn same_section_carries(room: Room, timber: Timber, other: Timber, spacing: Spacing) {
+pub proof fn same_section_carries(
+  room: Room,
+  timber: Timber,
+  other: Timber,
+  spacing: Spacing,
+  duty: Duty,
+) {
   require timber.has_section_of(other)
-  claim beam.carries(room, timber, spacing, beam.bare)
-    == beam.carries(room, other, spacing, beam.bare)
+  claim beam.carries(room, timber, spacing, duty) == beam.carries(room, other, spacing, duty)
+}
+
+pub proof fn longer_suits(room: Room, longer: Timber, timber: Timber, spacing: Spacing) {
+  require longer.has_section_of(timber), longer.length_mm >= timber.length_mm
+  require framing.suits(room, timber, spacing)
+  claim framing.suits(room, longer, spacing)
+  claim joists(room, longer, spacing) == joists(room, timber, spacing)
+
+  doubling.section_decides(Trial { room, timber: longer, spacing }, Trial { room, timber, spacing })
 }
 
 // A line can be dropped if another serves for it.
@@ -134,9 +155,9 @@ pub proof fn served_is_no_cheaper(
       )
     }
   } by {
-    same_section_carries(room, kept, dropped, spacing)
-    count = joists(room, kept, spacing)
     if framing.suits(room, dropped, spacing) {
+      longer_suits(room, kept, dropped, spacing)
+      count = joists(room, kept, spacing)
       no_dearer(
         count,
         count,

@@ -1,7 +1,10 @@
 // Which of a room's joists need a twin to carry their part of the loads, and where each twin lies.
 must only panic explicitly
 
+part proofs/doubling
+
 import ./beam { Check, Duty, Usage }
+import ./costs
 import ./layout { Index }
 import ./rooms { Room, Spacing }
 import ./sharing { Burden, Seat }
@@ -22,6 +25,8 @@ pub fn Trial.mark(self, index: Index) -> Int {
 
 pub fn Trial.burden(self, index: Index) -> Burden {
   require index < @room.width_mm
+  claim never panics
+  claim result.duty.plies == 1 and (not @room.loads.is_empty() or result == Burden {})
 
   sharing.burden(@room, Seat.of(@room.width_mm, @timber.breadth_mm, @spacing, index))
 }
@@ -78,6 +83,39 @@ pub spec fn Trial.stands(self) -> Bool { @is_roomy() and @holds() }
 // The joists and their twins.
 pub spec fn Trial.total(self) -> Int { @size() + @twins(@size()) }
 
+// With no loads there are no twins, and every joist is like every other.
+pub proof fn without_loads(trial: Trial) {
+  require trial.room.loads.is_empty()
+  claim trial.twins(trial.size()) == 0
+  claim trial.stands() == beam.carries(trial.room, trial.timber, trial.spacing, beam.bare)
+
+  none_is_doubled(trial, trial.size())
+  prove trial.duty(0) == beam.bare
+  prove every i in 0..trial.size() { trial.has_room(i) } by {
+    layout.marks_are_spaced(trial.room.width_mm, trial.timber.breadth_mm, trial.spacing, i)
+  }
+}
+
+// Nothing here depends on a board's length, grade or price.
+pub proof fn section_decides(trial: Trial, other: Trial) {
+  require trial.is_like(other)
+  claim trial.stands() == other.stands() and trial.twins(trial.size()) == other.twins(other.size())
+
+  alike_so_far(trial, other, trial.size())
+  prove every i in 0..trial.size() {
+    trial.has_room(i) == other.has_room(i)
+      and beam.carries(trial.room, trial.timber, trial.spacing, trial.duty(i))
+        == beam.carries(other.room, other.timber, other.spacing, other.duty(i))
+  } by {
+    alike_so_far(trial, other, i + 1)
+    alike_at(trial, other, i)
+  }
+}
+
+pub spec fn Trial.is_like(self, other: Trial) -> Bool {
+  @room == other.room and @spacing == other.spacing and @timber.has_section_of(other.timber)
+}
+
 // A joist with any twin's mark, the sum of its parts, and whether it or the pair passes.
 pub data Joist { mark: Int, twin: Int?, newtons: Size, duty: Duty, passes: Bool }
 
@@ -97,12 +135,17 @@ pub spec fn Trial.has_at(self, index: Int, joist: Joist) -> Bool {
     and joist.passes == beam.carries(@room, @timber, @spacing, joist.duty)
 }
 
+pub spec fn Trial.has_all(self, joists: [Joist]) -> Bool {
+  joists.size == @size() and every i, joist in joists { @has_at(i, joist) }
+}
+
 // Returns none if there's no room for its twin. The edge is moved past the joist and its twin.
 inline fn Trial.place(self, index: Index, edit edge: Int) -> Joist? {
   proved require index < @size() and edge == @edge(index)
   claim (result is not none) == @has_room(index)
   claim if result is some(joist) { @has_at(index, joist) and edge == @edge(index + 1) }
 
+  proof layout.marks_are_spaced(@room.width_mm, @timber.breadth_mm, @spacing, index)
   (mark, breadth, burden) = (@mark(index), @timber.breadth_mm, @burden(index))
   passes = beam.passes(@room, @timber, @spacing, burden.duty)
   alone = Joist { mark, twin: none, newtons: burden.newtons, duty: burden.duty, passes }
@@ -121,9 +164,7 @@ inline fn Trial.place(self, index: Index, edit edge: Int) -> Joist? {
 // Returns none if a twin has no room.
 pub fn Trial.joists(self) -> List<Joist>? {
   claim (result is not none) == @is_roomy()
-  claim if result is some(joists) {
-    joists.size == @size() and every i, joist in joists { @has_at(i, joist) }
-  }
+  claim if result is some(joists) { @has_all(joists) }
 
   var joists = List<Joist>(), edge = 0
   joists.reserve(@size())
@@ -147,7 +188,11 @@ pub fn Trial.count_up_to(self, most: Int) -> Int? {
   if count > most { return none }
   for index in 0..@size() {
     invariant edge == @edge(index) and count == @size() + @twins(index) and count <= most
+    invariant every i in 0..index {
+      @has_room(i) and beam.carries(@room, @timber, @spacing, @duty(i))
+    }
 
+    proof twins_only_grow(self, index + 1, @size())
     joist = try @place(index, edit edge)
     if joist.twin is not none { count += 1 }
     if not joist.passes or count > most { return none }
@@ -159,7 +204,11 @@ pub fn Trial.count_up_to(self, most: Int) -> Int? {
 pub fn Trial.count_twins(self) -> Size {
   claim result == @twins(@size())
 
-  if @room.loads.is_empty() { return 0 }
+  if @room.loads.is_empty() {
+    proof without_loads(self)
+    return 0
+  }
+
   var twins = 0
   for index in 0..@size() {
     invariant twins == @twins(index)
@@ -173,8 +222,19 @@ pub fn Trial.count_twins(self) -> Size {
 
 // The marks of the joists and their twins, in order.
 pub fn Trial.marks(self, joists: [Joist]) -> List<Int> {
+  proved require @is_roomy() and @has_all(joists)
+  claim result.size == @total() and result.size >= 2
+  claim result[0] == 0 and result[result.size - 1] + @timber.breadth_mm == @room.width_mm
+  claim every i in 1..result.size { @timber.breadth_mm <= result[i] - result[i - 1] <= @spacing }
+
   var marks = List<Int>()
-  for joist in joists {
+  for index, joist in joists {
+    invariant marks.size == index + @twins(index)
+    invariant index == 0
+      or marks[0] == 0 and marks[marks.size - 1] + @timber.breadth_mm == @edge(index)
+    invariant every i in 1..marks.size { @timber.breadth_mm <= marks[i] - marks[i - 1] <= @spacing }
+
+    proof follows_on(self, index, joist)
     if joist.twin is some(twin) {
       marks.push(min(joist.mark, twin))
       marks.push(max(joist.mark, twin))
@@ -183,18 +243,49 @@ pub fn Trial.marks(self, joists: [Joist]) -> List<Int> {
     }
   }
 
+  proof follows_on(self, joists.size - 1, joists[joists.size - 1])
   marks
 }
 
 // The most of each limit that any of the joists or pairs uses.
 pub fn Trial.usage(self, joists: [Joist]) -> Usage {
+  require not joists.is_empty()
+  claim every check: Check { @is_worst(result.per_mille[Int(check)], check, joists) }
+
   Usage { per_mille: Check.all.map(check => @worst(check, joists)) }
 }
 
+// None of the joists uses more of the limit, and one uses that much.
+pub spec fn Trial.is_worst(self, most: i128?, check: Check, joists: [Joist]) -> Bool {
+  (any joist in joists { @share(check, joist) == most })
+    and if most is some(known) {
+      every joist in joists { @share(check, joist) is some(used) and used <= known }
+    } else {
+      true
+    }
+}
+
+pub fn Trial.share(self, check: Check, joist: Joist) -> i128? {
+  claim never panics
+  claim result == beam.share(check, @room, @timber, @spacing, joist.duty)
+
+  (try beam.ratio(check, @room, @timber, @spacing, joist.duty)).per_mille()
+}
+
 fn Trial.worst(self, check: Check, joists: [Joist]) -> i128? {
-  var most: i128 = 0
-  for joist in joists {
-    most = max(most, (try beam.ratio(check, @room, @timber, @spacing, joist.duty)).per_mille())
+  require not joists.is_empty()
+  claim @is_worst(result, check, joists)
+
+  var most: i128 = -1
+  for done, joist in joists {
+    invariant every i in 0..done { @share(check, joists[i]) is some(used) and used <= most }
+    invariant if done == 0 {
+      most == -1
+    } else {
+      any i in 0..done { @share(check, joists[i]) == most }
+    }
+
+    most = max(most, try @share(check, joist))
   }
 
   most

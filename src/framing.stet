@@ -1,7 +1,7 @@
 // One way to frame a room: a line of the supplier's list, at one spacing.
 must only panic explicitly
 
-import ./beam
+import ./beam { Duty }
 import ./cutting { Kerf }
 import ./doubling { Joist, Trial }
 import ./layout
@@ -33,10 +33,14 @@ pub fn refusal(room: Room, timber: Timber, spacing: Spacing) -> Refusal? {
   if not timber.has_every_value() { return :missing_value }
   if misfit(room, timber, spacing) is some(reason) { return reason }
   if room.loads.is_empty() {
+    proof doubling.without_loads(Trial { room, timber, spacing })
     return if beam.passes(room, timber, spacing) { none } else { :over_limit }
   }
 
-  joists = Trial { room, timber, spacing }.joists() else return :too_crowded
+  trial = Trial { room, timber, spacing }
+  joists = trial.joists() else return :too_crowded
+  prove every i in 0..trial.size() { trial.has_at(i, joists[i]) }
+  prove joists.all(joist => joist.passes) == trial.holds()
   if joists.all(joist => joist.passes) { none } else { :over_limit }
 }
 
@@ -105,7 +109,33 @@ pub fn Framing.of(room: Room, timber: Timber, spacing: Spacing, kerf: Kerf) -> F
 pub fn Framing.trial(self) -> Trial { Trial { room: @room, timber: @timber, spacing: @spacing } }
 
 pub fn Framing.joists(self) -> List<Joist> {
-  @trial().joists() else panic("a framing has room for its twins")
+  claim never panics
+  claim @trial().has_all(result)
+
+  // A joist has a twin only if it takes a part and fails alone, and only then is it checked as a
+  // pair.
+  claim every joist in result {
+    alone = Duty { ..joist.duty, plies: 1 }
+    if joist.twin is none {
+      joist.duty == alone
+    } else {
+      joist.newtons > 0 and not beam.carries(@room, @timber, @spacing, alone)
+    }
+  }
+
+  // Each joist or pair passes with its parts, at the spacing and at any closer gap.
+  claim every joist in result {
+    every gap in 1..=@spacing { beam.carries(@room, @timber, gap, joist.duty) }
+  }
+
+  joists = @trial().joists() else panic("a framing has room for its twins")
+  prove every joist in joists {
+    every gap in 1..=@spacing { beam.carries(@room, @timber, gap, joist.duty) }
+  } by {
+    beam.closer_is_safe(@room, @timber, @spacing, gap, joist.duty)
+  }
+
+  joists
 }
 
 pub fn Framing.marks(self) -> List<Int> {
@@ -123,6 +153,7 @@ pub fn Framing.marks(self) -> List<Int> {
   }
 
   if not @room.loads.is_empty() { return @trial().marks(@joists()) }
+  proof doubling.without_loads(@trial())
   placed = layout.marks(@room.width_mm, @timber.breadth_mm, @spacing)
   prove every i in 1..placed.size {
     beam.carries(@room, @timber, placed[i] - placed[i - 1], beam.bare)

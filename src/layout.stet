@@ -46,6 +46,20 @@ pub fn mark(width: Width, breadth: Breadth, spacing: Spacing, index: Index) -> I
   if last - at < breadth { (at - spacing + last) / 2 } else { at }
 }
 
+// There's a joist against each wall, and no gap is too wide or too narrow.
+pub proof fn marks_are_spaced(width: Width, breadth: Breadth, spacing: Spacing, index: Index) {
+  require has_room(width, breadth, spacing), index < joist_count(width, breadth, spacing)
+
+  spec (here, next) =
+    (mark(width, breadth, spacing, index), mark(width, breadth, spacing, index + 1))
+  claim mark(width, breadth, spacing, 0) == 0
+  claim if index + 1 < joist_count(width, breadth, spacing) {
+    breadth <= next - here <= spacing
+  } else {
+    here + breadth == width and next == here
+  }
+}
+
 pub fn marks(width: Width, breadth: Breadth, spacing: Spacing) -> List<Int> {
   require has_room(width, breadth, spacing)
   claim result.size == joist_count(width, breadth, spacing) and result.size >= 2

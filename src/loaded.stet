@@ -5,9 +5,11 @@
 // version tries each spacing, until it's clear that it takes too many joists to win.
 must only panic explicitly
 
+part proofs/loaded
+
 import ./bidding { Cost }
 import ./costs { beyond }
-import ./cutting
+import ./cutting { Kerf }
 import ./doubling { Trial }
 import ./framing { Count }
 import ./rooms { Room, Spacing }
@@ -32,27 +34,53 @@ pub fn cheapest(room: Room, shelf: Shelf, spacings: [Spacing]) -> Bid? {
   claim if result is some(bid) { spacings.has(bid.spacing) }
 
   var best: Bid? = none
-  for family in shelf.families { try_family(room, shelf, family, spacings, edit best) }
+  for done, family in shelf.families {
+    invariant if best is some(bid) { spacings.has(bid.spacing) }
+    invariant every i in 0..done {
+      is_settled(least(best), room, shelf, shelf.families[i], spacings)
+    }
+
+    try_family(room, shelf, family, spacings, edit best)
+  }
+
   best
 }
 
 fn try_family(room: Room, shelf: Shelf, family: Family, spacings: [Spacing], edit best: Bid?) {
+  proved require family.is_true(shelf.boards)
+  claim least(best) <= least(old best) and is_settled(least(best), room, shelf, family, spacings)
+  claim best == old best or best is some(bid) and spacings.has(bid.spacing)
+
   most = most_joists(room, shelf, family, least(best))
   section = Timber { ..shelf.list.timber(shelf.boards[family.first].entry), length_mm: 100_000 }
-  (joists, spacing) = fewest_joists(room, section, spacings, most) else return
+  (joists, spacing) = fewest_joists(room, section, spacings, most) else {
+    proof too_many_are_tried(least(best), room, shelf, family, most)
+    proof fewest_decides(least(best), room, shelf, family, section, most + 1, spacings)
+    return
+  }
+
   for board in Int(family.first)..Int(family.end) {
-    per_board = joists_per_board(room, shelf, board)
+    invariant least(best) <= least(old best)
+    invariant best == old best or best is some(bid) and bid.spacing == spacing
+    invariant every at in Int(family.first)..board {
+      is_tried(least(best), joists, room, shelf.boards[at], shelf.kerf)
+    }
+
+    per_board = joists_per_board(room, shelf.boards[board], shelf.kerf)
     if per_board == 0 { continue }
     entry = shelf.list.entries[shelf.boards[board].entry]
     cost = entry.price * cutting.boards_needed(joists, per_board)
+    proof costs.only_groups(cutting.boards_needed(joists, per_board), joists, per_board)
     bid = Bid { cost, joists, line: entry.line, board, spacing }
     if best is some(rival) and not bid.beats(rival) { continue }
     best = bid
   }
+
+  proof fewest_decides(least(best), room, shelf, family, section, joists, spacings)
 }
 
-fn joists_per_board(room: Room, shelf: Shelf, board: Size) -> Size {
-  shelf.boards[board].reach / (room.cut_length() + shelf.kerf)
+fn joists_per_board(room: Room, board: Board, kerf: Kerf) -> Size {
+  board.reach / (room.cut_length() + kerf)
 }
 
 // No room has more joists and twins than this.
@@ -60,11 +88,20 @@ const any_count = 200_000
 
 // The most joists that any of the family's boards gives for this cost.
 fn most_joists(room: Room, shelf: Shelf, family: Family, cost: Cost) -> Int {
+  proved require family.is_true(shelf.boards)
+  claim result >= 0 and every at in Int(family.first)..Int(family.end) {
+    affordable(cost, room, shelf.boards[at], shelf.kerf) <= result
+  }
+
   var most = 0
   for board in Int(family.first)..Int(family.end) {
+    invariant most >= 0 and every at in Int(family.first)..board {
+      affordable(cost, room, shelf.boards[at], shelf.kerf) <= most
+    }
+
     price = shelf.list.entries[shelf.boards[board].entry].price
     boards = if price == 0 { any_count } else { min(cost / price, any_count) }
-    most = max(most, boards * joists_per_board(room, shelf, board))
+    most = max(most, boards * joists_per_board(room, shelf.boards[board], shelf.kerf))
   }
 
   most
@@ -73,9 +110,31 @@ fn most_joists(room: Room, shelf: Shelf, family: Family, cost: Cost) -> Int {
 // The fewest joists that the timber suits the room with, unless that's over `most`, and the closest
 // spacing that takes so few. Fewer never cost more, so that's the best for a board of any length.
 fn fewest_joists(room: Room, timber: Timber, spacings: [Spacing], most: Int) -> (Count, Spacing)? {
+  claim takes_at_least(
+    if result is some((count, _)) { count } else { most + 1 },
+    room,
+    timber,
+    spacings,
+  )
+  claim if result is some((_, closest)) { spacings.has(closest) }
+
   var found: (Count, Spacing)? = none, limit = most
-  for spacing in reverse spacings {
+  for at, spacing in reverse spacings {
+    invariant if found is some((count, closest)) {
+      limit == count and spacings.has(closest)
+    } else {
+      limit == most
+    }
+
+    invariant takes_at_least(
+      if found is none { limit + 1 } else { limit },
+      room,
+      timber,
+      spacings[at..],
+    )
+
     if framing.misfit(room, timber, spacing) is not none { continue }
+    proof costs.is_the_total(Trial { room, timber, spacing })
     joists = Trial { room, timber, spacing }.count_up_to(limit) else continue
     (found, limit) = ((joists, spacing), joists)
   }

@@ -3,6 +3,7 @@ import parallel
 import printf
 import ./beam { Check, Usage }
 import ./cells
+import ./doubling
 import ./framing { Framing }
 import ./gauge { Demands, Gauge, Share, Shares }
 import ./pen { Pen }
@@ -140,13 +141,22 @@ fn shares(framed: Framing) -> Shares {
     gauge.are_exact(result, framed.room, framed.timber, framed.spacing)
   }
 
+  claim if not framed.room.loads.is_empty() {
+    every k in 0..4 {
+      framed.trial().is_worst(i128(result[k]), Check.all[k], framed.joists())
+    }
+  }
+
   claim result.all(share => 0 <= share <= 1000)
 
   if not framed.room.loads.is_empty() { return shares_of(framed.trial().usage(framed.joists())) }
+  proof doubling.without_loads(framed.trial())
   Gauge.of(Demands.of(framed.room), framed.timber).at(framed.room, framed.timber, framed.spacing)
 }
 
 fn shares_of(usage: Usage) -> Shares {
+  claim every k in 0..4 { usage.per_mille[k] == i128(result[k]) }
+
   var found: Shares = [0; 4]
   for k in 0..4 {
     found[k] = Share(usage.per_mille[k] else panic("a framing has every value"))

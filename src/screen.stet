@@ -75,7 +75,7 @@ pub type Group {
   pub readonly kerf: Kerf,
   pub readonly rooms: List<read Room> = [],
 }
-  claim @rooms.size <= lanes
+  claim @rooms.size <= lanes and every room in @rooms { room.loads.is_empty() }
   claim every k, room in @rooms {
     identical(@bending[k], give(:bending, room))
       and identical(@shear[k], give(:shear, room))
@@ -101,7 +101,7 @@ pub fn Group.new(kerf: Kerf) -> Group {
 
 pub fn Group.add(edit self, room: Room) {
   from room
-  require @rooms.size < lanes
+  require @rooms.size < lanes, room.loads.is_empty()
   claim @rooms == old @rooms + [room] and @kerf == old @kerf
 
   lane = @rooms.size

@@ -7,7 +7,8 @@ import ./stock { Timber }
 fn screened(room: Room, timber: Timber, spacings: [Spacing]) -> (F32, F32) {
   if not timber.has_every_value() { return (0.0, 0.0) }
   var group = Group.new(3)
-  group.add(room)
+  bare = Room { ..room, loads: [] }  // A room with loads never comes to the screen.
+  group.add(bare)
   listed = Spacings.read(spacings.map(it => "{it}").join(",")) else panic("those are spacings")
   found = widest(Section.of(timber), timber.depth_mm, group, listed)
   expect found.spacing[1..].all(unused => unused == 0)

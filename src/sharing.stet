@@ -2,6 +2,8 @@
 // checks. Lengths here are in half millimeters, so that a center or a middle is a whole number.
 must only panic explicitly
 
+part proofs/sharing
+
 import ./beam { Duty }
 import ./layout { Index }
 import ./rooms { Load, Room, Spacing, Width }
@@ -35,7 +37,9 @@ type Offset = Int where -200_000 <= it <= 200_000
 // How much of a load's breadth a joist takes from one side of its center, as a numerator and a
 // denominator. The load's edges are measured toward that side.
 fn taken(near: Offset, far: Offset, gap: Gap) -> (Int, Int) {
-  require near <= far
+  require near < far
+  claim 1 <= result.1 <= 20_000 and 0 <= result.0 <= (max(far, 0) - max(near, 0)) * result.1
+  claim (result.0 > 0) == (far > 0 and (gap == 0 or near < gap))
 
   if gap == 0 { return (max(far, 0) - max(near, 0), 1) }
 
@@ -48,14 +52,56 @@ fn taken(near: Offset, far: Offset, gap: Gap) -> (Int, Int) {
 pub type Part = Int where 0 <= it <= 100_000
 
 pub fn part(load: Load, seat: Seat) -> Part {
+  claim never panics
   claim (result > 0) == seat.is_under(load)
 
   if not seat.is_under(load) { return 0 }
   (first, last) = (2 * load.across_from_mm, 2 * load.across_to_mm)
   (before, per_before) = taken(seat.center - last, seat.center - first, seat.before)
   (after, per_after) = taken(first - seat.center, last - seat.center, seat.after)
-  (load.weight * (before * per_after + after * per_before)).ceil_div(
-    (last - first) * per_before * per_after
+  proof both_sides(
+    before,
+    per_before,
+    max(seat.center - first, 0) - max(seat.center - last, 0),
+    after,
+    per_after,
+    last - first,
+  )
+  (above, below) =
+    (before * per_after + after * per_before, (last - first) * per_before * per_after)
+  proof rounded_share(load.weight, above, below)
+  (load.weight * above).ceil_div(below)
+}
+
+// The parts of a load that the first `count` joists take.
+pub spec fn carried(
+  load: Load,
+  width: Width,
+  breadth: Breadth,
+  spacing: Spacing,
+  count: Int,
+) -> Int {
+  require layout.has_room(width, breadth, spacing), 0 <= count <= width
+
+  if count == 0 { return 0 }
+  carried(load, width, breadth, spacing, count - 1)
+    + part(load, Seat.of(width, breadth, spacing, count - 1))
+}
+
+// A load's parts add up to at least its weight, and to at most a newton more for each joist.
+pub proof fn no_weight_is_lost(load: Load, width: Width, breadth: Breadth, spacing: Spacing) {
+  require layout.has_room(width, breadth, spacing)
+
+  spec count = layout.joist_count(width, breadth, spacing)
+  claim load.weight <= carried(load, width, breadth, spacing, count) <= load.weight + count
+
+  carried_so_far(load, width, breadth, spacing, count)
+  layout.marks_are_spaced(width, breadth, spacing, count - 1)
+  last_takes_the_rest(
+    load,
+    carried(load, width, breadth, spacing, count),
+    count,
+    Seat.of(width, breadth, spacing, count - 1),
   )
 }
 
@@ -68,12 +114,14 @@ fn arms(room: Room, load: Load) -> (Int, Int) {
 // In N/m. The four in the formula cancels the halves of the two arms.
 fn even_load(room: Room, load: Load, newtons: Part) -> Int {
   require load.along_to_mm <= room.span_mm
+  claim never panics
   claim textbook.even_load(room, load, newtons).rounds_up_to(result)
   claim 0 <= result <= 2000 * newtons
 
   ((a, b), span) = (arms(room, load), room.working_span())
   above = i128(1000 * newtons) * (a * b * (2 * span - (load.along_to_mm - load.along_from_mm)))
   below = span * span * span * span
+  proof even_load_agrees(room, load, newtons, a, b)
   Int((above + below - 1) / below)
 }
 

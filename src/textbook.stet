@@ -21,7 +21,7 @@ spec fn Fraction.over(self, other: Fraction) -> Fraction {
   Fraction { above: @above * other.below, below: @below * other.above }
 }
 
-spec fn Fraction.plus(self, other: Fraction) -> Fraction {
+pub spec fn Fraction.plus(self, other: Fraction) -> Fraction {
   Fraction { above: @above * other.below + other.above * @below, below: @below * other.below }
 }
 
@@ -152,11 +152,23 @@ pub spec fn is_safe(
 ) -> Bool {
   density = timber.density_kg_m3 else return false
   dead = dead_load(room, timber, density, spacing_mm, duty, allowance)
+  is_safe_under(room, timber, spacing_mm, duty, dead, allowance.pi)
+}
+
+pub spec fn is_safe_under(
+  room: Room,
+  timber: Timber,
+  spacing_mm: Int,
+  duty: Duty,
+  dead: Fraction,
+  pi: Fraction,
+) -> Bool {
+  opaque
   load = full_load(room, spacing_mm, dead)
   bends_safely(room, timber, burdened(load, duty), duty)
     and shears_safely(room, timber, load, duty)
     and sags_safely(room, timber, burdened(load, duty), duty)
-    and bounces_safely(room, timber, burdened(dead, duty), duty, allowance.pi)
+    and bounces_safely(room, timber, burdened(dead, duty), duty, pi)
 }
 
 // From the middle of each bearing to the middle of a load.

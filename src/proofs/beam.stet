@@ -172,3 +172,45 @@ proof fn bounce_agrees(room: Room, timber: Timber, load: Fraction, w: Int, duty:
     frequency_agrees(load, w, fourth_of(room), stiffness_of(timber, e, duty), least)
   }
 }
+
+// Adding the same to both keeps a load the lighter, or the heavier.
+proof fn adds_alike(load: Fraction, w: Int, more: Fraction, added: Int) {
+  require load.below > 0, more.below > 0, 1000 * more.above == added * more.below
+  claim load.plus(more).below > 0 and more.plus(load) == load.plus(more)
+  claim is_lighter(load.plus(more), w + added) == is_lighter(load, w)
+  claim is_heavier(load.plus(more), w + added) == is_heavier(load, w)
+}
+
+// The dead load, without the duty's, is `dead` in the textbook and w here.
+proof fn all_agree(
+  room: Room,
+  timber: Timber,
+  spacing: Spacing,
+  duty: Duty,
+  dead: Fraction,
+  w: Int,
+) {
+  require dead.below > 0
+  require timber.density_kg_m3 is some(density)
+    and w == room.dead_kpa.units * spacing + duty.plies * weight(timber, density)
+
+  claim if is_lighter(dead, w) and carries(room, timber, spacing, duty) {
+    textbook.is_safe_under(room, timber, spacing, duty, dead, textbook.exact().pi)
+  }
+
+  claim if is_heavier(dead, w)
+      and textbook.is_safe_under(room, timber, spacing, duty, dead, textbook.cautious().pi) {
+    carries(room, timber, spacing, duty)
+  }
+
+  (live, added) = (room.live_kpa.units * spacing, 1000 * duty.line_load)
+  load = textbook.full_load(room, spacing, dead)
+  adds_alike(dead, w, Fraction { above: 1000 * live, below: 1_000_000 }, live)
+  prove load == dead.plus(Fraction { above: 1000 * live, below: 1_000_000 })
+  adds_alike(dead, w, Fraction { above: duty.line_load }, added)
+  adds_alike(load, w + live, Fraction { above: duty.line_load }, added)
+  bending_agrees(room, timber, textbook.burdened(load, duty), w + live + added, duty)
+  shear_agrees(room, timber, load, w + live, duty)
+  sag_agrees(room, timber, textbook.burdened(load, duty), w + live + added, duty)
+  bounce_agrees(room, timber, textbook.burdened(dead, duty), w + added, duty)
+}

@@ -113,6 +113,7 @@ proof fn widest_decides(
   spacings: [Spacing],
   kerf: Kerf,
 ) {
+  require room.loads.is_empty()
   require board.source.has_section_of(twin), board.reach == board.source.length_mm + kerf
   require screen.none_is_wider(widest, room, twin, spacings)
 
@@ -130,7 +131,8 @@ proof fn widest_decides(
     }
   } by {
     if framing.suits(room, timber, spacing) {
-      costs.same_section_carries(room, timber, twin, spacing)
+      doubling.without_loads(doubling.Trial { room, timber, spacing })
+      costs.same_section_carries(room, timber, twin, spacing, beam.bare)
       costs.fewer_groups(
         room.width_mm - twin.breadth_mm,
         widest,
