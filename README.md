@@ -5,8 +5,9 @@ strength, sag or bounce governs. It proposes the cheapest layout at each common 
 prints a cutting list.
 
 It's for comparing options before you meet an engineer, and doesn't replace one. Each joist is taken
-as a simply supported beam under an even load. Point loads, creep, notches, holes, crushing at the
-bearings, sideways buckling and fire aren't checked.
+as a simply supported beam under an even load, and its part of any walls, baths and stoves that you
+list. The flooring and the fixing of pairs aren't checked. Nor are creep, notches, holes, crushing at
+the bearings, sideways buckling and fire.
 
 ## Running it
 
@@ -30,7 +31,31 @@ fails. The one for bounce is (lowest frequency allowed / the joist's frequency)�
 width of a saw cut, 3 mm by default. The exit code is 1 if no depth suits every room, 2 for bad input
 and 3 if the output couldn't be written. A closed pipe, as with `| head`, ends it quietly with 141.
 
-## The two CSV files
+## Walls, baths and stoves
+
+Both commands take `--loads FILE`, a list of the things that stand in one place:
+
+    room,load,weight_kn,across_from_mm,across_to_mm,along_from_mm,along_to_mm
+    Living room,Stove,1.5,0,600,1800,2400
+    Living room,Wall,2.5,2950,3050,0,4200
+
+    tmp/joists plan examples/rooms.csv examples/stock.csv --loads examples/loads.csv
+
+Each load is shared among the joists beside it by the lever rule. A joist that takes a part and fails
+alone gets a twin of the same timber, which counts in the boards, the cost and the marks. A room's
+percentages are the worst of any of its joists or pairs, and `plan` lists those under the loads:
+
+    Room         Mark  Twin  Newtons  Bending  Shear    Sag  Bounce  Governs
+    Living room     0    45      806    50.9%  14.3%  56.5%   72.2%  bounce
+    Living room   600   555      695    49.4%  14.0%  54.8%   67.4%  bounce
+    Living room  2400     -      110    78.9%  24.5%  87.6%   72.3%  sag
+    Living room  3000  2955     2375    57.5%  17.8%  63.9%   93.1%  bounce
+    Living room  3600     -       16    77.5%  24.1%  86.0%   67.8%  sag
+
+Ask your engineer how to fix each pair together so that it acts as one, and whether the flooring can
+take a load to the joists. [NOTES.md](NOTES.md) has the formulas, and where a twin goes.
+
+## The CSV files
 
 | Rooms | |
 |-|-|
@@ -49,6 +74,13 @@ and 3 if the output couldn't be written. A closed pipe, as with `| head`, ends i
 | `grade`, `breadth_mm`, `depth_mm`, `length_mm`, `price` | One kind of board, and the price of one |
 | `bending_mpa`, `shear_mpa`, `stiffness_mpa`, `density_kg_m3` | Its strengths, E and density. A line with one of these blank never passes |
 
+| Loads | |
+|-|-|
+| `room`, `load` | One of the rooms, which may have up to 100 loads, and any name |
+| `weight_kn` | From 0.001 to 100, spread evenly over a rectangle |
+| `across_from_mm`, `across_to_mm` | Its sides, measured from the first wall |
+| `along_from_mm`, `along_to_mm` | Its ends, measured from the first support's face |
+
 The numbers in examples/ are only illustrations.
 
 ## Speed
@@ -60,8 +92,11 @@ On four cores, with `--spacings 300-600`:
 | `plan`, for 2,000 rooms and 200,000 lines of 8,160 kinds of board | 11 ms | 6 MB |
 | `plan`, if every one of those lines has its own strengths | 0.2 s | 33 MB |
 | `compare`, for 12 rooms and 2,000 lines, to a file | 0.25 s | 4 MB |
+| `plan`, for 12 rooms of three loads each, and 2,000 lines with their own strengths | 30 ms | under 15 MB |
+| That `plan`, if each spacing only fails at its last joist | 2.2 s | under 15 MB |
+| `compare`, for those 12 rooms with their loads, with the output discarded | 11 s | under 15 MB |
 
-That `compare` prints 716 MB, and the system takes 0.2 s just to write so much. CSV is read fastest
+The first `compare` prints 716 MB, and the system takes 0.2 s just to write so much. CSV is read fastest
 from an ordinary file with no quotes, and no blanks around its values.
 
 ## How sure it is
@@ -70,31 +105,40 @@ from an ordinary file with no quotes, and no blanks around its values.
 the four checks for the widest spacing, for every section in every room (src/screen.stet), and costs
 the boards (src/bidding.stet). Another works out the percentages (src/gauge.stet). They use floats,
 and wherever those leave any doubt, a plain version in exact whole numbers decides (src/beam.stet).
-That also gives `compare` its verdicts.
+That also gives `compare` its verdicts. A room with loads uses only the plain version: each spacing is
+tried (src/loaded.stet) by sharing the loads (src/sharing.stet) and adding twins (src/doubling.stet).
 
-The proofs start from the rooms and the lines as they were read, and end at the figures that are
-handed to the printing. The claim on `run_plan` in src/main.stet is the place to start reading.
+The proofs start from the rooms, the loads and the lines as they were read, and end at the figures
+that are handed to the printing. The claim on `run_plan` in src/main.stet is the place to start reading.
 
 **Proved**
-- The plain version passes a joist only if a textbook's four formulas do, in meters, newtons and
-  exact fractions (src/textbook.stet), and never with a value missing. It passes any joist that
-  would meet them with 0.001 N/m more weight and with 3.1415 for π.
-- A plan frames every room at one depth, and at spacings that you listed. Each joist meets the four
-  checks at each gap as it's laid out, and the limit on depth.
+- The plain version passes a joist or a pair only if a textbook's four formulas do, in meters, newtons
+  and exact fractions (src/textbook.stet), and never with a value missing. It passes any that would
+  meet them with 0.001 N/m more weight on each joist and with 3.1415 for π.
+- A load's parts add up to at least its weight, and to at most a newton more for each joist. What a
+  part adds to its joist's checks is the textbook's figure, rounded up, and every load's is counted.
+- A joist has a twin exactly when it takes a part and fails alone. The twin lies against its near
+  face if there's room, and otherwise against its far face.
+- A plan frames every room at one depth, and at spacings that you listed. Each joist or pair meets the
+  four checks with its parts, at the spacing and at any closer gap, and the limit on depth.
 - A plan's timber has the grade, size, strengths and price of one line, and that line had no blank.
-- No gap is wider than allowed, even the last. The joists reach both walls, and don't overlap.
-- The boards for a room are enough for its joists, saw cuts included, and one fewer wouldn't be.
+- No gap is wider than allowed, even the last. The joists reach both walls, and no joist or twin
+  overlaps another or a wall.
+- The boards for a room are enough for its joists and twins, saw cuts included, and one fewer
+  wouldn't be.
 - For any plan in which each room buys its own boards, from one line, and passes at a spacing that
   you listed, one of the same depth is shown that's no dearer. If a room is named as having nothing
-  that passes, no line does at those spacings. A spacing under twice the joist's breadth never passes.
+  that passes, no line does at those spacings. A spacing under twice the joist's breadth never passes,
+  nor one that leaves no room for a twin.
 - If any line has no blank, and is of the `--depth` if you gave one, `plan` goes on to print its
   report. If that can't be written, it fails.
 - A room's cost is its boards times their price, and a total is the sum of its rooms. The boards to
   buy are those of the rooms, and cost that total. Plans are in order of cost, and then of depth.
 - The percentages that come from floats are the plain version's, rounded up to a tenth, and the
   largest governs. In `compare`, that's given that a line's rows are in order of spacing.
-- The arithmetic of the formulas, the layout, the costs and totals, the percentages and the search's
-  SIMD loop can't overflow.
+- In `plan`, each of a loaded room's percentages is the worst of its joists' and pairs'.
+- The arithmetic of the formulas, the layout, the sharing, the twins, the costs and totals, the
+  percentages and the search's SIMD loop can't overflow.
 - The quick readers' ranges are the fields' own, and a shortlist's bits can hold any timber. Widening
   a field alone fails the proof. (A price over 40,000,000 is left to the csv library.)
 
@@ -106,6 +150,9 @@ it. Other indexes and counts, such as a table's widths, would also stop it if th
 **Only tested**
 - Turning the files' text into rooms and lines: the digits, which column is which, and that every
   line is read once when the cores share a file. The quick reader is compared with the csv library.
+- Reading the loads, and that each gets to its room.
+- That a load is split in the lever rule's proportions, and which joists `plan` lists under the
+  loads. A model in exact fractions (test/loads.py) checks those, and `compare`'s loaded rows.
 - That the recheck never fails, that every room with nothing that passes is named, and which of two
   equally cheap choices wins, against a search that tries every combination exactly.
 - Which rows `compare` lists, their order, and the cost and verdict that each is given, against a

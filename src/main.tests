@@ -4,6 +4,7 @@ import server/scenarios { CommandResult, run_command, start_command, write_file 
 
 const example_rooms: [u8] = embed "../examples/rooms.csv"
 const example_stock: [u8] = embed "../examples/stock.csv"
+const example_loads: [u8] = embed "../examples/loads.csv"
 const example_plan: [u8] = embed "../examples/plan.txt"
 
 const stock_header =
@@ -25,6 +26,14 @@ test "plan prints the example's layouts and cutting list" with scenarios {
   with_tool(() => {
     expect run_command("plan rooms.csv stock.csv")
       == CommandResult { stdout: example_plan.utf8_lossy() }
+  })
+}
+
+test "the example's loads double three of the living room's joists" with scenarios {
+  with_tool(() => {
+    write_file("loads.csv", example_loads)
+    expect run_command("plan rooms.csv stock.csv --loads loads.csv").stdout
+      .contains("Living room  0 45 555 600 1200 1800 2400 2955 3000 3600 4200 4800 5055\n")
   })
 }
 
