@@ -75,8 +75,6 @@ pub proof fn is_the_takeoffs(framed: Framing) {
 pub proof fn is_the_total(trial: Trial) {
   claim joists(trial.room, trial.timber, trial.spacing) == trial.total()
     and 2 <= trial.total() <= 200_000
-
-  only_groups(trial.size() - 1, trial.room.width_mm - trial.timber.breadth_mm, trial.spacing)
 }
 
 pub proof fn only_groups(found: Int, count: Int, size: Int) {

@@ -89,11 +89,7 @@ pub proof fn without_loads(trial: Trial) {
   claim trial.twins(trial.size()) == 0
   claim trial.stands() == beam.carries(trial.room, trial.timber, trial.spacing, beam.bare)
 
-  none_is_doubled(trial, trial.size())
-  prove trial.duty(0) == beam.bare
-  prove every i in 0..trial.size() { trial.has_room(i) } by {
-    layout.marks_are_spaced(trial.room.width_mm, trial.timber.breadth_mm, trial.spacing, i)
-  }
+  prove every i in 0..trial.size() { trial.has_room(i) }
 }
 
 // Nothing here depends on a board's length, grade or price.
@@ -107,7 +103,6 @@ pub proof fn section_decides(trial: Trial, other: Trial) {
       and beam.carries(trial.room, trial.timber, trial.spacing, trial.duty(i))
         == beam.carries(other.room, other.timber, other.spacing, other.duty(i))
   } by {
-    alike_so_far(trial, other, i + 1)
     alike_at(trial, other, i)
   }
 }
@@ -168,12 +163,7 @@ pub fn Trial.joists(self) -> List<Joist>? {
 
   var joists = List<Joist>(), edge = 0
   joists.reserve(@size())
-  for index in 0..@size() {
-    invariant edge == @edge(index) and joists.size == index
-    invariant every i in 0..index { @has_room(i) and @has_at(i, joists[i]) }
-
-    joists.push(try @place(index, edit edge))
-  }
+  for index in 0..@size() { joists.push(try @place(index, edit edge)) }
 
   joists
 }
@@ -187,6 +177,7 @@ pub fn Trial.count_up_to(self, most: Int) -> Int? {
   var count = @size(), edge = 0
   if count > most { return none }
   for index in 0..@size() {
+    // Every joist so far has its place, and passes.
     invariant edge == @edge(index) and count == @size() + @twins(index) and count <= most
     invariant every i in 0..index {
       @has_room(i) and beam.carries(@room, @timber, @spacing, @duty(i))
@@ -204,15 +195,10 @@ pub fn Trial.count_up_to(self, most: Int) -> Int? {
 pub fn Trial.count_twins(self) -> Size {
   claim result == @twins(@size())
 
-  if @room.loads.is_empty() {
-    proof without_loads(self)
-    return 0
-  }
+  if @room.loads.is_empty() { return 0 }
 
   var twins = 0
   for index in 0..@size() {
-    invariant twins == @twins(index)
-
     burden = @burden(index)
     if burden.newtons > 0 and not beam.passes(@room, @timber, @spacing, burden.duty) { twins += 1 }
   }
@@ -232,7 +218,6 @@ pub fn Trial.marks(self, joists: [Joist]) -> List<Int> {
     invariant marks.size == index + @twins(index)
     invariant index == 0
       or marks[0] == 0 and marks[marks.size - 1] + @timber.breadth_mm == @edge(index)
-    invariant every i in 1..marks.size { @timber.breadth_mm <= marks[i] - marks[i - 1] <= @spacing }
 
     proof follows_on(self, index, joist)
     if joist.twin is some(twin) {

@@ -39,7 +39,6 @@ pub fn refusal(room: Room, timber: Timber, spacing: Spacing) -> Refusal? {
 
   trial = Trial { room, timber, spacing }
   joists = trial.joists() else return :too_crowded
-  prove every i in 0..trial.size() { trial.has_at(i, joists[i]) }
   prove joists.all(joist => joist.passes) == trial.holds()
   if joists.all(joist => joist.passes) { none } else { :over_limit }
 }

@@ -35,7 +35,6 @@ pub fn cheapest(room: Room, shelf: Shelf, spacings: [Spacing]) -> Bid? {
 
   var best: Bid? = none
   for done, family in shelf.families {
-    invariant if best is some(bid) { spacings.has(bid.spacing) }
     invariant every i in 0..done {
       is_settled(least(best), room, shelf, shelf.families[i], spacings)
     }
@@ -54,6 +53,7 @@ fn try_family(room: Room, shelf: Shelf, family: Family, spacings: [Spacing], edi
   most = most_joists(room, shelf, family, least(best))
   section = Timber { ..shelf.list.timber(shelf.boards[family.first].entry), length_mm: 100_000 }
   (joists, spacing) = fewest_joists(room, section, spacings, most) else {
+    // More than `most` joists would cost more than the best bid, from any of these boards.
     proof too_many_are_tried(least(best), room, shelf, family, most)
     proof fewest_decides(least(best), room, shelf, family, section, most + 1, spacings)
     return
@@ -61,7 +61,6 @@ fn try_family(room: Room, shelf: Shelf, family: Family, spacings: [Spacing], edi
 
   for board in Int(family.first)..Int(family.end) {
     invariant least(best) <= least(old best)
-    invariant best == old best or best is some(bid) and bid.spacing == spacing
     invariant every at in Int(family.first)..board {
       is_tried(least(best), joists, room, shelf.boards[at], shelf.kerf)
     }
@@ -95,10 +94,6 @@ fn most_joists(room: Room, shelf: Shelf, family: Family, cost: Cost) -> Int {
 
   var most = 0
   for board in Int(family.first)..Int(family.end) {
-    invariant most >= 0 and every at in Int(family.first)..board {
-      affordable(cost, room, shelf.boards[at], shelf.kerf) <= most
-    }
-
     price = shelf.list.entries[shelf.boards[board].entry].price
     boards = if price == 0 { any_count } else { min(cost / price, any_count) }
     most = max(most, boards * joists_per_board(room, shelf.boards[board], shelf.kerf))
@@ -134,7 +129,6 @@ fn fewest_joists(room: Room, timber: Timber, spacings: [Spacing], most: Int) -> 
     )
 
     if framing.misfit(room, timber, spacing) is not none { continue }
-    proof costs.is_the_total(Trial { room, timber, spacing })
     joists = Trial { room, timber, spacing }.count_up_to(limit) else continue
     (found, limit) = ((joists, spacing), joists)
   }

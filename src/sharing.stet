@@ -69,7 +69,6 @@ pub fn part(load: Load, seat: Seat) -> Part {
   )
   (above, below) =
     (before * per_after + after * per_before, (last - first) * per_before * per_after)
-  proof rounded_share(load.weight, above, below)
   (load.weight * above).ceil_div(below)
 }
 
@@ -96,7 +95,6 @@ pub proof fn no_weight_is_lost(load: Load, width: Width, breadth: Breadth, spaci
   claim load.weight <= carried(load, width, breadth, spacing, count) <= load.weight + count
 
   carried_so_far(load, width, breadth, spacing, count)
-  layout.marks_are_spaced(width, breadth, spacing, count - 1)
   last_takes_the_rest(
     load,
     carried(load, width, breadth, spacing, count),

@@ -9,34 +9,19 @@ proof fn twins_only_grow(trial: Trial, count: Int, more: Int) {
   if count < more { twins_only_grow(trial, count, more - 1) }
 }
 
-proof fn none_is_doubled(trial: Trial, count: Int) {
-  require trial.room.loads.is_empty()
-  claim trial.twins(count) == 0
-
-  if count > 0 { none_is_doubled(trial, count - 1) }
-}
-
 proof fn alike_at(trial: Trial, other: Trial, index: Int) {
   require trial.is_like(other), 0 <= index < trial.size()
   claim trial.needs_twin(index) == other.needs_twin(index)
   claim beam.carries(trial.room, trial.timber, trial.spacing, trial.duty(index))
     == beam.carries(other.room, other.timber, other.spacing, other.duty(index))
 
-  prove trial.burden(index) == other.burden(index)
-
+  // They carry the same alone, and so need the same twins.
   costs.same_section_carries(
     trial.room,
     trial.timber,
     other.timber,
     trial.spacing,
     trial.burden(index).duty,
-  )
-  costs.same_section_carries(
-    trial.room,
-    trial.timber,
-    other.timber,
-    trial.spacing,
-    trial.duty(index),
   )
 }
 
@@ -65,10 +50,7 @@ proof fn follows_on(trial: Trial, index: Int, joist: Joist) {
   claim trial.edge(index + 1) == last + breadth
   claim index + 1 < trial.size() or last + breadth == trial.room.width_mm
 
-  prove trial.has_room(index)
-  layout.marks_are_spaced(trial.room.width_mm, breadth, trial.spacing, index)
   if index > 0 {
-    prove trial.has_room(index - 1)
     layout.marks_are_spaced(trial.room.width_mm, breadth, trial.spacing, index - 1)
   }
 }

@@ -84,6 +84,8 @@ proof fn board_is_settled(
     if framing.suits(room, timber, spacing) {
       costs.longer_suits(room, longest, timber, spacing)
       costs.is_the_total(Trial { room, timber, spacing })
+
+      // More joists never take fewer boards.
       costs.no_dearer(
         count,
         costs.joists(room, timber, spacing),

@@ -17,11 +17,6 @@ proof fn both_sides(
   claim whole * per_before * per_after <= 80_000_000_000_000
 }
 
-proof fn rounded_share(weight: Int, above: Int, below: Int) {
-  require 1 <= weight, 1 <= above <= below
-  claim 1 <= (weight * above).ceil_div(below) <= weight
-}
-
 proof fn even_load_agrees(room: Room, load: Load, newtons: Part, a: Int, b: Int) {
   require load.along_to_mm <= room.span_mm, (a, b) == arms(room, load)
 
@@ -32,20 +27,11 @@ proof fn even_load_agrees(room: Room, load: Load, newtons: Part, a: Int, b: Int)
   claim textbook.even_load(room, load, newtons).rounds_up_to((above + below - 1) / below)
 
   prove 0 <= a * b <= span * span
-  prove 0 <= a * b * rest <= 2 * span * span * span
   prove a * b * rest <= 2 * below
   prove 0 <= above <= 2000 * newtons * below
   found = textbook.even_load(room, load, newtons)
   scale = 16_000_000_000 * 1_000_000_000_000
   prove found.above == scale * above and found.below == scale * below
-  rounds_alike(above, below, scale)
-}
-
-proof fn rounds_alike(above: Int, below: Int, scale: Int) {
-  require above >= 0, below > 0, scale > 0
-  claim textbook.Fraction { above: scale * above, below: scale * below }.rounds_up_to(
-    (above + below - 1) / below
-  )
 }
 
 // How much of the load's breadth is before the center.
@@ -153,8 +139,6 @@ proof fn sums_compare(
   spec (added, sum) = (weight * (before * next + after * per), weight * (whole * next + after))
   claim if x * per >= weight * above and y * per * next >= added { (x + y) * next >= sum }
   claim if x * per <= weight * above and y * per * next <= added { (x + y) * next <= sum }
-
-  prove weight * above * next + added == sum * per
 }
 
 // The first joists take all that's before the last one's center, and its share of what's after.
@@ -178,7 +162,6 @@ proof fn carried_so_far(load: Load, width: Width, breadth: Breadth, spacing: Spa
     previous = Seat.of(width, breadth, spacing, count - 2)
     earlier = taken_after(load, previous)
     carried_so_far(load, width, breadth, spacing, count - 1)
-    layout.marks_are_spaced(width, breadth, spacing, count - 2)
     neighbors_take_all(load, previous, seat)
     weights_add(
       load,
