@@ -1,7 +1,10 @@
 # Notes
 
 ## Open questions
-None.
+- What should `--round` do where round marks would break rule 1 or 2? The ticket doesn't say, so the
+  rules win, and that whole room keeps its exact marks, with no remark in the plan. It happens on the
+  example floor: with `--spacings 300-600 --round 10`, the living room's gaps of 506 would open to 510,
+  which is over its limit on sag. Would you rather have a remark, or just some of its marks rounded?
 
 ## Rules that must always hold
 1. A joist or a pair that's proposed to me passes every limit that I gave, with its parts of my loads,
@@ -14,6 +17,8 @@ None.
 6. I'm never shown a dearer plan, or none, when a cheaper one of that depth passes.
 7. No weight is lost: a load's parts add up to at least its weight.
 8. A joist has a twin only if it takes a part of a load and fails alone.
+9. `--round` changes nothing in a plan but its marks, and every joist still has one.
+10. `--round MM` moves no mark by as much as MM.
 
 ## Other rules
 - The allowed gap is measured between centers.
@@ -62,3 +67,13 @@ None.
 - "Joists under the loads" lists each joist that takes a part, and is left out if there are no loads.
 - In `compare`, a loaded room's row that's refused for any reason but "over a limit" has "-" for its
   cost, and "?" for its percentages and what governs.
+
+### Round marks
+- `plan --round MM` takes a whole number from 1 to 50, and the default of 1 gives the exact marks. Any
+  other value is refused, and `compare` refuses the option.
+- Each exact mark goes to the nearest multiple of MM from the first wall, and toward that wall if it's
+  halfway. The two joists against the walls stay, and a room with loads keeps its exact marks.
+- A room also keeps all its exact marks if rounding would make two joists overlap, or open a gap that's
+  wider than I allowed, or at which the joist fails a check. As with the spacing, a joist is checked
+  as if the widest gap were on both sides of it. The other rooms are still rounded.
+- A rounded gap may be wider than the printed spacing. The percentages are still those at the spacing.
