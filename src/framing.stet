@@ -4,7 +4,7 @@ must only panic explicitly
 import ./beam { Duty }
 import ./cutting { Kerf }
 import ./doubling { Joist, Trial }
-import ./layout
+import ./layout { Step }
 import ./rooms { Hundredths, Room, Spacing }
 import ./stock { Timber }
 
@@ -161,4 +161,25 @@ pub fn Framing.marks(self) -> List<Int> {
   }
 
   placed
+}
+
+// The marks to build to. A room keeps its exact ones if it has loads, whose parts were worked out
+// from them, or if round ones would break a limit.
+pub fn Framing.rounded_marks(self, step: Step) -> List<Int> {
+  exact = @marks()
+  if step == 1 or not @room.loads.is_empty() { return exact }
+  rounded = layout.rounded(exact, step)
+  if @allows_gaps(rounded) { rounded } else { exact }
+}
+
+// Whether joists that carry only the floor may be fixed at these marks.
+fn Framing.allows_gaps(self, marks: [Int]) -> Bool {
+  var widest: Spacing = @spacing
+  for i in 1..marks.size {
+    gap = marks[i] - marks[i - 1]
+    if gap < @timber.breadth_mm or gap > @room.max_gap_mm { return false }
+    widest = max(widest, gap)
+  }
+
+  beam.passes(@room, @timber, widest)
 }

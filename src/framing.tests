@@ -41,3 +41,53 @@ test "with no room for a twin it's too crowded, even if a pair is over a limit t
   expect refusal(hall_with(5000, 2990, 3000), c24(), 580) == :too_crowded
   expect refusal(hall_with(5000, 2990, 3000), c24(), 570) is none
 }
+
+fn marks_to(step: Step, room: Room, timber: Timber, spacing: Spacing) -> List<Int>? {
+  Framing.of(room, timber, spacing, 3)?.rounded_marks(step)
+}
+
+test "a rounded gap may be wider than the spacing, but not than the room allows" {
+  room = Room { ..hall(), width_mm: 1500 }
+  expect marks_to(10, Room { ..room, max_gap_mm: 410 }, c24(), 405) == [0, 400, 810, 1210, 1450]
+  expect marks_to(10, Room { ..room, max_gap_mm: 409 }, c24(), 405) == [0, 405, 810, 1215, 1450]
+}
+
+test "rounding doesn't open the last gap too wide" {
+  room = Room { ..hall(), max_gap_mm: 402 }
+  expect marks_to(10, Room { ..room, width_mm: 1252 }, c24(), 402) == [0, 400, 800, 1202]
+  expect marks_to(10, Room { ..room, width_mm: 1253 }, c24(), 402) == [0, 402, 804, 1203]
+}
+
+test "a rounded joist may touch the last one, but not overlap it" {
+  expect marks_to(10, Room { ..hall(), width_mm: 900 }, c24(), 398) == [0, 400, 800, 850]
+  expect marks_to(10, Room { ..hall(), width_mm: 899 }, c24(), 398) == [0, 398, 796, 849]
+}
+
+test "two joists are never rounded to one mark" {
+  room = Room { ..hall(), width_mm: 130 }
+  expect marks_to(50, room, Timber { ..c24(), breadth_mm: 10 }, 30) == [0, 30, 60, 90, 120]
+}
+
+test "rounding doesn't open a gap at which the joist fails, whichever check that is" {
+  (room, timber) = each(
+    (hall(), Timber { ..c24(), bending_mpa: 15 }),
+    (hall(), Timber { ..c24(), shear_mpa: 0.7 }),
+    (Room { ..hall(), max_sag_mm: 9 }, c24()),
+    (Room { ..hall(), min_hz: 11 }, c24()),
+  )
+  var limit = 300
+  while beam.passes(room, timber, limit + 1) { limit += 1 }
+  expect limit < room.max_gap_mm
+
+  // The middle joist moves back, which leaves a last gap of just the limit, or of one more.
+  step = [50, 49, 47, 43].first_where(it => 0 < limit % it <= it / 2) else panic("one rounds down")
+  back = limit - limit % step
+  last = back + limit
+  expect marks_to(step, Room { ..room, width_mm: last + 50 }, timber, limit) == [0, back, last]
+  expect marks_to(step, Room { ..room, width_mm: last + 51 }, timber, limit) == [0, limit, last + 1]
+}
+
+test "a room with a load isn't rounded, however light that is" {
+  expect marks_to(10, hall_with(1, 0, 1), c24(), 591) == [0, 591, 1182, 1773, 2364, 2950]
+  expect marks_to(10, hall(), c24(), 591) == [0, 590, 1180, 1770, 2360, 2950]
+}

@@ -1,7 +1,7 @@
 // Where the joists go across a room. There's one against each wall.
 must only panic explicitly
 
-import ./rooms { Spacing, Width }
+import ./rooms { Across, Spacing, Width }
 import ./stock { Breadth }
 
 // Joists need as much air between them as they're broad, so that there's room to move the last but
@@ -70,4 +70,19 @@ pub fn marks(width: Width, breadth: Breadth, spacing: Spacing) -> List<Int> {
     joist_count(width, breadth, spacing),
     index => mark(width, breadth, spacing, index),
   )
+}
+
+// Marks are rounded to a multiple of this.
+pub type Step = Int where 1 <= it <= 50
+
+// A mark that's halfway goes toward the first wall.
+fn nearest(at: Across, step: Step) -> Int { (at + (step - 1) / 2) / step * step }
+
+// The joists against the walls stay where they are. A gap may end up too wide or too narrow.
+pub fn rounded(exact: [Int], step: Step) -> List<Int> {
+  List.filled_by(exact.size, i => if 0 < i < exact.size - 1 {
+    nearest(exact[i], step)
+  } else {
+    exact[i]
+  })
 }

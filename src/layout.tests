@@ -21,3 +21,11 @@ test "every small room is covered, and one joist fewer wouldn't do" {
     }
   }
 }
+
+test "each mark is rounded by itself, a half goes down, and the walls' joists stay" {
+  expect rounded([0, 405, 810, 1215, 1617], 10) == [0, 400, 810, 1210, 1617]
+  expect rounded([0, 406, 812, 1218, 1617], 10) == [0, 410, 810, 1220, 1617]
+  expect rounded([0, 412, 813, 1201], 25) == [0, 400, 825, 1201]
+  expect rounded([0, 361, 722, 1001], 1) == [0, 361, 722, 1001]
+  expect rounded([0, 533], 50) == [0, 533]
+}
