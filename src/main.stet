@@ -7,6 +7,7 @@ import ./cells
 import ./compare { Listing }
 import ./cutting { Kerf }
 import ./intake
+import ./layout { Step }
 import ./loads
 import ./plan
 import ./relay
@@ -30,7 +31,8 @@ type Command =
   | compare(rooms: cli.File, stock: cli.File, CompareOptions)  // list every combination
 
 data PlanOptions {
-  depth: Depth?,  // use this floor depth, even if another is cheaper
+  depth: Depth?,    // use this floor depth, even if another is cheaper
+  round: Step = 1,  // round the marks to multiples of this, in unloaded rooms whose limits allow it
 }
 
 data CompareOptions {
@@ -41,7 +43,7 @@ Options is cli.Cli {
   spacings as "--spacings LIST", kerf as "--kerf MM", loads as "--loads FILE", command as "COMMAND"
 }
 
-PlanOptions is cli.Cli { depth as "--depth MM" }
+PlanOptions is cli.Cli { depth as "--depth MM", round as "--round MM" }
 CompareOptions is cli.Cli { room as "--room NAME" }
 
 type Failure = no_layout | bad_input(Text) | write_failed(Text)
@@ -80,14 +82,14 @@ fn read_for_plan(rooms_file: cli.File, stock_file: cli.File) -> (List<Room>, Sho
   }
 }
 
-fn run_plan(options: Options, floor: [Room], take list: Shortlist, only: Depth?) {
+fn run_plan(options: Options, floor: [Room], take list: Shortlist, only: Depth?, step: Step) {
   // It reports if there's any timber to use, and succeeds only once the whole report is out.
   claim every line in (old list).lines {
     if line.has_every_value() and line.depth_mm == (only else line.depth_mm) { report.write called }
   }
 
   claim if succeeds { report.write returned _ and io.with_stdout returned _ }
-  claim before report.write(survey, named, _, _) {
+  claim before report.write(survey, named, _, _, _) {
     lines = (old list).lines
     named == floor and survey.answers(search.Question {
       rooms: floor,
@@ -105,7 +107,7 @@ fn run_plan(options: Options, floor: [Room], take list: Shortlist, only: Depth?)
   lines_left_out = list.left_out.values().sum()
   findings = search.cheapest(floor, list, options.spacings, options.kerf)
   survey = plan.survey(floor, findings, options.kerf)
-  io.with_stdout(add => report.write(survey, floor, lines_left_out, add)) catch e {
+  io.with_stdout(add => report.write(survey, floor, lines_left_out, step, add)) catch e {
     fail Failure.write_failed("{e}")
   }
 
@@ -141,7 +143,7 @@ fn run(options: Options) {
   match options.command {
     :plan(rooms_file, stock_file, chosen) => {
       (floor, list) = read_for_plan(rooms_file, stock_file)
-      run_plan(options, with_loads(floor, options.loads), list, chosen.depth)
+      run_plan(options, with_loads(floor, options.loads), list, chosen.depth, chosen.round)
     }
     :compare(rooms_file, stock_file, chosen) => {
       (floor, timbers) = (read_rooms(rooms_file), read_stock(stock_file))

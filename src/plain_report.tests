@@ -1,6 +1,7 @@
 // The plain version of the plan's text, which has the library line up its tables.
 import printf
 import ./beam
+import ./framing { Framing }
 import ./plain_compare
 import ./plan { Plan, Shortfall, Survey }
 import ./rooms { Room }
@@ -9,11 +10,11 @@ import ./stock { Timber }
 const caution =
   "These are simple beam formulas. Have an engineer check the floor before you build.\n"
 
-pub fn whole(survey: Survey, floor: [Room], lines_left_out: Int) -> Text {
+pub fn whole(survey: Survey, floor: [Room], lines_left_out: Int, step: Int) -> Text {
   remarks =
     survey.shortfalls.map(short => shortfall(short, floor)).join("") + left_out(lines_left_out)
   best = survey.plans.first() else return remarks
-  sections: List<Text> = [choices(survey.plans), remarks, cutting_list(best), caution]
+  sections: List<Text> = [choices(survey.plans), remarks, cutting_list(best, step), caution]
   sections.filter(section => not section.is_empty()).join("\n")
 }
 
@@ -51,12 +52,12 @@ fn shortfall(short: Shortfall, floor: [Room]) -> Text {
   "At depth {short.depth}, nothing passes in: {printf.replace_control_chars(names.join(", "))}\n"
 }
 
-fn cutting_list(plan: Plan) -> Text {
+fn cutting_list(plan: Plan, step: Int) -> Text {
   [
     "Cutting list for depth {plan.depth}\n{cuts(plan)}",
     "Share of each limit that's used\n{checks(plan)}{burdens(plan)}",
     "Boards to buy\n{purchases(plan)}",
-    "Marks, from the first wall to each joist's near face\n{marks(plan)}",
+    "Marks, from the first wall to each joist's near face\n{marks(plan, step)}",
   ].join("\n")
 }
 
@@ -129,11 +130,31 @@ fn purchases(plan: Plan) -> Text {
   plain_compare.aligned(rows, "lrrrr")
 }
 
-fn marks(plan: Plan) -> Text {
+fn marks(plan: Plan, step: Int) -> Text {
   var rows = List<List<Text>>()
   for framed in plan.framings {
-    rows.push([framed.room.name, framed.marks().map(mark => "{mark}").join(" ")])
+    rows.push([framed.room.name, rounded(framed, step).map(mark => "{mark}").join(" ")])
   }
 
   plain_compare.aligned(rows, "ll")
+}
+
+fn rounded(framed: Framing, step: Int) -> List<Int> {
+  exact = framed.marks()
+  if not framed.room.loads.is_empty() { return exact }
+
+  var moved = copy exact
+  for i in 1..exact.size - 1 {
+    past = exact[i] % step
+    moved[i] += if 2 * past <= step { -past } else { step - past }
+  }
+
+  for i in 1..moved.size {
+    gap = moved[i] - moved[i - 1]
+    is_allowed = framed.timber.breadth_mm <= gap <= framed.room.max_gap_mm
+      and beam.passes(framed.room, framed.timber, gap)
+    if not is_allowed { return exact }
+  }
+
+  moved
 }

@@ -6,6 +6,7 @@ import ./cells
 import ./doubling
 import ./framing { Framing }
 import ./gauge { Demands, Gauge, Share, Shares }
+import ./layout { Step }
 import ./pen { Pen }
 import ./plan { Plan, Shortfall, Survey }
 import ./rooms { Room }
@@ -28,11 +29,17 @@ type Part = words(Text) | shortfall(read Shortfall) | rows(Rows)
 // How many parts are in memory at once.
 const parts_at_once = 48
 
-pub fn write<E>(survey: Survey, floor: [Room], lines_left_out: Int, add: fn([u8]) fails E) {
+pub fn write<E>(
+  survey: Survey,
+  floor: [Room],
+  lines_left_out: Int,
+  step: Step,
+  add: fn([u8]) fails E,
+) {
   parts = outline(survey, lines_left_out)
   pens = parallel.map(parts, part => {
     var measuring = Pen.measuring()
-    if part is :rows(rows) { add_rows(rows, edit measuring) }
+    if part is :rows(rows) { add_rows(rows, step, edit measuring) }
     measuring
   })
 
@@ -52,7 +59,7 @@ pub fn write<E>(survey: Survey, floor: [Room], lines_left_out: Int, add: fn([u8]
         :rows(rows) => {
           var measured = copy pens[first + at]
           measured.widen(widest[Int(rows.table)])
-          measured.write(edit out, (edit writer) => add_rows(rows, edit writer))
+          measured.write(edit out, (edit writer) => add_rows(rows, step, edit writer))
         }
       }
     })
@@ -104,7 +111,7 @@ fn split(
   })
 }
 
-fn add_rows(rows: Rows, edit writer: Pen) {
+fn add_rows(rows: Rows, step: Step, edit writer: Pen) {
   if rows.has_header { add_header(rows.table, edit writer) }
   framings = rows.plan.framings[rows.first..rows.end]
   match rows.table {
@@ -113,7 +120,7 @@ fn add_rows(rows: Rows, edit writer: Pen) {
     :checks => checks(framings, edit writer)
     :burdens => burdens(framings, edit writer)
     :purchases => purchases(rows.plan, edit writer)
-    :marks => marks(framings, edit writer)
+    :marks => marks(framings, step, edit writer)
   }
 }
 
@@ -255,11 +262,11 @@ fn purchases(plan: Plan, edit writer: Pen) {
   writer.end_row()
 }
 
-fn marks(framings: [Framing], edit writer: Pen) {
+fn marks(framings: [Framing], step: Step, edit writer: Pen) {
   for framed in framings {
     writer.left(framed.room.name)
     writer.end_row_with((edit out) => {
-      for mark in framed.marks() {
+      for mark in framed.rounded_marks(step) {
         width = cells.number_width(mark)
         cells.put_number(edit out.add_blanks(width + 1), width, mark)
       }

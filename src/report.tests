@@ -6,13 +6,19 @@ import ./shortlist { Shortlist }
 import ./spacings { Spacings }
 import ./stock
 
-fn expect_plain_report(floor: [Room], timbers: [stock.Timber], listed: Str, left_out: Int) {
+fn expect_plain_report(
+  floor: [Room],
+  timbers: [stock.Timber],
+  listed: Str,
+  left_out: Int,
+  step: Step = 1,
+) {
   spacings = Spacings.read(listed) else panic("those are spacings")
   findings = search.cheapest(floor, Shortlist.of(timbers), spacings, 3)
   survey = plan.survey(floor, findings, 3)
   var out = List<u8>()
-  write(survey, floor, left_out, bytes => out.extend(bytes))
-  expect out.utf8_lossy() == plain_report.whole(survey, floor, left_out)
+  write(survey, floor, left_out, step, bytes => out.extend(bytes))
+  expect out.utf8_lossy() == plain_report.whole(survey, floor, left_out, step)
 }
 
 test "says what the plain version does, for likely floors" (count: u8) {
@@ -22,6 +28,10 @@ test "says what the plain version does, for likely floors" (count: u8) {
   expect_plain_report(floor, timbers, "300,395-405,600", Sim.below(3))
   loaded = floor.map(room => if Sim.below(3) == 0 { copy room } else { with_likely_loads(room) })
   expect_plain_report(loaded, timbers, "300,395-405,600", 0)
+
+  step = 1 + Sim.below(50)
+  expect_plain_report(floor, timbers, "300,395-405,600", 0, step)
+  expect_plain_report(loaded, timbers, "300,395-405,600", 0, step)
 }
 
 fn any_name() -> Text {
