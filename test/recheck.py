@@ -101,3 +101,42 @@ assert len(depths) == 1 and len(governing) == 4, (depths, governing)
 totals = [float(row[2]) for row in rows_under("Layouts", output)[1:] if len(row) == 8]
 assert totals == sorted(totals) and round(100 * totals[0]) == cents
 assert round(100 * float(rows_under("Boards to buy", output)[-1][1])) == cents
+
+
+def fault(room, timber, at):
+    """Says why joists can't be fixed at these marks, if they can't."""
+    gaps = [b - a for a, b in zip(at, at[1:])]
+    if min(gaps) < timber["breadth_mm"]:
+        return "overlap"
+    if max(gaps) > room["max_gap_mm"]:
+        return "gap"
+    used = shares(room, timber, max(gaps))
+    return max(used, key=used.get) if max(used.values()) > 1 else None
+
+
+def without_marks(output):
+    return [part for part in output.split("\n\n") if not part.startswith("Marks")]
+
+
+def plan_at(spacings, *options):
+    return subprocess.run([*command[:-1], spacings, *options], check=True, capture_output=True, text=True).stdout
+
+
+# A room is rounded unless that would break a limit, and each limit stops some room. A range of
+# spacings evens out the gaps, so it takes a single one to bring the last two joists close.
+faults = set()
+for spacings in ["200-600", "337"]:
+    plain = plan_at(spacings)
+    timbers = [stock[int(cut[1].split("G")[1])] for cut in rows_under("Cutting list", plain)[1:]]
+    for step in [2, 5, 10, 25, 37, 50]:
+        expected = []
+        for room, timber, (name, placed) in zip(rooms, timbers, rows_under("Marks", plain)):
+            exact = [int(mark) for mark in placed.split()]
+            moved = [0, *(step * math.ceil(mark / step - 0.5) for mark in exact[1:-1]), exact[-1]]
+            found = fault(room, timber, moved)
+            faults.add(found)
+            expected.append([name, " ".join(map(str, exact if found else moved))])
+        rounded = plan_at(spacings, "--round", str(step))
+        assert rows_under("Marks", rounded) == expected, (spacings, step)
+        assert without_marks(rounded) == without_marks(plain), (spacings, step)
+assert faults == {None, "overlap", "gap", *governing}, faults
