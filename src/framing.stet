@@ -166,6 +166,24 @@ pub fn Framing.marks(self) -> List<Int> {
 // The marks to build to. A room keeps its exact ones if it has loads, whose parts were worked out
 // from them, or if round ones would break a limit.
 pub fn Framing.rounded_marks(self, step: Step) -> List<Int> {
+  claim if @room.loads.is_empty() and @is_safe_at(layout.rounded(@marks(), step)) {
+    result == layout.rounded(@marks(), step)
+  } else {
+    result == @marks()
+  }
+
+  // Every joist still has a mark, which is within half a step of its exact one.
+  claim result.size == @takeoff.joists
+  claim every i in 0..result.size { -step <= 2 * (result[i] - @marks()[i]) < step }
+
+  // Whatever the step, the floor is safe as it's built.
+  claim result[0] == 0 and result[result.size - 1] + @timber.breadth_mm == @room.width_mm
+  claim every i in 1..result.size {
+    @timber.breadth_mm <= result[i] - result[i - 1] <= @room.max_gap_mm
+  }
+
+  claim if @room.loads.is_empty() { @is_safe_at(result) }
+
   exact = @marks()
   if step == 1 or not @room.loads.is_empty() { return exact }
   rounded = layout.rounded(exact, step)
@@ -173,12 +191,39 @@ pub fn Framing.rounded_marks(self, step: Step) -> List<Int> {
 }
 
 // Whether joists that carry only the floor may be fixed at these marks.
+pub spec fn Framing.is_safe_at(self, marks: [Int]) -> Bool {
+  every i in 1..marks.size {
+    gap = marks[i] - marks[i - 1]
+    @timber.breadth_mm <= gap <= @room.max_gap_mm and beam.carries(@room, @timber, gap, beam.bare)
+  }
+}
+
 fn Framing.allows_gaps(self, marks: [Int]) -> Bool {
+  proved require @room.loads.is_empty() and every at in marks { Size.of(at) is not none }
+  claim result == @is_safe_at(marks)
+
   var widest: Spacing = @spacing
   for i in 1..marks.size {
+    invariant every j in 1..i {
+      @timber.breadth_mm <= marks[j] - marks[j - 1] <= min(widest, @room.max_gap_mm)
+    }
+
+    invariant widest == @spacing or any j in 1..i { marks[j] - marks[j - 1] == widest }
+
     gap = marks[i] - marks[i - 1]
     if gap < @timber.breadth_mm or gap > @room.max_gap_mm { return false }
     widest = max(widest, gap)
+  }
+
+  // The joist passes at the spacing, and the widest gap settles the closer ones.
+  proof doubling.without_loads(@trial())
+  prove every i in 1..marks.size {
+    not beam.carries(@room, @timber, widest, beam.bare)
+      or beam.carries(@room, @timber, marks[i] - marks[i - 1], beam.bare)
+  } by {
+    if beam.carries(@room, @timber, widest, beam.bare) {
+      beam.closer_is_safe(@room, @timber, widest, marks[i] - marks[i - 1], beam.bare)
+    }
   }
 
   beam.passes(@room, @timber, widest)

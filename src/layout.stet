@@ -65,6 +65,7 @@ pub fn marks(width: Width, breadth: Breadth, spacing: Spacing) -> List<Int> {
   claim result.size == joist_count(width, breadth, spacing) and result.size >= 2
   claim result[0] == 0 and result[result.size - 1] + breadth == width
   claim every i in 1..result.size { breadth <= result[i] - result[i - 1] <= spacing }
+  claim every at in result { 0 <= at < width }
 
   List.filled_by(
     joist_count(width, breadth, spacing),
@@ -75,11 +76,20 @@ pub fn marks(width: Width, breadth: Breadth, spacing: Spacing) -> List<Int> {
 // Marks are rounded to a multiple of this.
 pub type Step = Int where 1 <= it <= 50
 
-// A mark that's halfway goes toward the first wall.
-fn nearest(at: Across, step: Step) -> Int { (at + (step - 1) / 2) / step * step }
+fn nearest(at: Across, step: Step) -> Int {
+  // A mark that's halfway goes toward the first wall.
+  claim result % step == 0 and -step <= 2 * (result - at) < step
+
+  (at + (step - 1) / 2) / step * step
+}
 
 // The joists against the walls stay where they are. A gap may end up too wide or too narrow.
 pub fn rounded(exact: [Int], step: Step) -> List<Int> {
+  proved require exact.size >= 2 and every at in exact { Across.of(at) is not none }
+  claim result.size == exact.size
+  claim result[0] == exact[0] and result[result.size - 1] == exact[exact.size - 1]
+  claim every i in 1..exact.size - 1 { result[i] == nearest(exact[i], step) }
+
   List.filled_by(exact.size, i => if 0 < i < exact.size - 1 {
     nearest(exact[i], step)
   } else {

@@ -89,9 +89,9 @@ fn run_plan(options: Options, floor: [Room], take list: Shortlist, only: Depth?,
   }
 
   claim if succeeds { report.write returned _ and io.with_stdout returned _ }
-  claim before report.write(survey, named, _, _, _) {
+  claim before report.write(survey, named, _, rounded_to, _) {
     lines = (old list).lines
-    named == floor and survey.answers(search.Question {
+    named == floor and rounded_to == step and survey.answers(search.Question {
       rooms: floor,
       lines: if only is some(depth) { lines.filter(line => line.depth_mm == depth) } else { lines },
       spacings: options.spacings.ascending,
