@@ -31,6 +31,24 @@ fails. The one for bounce is (lowest frequency allowed / the joist's frequency)Â
 width of a saw cut, 3 mm by default. The exit code is 1 if no depth suits every room, 2 for bad input
 and 3 if the output couldn't be written. A closed pipe, as with `| head`, ends it quietly with 141.
 
+## Marks that are easy to find on a tape
+
+`plan --round MM` moves each mark to the nearest multiple of MM, which is from 1 (the default) to 50.
+One that's halfway goes toward the first wall, and the two joists against the walls stay where they are.
+
+    tmp/joists plan examples/rooms.csv examples/stock.csv --spacings 300-600 --round 10
+
+    Living room  0 506 1012 1518 2024 2530 3036 3542 4048 4554 5055
+    Kitchen      0 360 720 1080 1440 1800 2170 2530 2890 3250 3605
+    Store        0 480 970 1450 1930 2415
+
+A room keeps its exact marks if it has loads, or if round ones would make a gap too wide, overlap two
+joists or take a joist over a limit. **Don't round those by hand:** this living room would sag too far
+at gaps of 510. Try a smaller MM, or `--spacings` that are multiples of it, which may cost more.
+
+Nothing else in the plan changes. The percentages are still those at the printed spacing, so a joist
+by a wider gap uses more than they show, though never over 100%.
+
 ## Walls, baths and stoves
 
 Both commands take `--loads FILE`, a list of the things that stand in one place:
@@ -124,6 +142,9 @@ that are handed to the printing. The claim on `run_plan` in src/main.stet is the
 - A plan's timber has the grade, size, strengths and price of one line, and that line had no blank.
 - No gap is wider than allowed, even the last. The joists reach both walls, and no joist or twin
   overlaps another or a wall.
+- That holds with `--round` too, and in a rounded room the joist meets the four checks at every gap.
+  Every joist keeps a mark, which moves by at most half of MM. A room without loads is rounded as
+  described above whenever that's safe, and any other keeps its exact marks.
 - The boards for a room are enough for its joists and twins, saw cuts included, and one fewer
   wouldn't be.
 - For any plan in which each room buys its own boards, from one line, and passes at a spacing that
@@ -157,6 +178,7 @@ it. Other indexes and counts, such as a table's widths, would also stop it if th
   equally cheap choices wins, against a search that tries every combination exactly.
 - Which rows `compare` lists, their order, and the cost and verdict that each is given, against a
   version that works out every row by itself.
+- That `--round` changes none of the report's text but the marks.
 - Reading the options, and which exit code each failure gets.
 - That a list which was made to crowd the shortlist's hash table is still read in good time, and that
   blank lines don't swell the memory.
