@@ -59,6 +59,8 @@ Both commands take `--loads FILE`, a list of the things that stand in one place:
 
     tmp/joists plan examples/rooms.csv examples/stock.csv --loads examples/loads.csv
 
+**Put all your loads in one file:** if `--loads` is repeated, only the last file is read.
+
 Each load is shared among the joists beside it by the lever rule. A joist that takes a part and fails
 alone gets a twin of the same timber, which counts in the boards, the cost and the marks. A room's
 percentages are the worst of any of its joists or pairs, and `plan` lists those under the loads:
@@ -127,61 +129,69 @@ That also gives `compare` its verdicts. A room with loads uses only the plain ve
 tried (src/loaded.stet) by sharing the loads (src/sharing.stet) and adding twins (src/doubling.stet).
 
 The proofs start from the rooms, the loads and the lines as they were read, and end at the figures
-that are handed to the printing. The claim on `run_plan` in src/main.stet is the place to start reading.
+that are handed to the printing. So reading and printing are only tested, for every rule below. The
+claim on `run_plan` in src/main.stet is the place to start reading.
 
 **Proved**
-- The plain version passes a joist or a pair only if a textbook's four formulas do, in meters, newtons
-  and exact fractions (src/textbook.stet), and never with a value missing. It passes any that would
-  meet them with 0.001 N/m more weight on each joist and with 3.1415 for π.
-- A load's parts add up to at least its weight, and to at most a newton more for each joist. What a
-  part adds to its joist's checks is the textbook's figure, rounded up, and every load's is counted.
+- The plain version passes a joist or a pair only if a textbook's four formulas do (src/textbook.stet),
+  and never with a value missing. It's hardly stricter than they are: it passes any that would meet
+  them with 0.001 N/m more weight on each joist, and with 3.1415 for π.
+- A plan frames every room at one depth, at spacings that you listed. Each joist or pair meets the four
+  checks, at the spacing and at any closer gap, and the limit on depth.
+- A plan's timber has the grade, size, strengths and price of one line, and that line had no blank.
+- No gap is wider than allowed, even the last, and even with `--round`. The joists reach both walls,
+  and no joist or twin overlaps another or a wall.
+- With `--round`, every joist keeps a mark, which moves by at most half of MM. A room without loads is
+  rounded whenever that's safe, and still meets the four checks at every gap. Any other room keeps its
+  exact marks.
+- Sharing a load loses no weight, and adds at most a newton for each joist. What a part adds to a
+  joist's checks is the textbook's figure, rounded up.
 - A joist has a twin exactly when it takes a part and fails alone. The twin lies against its near
   face if there's room, and otherwise against its far face.
-- A plan frames every room at one depth, and at spacings that you listed. Each joist or pair meets the
-  four checks with its parts, at the spacing and at any closer gap, and the limit on depth.
-- A plan's timber has the grade, size, strengths and price of one line, and that line had no blank.
-- No gap is wider than allowed, even the last. The joists reach both walls, and no joist or twin
-  overlaps another or a wall.
-- That holds with `--round` too, and in a rounded room the joist meets the four checks at every gap.
-  Every joist keeps a mark, which moves by at most half of MM. A room without loads is rounded as
-  described above whenever that's safe, and any other keeps its exact marks.
 - The boards for a room are enough for its joists and twins, saw cuts included, and one fewer
   wouldn't be.
-- For any plan in which each room buys its own boards, from one line, and passes at a spacing that
-  you listed, one of the same depth is shown that's no dearer. If a room is named as having nothing
-  that passes, no line does at those spacings. A spacing under twice the joist's breadth never passes,
-  nor one that leaves no room for a twin.
+- At each depth that's tried, no cheaper plan is missed, among those that use your spacings and in
+  which each room buys its own boards, all from one line. A room is only named as having nothing that
+  passes if that's so at your spacings. A spacing never passes if it's under twice the joist's breadth,
+  or leaves no room for a twin.
 - If any line has no blank, and is of the `--depth` if you gave one, `plan` goes on to print its
   report. If that can't be written, it fails.
 - A room's cost is its boards times their price, and a total is the sum of its rooms. The boards to
   buy are those of the rooms, and cost that total. Plans are in order of cost, and then of depth.
-- The percentages that come from floats are the plain version's, rounded up to a tenth, and the
-  largest governs. In `compare`, that's given that a line's rows are in order of spacing.
+- In a room without loads, the percentages are the plain version's, rounded up to a tenth, and the
+  largest governs. For `compare`, the proof assumes that a line's rows are in order of spacing.
 - In `plan`, each of a loaded room's percentages is the worst of its joists' and pairs'.
-- The arithmetic of the formulas, the layout, the sharing, the twins, the costs and totals, the
-  percentages and the search's SIMD loop can't overflow.
-- The quick readers' ranges are the fields' own, and a shortlist's bits can hold any timber. Widening
-  a field alone fails the proof. (A price over 40,000,000 is left to the csv library.)
+- No number overflows in the formulas, the layout, the sharing, the twins, the costs, the percentages
+  or the search's SIMD loop.
+- The quick way of reading CSV allows the same ranges as the ordinary way, and leaves it any price over
+  40,000,000. No size or strength is too large to be stored exactly.
+
+**With loads, the proofs leave out four things,** which are tested against a model in exact fractions
+(test/loads.py):
+- That each joist is checked with its own part of every load, by the lever rule. The checks, the twins
+  and the costs above are proved for whatever parts the joists are given.
+- That "Marks" puts the joists and twins where they were checked. Only their number, their gaps and
+  the two ends are proved.
+- The size of a loaded joist's percentage. It's only proved to be over 100% exactly when the check fails.
+- Which joists `plan` lists under the loads, and `compare`'s rows for a loaded room.
 
 **Checked on every run.** The search is proved to miss nothing, but not to pick only what passes. So
-each pick is rechecked by the plain version, against its plan's depth, and against the cost that's
-proved to be the least. A failed recheck would stop the program, and what's proved of a plan rests on
-it. Other indexes and counts, such as a table's widths, would also stop it if they were out of range.
+the plain version rechecks each pick's limits, depth and cost, and the program stops if one is wrong.
+What's proved of a plan rests on that. An index or a count that's out of range would also stop it.
 
 **Only tested**
-- Turning the files' text into rooms and lines: the digits, which column is which, and that every
-  line is read once when the cores share a file. The quick reader is compared with the csv library.
-- Reading the loads, and that each gets to its room.
-- That a load is split in the lever rule's proportions, and which joists `plan` lists under the
-  loads. A model in exact fractions (test/loads.py) checks those, and `compare`'s loaded rows.
+- Turning the files' text into rooms, lines and loads: the digits, which column is which, that each
+  load gets to its room, and that every line is read once when the cores share a file. The quick
+  reader is compared with the csv library.
+- Reading the options, and which exit code each failure gets.
+- The printing, against plain versions: that the cutting list is the cheapest plan's, that the marks
+  and other figures are printed as they were worked out, and the count of lines that were left out.
+- That `--round` changes none of the report's text but the marks.
 - That the recheck never fails, that every room with nothing that passes is named, and which of two
   equally cheap choices wins, against a search that tries every combination exactly.
 - Which rows `compare` lists, their order, and the cost and verdict that each is given, against a
   version that works out every row by itself.
-- That `--round` changes none of the report's text but the marks.
-- Reading the options, and which exit code each failure gets.
 - That a list which was made to crowd the shortlist's hash table is still read in good time, and that
   blank lines don't swell the memory.
-- Turning figures into text, against plain versions, and the count of lines that were left out.
 - That the textbook's formulas are the right ones, against a hand calculation and two more versions
   in SI units.
