@@ -54,3 +54,52 @@ but README.md should say that these jobs are only tested.
 - A loaded room's marks are mirrored, so that its twins aren't under the loads (`Framing.marks`).
 - A pair that passes is shown at 0% in bending (`beam.ratio`).
 - The report gives the dearest plan's cutting list, and moves the marks as it prints them.
+
+## 2027-01-09, a second review, at f75bd38
+
+I found no new bug. The one above, with a second `--loads`, is still there.
+
+### For the owner to decide
+
+Each of these follows the ticket or the rules of CSV, but could hurt a user.
+
+1. **Under a bath, a joist can pass for bounce and be below `min_hz`.** The ticket's even load "that
+   bends as much" understates bounce for a load that covers about half of the span, near its middle.
+   Take the room `Bathroom,3600,4300,50,0.5,1.5,2.4,600,300,8,,`, the load
+   `Bathroom,Bath,4,3300,4200,1000,2800` and examples/stock.csv. `plan` shows the pair at 3600 at 99.4%.
+   With the same 2,380 N where it stands, that pair's frequency is 7.78 Hz against 8, which is 105.8%.
+   Of 4,000 random rooms with baths, walls and stoves, 154 had such a joist, and that was the worst.
+   If the lever rule also counts the twins where they lie, it's 206 rooms, and 7.50 Hz at worst. No joist
+   was over in bending, shear or sag either way. README.md doesn't say that the figure can be too low.
+2. **Ditto marks in a hand-typed file lose a load.** CSV takes all that's between two of them as one
+   name, line break included, so these three walls are read as two:
+
+       Living room,Wall,2.5,2950,3050,0,4200
+       Living room,",2.5,1150,1250,0,4200
+       Living room,",2.5,4150,4250,0,4200
+
+   On the example floor, `plan` exits with 0 at 709.90, where spelling the names out gives 742.00. The
+   joist at 1200 is left single, at 112% in bending. As with the file that's cut short above, the plan
+   doesn't list the loads that it read.
+3. **The cutting list can give two different timbers the same name**, as when two suppliers' lists are
+   merged. Plan the example rooms with `LVL,45,220,4800,30.00,30,4,8000,480` and
+   `LVL,45,220,4800,36.00,44,4.2,13800,510`. Every room is listed as "45x220 LVL" from boards of 4800,
+   and so are both lines of "Boards to buy". Only the prices and costs tell them apart, and the cheaper
+   board is at 115.7% for bounce in the kitchen.
+
+### What I tried, and found right
+
+- 1,500 large runs against a new model in exact numbers, comparing the whole output byte for byte, with
+  `STET_CORES` from 1 to 8. Plans had up to 3,100 rooms, so that their tables are written in parts, and
+  listings ran across many tables and blocks. They mixed rooms with loads and without, battens at over
+  100,000%, and names with wide letters, accents, escapes and line breaks.
+- The proposed joists as real beams, with the loads where they stand and not by the ticket's formulas.
+  That found the first item above.
+- Options before the command, empty and misspelled options, `-` for a file, the program piped into
+  itself, and a listing that's stopped and continued. The 16 given cases pass.
+- What spreadsheets and people write: decimal commas, thousands marks, `N/A`, semicolons, UTF-16, inch
+  marks, empty columns, lines that start with `#`, and two files joined with both headers. Each is read
+  as CSV has it, or refused with exit 2.
+- Speed where README.md has no figure, at 300-600. `plan` took 3.6 s for 2,000 rooms of three loads each
+  and 200,000 lines. `compare` took 16 s for one loaded room and 20,000 lines, and 1.7 s for 12 rooms
+  without loads and 2,000 lines of which a quarter are battens.
