@@ -710,3 +710,25 @@ test "--round takes only 1 to 50, and only in plan" with scenarios {
     expect run_command("plan --help").stdout.contains("--round MM")
   })
 }
+
+test "a wall in one file and a stove in another both count" with scenarios {
+  with_tool(() => {
+    write_lines("wall.csv", loads_header, ["Living room,Wall,2.5,2950,3050,0,4200"])
+    write_lines("stove.csv", loads_header, ["Living room,Stove,1.5,0,600,1800,2400"])
+    printed = run_command("plan rooms.csv stock.csv --loads wall.csv --loads stove.csv").stdout
+    expect printed.contains("  220  742.00  ") and printed.contains("Living room  3000  2955  ")
+  })
+}
+
+test "a room's 101st load is refused with its file and line, though no file has 100"
+    with scenarios {
+  with_tool(() => {
+    (command, box) = (each("plan", "compare"), "Living room,Box,0.01,0,600,0,600")
+    write_lines("some.csv", loads_header, List.filled(60, box))
+    write_lines("more.csv", loads_header, List.filled(41, box))
+    expect run_command("{command} rooms.csv stock.csv --loads some.csv --loads more.csv")
+      == refused("more.csv: line 42: the room already has 100 loads")
+    expect run_command("{command} rooms.csv stock.csv --loads more.csv --loads some.csv")
+      == refused("some.csv: line 61: the room already has 100 loads")
+  })
+}
