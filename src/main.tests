@@ -1,4 +1,5 @@
 // These tests run the real main on a simulated machine.
+import sim
 import tasks
 import server/scenarios { CommandResult, run_command, start_command, write_file }
 
@@ -731,4 +732,38 @@ test "a room's 101st load is refused with its file and line, though no file has 
     expect run_command("{command} rooms.csv stock.csv --loads more.csv --loads some.csv")
       == refused("some.csv: line 61: the room already has 100 loads")
   })
+}
+
+// The files may be empty or named again, have their columns in another order, and come before the
+// command or after it.
+test "the loads of any files that are named give what one file of them all does" (files: u8)
+    with scenarios {
+  with_tool(() => {
+    lists = List.filled_by(1 + Int(files) % 3, _ => List.filled_by(Sim.below(3), _ => any_load()))
+    for number, lines in lists {
+      var rows = [Text(loads_header)] + lines
+      if Sim.below(2) == 0 {
+        rows = rows.map(row => row.split(',').list().reversed().join(","))
+      }
+
+      write_file("{number}.csv", rows.join("\n") + sim.one_of(["", "\n"]))
+    }
+
+    command = sim.one_of(["plan", "compare"])
+    var words: List<Text> = [command, "rooms.csv", "stock.csv"], all = List<Text>()
+    for _ in 0..Sim.below(5) {
+      number = Sim.below(lists.size)
+      words.insert(Sim.below(words.size + 1), "--loads{sim.one_of([" ", "="])}{number}.csv")
+      all.extend(lists[number])
+    }
+
+    write_lines("all.csv", loads_header, all.map(line => line[..]))
+    expected = run_command("{command} rooms.csv stock.csv --loads all.csv")
+    expect expected.exit_code == 0 and run_command(words.join(" ")) == expected
+  })
+}
+
+fn any_load() -> Text {
+  (room, across) = (sim.one_of(["Living room", "Store"]), Sim.below(2000))
+  "{room},Box,0.{1 + Sim.below(5)},{across},{across + 400},500,1500"
 }
