@@ -19,6 +19,7 @@
 8. A joist has a twin only if it takes a part of a load and fails alone.
 9. `--round` changes nothing in a plan but its marks, and every joist still has one.
 10. `--round MM` moves no mark by as much as MM.
+11. Every room and load in the files that I name counts, or the run is refused.
 
 ## Other rules
 - The allowed gap is measured between centers.
@@ -47,9 +48,9 @@
 - `compare` lists what passes first, from the cheapest, and repeats its header every 1,000 rows.
 
 ### Loads
-- A load weighs 0.001 to 100 kN, and a room has up to 100, whose names may repeat. An unknown room, a
-  101st load, or a rectangle that's empty, backwards or beyond the width or the span is refused with
-  its line.
+- A load weighs 0.001 to 100 kN, and a room has up to 100, whose names may repeat. They're counted
+  through the `--loads` files in order. An unknown room, a 101st load, or a rectangle that's empty,
+  backwards or beyond the width or the span is refused with its file and line.
 - The loads are read as the rooms are, and a room's name is matched as `--room` matches it. A file
   with just the header has no loads, but one that lacks a column is refused.
 - The joists are laid out as if there were no loads. Each bit of a load goes to the two joists beside

@@ -59,7 +59,8 @@ Both commands take `--loads FILE`, a list of the things that stand in one place:
 
     tmp/joists plan examples/rooms.csv examples/stock.csv --loads examples/loads.csv
 
-**Put all your loads in one file:** if `--loads` is repeated, only the last file is read.
+Repeat `--loads` for more files, each with its own header. They all count, and one that you name twice
+counts twice. If any other option is repeated, its last value is used.
 
 Each load is shared among the joists beside it by the lever rule. A joist that takes a part and fails
 alone gets a twin of the same timber, which counts in the boards, the cost and the marks. A room's
@@ -96,7 +97,7 @@ take a load to the joists. [NOTES.md](NOTES.md) has the formulas, and where a tw
 
 | Loads | |
 |-|-|
-| `room`, `load` | One of the rooms, which may have up to 100 loads, and any name |
+| `room`, `load` | One of the rooms, which may have up to 100 loads in all the files, and any name |
 | `weight_kn` | From 0.001 to 100, spread evenly over a rectangle |
 | `across_from_mm`, `across_to_mm` | Its sides, measured from the first wall |
 | `along_from_mm`, `along_to_mm` | Its ends, measured from the first support's face |

@@ -22,7 +22,7 @@ import ./stock { Timber }
 data Options {
   spacings: Spacings = Spacings.usual(),  // spacings to try, where 300-600 is every millimeter
   kerf: Kerf = 3,  // the width of a saw cut
-  loads: cli.File?,  // walls, baths, stoves and whatever else stands in one place
+  loads: List<cli.File>,  // walls, baths, stoves and whatever else stands in one place
   command: Command,
 }
 
@@ -63,8 +63,8 @@ fn read_stock(file: cli.File) -> List<Timber> {
   stock.read(text) catch e { fail Failure.bad_input("{file.text()}: {e}") }
 }
 
-fn with_loads(take floor: List<Room>, loads_file: cli.File?) -> List<Room> {
-  if loads_file is some(file) {
+fn with_loads(take floor: List<Room>, loads_files: [cli.File]) -> List<Room> {
+  for file in loads_files {
     text = read_text(file)
     loads.add(edit floor, text) catch e { fail Failure.bad_input("{file.text()}: {e}") }
   }
