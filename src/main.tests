@@ -767,3 +767,45 @@ fn any_load() -> Text {
   (room, across) = (sim.one_of(["Living room", "Store"]), Sim.below(2000))
   "{room},Box,0.{1 + Sim.below(5)},{across},{across + 400},500,1500"
 }
+
+test "a pair that would bounce at 7.78 Hz under a bath gives way to a stiffer one" with scenarios {
+  with_tool(() => {
+    write_lines("rooms.csv", rooms_header, ["Bathroom,3600,4300,50,0.5,1.5,2.4,600,300,8"])
+    write_lines("stock.csv", stock_header, [
+      "C16,45,220,4800,27.90,16,3.2,8000,370", "C24,45,220,4800,32.10,24,4,11000,420",
+    ])
+    write_lines("loads.csv", loads_header, ["Bathroom,Bath,4,3300,4200,1000,2800"])
+    expected = """
+      Layouts with a common depth, cheapest first
+      Depth   Total  Room      Joist       Spacing    Cost  Governs
+        220  321.00  Bathroom  45x220 C24      600  321.00  bounce
+
+      Cutting list for depth 220
+      Room      Joist       Count  Cut to  Board  Per board  Boards
+      Bathroom  45x220 C24     10    3700   4800          1      10
+
+      Share of each limit that's used
+      Room      Spacing  Bending  Shear    Sag  Bounce  Governs
+      Bathroom      600    80.3%  26.6%  75.7%   98.6%  bounce
+
+      Joists under the loads
+      Room      Mark  Twin  Newtons  Bending  Shear    Sag  Bounce  Governs
+      Bathroom  3000     -      386    64.3%  22.5%  60.6%   55.9%  strength (bending)
+      Bathroom  3600  3555     2380    51.9%  16.4%  49.0%   80.3%  bounce
+      Bathroom  4200     -     1236    80.3%  26.6%  75.7%   98.6%  bounce
+
+      Boards to buy
+      Joist       Board  Boards  Price    Cost
+      45x220 C24   4800      10  32.10  321.00
+      Total                             321.00
+
+      Marks, from the first wall to each joist's near face
+      Bathroom  0 600 1200 1800 2400 3000 3555 3600 4200 4255
+
+      These are simple beam formulas. Have an engineer check the floor before you build.
+
+      """
+    expect run_command("plan rooms.csv stock.csv --loads loads.csv")
+      == CommandResult { stdout: expected }
+  })
+}
