@@ -20,6 +20,8 @@
 9. `--round` changes nothing in a plan but its marks, and every joist still has one.
 10. `--round MM` moves no mark by as much as MM.
 11. Every room and load in the files that I name counts, or the run is refused.
+12. A joist or pair that passes for bounce is at or above `min_hz` as a simply supported beam, with its
+    parts where they stand.
 
 ## Other rules
 - The allowed gap is measured between centers.
@@ -57,8 +59,10 @@
   it by the lever rule, between their centers, and outside an end joist's center it all goes to that
   joist. Each joist's part of each load, P, is rounded up to whole newtons.
 - Take a load that's c long, with its middle a and b from the bearings' middles, and L = a + b. For
-  bending, sag and bounce it adds 4Pab(2L − c)/L⁴ to the dead load, rounded up to whole N/m. For shear
-  it instead adds P·max(a, b)/L to the force, rounded up to whole newtons. Each load is rounded alone.
+  bending and sag it adds 4Pab(2L − c)/L⁴ to the dead load, rounded up to whole N/m. For shear it
+  instead adds P·max(a, b)/L to the force, rounded up to whole newtons. Each load is rounded alone.
+- For bounce, a part adds the smaller of P/c and 32.5·P·(a²b² + (a² − 4ab + b²)c²/12 + c⁴/80)/L⁵, which
+  is Dunkerley's rule, to the dead load. That's rounded up to whole N/m, for each load alone too.
 - A joist that takes a part and fails alone gets one twin, even if it would fail without that part.
   The pair has twice the breadth and twice the one's own weight, and carries what the one did.
 - Working from the first wall, a twin lies against its joist's near face, or else its far face. If

@@ -67,11 +67,14 @@ alone gets a twin of the same timber, which counts in the boards, the cost and t
 percentages are the worst of any of its joists or pairs, and `plan` lists those under the loads:
 
     Room         Mark  Twin  Newtons  Bending  Shear    Sag  Bounce  Governs
-    Living room     0    45      806    50.9%  14.3%  56.5%   72.2%  bounce
-    Living room   600   555      695    49.4%  14.0%  54.8%   67.4%  bounce
+    Living room     0    45      806    50.9%  14.3%  56.5%   74.9%  bounce
+    Living room   600   555      695    49.4%  14.0%  54.8%   69.7%  bounce
     Living room  2400     -      110    78.9%  24.5%  87.6%   72.3%  sag
     Living room  3000  2955     2375    57.5%  17.8%  63.9%   93.1%  bounce
     Living room  3600     -       16    77.5%  24.1%  86.0%   67.8%  sag
+
+**The sharing takes no account of where twins lie.** The loads are shared among the joists as they're
+laid out with no twins, so a twin that's nearer a load than its joist may really take more of it.
 
 Ask your engineer how to fix each pair together so that it acts as one, and whether the flooring can
 take a load to the joists. [NOTES.md](NOTES.md) has the formulas, and where a twin goes.
@@ -196,3 +199,5 @@ What's proved of a plan rests on that. An index or a count that's out of range w
   blank lines don't swell the memory.
 - That the textbook's formulas are the right ones, against a hand calculation and two more versions
   in SI units.
+- That a joist or pair that passes for bounce is at or above `min_hz` with its parts where they stand,
+  against a model of the real beam (src/real_beam.tests).

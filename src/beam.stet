@@ -32,8 +32,9 @@ type Force = Int where 0 <= it <= 10_000_000
 
 // What a joist carries besides the floor, and whether a twin helps it.
 pub data Duty {
-  line_load: LineLoad = 0,  // This is added to the dead load, for all but shear.
-  force: Force = 0,         // This is added to the shear force.
+  line_load: LineLoad = 0,    // This is added to the dead load for bending and sag.
+  bounce_load: LineLoad = 0,  // This is added to it for bounce.
+  force: Force = 0,           // This is added to the shear force.
   plies: Plies = 1,
 }
 
@@ -75,7 +76,7 @@ pub fn sag_limit(room: Room) -> (Int, Int) {
 }
 
 // Returns none if the check needs a value that the supplier left out.
-pub fn ratio(
+pub inline fn ratio(
   check: Check,
   room: Room,
   timber: Timber,
@@ -87,7 +88,12 @@ pub fn ratio(
   span = i128(room.working_span())
   breadth = i128(duty.plies * timber.breadth_mm)
   depth = i128(timber.depth_mm)
-  added = if check is :shear { 0 } else { 1000 * duty.line_load }
+  added = match check {
+    :bending | :sag => 1000 * duty.line_load
+    :shear => 0
+    :bounce => 1000 * duty.bounce_load
+  }
+
   dead = i128(room.dead_kpa.units * spacing + duty.plies * (try own_weight(timber)) + added)
   load = dead + room.live_kpa.units * spacing
 
@@ -126,11 +132,11 @@ pub fn ratio(
   }
 }
 
-fn meets(check: Check, room: Room, timber: Timber, spacing: Spacing, duty: Duty) -> Bool {
+inline fn meets(check: Check, room: Room, timber: Timber, spacing: Spacing, duty: Duty) -> Bool {
   ratio(check, room, timber, spacing, duty) is some(found) and found.is_within()
 }
 
-pub fn passes(room: Room, timber: Timber, spacing: Spacing, duty: Duty = bare) -> Bool {
+pub inline fn passes(room: Room, timber: Timber, spacing: Spacing, duty: Duty = bare) -> Bool {
   claim result == carries(room, timber, spacing, duty)
   claim if result { timber.has_every_value() }
 
@@ -196,7 +202,7 @@ spec fn holds(check: Check, room: Room, timber: Timber, spacing: Int, duty: Duty
   w = match check {
     :bending | :sag => full + 1000 * duty.line_load
     :shear => full
-    :bounce => dead + 1000 * duty.line_load
+    :bounce => dead + 1000 * duty.bounce_load
   }
 
   bears(check, room, timber, w, duty)
@@ -243,8 +249,9 @@ pub proof fn closer_is_safe(room: Room, timber: Timber, wide: Spacing, close: Sp
   if timber.density_kg_m3 is some(density) {
     (dead, live) = (room.dead_kpa.units, room.live_kpa.units)
     (own, added) = (duty.plies * weight(timber, density), 1000 * duty.line_load)
+    bouncing = 1000 * duty.bounce_load
     (light, heavy) = (dead * close + own, dead * wide + own)
-    lighter_is_safe(room, timber, light + added, heavy + added, duty)
+    lighter_is_safe(room, timber, light + bouncing, heavy + bouncing, duty)
     lighter_is_safe(room, timber, light + live * close, heavy + live * wide, duty)
     lighter_is_safe(room, timber, light + live * close + added, heavy + live * wide + added, duty)
   }

@@ -13,7 +13,7 @@ test "a joist that was worked out by hand" {
 // By hand: with 1,000 N/m more, w = 1.8412 N/mm. With 2,000 N more, the shear force is 3,682 N. The
 // pair weighs 0.0412 N/mm more again, and has twice the breadth.
 test "a burdened joist and its pair that were worked out by hand" {
-  alone = Duty { line_load: 1000, force: 2000 }
+  alone = Duty { line_load: 1000, bounce_load: 1000, force: 2000 }
   pair = Duty { ..alone, plies: 2 }
   expect usage(hall(), c24(), 400, alone).per_mille == [1105, 332, 1256, 2292]
   expect usage(hall(), c24(), 400, pair).per_mille == [565, 170, 642, 1184]
@@ -22,7 +22,8 @@ test "a burdened joist and its pair that were worked out by hand" {
 test "the most that any loads can add is worked out exactly" {
   room = Room { ..hall(), span_mm: 30_000, bearing_mm: 1000, min_hz: 100, sag_ratio: 10_000 }
   twig = Timber { ..c24(), breadth_mm: 1, depth_mm: 1, stiffness_mpa: 1 }
-  found = usage(room, twig, 5000, Duty { line_load: 20_000_000_000, force: 10_000_000 })
+  most = Duty { line_load: 20_000_000_000, bounce_load: 20_000_000_000, force: 10_000_000 }
+  found = usage(room, twig, 5000, most)
   expect found.per_mille[3] == 91573734798250459122459097670
 }
 
@@ -73,8 +74,8 @@ fn in_si_units(room: Room, timber: Timber, spacing: Int, duty: Duty) -> List<F64
   b = F64(duty.plies * timber.breadth_mm) / 1e3
   (d, s) = (F64(timber.depth_mm) / 1e3, F64(spacing) / 1e3)
   floor = F64(room.dead_kpa) * 1e3 * s + F64(try timber.density_kg_m3) * 9.81 * b * d
-  (dead, live) = (floor + F64(duty.line_load), F64(room.live_kpa) * 1e3 * s)
-  (w, force) = (dead + live, (floor + live) * l / 2.0 + F64(duty.force))
+  (dead, live) = (floor + F64(duty.bounce_load), F64(room.live_kpa) * 1e3 * s)
+  (w, force) = (floor + live + F64(duty.line_load), (floor + live) * l / 2.0 + F64(duty.force))
   rigidity = F64(try timber.stiffness_mpa) * 1e6 * b * d.powi(3) / 12.0
   var limit = l / F64(room.sag_ratio)
   if room.max_sag_mm is some(most) { limit = min(limit, F64(most) / 1e3) }
@@ -90,7 +91,13 @@ fn in_si_units(room: Room, timber: Timber, spacing: Int, duty: Duty) -> List<F64
 
 test "agrees with the formulas in SI units, and only rounds toward safety" (extra: u8) {
   (room, timber, spacing) = (likely_room(), likely_timber(), 350 + Int(extra))
-  burdened = Duty { line_load: Sim.below(3000), force: Sim.below(5000), plies: 1 + Sim.below(2) }
+  burdened = Duty {
+    line_load: Sim.below(3000),
+    bounce_load: Sim.below(3000),
+    force: Sim.below(5000),
+    plies: 1 + Sim.below(2),
+  }
+
   duty = each(bare, burdened)
   expected = in_si_units(room, timber, spacing, duty) else return
   for index, used in usage(room, timber, spacing, duty).per_mille {

@@ -198,7 +198,7 @@ test "plan doubles the joists under a bath and a wall, and leaves the other room
       Depth   Total  Room      Joist       Spacing    Cost  Governs
         195  310.50  Bathroom  45x195 C24      600  186.30  strength (bending)
                      Bedroom   45x195 C24      600  124.20  strength (bending)
-        245  345.60  Bathroom  45x245 C24      600  172.80  strength (bending)
+        245  345.60  Bathroom  45x245 C24      600  172.80  bounce
                      Bedroom   45x245 C24      600  172.80  strength (bending)
 
       At depth 120, nothing passes in: Bathroom, Bedroom
@@ -210,15 +210,15 @@ test "plan doubles the joists under a bath and a wall, and leaves the other room
 
       Share of each limit that's used
       Room      Spacing  Bending  Shear    Sag  Bounce  Governs
-      Bathroom      600    70.4%  24.6%  68.7%   59.3%  strength (bending)
+      Bathroom      600    70.4%  24.6%  68.7%   64.7%  strength (bending)
       Bedroom       600    50.5%  19.4%  44.8%   25.2%  strength (bending)
 
       Joists under the loads
       Room      Mark  Twin  Newtons  Bending  Shear    Sag  Bounce  Governs
-      Bathroom     0    45     1383    46.5%  14.5%  45.4%   53.9%  bounce
-      Bathroom   600   555     1597    48.9%  15.1%  47.7%   59.1%  bounce
-      Bathroom  1200     -       22    61.3%  21.4%  59.9%   37.7%  strength (bending)
-      Bathroom  1800  1755     2363    49.0%  17.0%  47.8%   59.3%  bounce
+      Bathroom     0    45     1383    46.5%  14.5%  45.4%   58.8%  bounce
+      Bathroom   600   555     1597    48.9%  15.1%  47.7%   64.7%  bounce
+      Bathroom  1200     -       22    61.3%  21.4%  59.9%   38.0%  strength (bending)
+      Bathroom  1800  1755     2363    49.0%  17.0%  47.8%   59.4%  bounce
       Bathroom  2400     -      638    70.4%  24.6%  68.7%   57.8%  strength (bending)
 
       Boards to buy
@@ -256,15 +256,15 @@ test "a wall across the joists may double every one" with scenarios {
 
       Share of each limit that's used
       Room  Spacing  Bending  Shear    Sag  Bounce  Governs
-      Hall      450    68.7%  14.6%  72.6%   83.6%  bounce
+      Hall      450    68.7%  14.6%  72.6%   85.0%  bounce
 
       Joists under the loads
       Room  Mark  Twin  Newtons  Bending  Shear    Sag  Bounce  Governs
-      Hall     0    45      363    60.0%  13.5%  63.4%   62.1%  sag
-      Hall   450   405      659    68.7%  14.6%  72.6%   83.6%  bounce
-      Hall   900   855      659    68.7%  14.6%  72.6%   83.6%  bounce
-      Hall  1350  1305      659    68.7%  14.6%  72.6%   83.6%  bounce
-      Hall  1800  1755      363    60.0%  13.5%  63.4%   62.1%  sag
+      Hall     0    45      363    60.0%  13.5%  63.4%   62.9%  sag
+      Hall   450   405      659    68.7%  14.6%  72.6%   85.0%  bounce
+      Hall   900   855      659    68.7%  14.6%  72.6%   85.0%  bounce
+      Hall  1350  1305      659    68.7%  14.6%  72.6%   85.0%  bounce
+      Hall  1800  1755      363    60.0%  13.5%  63.4%   62.9%  sag
 
       Boards to buy
       Joist       Board  Boards  Price    Cost
@@ -301,14 +301,14 @@ test "posts by the supports are governed by shear" with scenarios {
 
       Share of each limit that's used
       Room   Spacing  Bending  Shear    Sag  Bounce  Governs
-      Store      600    42.3%  60.5%  29.0%   18.0%  strength (shear)
+      Store      600    42.3%  60.5%  29.0%   17.5%  strength (shear)
 
       Joists under the loads
       Room   Mark  Twin  Newtons  Bending  Shear    Sag  Bounce  Governs
-      Store     0    45     8005    33.0%  60.5%  22.7%   18.0%  strength (shear)
-      Store   600     -      491    42.3%  18.3%  29.0%   16.6%  strength (bending)
+      Store     0    45     8005    33.0%  60.5%  22.7%    6.4%  strength (shear)
+      Store   600     -      491    42.3%  18.3%  29.0%   17.5%  strength (bending)
       Store  1200     -        5    30.0%  14.9%  20.6%    6.6%  strength (bending)
-      Store  1800  1755     8000    33.0%  60.4%  22.6%   17.9%  strength (shear)
+      Store  1800  1755     8000    33.0%  60.4%  22.6%    6.3%  strength (shear)
 
       Boards to buy
       Joist       Board  Boards  Price   Cost
@@ -337,11 +337,11 @@ test "compare shows a loaded room's figures only if it passes or is over a limit
     expected = """
       Snug: 2 of 12 pass
       Joist             Board  Spacing    Cost  Bending  Shear     Sag  Bounce  Governs  Result
-      45x220 C24         3600      400  120.50    71.4%  21.1%   61.8%   94.6%  bounce   passes
-      45x220 C24         3600      450  120.50    70.6%  21.6%   61.1%   87.2%  bounce   passes
+      45x220 C24         3600      450  120.50    70.6%  21.6%   61.1%   92.7%  bounce   passes
+      45x220 C24         3600      400  144.60    70.5%  20.9%   61.0%   98.8%  bounce   passes
       45x220 C24         3600      600       -        ?      ?       ?       ?  ?        no: gap too wide
       45x145 C16         3600      400       -        ?      ?       ?       ?  ?        no: too crowded
-      45x145 C16         3600      450   91.00   146.9%  26.7%  176.7%  277.8%  bounce   no: over a limit
+      45x145 C16         3600      450   91.00   146.9%  26.7%  176.7%  296.3%  bounce   no: over a limit
       45x145 C16         3600      600       -        ?      ?       ?       ?  ?        no: gap too wide
       45x245 C24         3000      400       -        ?      ?       ?       ?  ?        no: board too short
       45x245 C24         3000      450       -        ?      ?       ?       ?  ?        no: board too short
@@ -807,5 +807,82 @@ test "a pair that would bounce at 7.78 Hz under a bath gives way to a stiffer on
       """
     expect run_command("plan rooms.csv stock.csv --loads loads.csv")
       == CommandResult { stdout: expected }
+  })
+}
+
+test "plan lists the joists under the loads of two files" with scenarios {
+  with_tool(() => {
+    write_lines("rooms.csv", rooms_header, ["Living room,4200,5100,50,0.5,1.5,2.4,600,300,8"])
+    write_lines("stock.csv", stock_header, ["C24,45,220,4800,32.10,24,4,11000,420"])
+    write_lines("wall.csv", loads_header, ["Living room,Wall,2.5,2950,3050,0,4200"])
+    write_lines("stove.csv", loads_header, ["Living room,Stove,1.5,0,600,1800,2400"])
+    expected = """
+      Layouts with a common depth, cheapest first
+      Depth   Total  Room         Joist       Spacing    Cost  Governs
+        220  417.30  Living room  45x220 C24      600  417.30  bounce
+
+      Cutting list for depth 220
+      Room         Joist       Count  Cut to  Board  Per board  Boards
+      Living room  45x220 C24     13    4300   4800          1      13
+
+      Share of each limit that's used
+      Room         Spacing  Bending  Shear    Sag  Bounce  Governs
+      Living room      600    78.9%  24.5%  86.6%   93.1%  bounce
+
+      Joists under the loads
+      Room         Mark  Twin  Newtons  Bending  Shear    Sag  Bounce  Governs
+      Living room     0    45      806    50.9%  14.3%  55.8%   74.9%  bounce
+      Living room   600   555      695    49.4%  14.0%  54.2%   69.7%  bounce
+      Living room  2400     -      110    78.9%  24.5%  86.6%   72.3%  sag
+      Living room  3000  2955     2375    57.5%  17.8%  63.1%   93.1%  bounce
+      Living room  3600     -       16    77.5%  24.1%  85.0%   67.8%  sag
+
+      Boards to buy
+      Joist       Board  Boards  Price    Cost
+      45x220 C24   4800      13  32.10  417.30
+      Total                             417.30
+
+      Marks, from the first wall to each joist's near face
+      Living room  0 45 555 600 1200 1800 2400 2955 3000 3600 4200 4800 5055
+
+      These are simple beam formulas. Have an engineer check the floor before you build.
+
+      """
+    expect run_command("plan rooms.csv stock.csv --loads wall.csv --loads stove.csv")
+      == CommandResult { stdout: expected }
+  })
+}
+
+test "compare takes three files of loads, one of them empty" with scenarios {
+  with_tool(() => {
+    write_lines("rooms.csv", rooms_header, [
+      "Living room,4200,5100,50,0.5,1.5,2.4,600,300,8",
+      "Bathroom,3600,4300,50,0.5,1.5,2.4,600,300,8",
+    ])
+    write_lines("stock.csv", stock_header, [
+      "C16,45,220,4800,27.90,16,3.2,8000,370", "C24,45,220,4800,32.10,24,4,11000,420",
+    ])
+    write_lines("walls.csv", loads_header, ["Living room,Wall,2.5,2950,3050,0,4200"])
+    write_lines("none.csv", loads_header, [])
+    write_lines("fixtures.csv", loads_header, ["Bathroom,Heater,2,1600,2100,300,800"])
+    expected = """
+      Living room: 3 of 4 pass
+      Joist       Board  Spacing    Cost  Bending  Shear     Sag  Bounce  Governs  Result
+      45x220 C24   4800      600  353.10    78.9%  24.5%   86.6%   93.1%  bounce   passes
+      45x220 C16   4800      450  418.50    87.4%  22.7%   87.9%   89.8%  bounce   passes
+      45x220 C24   4800      450  449.40    72.8%  22.6%   79.9%   97.2%  bounce   passes
+      45x220 C16   4800      600  362.70   115.4%  29.9%  116.1%  126.7%  bounce   no: over a limit
+
+      Bathroom: 4 of 4 pass
+      Joist       Board  Spacing    Cost  Bending  Shear    Sag  Bounce  Governs             Result
+      45x220 C16   4800      600  279.00    89.9%  28.1%  77.7%   55.6%  strength (bending)  passes
+      45x220 C24   4800      600  288.90    76.6%  32.7%  72.2%   63.5%  strength (bending)  passes
+      45x220 C16   4800      450  306.90    91.3%  33.2%  78.9%   72.2%  strength (bending)  passes
+      45x220 C24   4800      450  353.10    61.1%  26.7%  57.6%   53.0%  strength (bending)  passes
+
+      """
+    expect run_command(
+      "compare rooms.csv stock.csv --loads walls.csv --loads none.csv --loads fixtures.csv --spacings 450,600"
+    ) == CommandResult { stdout: expected }
   })
 }

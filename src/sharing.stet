@@ -8,7 +8,7 @@ import ./beam { Duty }
 import ./layout { Index }
 import ./rooms { Load, Room, Spacing, Width }
 import ./stock { Breadth }
-import ./textbook
+import ./textbook { Fraction }
 
 // From a joist's center to its neighbor's, or 0 if there's only the wall on that side.
 type Gap = Int where 0 <= it <= 10_000
@@ -123,6 +123,33 @@ fn even_load(room: Room, load: Load, newtons: Part) -> Int {
   Int((above + below - 1) / below)
 }
 
+// In N/m. P / c and Dunkerley's rule are each on the safe side, so it takes the smaller.
+fn bounce_load(room: Room, load: Load, newtons: Part) -> Int {
+  require load.along_to_mm <= room.span_mm
+  claim never panics
+  claim textbook.bounce_load(room, load, newtons).rounds_up_to(result)
+  claim 0 <= result <= 1000 * newtons
+
+  ((a, b), span) = (arms(room, load), room.working_span())
+  length = load.along_to_mm - load.along_from_mm
+
+  // The bracket in Dunkerley's rule is multiplied by 240, and 1000 times 32.5 / 240 is 1625 / 12.
+  bracket = 15 * i128(a * b * a * b)
+    + i128(length * length) * (5 * (a * a - 4 * a * b + b * b) + 3 * length * length)
+  proof bracket_is_in_range(a, b, length)
+  prove bracket == bracket_of(a, b, length)
+  (above, below) = (1625 * bracket, 12 * span * i128(span * span * span * span))
+  proof bounce_load_agrees(room, load, newtons, a, b, above, below)
+  rounded = if 1000 * below <= above * length {
+    (1000 * newtons).ceil_div(length)
+  } else {
+    Int((newtons * above + below - 1) / below)
+  }
+
+  prove rounded == smaller(newtons, length, above, below)
+  rounded
+}
+
 // In newtons.
 fn reaction(room: Room, load: Load, newtons: Part) -> Int {
   require load.along_to_mm <= room.span_mm
@@ -140,16 +167,18 @@ pub fn burden(room: Room, seat: Seat) -> Burden {
   claim never panics
   claim result.newtons == room.loads.sum(load => part(load, seat)) and result.duty.plies == 1
   claim result.duty.line_load == room.loads.sum(load => even_load(room, load, part(load, seat)))
+  claim result.duty.bounce_load == room.loads.sum(load => bounce_load(room, load, part(load, seat)))
   claim result.duty.force == room.loads.sum(load => reaction(room, load, part(load, seat)))
 
-  var newtons = 0, line_load = 0, force = 0
+  var newtons = 0, line_load = 0, bouncing = 0, force = 0
   for load in room.loads {
     share = part(load, seat)
     if share == 0 { continue }
     newtons += share
     line_load += even_load(room, load, share)
+    bouncing += bounce_load(room, load, share)
     force += reaction(room, load, share)
   }
 
-  Burden { newtons, duty: Duty { line_load, force } }
+  Burden { newtons, duty: Duty { line_load, bounce_load: bouncing, force } }
 }

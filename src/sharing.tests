@@ -65,20 +65,30 @@ test "no weight is lost, in any room" (load: Load, breadth: Breadth, wanted: Spa
 }
 
 // By hand, with L = 4 m: a = 1, b = 3 and c = 0.5, so 1 kN bends as much as 351.6 N/m does, and
-// puts 750 N on the nearer support.
+// puts 750 N on the nearer support. By Dunkerley's rule it bounces as 284.3 N/m does.
 test "what a part adds to the checks, and several are each rounded alone" {
   stove = Load { ..across(hall(), 1000, 0, 10), along_from_mm: 725, along_to_mm: 1225 }
   turned = Load { ..stove, along_from_mm: 2725, along_to_mm: 3225 }
   seat = Seat.of(3000, 50, 400, 0)
   expect burden(Room { ..hall(), loads: [each(stove, turned)] }, seat)
-    == Burden { newtons: 1000, duty: Duty { line_load: 352, force: 750 } }
+    == Burden { newtons: 1000, duty: Duty { line_load: 352, bounce_load: 285, force: 750 } }
   expect burden(Room { ..hall(), loads: List.filled(3, Load { ..stove, weight: 1 }) }, seat)
-    == Burden { newtons: 3, duty: Duty { line_load: 3, force: 3 } }
+    == Burden { newtons: 3, duty: Duty { line_load: 3, bounce_load: 3, force: 3 } }
 }
 
 test "a load along the whole of a joist is just an even load" {
   room = Room { ..hall(), span_mm: each(1, 4000, 25_000), bearing_mm: 0 }
   heaviest = Room { ..room, loads: List.filled(100, across(room, 100_000, 0, 10)) }
+  even = 10_000_000_000 / room.span_mm
   expect burden(heaviest, Seat.of(3000, 50, 400, 0)).duty
-    == Duty { line_load: 10_000_000_000 / room.span_mm, force: 5_000_000 }
+    == Duty { line_load: even, bounce_load: even, force: 5_000_000 }
+}
+
+test "a bath in the middle adds more for bounce than for bending, and a post by a support less" {
+  room = Room { ..hall(), span_mm: 3600 }
+  bath = Load { ..across(room, 2380, 0, 10), along_from_mm: 1000, along_to_mm: 2800 }
+  expect even_load(room, bath, 2380) == 980 and bounce_load(room, bath, 2380) == 1120
+
+  post = Load { ..bath, along_from_mm: 0, along_to_mm: 100 }
+  expect even_load(room, post, 2380) == 104 and bounce_load(room, post, 2380) == 10
 }

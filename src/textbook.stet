@@ -142,6 +142,7 @@ pub spec fn full_load(room: Room, spacing_mm: Int, dead: Fraction) -> Fraction {
 }
 
 pub spec fn burdened(load: Fraction, duty: Duty) -> Fraction { load.plus(whole(duty.line_load)) }
+pub spec fn bouncing(dead: Fraction, duty: Duty) -> Fraction { dead.plus(whole(duty.bounce_load)) }
 
 pub spec fn is_safe(
   room: Room,
@@ -168,7 +169,7 @@ pub spec fn is_safe_under(
   bends_safely(room, timber, burdened(load, duty), duty)
     and shears_safely(room, timber, load, duty)
     and sags_safely(room, timber, burdened(load, duty), duty)
-    and bounces_safely(room, timber, burdened(dead, duty), duty, pi)
+    and bounces_safely(room, timber, bouncing(dead, duty), duty, pi)
 }
 
 // From the middle of each bearing to the middle of a load.
@@ -178,9 +179,11 @@ spec fn arms(room: Room, load: Load) -> (Fraction, Fraction) {
   (half_bearing.plus(middle), half_bearing.plus(milli(whole(room.span_mm))).minus(middle))
 }
 
+spec fn length(load: Load) -> Fraction { milli(whole(load.along_to_mm - load.along_from_mm)) }
+
 // The even load that bends a joist as much as its part of a load does, 4 P a b (2 L - c) / L⁴.
 pub spec fn even_load(room: Room, load: Load, part: Int) -> Fraction {
-  ((a, b), c) = (arms(room, load), milli(whole(load.along_to_mm - load.along_from_mm)))
+  ((a, b), c) = (arms(room, load), length(load))
   whole(4 * part)
     .times(a)
     .times(b)
@@ -188,10 +191,41 @@ pub spec fn even_load(room: Room, load: Load, part: Int) -> Fraction {
     .over(span_fourth(room))
 }
 
+// An even load that lowers the frequency at least as much as that part does. One is P / c, as if
+// the load went on for the whole span, and Dunkerley's rule gives another.
+pub spec fn bounce_load(room: Room, load: Load, part: Int) -> Fraction {
+  opaque
+  ((a, b), c) = (arms(room, load), length(load))
+  whole(part).over(c).min(dunkerley_load(part, mean_sag(a, b, c), span(room)))
+}
+
+// It's 32.5 P (a² b² + (a² - 4 a b + b²) c² / 12 + c⁴ / 80) / L⁵.
+pub spec fn dunkerley_load(part: Int, mean: Fraction, l: Fraction) -> Fraction {
+  opaque
+  Fraction { above: 325, below: 10 }
+    .times(whole(part))
+    .times(mean)
+    .over(l.squared().squared().times(l))
+}
+
+// The mean along a load of x² (L - x)², which goes with how far a weight at x sags at that point.
+pub spec fn mean_sag(a: Fraction, b: Fraction, c: Fraction) -> Fraction {
+  opaque
+  spread = a.squared().minus(whole(4).times(a).times(b)).plus(b.squared())
+  a.times(b)
+    .squared()
+    .plus(spread.times(c.squared()).over(whole(12)))
+    .plus(c.squared().squared().over(whole(80)))
+}
+
 // What that part puts on the nearer support, P max(a, b) / L.
 pub spec fn reaction(room: Room, load: Load, part: Int) -> Fraction {
   (a, b) = arms(room, load)
   whole(part).times(if a.is_at_most(b) { b } else { a }).over(span(room))
+}
+
+pub spec fn Fraction.min(self, other: Fraction) -> Fraction {
+  if @is_at_most(other) { self } else { other }
 }
 
 pub spec fn Fraction.rounds_up_to(self, n: Int) -> Bool {

@@ -50,17 +50,19 @@ def shares(room, timber, spacing, parts, plies):
     L, b, d, factor = F(span + bearing, 1000), F(timber[1], 1000), F(timber[2], 1000), F(str(factor))
     own = F(math.ceil(density * F(981, 100) * b * d * 1000), 1000)
     dead, live = F(str(dead_kpa)) * spacing + plies * own, F(str(live_kpa)) * spacing
-    force = (dead + live) * L / 2
+    force, bouncing = (dead + live) * L / 2, dead
     for load, P in parts:
         a, c = F(bearing + load[5] + load[6], 2000), F(load[6] - load[5], 1000)
         dead += math.ceil(4 * P * a * (L - a) * (2 * L - c) / L**4)
+        bracket = a**2 * (L - a)**2 + (a**2 - 4 * a * (L - a) + (L - a)**2) * c**2 / 12 + c**4 / 80
+        bouncing += math.ceil(min(P / c, F(65, 2) * P * bracket / L**5))
         force += math.ceil(P * max(a, L - a) / L)
     b *= plies
     rigidity = stiffness * 10**6 * b * d**3 / 12
     used = [factor * (dead + live) * L**2 / 8 / (b * d * d / 6) / bending / 10**6,
             factor * force * 3 / 2 / (b * d) / shear / 10**6,
             5 * (dead + live) * L**4 / (384 * rigidity) / (L / sag_ratio),
-            hz**2 * L**4 * dead / (12 * F(2017, 1000) * rigidity)]
+            hz**2 * L**4 * bouncing / (12 * F(2017, 1000) * rigidity)]
     return [math.ceil(1000 * share) for share in used]
 
 

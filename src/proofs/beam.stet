@@ -207,10 +207,10 @@ proof fn all_agree(
   load = textbook.full_load(room, spacing, dead)
   adds_alike(dead, w, Fraction { above: 1000 * live, below: 1_000_000 }, live)
   prove load == dead.plus(Fraction { above: 1000 * live, below: 1_000_000 })
-  adds_alike(dead, w, Fraction { above: duty.line_load }, added)
+  adds_alike(dead, w, Fraction { above: duty.bounce_load }, 1000 * duty.bounce_load)
   adds_alike(load, w + live, Fraction { above: duty.line_load }, added)
   bending_agrees(room, timber, textbook.burdened(load, duty), w + live + added, duty)
   shear_agrees(room, timber, load, w + live, duty)
   sag_agrees(room, timber, textbook.burdened(load, duty), w + live + added, duty)
-  bounce_agrees(room, timber, textbook.burdened(dead, duty), w + added, duty)
+  bounce_agrees(room, timber, textbook.bouncing(dead, duty), w + 1000 * duty.bounce_load, duty)
 }

@@ -34,6 +34,120 @@ proof fn even_load_agrees(room: Room, load: Load, newtons: Part, a: Int, b: Int)
   prove found.above == scale * above and found.below == scale * below
 }
 
+spec fn bracket_of(a: Int, b: Int, c: Int) -> Int {
+  15 * a * b * a * b + c * c * (5 * (a * a - 4 * a * b + b * b) + 3 * c * c)
+}
+
+proof fn square_is_not_negative(x: Int) { claim x * x >= 0 }
+
+// Three times the bracket is a sum of squares.
+proof fn bracket_is_in_range(a: Int, b: Int, c: Int) {
+  require 0 <= a <= 62_000, 0 <= b <= 62_000, 0 <= c <= 30_000
+  claim 0 <= bracket_of(a, b, c) <= 1 << 70
+
+  (first, second, third) = (3 * a * b - c * c, c * (a - b), c * c)
+  prove 3 * bracket_of(a, b, c) == 5 * first * first + 15 * second * second + 4 * third * third
+  square_is_not_negative(first)
+  square_is_not_negative(second)
+  square_is_not_negative(third)
+}
+
+// It's `above / below`, with a factor both above and below the line.
+spec fn is_scaled(found: Fraction, scale: Int, above: Int, below: Int) -> Bool {
+  scale > 0 and below > 0 and found.above == scale * above and found.below == scale * below
+}
+
+// In meters, as the textbook works them out from these half millimeters and millimeters.
+spec fn mean_sag_of(a: Int, b: Int, c: Int) -> Fraction {
+  textbook.mean_sag(
+    Fraction { above: 2000 * a, below: 4_000_000 },
+    Fraction { above: 2_000_000 * b, below: 4_000_000_000 },
+    Fraction { above: c, below: 1000 },
+  )
+}
+
+spec fn mean_sag_scale() -> Int {
+  both_arms = 4_000_000 * 4_000_000_000
+  4_000_000 * both_arms * both_arms * both_arms * both_arms * both_arms
+}
+
+proof fn mean_sag_agrees(a: Int, b: Int, c: Int) {
+  claim mean_sag_of(a, b, c).above == mean_sag_scale() * bracket_of(a, b, c)
+  claim mean_sag_of(a, b, c).below == mean_sag_scale() * 240_000_000_000_000
+}
+
+spec fn dunkerley_scale() -> Int { 200_000_000_000_000 * mean_sag_scale() }
+
+proof fn dunkerley_agrees(newtons: Int, mean: Fraction, bracket: Int, span: Int) {
+  require span > 0, is_scaled(mean, mean_sag_scale(), bracket, 240_000_000_000_000)
+  claim is_scaled(
+    textbook.dunkerley_load(newtons, mean, Fraction { above: span, below: 1000 }),
+    dunkerley_scale(),
+    newtons * (1625 * bracket),
+    12 * span * (span * span * span * span),
+  )
+}
+
+spec fn smaller(newtons: Int, c: Int, above: Int, below: Int) -> Int {
+  require c > 0, below > 0
+
+  if 1000 * below <= above * c {
+    (1000 * newtons).ceil_div(c)
+  } else {
+    (newtons * above + below - 1) / below
+  }
+}
+
+// The first is `1000 * newtons / c`, and the second is `newtons * above / below`.
+proof fn smaller_rounds_up(
+  first: Fraction,
+  second: Fraction,
+  newtons: Int,
+  c: Int,
+  above: Int,
+  below: Int,
+) {
+  require newtons >= 0, above >= 0, c > 0, first.above == 1000 * newtons, first.below == c
+  require is_scaled(second, dunkerley_scale(), newtons * above, below)
+
+  spec rounded = smaller(newtons, c, above, below)
+  claim first.min(second).rounds_up_to(rounded) and 0 <= rounded <= 1000 * newtons
+
+  prove first.is_at_most(second) == (newtons == 0 or 1000 * below <= above * c)
+  prove first.rounds_up_to((1000 * newtons).ceil_div(c))
+  prove second.rounds_up_to((newtons * above + below - 1) / below)
+  prove if 1000 * below > above * c { newtons * above <= 1000 * newtons * below }
+}
+
+proof fn bounce_load_agrees(
+  room: Room,
+  load: Load,
+  newtons: Part,
+  a: Int,
+  b: Int,
+  above: Int,
+  below: Int,
+) {
+  spec (span, c) = (room.working_span(), load.along_to_mm - load.along_from_mm)
+
+  require (a, b) == arms(room, load), above >= 0, above == 1625 * bracket_of(a, b, c)
+  require below == 12 * span * (span * span * span * span)
+
+  claim textbook.bounce_load(room, load, newtons).rounds_up_to(smaller(newtons, c, above, below))
+  claim 0 <= smaller(newtons, c, above, below) <= 1000 * newtons
+
+  mean = mean_sag_of(a, b, c)
+  first = Fraction { above: 1000 * newtons, below: c }
+  second = textbook.dunkerley_load(newtons, mean, Fraction { above: span, below: 1000 })
+  prove textbook.bounce_load(room, load, newtons) == first.min(second) by {
+    unfold textbook.bounce_load(room, load, newtons)
+  }
+
+  mean_sag_agrees(a, b, c)
+  dunkerley_agrees(newtons, mean, bracket_of(a, b, c), span)
+  smaller_rounds_up(first, second, newtons, c, above, below)
+}
+
 // How much of the load's breadth is before the center.
 spec fn passed(load: Load, seat: Seat) -> Int {
   min(2 * load.across_to_mm, seat.center) - min(2 * load.across_from_mm, seat.center)
