@@ -886,3 +886,35 @@ test "compare takes three files of loads, one of them empty" with scenarios {
     ) == CommandResult { stdout: expected }
   })
 }
+
+test "ditto marks for a load's name are refused, and don't swallow a wall" with scenarios {
+  with_tool(() => {
+    write_lines("loads.csv", loads_header, [
+      "Living room,Wall,2.5,2950,3050,0,4200",
+      "Living room,\",2.5,1150,1250,0,4200",
+      "Living room,\",2.5,4150,4250,0,4200",
+    ])
+    expect run_command("{each("plan", "compare")} rooms.csv stock.csv --loads loads.csv")
+      == refused("loads.csv: load: can't have a line break, on line 3")
+  })
+}
+
+test "ditto marks for a grade are refused, even at the ends of lines" with scenarios {
+  with_tool(() => {
+    write_lines("stock.csv", "{stock_header.trim_prefix("grade,")},grade", [
+      "45,245,4800,38.40,24,4,11000,420,C24", "45,220,4800,32.10,24,4,11000,420,\"",
+      "45,195,4800,27.60,24,4,11000,420,\"",
+    ])
+    expect run_command("{each("plan", "compare")} rooms.csv stock.csv")
+      == refused("stock.csv: grade: can't have a line break, on line 3")
+  })
+}
+
+test "ditto marks for a room's name are refused" with scenarios {
+  with_tool(() => {
+    rest = ",3000,2500,50,0.5,1.5,2.4,600,300,8"
+    write_lines("rooms.csv", rooms_header, ["Bedroom{rest}", "\"{rest}", "\"{rest}"])
+    expect run_command("{each("plan", "compare")} rooms.csv stock.csv")
+      == refused("rooms.csv: room: can't have a line break, on line 3")
+  })
+}
