@@ -45,6 +45,8 @@
 - An unknown column is refused in the rooms, where it may be a misspelled limit, and ignored in the
   stock, even if its name is repeated. A known column can't be given twice, and two rooms can't have
   the same name.
+- A line break in a name or a grade is an LF or a CR. It's refused with the file and the line where its
+  record starts, even if the rest of that record is blank.
 - Numbers have ranges far beyond any timber floor's, such as a span of 30 m, and a refusal gives the
   range.
 - `compare` lists what passes first, from the cheapest, and repeats its header every 1,000 rows.

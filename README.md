@@ -107,6 +107,11 @@ take a load to the joists. [NOTES.md](NOTES.md) has the formulas, and where a tw
 
 The numbers in examples/ are only illustrations.
 
+**Don't type ditto marks (").** CSV takes all that's between two of them as one cell, so they swallow a
+line. A room's name, a load's name or a grade with a line break in it is refused for that reason. The
+stock's other columns, such as a note, are ignored and may have line breaks, so ditto marks there can
+still hide a line of timber.
+
 ## Speed
 
 On four cores, with `--spacings 300-600`:
@@ -186,8 +191,9 @@ What's proved of a plan rests on that. An index or a count that's out of range w
 **Only tested**
 - Turning the files' text into rooms, lines and loads: the digits, which column is which, that each
   load gets to its room, and that every line is read once when the cores share a file. The quick
-  reader is compared with the csv library.
-- Reading the options, and which exit code each failure gets.
+  reader is compared with the csv library. That ditto marks can't swallow a line, except in the
+  stock's ignored columns, is tested on drawn files.
+- Reading the options, that every `--loads` file counts, and which exit code each failure gets.
 - The printing, against plain versions: that the cutting list is the cheapest plan's, that the marks
   and other figures are printed as they were worked out, and the count of lines that were left out.
 - That `--round` changes none of the report's text but the marks.

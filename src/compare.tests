@@ -57,7 +57,15 @@ test "any part can be had without those before it, across tables and rooms" {
 }
 
 test "a grade may have any characters" (grade: rooms.Name) {
-  odd = sim.one_of([grade, "木材", "é\u{301}\t", "\u{200e}", "👩‍🔧 \u{202e}", "\u{fe0f}x ", "a\nb"])
+  odd = sim.one_of([
+    grade,
+    "木材",
+    "é\u{301}\t",
+    "\u{200e}",
+    "👩‍🔧 \u{202e}",
+    "\u{fe0f}x ",
+    "a\u{b}b",
+  ])
   expect_plain_listing(hall(), [c24(), Timber { ..c24(), grade: odd }], "400,601", 3)
 }
 

@@ -32,7 +32,7 @@ spec fn short_name(grade: Grade) -> Text {
 
 pub fn Grades.number(edit self, name: Str) -> Grade {
   claim @know(result) and @extend(old self)
-  claim name.is_blank() or @name_of(result) == name
+  claim Name.of(name) is none or @name_of(result) == name
 
   if name.size <= 7 and not name.has(0) {
     proof reads_back(name)

@@ -74,7 +74,11 @@ test "a line break anywhere in a name is refused with the line where its record 
   if each(false, true) { rows[2] = List.filled(rows[2].size, "") }
   rows[2][column] = "\"{name}\""
   problem = "{file.count(rows)} are read" catch e { "{e}" }
-  expect problem == "{rows[0][column]}: can't have a line break, on line 3"
+  if rows[2][0] == "" {
+    expect problem == "room: can't be blank, on line 3"  // That comes before the load's name.
+  } else {
+    expect problem == "{rows[0][column]}: can't have a line break, on line 3"
+  }
 }
 
 test "the stock's ignored columns may have line breaks, even in a line that's otherwise blank" {

@@ -40,7 +40,7 @@ pub fn add(edit floor: [Room], text: Str) {
   for at, room in floor { places[unicode.name_key(room.name)] = at }
 
   while reader.next() {
-    if reader.row.all(cell => cell.is_blank()) { continue }
+    if rooms.is_blank_row(reader, ["room", "load"]) { continue }
     line = reader.decode<Line>(csv.RecordOptions { trim_cells: true })
     {
       at = places.get(unicode.name_key(line.room)) else fail Mistake.unknown_room

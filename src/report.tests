@@ -42,7 +42,7 @@ fn any_name() -> Text {
     "é\u{301}\t",
     "\u{200e}",
     "👩‍🔧 \u{202e}",
-    "a\nb".repeat(99),
+    "a\u{b}b".repeat(99),
   ])
 }
 

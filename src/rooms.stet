@@ -7,7 +7,12 @@ import error
 import unicode
 import ./grid { Format, Grid, Values }
 
-pub type Name = Text where not it.is_blank(), "can't be blank"
+// CSV takes all that's between two ditto marks as one cell, so a name with a line break may have
+// swallowed a line.
+pub type Name = Text
+  where not it.has('\n') and not it.has('\r'), "can't have a line break",
+    not it.is_blank(), "can't be blank"
+
 pub type Span = Int where 1 <= it <= 30_000
 pub type Width = Int where 1 <= it <= 100_000
 pub type Bearing = Int where 0 <= it <= 1000
@@ -171,12 +176,20 @@ pub fn strict_reader(text: Str, known: [Text]) -> csv.Reader {
   reader
 }
 
+// Whether a row is to be skipped. One with a line break for a name is left for Name to refuse.
+pub fn is_blank_row(reader: csv.Reader, name_columns: [Str]) -> Bool {
+  reader.row.all(cell => cell.is_blank())
+    and not name_columns.any(
+      column => reader.get(column) is some(name) and (name.has('\n') or name.has('\r'))
+    )
+}
+
 fn read_any(text: Str) -> List<Room> {
   var reader = strict_reader(text, csv.column_names<Room>())
   options = csv.RecordOptions { allow_missing: ["max_sag_mm", "max_depth_mm"], trim_cells: true }
   var rooms = List<Room>(), names = Set<Text>()
   while reader.next() {
-    if reader.row.all(cell => cell.is_blank()) { continue }
+    if is_blank_row(reader, ["room"]) { continue }
     room = reader.decode<Room>(options)
     if not names.add(unicode.name_key(room.name)) {
       fail error.other("line {reader.line}: an earlier room has the same name")

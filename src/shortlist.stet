@@ -2,7 +2,7 @@
 // board, that's the cheapest, and the earliest in a tie.
 import ./grades { Grade, Grades }
 import ./kind { Kind }
-import ./rooms { Depth, Hundredths }
+import ./rooms { Depth, Hundredths, Name }
 import ./stock { Timber }
 
 // The units of a Price.
@@ -87,7 +87,7 @@ fn Shortlist.add(edit self, timber: Timber, line: Size) {
 
 pub fn Shortlist.grade(edit self, name: Str) -> Grade {
   claim @lines == old @lines and @names.know(result) and @names.extend(old @names)
-  claim name.is_blank() or @names.name_of(result) == name
+  claim Name.of(name) is none or @names.name_of(result) == name
 
   @names.number(name)
 }

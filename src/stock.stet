@@ -64,7 +64,7 @@ fn decode(text: Str) -> List<Timber> {
 
   var timbers = List<Timber>()
   while reader.next() {
-    if reader.row.all(cell => cell.is_blank()) { continue }
+    if rooms.is_blank_row(reader, ["grade"]) { continue }
     timbers.push(reader.decode<Timber>(csv.RecordOptions { trim_cells: true }))
   }
 
