@@ -22,6 +22,7 @@
 11. Every room and load in the files that I name counts, or the run is refused.
 12. A joist or pair that passes for bounce is at or above `min_hz` as a simply supported beam, with its
     parts where they stand.
+13. The cutting list never gives one name to timbers of different strengths.
 
 ## Other rules
 - The allowed gap is measured between centers.
@@ -49,6 +50,9 @@
   record starts, even if the rest of that record is blank.
 - Numbers have ranges far beyond any timber floor's, such as a span of 30 m, and a refusal gives the
   range.
+- For rule 13, grades that differ only in invisible characters, the kind of blank or how an accent is
+  stored are one name, and `LVL` and `lvl` are two. A grade that reads as another timber's name with
+  its strengths gets its own after it, unless they're the same.
 - `compare` lists what passes first, from the cheapest, and repeats its header every 1,000 rows.
 
 ### Loads

@@ -27,6 +27,9 @@ cheapest, or for `--depth`. [examples/plan.txt](examples/plan.txt) has all of it
 `compare` lists every combination in that way, with its cost and why it fails. A figure over 100%
 fails. The one for bounce is (lowest frequency allowed / the joist's frequency)².
 
+If timbers in the cutting list share a size and grade but not their strengths, each is named with its
+bending, shear, stiffness and density, there and in "Boards to buy": `45x220 LVL (44/4.2/13800/510)`.
+
 `--spacings` is 300,400,450,600 by default, and a range means every whole millimeter. `--kerf` is the
 width of a saw cut, 3 mm by default. The exit code is 1 if no depth suits every room, 2 for bad input
 and 3 if the output couldn't be written. A closed pipe, as with `| head`, ends it quietly with 141.
@@ -196,6 +199,7 @@ What's proved of a plan rests on that. An index or a count that's out of range w
 - Reading the options, that every `--loads` file counts, and which exit code each failure gets.
 - The printing, against plain versions: that the cutting list is the cheapest plan's, that the marks
   and other figures are printed as they were worked out, and the count of lines that were left out.
+- That the cutting list never gives one name to timbers of different strengths.
 - That `--round` changes none of the report's text but the marks.
 - That the recheck never fails, that every room with nothing that passes is named, and which of two
   equally cheap choices wins, against a search that tries every combination exactly.

@@ -1,5 +1,6 @@
 // The plain version of the plan's text, which has the library line up its tables.
 import printf
+import unicode
 import ./beam
 import ./framing { Framing }
 import ./plain_compare
@@ -61,14 +62,48 @@ fn cutting_list(plan: Plan, step: Int) -> Text {
   ].join("\n")
 }
 
+fn strengths(timber: Timber) -> Text {
+  values = [
+    F64(timber.bending_mpa else 0),
+    F64(timber.shear_mpa else 0),
+    F64(timber.stiffness_mpa else 0),
+    F64(timber.density_kg_m3 else 0),
+  ]
+  values.map(value => "{value}").join("/")
+}
+
+fn as_seen(name: Text) -> Text {
+  printed = plain_compare.aligned([[name]], "l").char_list()
+  visible = printed.filter(c => not unicode.is_default_ignorable(c))
+  unicode.nfc(visible.map(c => if c.is_space() { Text(" ") } else { "{c}" }).join("").trim())
+}
+
+// A timber's strengths follow its name if one with other strengths has that name, or is given it.
+fn timber_names(plan: Plan) -> Map<Timber, Text> {
+  short = Map.of(plan.framings, framed => (copy framed.timber, plain_compare.joist(framed.timber)))
+  var names = copy short
+  for _ in 0..short.size {
+    for timber, name in short {
+      is_unclear = short.any(
+        (other, others) => strengths(other) != strengths(timber)
+          and [as_seen(others), as_seen(names[other])].has(as_seen(name))
+      )
+      if is_unclear { names[timber] = "{name} ({strengths(timber)})" }
+    }
+  }
+
+  names
+}
+
 fn cuts(plan: Plan) -> Text {
+  names = timber_names(plan)
   var rows: List<List<Text>> = [
     ["Room", "Joist", "Count", "Cut to", "Board", "Per board", "Boards"],
   ]
   for framed in plan.framings {
     rows.push([
       framed.room.name,
-      plain_compare.joist(framed.timber),
+      names[framed.timber],
       "{framed.takeoff.joists}",
       "{framed.room.cut_length()}",
       "{framed.timber.length_mm}",
@@ -109,6 +144,7 @@ fn burdens(plan: Plan) -> Text {
 }
 
 fn purchases(plan: Plan) -> Text {
+  names = timber_names(plan)
   var boards = Map<Timber, Int>()
   for framed in plan.framings {
     boards.get_or_insert(framed.timber, 0) += framed.takeoff.boards
@@ -117,13 +153,7 @@ fn purchases(plan: Plan) -> Text {
   var rows: List<List<Text>> = [["Joist", "Board", "Boards", "Price", "Cost"]]
   for timber, count in boards {
     cost = money(i128(timber.price.units) * count)
-    rows.push([
-      plain_compare.joist(timber),
-      "{timber.length_mm}",
-      "{count}",
-      "{timber.price}",
-      cost,
-    ])
+    rows.push([names[timber], "{timber.length_mm}", "{count}", "{timber.price}", cost])
   }
 
   rows.push(["Total", "", "", "", money(plan.cost)])

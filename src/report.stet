@@ -7,10 +7,12 @@ import ./doubling
 import ./framing { Framing }
 import ./gauge { Demands, Gauge, Share, Shares }
 import ./layout { Step }
+import ./naming
 import ./pen { Pen }
 import ./plan { Plan, Shortfall, Survey }
 import ./rooms { Room }
 import ./sheet { Sheet }
+import ./stock { Timber }
 
 const caution =
   "These are simple beam formulas. Have an engineer check the floor before you build.\n"
@@ -37,9 +39,11 @@ pub fn write<E>(
   add: fn([u8]) fails E,
 ) {
   parts = outline(survey, lines_left_out)
+  bought = survey.plans.first()?.purchases() else []
+  long_names = naming.long_names(bought.map(it => it.timber))
   pens = parallel.map(parts, part => {
     var measuring = Pen.measuring()
-    if part is :rows(rows) { add_rows(rows, step, edit measuring) }
+    if part is :rows(rows) { add_rows(rows, step, long_names, edit measuring) }
     measuring
   })
 
@@ -59,7 +63,7 @@ pub fn write<E>(
         :rows(rows) => {
           var measured = copy pens[first + at]
           measured.widen(widest[Int(rows.table)])
-          measured.write(edit out, (edit writer) => add_rows(rows, step, edit writer))
+          measured.write(edit out, (edit writer) => add_rows(rows, step, long_names, edit writer))
         }
       }
     })
@@ -111,15 +115,15 @@ fn split(
   })
 }
 
-fn add_rows(rows: Rows, step: Step, edit writer: Pen) {
+fn add_rows(rows: Rows, step: Step, long_names: Map<Timber, Text>, edit writer: Pen) {
   if rows.has_header { add_header(rows.table, edit writer) }
   framings = rows.plan.framings[rows.first..rows.end]
   match rows.table {
     :choices => choices(framings, if rows.first == 0 { rows.plan } else { none }, edit writer)
-    :cuts => cuts(framings, edit writer)
+    :cuts => cuts(framings, long_names, edit writer)
     :checks => checks(framings, edit writer)
     :burdens => burdens(framings, edit writer)
-    :purchases => purchases(rows.plan, edit writer)
+    :purchases => purchases(rows.plan, long_names, edit writer)
     :marks => marks(framings, step, edit writer)
   }
 }
@@ -203,10 +207,14 @@ fn shortfall(short: Shortfall, floor: [Room], edit out: Sheet) {
   out.add("\n")
 }
 
-fn cuts(framings: [Framing], edit writer: Pen) {
+fn add_name(timber: Timber, long_names: Map<Timber, Text>, edit writer: Pen) {
+  if long_names.get(timber) is some(name) { writer.left(name) } else { writer.joist(timber) }
+}
+
+fn cuts(framings: [Framing], long_names: Map<Timber, Text>, edit writer: Pen) {
   for framed in framings {
     writer.left(framed.room.name)
-    writer.joist(framed.timber)
+    add_name(framed.timber, long_names, edit writer)
     writer.number(framed.takeoff.joists)
     writer.number(framed.room.cut_length())
     writer.number(framed.timber.length_mm)
@@ -246,9 +254,9 @@ fn end_with_shares(used: Shares, edit writer: Pen) {
   writer.end_row_with((edit out) => out.add(cells.concern(gauge.governor(used))))
 }
 
-fn purchases(plan: Plan, edit writer: Pen) {
+fn purchases(plan: Plan, long_names: Map<Timber, Text>, edit writer: Pen) {
   for bought in plan.purchases() {
-    writer.joist(bought.timber)
+    add_name(bought.timber, long_names, edit writer)
     writer.number(bought.timber.length_mm)
     writer.number(Int(bought.boards))
     writer.money(bought.timber.price.units)
