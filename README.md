@@ -115,6 +115,11 @@ line. A room's name, a load's name or a grade with a line break in it is refused
 stock's other columns, such as a note, are ignored and may have line breaks, so ditto marks there can
 still hide a line of timber.
 
+**A file that's cut short may be taken as whole.** The last line needn't end with a newline, so a copy
+that lost its end can't be told from a file that was typed that way. Without its last three bytes,
+examples/loads.csv has a wall that ends at 42 and not 4200, and it gets no twin. Check the end of any
+file that you've copied or downloaded.
+
 ## Speed
 
 On four cores, with `--spacings 300-600`:
