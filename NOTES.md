@@ -1,10 +1,7 @@
 # Notes
 
 ## Open questions
-- What should `--round` do where round marks would break rule 1 or 2? The ticket doesn't say, so the
-  rules win, and that whole room keeps its exact marks, with no remark in the plan. It happens on the
-  example floor: with `--spacings 300-600 --round 10`, the living room's gaps of 506 would open to 510,
-  which is over its limit on sag. Would you rather have a remark, or just some of its marks rounded?
+None.
 
 ## Rules that must always hold
 1. A joist or a pair that's proposed to me passes every limit that I gave, with its parts of my loads,
@@ -86,5 +83,6 @@
   halfway. The two joists against the walls stay, and a room with loads keeps its exact marks.
 - A room also keeps all its exact marks if rounding would make two joists overlap, or open a gap that's
   wider than I allowed, or at which the joist fails a check. As with the spacing, a joist is checked
-  as if the widest gap were on both sides of it. The other rooms are still rounded.
+  as if the widest gap were on both sides of it. The plan has no remark on that, and the other rooms
+  are still rounded.
 - A rounded gap may be wider than the printed spacing. The percentages are still those at the spacing.
