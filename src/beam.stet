@@ -136,6 +136,7 @@ inline fn meets(check: Check, room: Room, timber: Timber, spacing: Spacing, duty
   ratio(check, room, timber, spacing, duty) is some(found) and found.is_within()
 }
 
+// This is inlined all the way down, so that the four checks share their work.
 pub inline fn passes(room: Room, timber: Timber, spacing: Spacing, duty: Duty = bare) -> Bool {
   claim result == carries(room, timber, spacing, duty)
   claim if result { timber.has_every_value() }

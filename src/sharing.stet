@@ -137,7 +137,6 @@ fn bounce_load(room: Room, load: Load, newtons: Part) -> Int {
   bracket = 15 * i128(a * b * a * b)
     + i128(length * length) * (5 * (a * a - 4 * a * b + b * b) + 3 * length * length)
   proof bracket_is_in_range(a, b, length)
-  prove bracket == bracket_of(a, b, length)
   (above, below) = (1625 * bracket, 12 * span * i128(span * span * span * span))
   proof bounce_load_agrees(room, load, newtons, a, b, above, below)
   rounded = if 1000 * below <= above * length {

@@ -34,17 +34,18 @@ proof fn even_load_agrees(room: Room, load: Load, newtons: Part, a: Int, b: Int)
   prove found.above == scale * above and found.below == scale * below
 }
 
+// The bracket in Dunkerley's rule, times 240.
 spec fn bracket_of(a: Int, b: Int, c: Int) -> Int {
   15 * a * b * a * b + c * c * (5 * (a * a - 4 * a * b + b * b) + 3 * c * c)
 }
 
 proof fn square_is_not_negative(x: Int) { claim x * x >= 0 }
 
-// Three times the bracket is a sum of squares.
 proof fn bracket_is_in_range(a: Int, b: Int, c: Int) {
   require 0 <= a <= 62_000, 0 <= b <= 62_000, 0 <= c <= 30_000
   claim 0 <= bracket_of(a, b, c) <= 1 << 70
 
+  // Three times the bracket is a sum of squares.
   (first, second, third) = (3 * a * b - c * c, c * (a - b), c * c)
   prove 3 * bracket_of(a, b, c) == 5 * first * first + 15 * second * second + 4 * third * third
   square_is_not_negative(first)
@@ -66,6 +67,7 @@ spec fn mean_sag_of(a: Int, b: Int, c: Int) -> Fraction {
   )
 }
 
+// The textbook doesn't reduce its fractions, so this is left both above and below the line.
 spec fn mean_sag_scale() -> Int {
   both_arms = 4_000_000 * 4_000_000_000
   4_000_000 * both_arms * both_arms * both_arms * both_arms * both_arms
@@ -139,9 +141,7 @@ proof fn bounce_load_agrees(
   mean = mean_sag_of(a, b, c)
   first = Fraction { above: 1000 * newtons, below: c }
   second = textbook.dunkerley_load(newtons, mean, Fraction { above: span, below: 1000 })
-  prove textbook.bounce_load(room, load, newtons) == first.min(second) by {
-    unfold textbook.bounce_load(room, load, newtons)
-  }
+  prove textbook.bounce_load(room, load, newtons) == first.min(second)
 
   mean_sag_agrees(a, b, c)
   dunkerley_agrees(newtons, mean, bracket_of(a, b, c), span)
