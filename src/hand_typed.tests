@@ -67,6 +67,11 @@ test "every line counts or the file is refused, wherever it has ditto marks" (
   }
 }
 
+test "a last line needs no newline" {
+  file = each(File.all)
+  expect file.count(file.rows(3), each("\n", "\r\n")) == 3
+}
+
 test "a line break anywhere in a name is refused with the line where its record starts" {
   (file, column) = each((File.rooms, 0), (File.stock, 0), (File.loads, 0), (File.loads, 1))
   var rows = file.rows(3)
