@@ -1,10 +1,9 @@
 import sim
 import ./plain_compare
 import ./samples { across, c24, hall, likely_room, likely_timber, with_likely_loads }
-import ./spacings { Spacings }
 
 fn expect_plain_listing(room: Room, timbers: [Timber], listed: Str, kerf: Kerf) {
-  ascending = (Spacings.read(listed) else panic("those are spacings")).ascending
+  ascending = samples.spacings_of(listed).ascending
   expected = plain_compare.text(room, timbers, ascending, kerf)
   (floor, labels) = ([room], timbers.map(timber => cells.joist(timber)))
   var listing = Listing.of(floor, timbers, labels, ascending, kerf)

@@ -2,6 +2,7 @@
 import sim
 import ./loads
 import ./rooms
+import ./sample_files { cells_of, loads_header, rooms_header, stock_header }
 import ./samples { hall }
 import ./stock
 
@@ -10,18 +11,9 @@ type File = rooms | stock | loads
 // Its header, and a line with a # where its name may vary.
 fn File.sample(self) -> (Str, Str) {
   match self {
-    :rooms => (
-      "room,span_mm,width_mm,bearing_mm,dead_kpa,live_kpa,safety_factor,max_gap_mm,sag_ratio,min_hz",
-      "Den#,3000,2000,50,0.5,1.5,2.4,600,300,8",
-    )
-    :stock => (
-      "grade,breadth_mm,depth_mm,length_mm,price,bending_mpa,shear_mpa,stiffness_mpa,density_kg_m3",
-      "C#,45,195,4800,27.60,24,,11000,420",
-    )
-    :loads => (
-      "room,load,weight_kn,across_from_mm,across_to_mm,along_from_mm,along_to_mm",
-      "Hall,Box#,1,0,10,0,10",
-    )
+    :rooms => (rooms_header, "Den#,3000,2000,50,0.5,1.5,2.4,600,300,8")
+    :stock => (stock_header, "C#,45,195,4800,27.60,24,,11000,420")
+    :loads => (loads_header, "Hall,Box#,1,0,10,0,10")
   }
 }
 
@@ -29,7 +21,7 @@ fn File.sample(self) -> (Str, Str) {
 fn File.rows(self, count: Size) -> List<List<Text>> {
   (header, sample) = @sample()
   lines = [Text(header)] + List.filled_by(count, n => sample.replace("#", "{n}"))
-  lines.map(line => line.split(',').map(cell => Text(cell)))
+  lines.map(line => cells_of(line))
 }
 
 // Returns how many rooms, lines of stock or loads are read.

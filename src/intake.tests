@@ -1,15 +1,10 @@
 import sim
 import system { FakeDisk }
-import ./samples
+import ./sample_files { cells_of, odd_cells, stock_header, stock_line }
 import ./stock { Timber }
 import ./rooms
 
 with Fs, Disk, FileInfo, FileControl = FakeDisk.new()
-
-const header =
-  "grade,breadth_mm,depth_mm,length_mm,price,bending_mpa,shear_mpa,stiffness_mpa,density_kg_m3"
-
-const line = "C24,45,195,4800,27.60,24,4,11000,420"
 
 fn contents(list: Shortlist) -> (List<Timber>, Map<rooms.Depth, Int>) {
   places = List<Size>.filled_by(list.entries.size, place => place)
@@ -35,7 +30,7 @@ fn any_line(ending: Str) -> Text {
 
 test "reads what the library does, wherever the pieces end" (count: u8, piece_size: u8) {
   ending = sim.one_of(["\n", "\r\n", "\n\n"])
-  var text = "{sim.one_of(["", "\u{feff}"])}{header}{ending}"
+  var text = "{sim.one_of(["", "\u{feff}"])}{stock_header}{ending}"
   for _ in 0..Int(count) % 40 { text.add(any_line(ending)) }
   if Sim.below(3) == 0 {
     text.add("\"A, b\", 45,95,600,123456.78,24,4,11000,420\n,,,,,,,,\n")
@@ -48,17 +43,17 @@ test "reads what the library does, wherever the pieces end" (count: u8, piece_si
 test "reads more than a batch, with the columns in any order and others among them" {
   rows =
     List.filled_by(400, n => "{n},420,11000,4,24,{900 - n}.{n % 7},{1 + n % 150},195,45,G{n},\n")
-  names = header.split(',').list().reversed().join(",")
+  names = stock_header.split(',').list().reversed().join(",")
   expect is_read("code,{names},note\n{rows.join("")}", each(1, 5000, 65_536))
 }
 
 test "agrees with the library or gives up, whatever a cell holds" {
   column = each(0..9)
-  for odd in samples.odd_cells.split('|') {
-    var row = line.split(',').map(cell => Text(cell))
+  for odd in odd_cells.split('|') {
+    var row = cells_of(stock_line)
     row[column] = odd
     for ending in ["\n", ""] {
-      text = "{header}\n{line}\n{row.join(",")}{ending}"
+      text = "{stock_header}\n{stock_line}\n{row.join(",")}{ending}"
       expect is_read(text, 65_536) == ({ stock.read(text).size > 0 } catch _ { false })
     }
   }
@@ -67,23 +62,23 @@ test "agrees with the library or gives up, whatever a cell holds" {
 test "gives up on a list that it can't judge" {
   text = each(
     concat([""]),
-    concat([header]),
-    concat(["{header}\n\n"]),
-    concat(["\n{header}\n{line}\n"]),
-    concat(["{header},Price\n{line},1\n"]),
-    concat(["{header.replace("price", "cost")}\n{line}\n"]),
-    concat(["{header},note\n{line},", [0xff], "\n"]),
-    concat(["{header},note\n{line},\"{"{line},\n".repeat(9)}\"\n"]),
+    concat([stock_header]),
+    concat(["{stock_header}\n\n"]),
+    concat(["\n{stock_header}\n{stock_line}\n"]),
+    concat(["{stock_header},Price\n{stock_line},1\n"]),
+    concat(["{stock_header.replace("price", "cost")}\n{stock_line}\n"]),
+    concat(["{stock_header},note\n{stock_line},", [0xff], "\n"]),
+    concat(["{stock_header},note\n{stock_line},\"{"{stock_line},\n".repeat(9)}\"\n"]),
   )
   expect not is_read(text, 64) and read("absent.csv", () => 7) is none
 }
 
 test "cores that take pieces at the same time read each line once" {
   rows = List.filled_by(12, n => "G{n},45,195,4800,{9 - n % 5},24,{["4", ""][n % 2]},11000,420\n")
-  simulate(only: [], () => { expect is_read("{header}\n{rows.join("")}", 40) })
+  simulate(only: [], () => { expect is_read("{stock_header}\n{rows.join("")}", 40) })
 }
 
 test "a read that fails gives no list, and never part of one" {
   rows = List.filled_by(6, n => "G{n},45,195,{4800 + n},9,24,4,11000,420\n")
-  simulate(() => { _ = is_read("{header}\n{rows.join("")}", 60) })
+  simulate(() => { _ = is_read("{stock_header}\n{rows.join("")}", 60) })
 }

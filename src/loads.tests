@@ -1,6 +1,5 @@
+import ./sample_files { loads_header }
 import ./samples { hall }
-
-const header = "room,load,weight_kn,across_from_mm,across_to_mm,along_from_mm,along_to_mm"
 
 // Returns the loads of the hall and of the den.
 fn read(text: Str) -> List<List<Load>> {
@@ -24,8 +23,8 @@ const bath = Load {
 
 test "each load goes to its room, and names may repeat" {
   line = "Den,Bath,3.25,10,700,800,2500\n"
-  expect read("{header}\n{line}{line}") == [[], [bath, bath]]
-  expect read("{header}\n") == [[], []]
+  expect read("{loads_header}\n{line}{line}") == [[], [bath, bath]]
+  expect read("{loads_header}\n") == [[], []]
 }
 
 test "it's read as the rooms are, whatever the order, the case and the blanks" {
@@ -35,7 +34,7 @@ test "it's read as the rooms are, whatever the order, the case and the blanks" {
 }
 
 test "a load may fill its room, and weigh from a newton to 100 kN" {
-  found = read("{header}\nHall,Sand,100,0,3000,0,3950\nHall,Pin,0.001,2999,3000,0,1\n")
+  found = read("{loads_header}\nHall,Sand,100,0,3000,0,3950\nHall,Pin,0.001,2999,3000,0,1\n")
   expect found[0].map(load => Int(load.weight)) == [100_000, 1]
 }
 
@@ -53,17 +52,17 @@ test "a load that makes no sense is refused with its line" {
     ("Hall,Box,100.001,0,10,0,10", "weight_kn: must be 0.001 to 100, on line 3"),
     ("Hall,,1,0,10,0,10", "load: can't be blank, on line 3"),
   )
-  expect problem("{header}\n\n{line}\n") == message
+  expect problem("{loads_header}\n\n{line}\n") == message
 }
 
 test "each room takes 100 loads, and no more" {
-  full = "{header}\n{"Hall,Box,1,0,10,0,10\nDen,Box,1,0,10,0,10\n".repeat(100)}"
+  full = "{loads_header}\n{"Hall,Box,1,0,10,0,10\nDen,Box,1,0,10,0,10\n".repeat(100)}"
   expect read(full).map(loads => loads.size) == [100, 100]
   expect problem("{full}Den,Box,1,0,10,0,10\n") == "line 202: the room already has 100 loads"
 }
 
 test "a column that's unknown or missing is refused, even with no loads" {
-  expect problem("{header},height_mm\n") == "there's no column called height_mm"
-  expect problem("{header.replace("weight_kn,", "")}\n") == "the column weight_kn is missing"
+  expect problem("{loads_header},height_mm\n") == "there's no column called height_mm"
+  expect problem("{loads_header.replace("weight_kn,", "")}\n") == "the column weight_kn is missing"
   expect problem("") == "the column room is missing"
 }

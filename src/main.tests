@@ -2,14 +2,11 @@
 import sim
 import tasks
 import server/scenarios { CommandResult, run_command, start_command, write_file }
+import ./sample_files {
+  example_loads, example_rooms, example_stock, loads_header, rooms_header, stock_header,
+}
 
-const example_rooms: [u8] = embed "../examples/rooms.csv"
-const example_stock: [u8] = embed "../examples/stock.csv"
-const example_loads: [u8] = embed "../examples/loads.csv"
 const example_plan: [u8] = embed "../examples/plan.txt"
-
-const stock_header =
-  "grade,breadth_mm,depth_mm,length_mm,price,bending_mpa,shear_mpa,stiffness_mpa,density_kg_m3"
 
 fn with_tool(scene: fn()) {
   scenarios.run(main, autostart: false, () => {
@@ -170,11 +167,6 @@ test "what isn't a room or a line takes no more than a few times its size in mem
     tasks.isolated(limits: tasks.Limits { memory: 8 * text.size }, () => count_read(is_stock, text))
   expect found == if is_skipped { count } else { 0 }
 }
-
-const rooms_header =
-  "room,span_mm,width_mm,bearing_mm,dead_kpa,live_kpa,safety_factor,max_gap_mm,sag_ratio,min_hz"
-
-const loads_header = "room,load,weight_kn,across_from_mm,across_to_mm,along_from_mm,along_to_mm"
 
 fn write_lines(name: Str, header: Str, lines: [Str]) {
   write_file(name, "{header}\n{lines.map(line => "{line}\n").join("")}")

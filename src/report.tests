@@ -4,7 +4,6 @@ import ./plain_report
 import ./samples { across, c24, hall, likely_room, likely_timber, with_likely_loads }
 import ./search
 import ./shortlist { Shortlist }
-import ./spacings { Spacings }
 import ./stock
 
 fn expect_plain_report(
@@ -25,7 +24,7 @@ fn both_reports(
   left_out: Int,
   step: Step,
 ) -> (Text, Text) {
-  spacings = Spacings.read(listed) else panic("those are spacings")
+  spacings = samples.spacings_of(listed)
   findings = search.cheapest(floor, Shortlist.of(timbers), spacings, 3)
   survey = plan.survey(floor, findings, 3)
   var out = List<u8>()

@@ -1,6 +1,7 @@
-// Rooms and timber for the tests, both fixed and drawn at random.
+// Rooms, timber, loads and spacings for the tests, both fixed and drawn at random.
 import sim
 import ./rooms { Hundredths, Load, Room, Tenths, Thousandths }
+import ./spacings { Spacings }
 import ./stock { Timber }
 
 pub fn hall() -> Room {
@@ -67,15 +68,6 @@ pub fn likely_timber() -> Timber {
 
 fn is_blank() -> Bool { Sim.below(25) == 24 }
 
-// Spellings that are at the edge of what some column takes, or of what the quick reader does.
-pub const odd_cells = [
-  "|0|1|00|007|5.|.5|.|0.0|0.01|0.001|0.99|1.0|1.00|1.000|1.0000|1.2.3|1..2|1.25|9.99|10|10.01",
-  "100|100.0|100.1|100.001|200|200.01|1000|1001|1000.01|2000|2001|5000|5001|10000|10001|30000",
-  "30001|100000|100001|99999999|100000000|100000001|000000005|12345.67|4000000|4000001|4294968|42949673|429496.8|12.345|1234.5|1.2345|123456.78|-1|-0|+1|1e1",
-  "1_0|1:|1/|x| | 5|5 |\t5|5\t|5\r|\"5\"|5\"|\"\"|\"a,b\"|\"a\nb\"|1,1|a b",
-  "é|\u{a0}|\u{3000}|\u{feff}5|\u{b}|\u{0}",
-].join("|")
-
 // A load that's as long as the span.
 pub fn across(room: Room, weight: Int, across_from_mm: Int, across_to_mm: Int) -> Load {
   Load { weight, across_from_mm, across_to_mm, along_from_mm: 0, along_to_mm: room.span_mm }
@@ -97,4 +89,9 @@ fn likely_stretch(whole: Int) -> (Int, Int) {
 
 pub fn with_likely_loads(room: Room) -> Room {
   Room { ..room, loads: List.filled_by(1 + Sim.below(3), _ => likely_load(room)) }
+}
+
+// They're listed as for --spacings.
+pub fn spacings_of(listed: Str) -> Spacings {
+  Spacings.read(listed) else panic("those are spacings")
 }

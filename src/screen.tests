@@ -9,7 +9,7 @@ fn screened(room: Room, timber: Timber, spacings: [Spacing]) -> (F32, F32) {
   var group = Group.new(3)
   bare = Room { ..room, loads: [] }  // A room with loads never comes to the screen.
   group.add(bare)
-  listed = Spacings.read(spacings.map(it => "{it}").join(",")) else panic("those are spacings")
+  listed = samples.spacings_of(spacings.map(it => "{it}").join(","))
   found = widest(Section.of(timber), timber.depth_mm, group, listed)
   expect found.spacing[1..].all(unused => unused == 0)
   (F32(found.spacing[0]), found.sure[0])

@@ -26,7 +26,7 @@ fn plain_cheapest(room: Room, timbers: [Timber], spacings: Spacings, kerf: Kerf)
 
 // Checks the search against the plain version, and returns the first room's choice at each depth.
 fn checked_floor(floor: [Room], timbers: [Timber], listed: Str, kerf: Kerf) -> List<Choice?> {
-  spacings = Spacings.read(listed) else panic("those are spacings")
+  spacings = samples.spacings_of(listed)
   expected = floor.map(room => plain_cheapest(room, timbers, spacings, kerf))
   findings = cheapest(floor, Shortlist.of(timbers), spacings, kerf).by_depth
   expect findings.map(it => it.depth) == Set.of(timbers.map(it => it.depth_mm)).keys().sorted()

@@ -1,8 +1,5 @@
 import sim
-import ./samples
-
-const header =
-  "grade,breadth_mm,depth_mm,length_mm,price,bending_mpa,shear_mpa,stiffness_mpa,density_kg_m3"
+import ./sample_files { cells_of, odd_cells, stock_header, stock_line }
 
 fn problem(text: Str) -> Text {
   _ = read(text) catch e { return "{e}" }
@@ -11,16 +8,16 @@ fn problem(text: Str) -> Text {
 
 test "a blank value is missing, and other columns are ignored" {
   timbers = read(
-    "code,{header}\nA1,C24,45,195,4800,27.60,24,4,11000,420\nA2,Old,50,200,4000,9, ,3,9000,450"
+    "code,{stock_header}\nA1,C24,45,195,4800,27.60,24,4,11000,420\nA2,Old,50,200,4000,9, ,3,9000,450"
   )
   expect timbers[0].has_every_value() and timbers[0].price == 27.60
   expect timbers[1].bending_mpa is none and not timbers[1].has_every_value()
 }
 
 test "other columns are ignored even if two have the same name" {
-  line = "C24,45,195,4800,27.60,24,4,11000,420"
   others = each("Unit,Unit", "Note,note", " , ")
-  expect read("{header},{others}\n{line},mm,each\n") == read("{header}\n{line}\n")
+  expect read("{stock_header},{others}\n{stock_line},mm,each\n")
+    == read("{stock_header}\n{stock_line}\n")
 }
 
 fn text_of(rows: [List<Text>]) -> Text {
@@ -37,10 +34,8 @@ fn outcome(rows: [List<Text>]) -> (List<Timber>, Text) {
 test "other columns change nothing, whatever they're called and wherever they are" (
   others: List<(Text, Text)>,
 ) {
-  odd = sim.one_of(samples.odd_cells.split('|').list())
-  var rows = [header, "C24,45,195,4800,27.60,24,4,11000,420", "Old,50,200,4000,9,,3,9000,450"].map(
-    line => line.split(',').map(cell => Text(cell))
-  )
+  odd = sim.one_of(odd_cells.split('|').list())
+  var rows = [stock_header, stock_line, "Old,50,200,4000,9,,3,9000,450"].map(line => cells_of(line))
   if Sim.below(3) == 0 { rows[2][Sim.below(9)] = odd }
 
   var wider = copy rows
@@ -57,19 +52,20 @@ test "other columns change nothing, whatever they're called and wherever they ar
 }
 
 test "a column that's used can't be given twice, even among others that are" {
-  name = each(header.split(',').list())
+  name = each(stock_header.split(',').list())
   (spelling, others) = (each(Text(name), " {name.upper_ascii()}"), each("a,b", "a,a"))
-  expect problem("{header},{spelling},{others}\nC24,45,195,4800,27.60,24,4,11000,420,1,1,1\n")
+  expect problem("{stock_header},{spelling},{others}\n{stock_line},1,1,1\n")
     == "two columns have the same name, on line 1"
 }
 
 test "a strength that isn't a positive number of MPa is refused" {
   strength = each("0", "-24", "n/a", "NaN", "inf", "1200")
-  expect problem("{header}\nC24,45,195,4800,27.60,{strength},4,11000,420\n").contains("bending_mpa")
+  expect problem("{stock_header}\nC24,45,195,4800,27.60,{strength},4,11000,420\n")
+    .contains("bending_mpa")
 }
 
 test "a list with no timber, or without a strength column, is refused" {
-  expect problem("{header}\n") == "there's no timber"
-  expect problem("{header.replace("shear_mpa", "fv")}\nC24,45,195,4800,27.60,24,4,11000,420\n")
+  expect problem("{stock_header}\n") == "there's no timber"
+  expect problem("{stock_header.replace("shear_mpa", "fv")}\n{stock_line}\n")
     == "shear_mpa: there's no column with this name (no field matches 'fv'), on line 2"
 }
