@@ -1,4 +1,4 @@
-// These tests run the real main on a simulated machine.
+// Runs the real main on a simulated machine, for the tests in end_to_end/.
 import sim
 import tasks
 import server/scenarios { CommandResult, run_command, start_command, write_file }
@@ -8,7 +8,10 @@ import ./sample_files {
 
 const example_plan: [u8] = embed "../examples/plan.txt"
 
-fn with_tool(scene: fn()) {
+const plans = embed "end_to_end/plans/"
+
+// The scene starts with the example's rooms.csv and stock.csv.
+pub fn with_tool(scene: fn()) {
   scenarios.run(main, autostart: false, () => {
     write_file("rooms.csv", example_rooms)
     write_file("stock.csv", example_stock)
@@ -16,7 +19,34 @@ fn with_tool(scene: fn()) {
   })
 }
 
-fn refused(message: Str) -> CommandResult {
+pub fn write_lines(name: Str, header: Str, lines: [Text]) {
+  write_file(name, "{header}\n{lines.map(line => "{line}\n").join("")}")
+}
+
+pub fn write_rooms(lines: [Text]) { write_lines("rooms.csv", rooms_header, lines) }
+
+pub fn write_stock(lines: [Text]) { write_lines("stock.csv", stock_header, lines) }
+
+pub fn write_loads(lines: [Text], name: Str = "loads.csv") {
+  write_lines(name, loads_header, lines)
+}
+
+// Plans from rooms.csv and stock.csv. `shows` has the lines that the test is about, and `whole`
+// names the file in end_to_end/plans/ that has all of the output.
+pub fn expect_plan(options: Str, shows: [Str], whole: Str) {
+  answer = run_command("plan rooms.csv stock.csv {options}")
+  for line in shows { expect answer.stdout.lines().has(line) }
+  (_, expected) = plans.first_where(((name, _)) => name == whole) else panic("there's no such plan")
+  expect answer == CommandResult { stdout: expected.utf8_lossy() }
+}
+
+// What `plan` answers if no depth suits every room.
+pub fn no_plan(stdout: Str) -> CommandResult {
+  stderr = "joists: no depth suits every room, and `joists compare` shows why\n"
+  CommandResult { exit_code: 1, stdout, stderr }
+}
+
+pub fn refused(message: Str) -> CommandResult {
   CommandResult { exit_code: 2, stderr: "joists: {message}\n" }
 }
 
@@ -24,14 +54,6 @@ test "plan prints the example's layouts and cutting list" with scenarios {
   with_tool(() => {
     expect run_command("plan rooms.csv stock.csv")
       == CommandResult { stdout: example_plan.utf8_lossy() }
-  })
-}
-
-test "the example's loads double three of the living room's joists" with scenarios {
-  with_tool(() => {
-    write_file("loads.csv", example_loads)
-    expect run_command("plan rooms.csv stock.csv --loads loads.csv").stdout
-      .contains("Living room  0 45 555 600 1200 1800 2400 2955 3000 3600 4200 4800 5055\n")
   })
 }
 
@@ -168,156 +190,6 @@ test "what isn't a room or a line takes no more than a few times its size in mem
   expect found == if is_skipped { count } else { 0 }
 }
 
-fn write_lines(name: Str, header: Str, lines: [Str]) {
-  write_file(name, "{header}\n{lines.map(line => "{line}\n").join("")}")
-}
-
-test "plan doubles the joists under a bath and a wall, and leaves the other room alone"
-    with scenarios {
-  with_tool(() => {
-    write_lines("rooms.csv", rooms_header, [
-      "Bathroom,3300,3045,50,0.5,1.5,2.4,600,300,8", "Bedroom,3000,2500,50,0.5,1.5,2.4,600,300,8",
-    ])
-    write_lines("stock.csv", stock_header, [
-      "C24,45,120,3600,12.80,24,4,11000,420", "C24,45,195,3600,20.70,24,4,11000,420",
-      "C24,45,245,3600,28.80,24,4,11000,420",
-    ])
-    write_lines("loads.csv", loads_header, [
-      "Bathroom,Bath,3,0,700,800,2500", "Bathroom,Wall,3,1900,2000,0,3300",
-    ])
-    expected = """
-      Layouts with a common depth, cheapest first
-      Depth   Total  Room      Joist       Spacing    Cost  Governs
-        195  310.50  Bathroom  45x195 C24      600  186.30  strength (bending)
-                     Bedroom   45x195 C24      600  124.20  strength (bending)
-        245  345.60  Bathroom  45x245 C24      600  172.80  bounce
-                     Bedroom   45x245 C24      600  172.80  strength (bending)
-
-      At depth 120, nothing passes in: Bathroom, Bedroom
-
-      Cutting list for depth 195
-      Room      Joist       Count  Cut to  Board  Per board  Boards
-      Bathroom  45x195 C24      9    3400   3600          1       9
-      Bedroom   45x195 C24      6    3100   3600          1       6
-
-      Share of each limit that's used
-      Room      Spacing  Bending  Shear    Sag  Bounce  Governs
-      Bathroom      600    70.4%  24.6%  68.7%   64.7%  strength (bending)
-      Bedroom       600    50.5%  19.4%  44.8%   25.2%  strength (bending)
-
-      Joists under the loads
-      Room      Mark  Twin  Newtons  Bending  Shear    Sag  Bounce  Governs
-      Bathroom     0    45     1383    46.5%  14.5%  45.4%   58.8%  bounce
-      Bathroom   600   555     1597    48.9%  15.1%  47.7%   64.7%  bounce
-      Bathroom  1200     -       22    61.3%  21.4%  59.9%   38.0%  strength (bending)
-      Bathroom  1800  1755     2363    49.0%  17.0%  47.8%   59.4%  bounce
-      Bathroom  2400     -      638    70.4%  24.6%  68.7%   57.8%  strength (bending)
-
-      Boards to buy
-      Joist       Board  Boards  Price    Cost
-      45x195 C24   3600      15  20.70  310.50
-      Total                             310.50
-
-      Marks, from the first wall to each joist's near face
-      Bathroom  0 45 555 600 1200 1755 1800 2400 3000
-      Bedroom   0 600 1200 1800 2400 2455
-
-      These are simple beam formulas. Have an engineer check the floor before you build.
-
-      """
-    expect run_command("plan rooms.csv stock.csv --loads loads.csv --spacings 400,600")
-      == CommandResult { stdout: expected }
-  })
-}
-
-test "a wall across the joists may double every one" with scenarios {
-  with_tool(() => {
-    write_lines("rooms.csv", rooms_header, ["Hall,3400,1845,50,0.5,1.5,2.4,600,300,8"])
-    write_lines("stock.csv", stock_header, [
-      "C16,45,170,3600,14.00,16,3.2,8000,370", "C24,45,170,3600,18.00,24,4,11000,420",
-    ])
-    write_lines("loads.csv", loads_header, ["Hall,Wall,2.7,0,1845,1650,1750"])
-    expected = """
-      Layouts with a common depth, cheapest first
-      Depth   Total  Room  Joist       Spacing    Cost  Governs
-        170  140.00  Hall  45x170 C16      450  140.00  bounce
-
-      Cutting list for depth 170
-      Room  Joist       Count  Cut to  Board  Per board  Boards
-      Hall  45x170 C16     10    3500   3600          1      10
-
-      Share of each limit that's used
-      Room  Spacing  Bending  Shear    Sag  Bounce  Governs
-      Hall      450    68.7%  14.6%  72.6%   85.0%  bounce
-
-      Joists under the loads
-      Room  Mark  Twin  Newtons  Bending  Shear    Sag  Bounce  Governs
-      Hall     0    45      363    60.0%  13.5%  63.4%   62.9%  sag
-      Hall   450   405      659    68.7%  14.6%  72.6%   85.0%  bounce
-      Hall   900   855      659    68.7%  14.6%  72.6%   85.0%  bounce
-      Hall  1350  1305      659    68.7%  14.6%  72.6%   85.0%  bounce
-      Hall  1800  1755      363    60.0%  13.5%  63.4%   62.9%  sag
-
-      Boards to buy
-      Joist       Board  Boards  Price    Cost
-      45x170 C16   3600      10  14.00  140.00
-      Total                             140.00
-
-      Marks, from the first wall to each joist's near face
-      Hall  0 45 405 450 855 900 1305 1350 1755 1800
-
-      These are simple beam formulas. Have an engineer check the floor before you build.
-
-      """
-    expect run_command("plan rooms.csv stock.csv --loads loads.csv --spacings 450,600")
-      == CommandResult { stdout: expected }
-  })
-}
-
-test "posts by the supports are governed by shear" with scenarios {
-  with_tool(() => {
-    write_lines("rooms.csv", rooms_header, ["Store,1700,1845,50,0.5,1.5,2.4,600,300,8"])
-    write_lines("stock.csv", stock_header, ["C24,45,145,3600,15.40,24,4,11000,420"])
-    write_lines("loads.csv", loads_header, [
-      "Store,Post,8,0,20,0,100", "Store,Post,8,1825,1845,1600,1700",
-      "Store,Box,0.5,600,645,700,1000",
-    ])
-    expected = """
-      Layouts with a common depth, cheapest first
-      Depth  Total  Room   Joist       Spacing   Cost  Governs
-        145  92.40  Store  45x145 C24      600  92.40  strength (shear)
-
-      Cutting list for depth 145
-      Room   Joist       Count  Cut to  Board  Per board  Boards
-      Store  45x145 C24      6    1800   3600          1       6
-
-      Share of each limit that's used
-      Room   Spacing  Bending  Shear    Sag  Bounce  Governs
-      Store      600    42.3%  60.5%  29.0%   17.5%  strength (shear)
-
-      Joists under the loads
-      Room   Mark  Twin  Newtons  Bending  Shear    Sag  Bounce  Governs
-      Store     0    45     8005    33.0%  60.5%  22.7%    6.4%  strength (shear)
-      Store   600     -      491    42.3%  18.3%  29.0%   17.5%  strength (bending)
-      Store  1200     -        5    30.0%  14.9%  20.6%    6.6%  strength (bending)
-      Store  1800  1755     8000    33.0%  60.4%  22.6%    6.3%  strength (shear)
-
-      Boards to buy
-      Joist       Board  Boards  Price   Cost
-      45x145 C24   3600       6  15.40  92.40
-      Total                             92.40
-
-      Marks, from the first wall to each joist's near face
-      Store  0 45 600 1200 1755 1800
-
-      These are simple beam formulas. Have an engineer check the floor before you build.
-
-      """
-    expect run_command("plan rooms.csv stock.csv --loads loads.csv --spacings 600")
-      == CommandResult { stdout: expected }
-  })
-}
-
 test "compare shows a loaded room's figures only if it passes or is over a limit" with scenarios {
   with_tool(() => {
     write_lines("rooms.csv", rooms_header, ["Snug,3300,1300,50,0.5,1.5,2.4,500,300,8"])
@@ -345,23 +217,6 @@ test "compare shows a loaded room's figures only if it passes or is over a limit
       """
     expect run_command("compare rooms.csv stock.csv --loads loads.csv --spacings 400,450,600")
       == CommandResult { stdout: expected }
-  })
-}
-
-test "a load that no pair can carry leaves no plan" with scenarios {
-  with_tool(() => {
-    write_lines("rooms.csv", rooms_header, [
-      "Bathroom,3300,3045,50,0.5,1.5,2.4,600,300,8", "Bedroom,3000,2500,50,0.5,1.5,2.4,600,300,8",
-    ])
-    write_lines("stock.csv", stock_header, [
-      "C24,45,195,3600,20.70,24,4,11000,420", "C24,45,220,3600,24.10,24,4,11000,420",
-    ])
-    write_lines("loads.csv", loads_header, ["Bedroom,Pillar,30,1000,1300,1350,1650"])
-    expect run_command("plan rooms.csv stock.csv --loads loads.csv") == CommandResult {
-      exit_code: 1,
-      stdout: "At depth 195, nothing passes in: Bedroom\nAt depth 220, nothing passes in: Bedroom\n",
-      stderr: "joists: no depth suits every room, and `joists compare` shows why\n",
-    }
   })
 }
 
@@ -749,7 +604,7 @@ test "the loads of any files that are named give what one file of them all does"
       all.extend(lists[number])
     }
 
-    write_lines("all.csv", loads_header, all.map(line => line[..]))
+    write_lines("all.csv", loads_header, all)
     expected = run_command("{command} rooms.csv stock.csv --loads all.csv")
     expect expected.exit_code == 0 and run_command(words.join(" ")) == expected
   })
@@ -758,48 +613,6 @@ test "the loads of any files that are named give what one file of them all does"
 fn any_load() -> Text {
   (room, across) = (sim.one_of(["Living room", "Store"]), Sim.below(2000))
   "{room},Box,0.{1 + Sim.below(5)},{across},{across + 400},500,1500"
-}
-
-test "a pair that would bounce at 7.78 Hz under a bath gives way to a stiffer one" with scenarios {
-  with_tool(() => {
-    write_lines("rooms.csv", rooms_header, ["Bathroom,3600,4300,50,0.5,1.5,2.4,600,300,8"])
-    write_lines("stock.csv", stock_header, [
-      "C16,45,220,4800,27.90,16,3.2,8000,370", "C24,45,220,4800,32.10,24,4,11000,420",
-    ])
-    write_lines("loads.csv", loads_header, ["Bathroom,Bath,4,3300,4200,1000,2800"])
-    expected = """
-      Layouts with a common depth, cheapest first
-      Depth   Total  Room      Joist       Spacing    Cost  Governs
-        220  321.00  Bathroom  45x220 C24      600  321.00  bounce
-
-      Cutting list for depth 220
-      Room      Joist       Count  Cut to  Board  Per board  Boards
-      Bathroom  45x220 C24     10    3700   4800          1      10
-
-      Share of each limit that's used
-      Room      Spacing  Bending  Shear    Sag  Bounce  Governs
-      Bathroom      600    80.3%  26.6%  75.7%   98.6%  bounce
-
-      Joists under the loads
-      Room      Mark  Twin  Newtons  Bending  Shear    Sag  Bounce  Governs
-      Bathroom  3000     -      386    64.3%  22.5%  60.6%   55.9%  strength (bending)
-      Bathroom  3600  3555     2380    51.9%  16.4%  49.0%   80.3%  bounce
-      Bathroom  4200     -     1236    80.3%  26.6%  75.7%   98.6%  bounce
-
-      Boards to buy
-      Joist       Board  Boards  Price    Cost
-      45x220 C24   4800      10  32.10  321.00
-      Total                             321.00
-
-      Marks, from the first wall to each joist's near face
-      Bathroom  0 600 1200 1800 2400 3000 3555 3600 4200 4255
-
-      These are simple beam formulas. Have an engineer check the floor before you build.
-
-      """
-    expect run_command("plan rooms.csv stock.csv --loads loads.csv")
-      == CommandResult { stdout: expected }
-  })
 }
 
 test "plan lists the joists under the loads of two files" with scenarios {

@@ -15,6 +15,26 @@ pub const example_loads: [u8] = embed "../examples/loads.csv"
 // A line of the supplier's list, for a test in which any will do.
 pub const stock_line = "C24,45,195,4800,27.60,24,4,11000,420"
 
+// A line for a room with a house's usual loads and limits.
+pub fn usual_room(name: Str, span_mm: Int, width_mm: Int) -> Text {
+  "{name},{span_mm},{width_mm},50,0.5,1.5,2.4,600,300,8"
+}
+
+pub const bathroom = usual_room("Bathroom", span_mm: 3300, width_mm: 3045)
+pub const big_bathroom = usual_room("Bathroom", span_mm: 3600, width_mm: 4300)
+pub const bedroom = usual_room("Bedroom", span_mm: 3000, width_mm: 2500)
+pub const living_room = usual_room("Living room", span_mm: 4200, width_mm: 5100)
+
+// Boards by their grade and depth. They're 3600 long, and the long ones 4800.
+pub const c24_195: Text = "C24,45,195,3600,20.70,24,4,11000,420"
+pub const c24_220: Text = "C24,45,220,3600,24.10,24,4,11000,420"
+pub const long_c16_220: Text = "C16,45,220,4800,27.90,16,3.2,8000,370"
+pub const long_c24_220: Text = "C24,45,220,4800,32.10,24,4,11000,420"
+
+// The example's two loads.
+pub const stove: Text = "Living room,Stove,1.5,0,600,1800,2400"
+pub const wall: Text = "Living room,Wall,2.5,2950,3050,0,4200"
+
 // The line mustn't have quotes.
 pub fn cells_of(line: Str) -> List<Text> { line.split(',').map(cell => Text(cell)) }
 
