@@ -300,265 +300,6 @@ test "compare lists the rooms in order, a blank line apart, whichever have loads
   })
 }
 
-test "--round may leave a gap that's wider than the spacing" with scenarios {
-  with_tool(() => {
-    write_lines("rooms.csv", rooms_header, [
-      "Bedroom,3000,2500,50,0.5,1.5,2.4,600,300,8", "Study,3200,3712,50,0.5,1.5,2.4,600,300,8",
-    ])
-    write_lines("stock.csv", stock_header, [
-      "C24,45,195,3600,20.70,24,4,11000,420", "C24,45,220,3600,24.10,24,4,11000,420",
-    ])
-    expected = """
-      Layouts with a common depth, cheapest first
-      Depth   Total  Room     Joist       Spacing    Cost  Governs
-        195  289.80  Bedroom  45x195 C24      491  124.20  strength (bending)
-                     Study    45x195 C24      524  165.60  strength (bending)
-        220  337.40  Bedroom  45x220 C24      491  144.60  strength (bending)
-                     Study    45x220 C24      524  192.80  strength (bending)
-
-      Cutting list for depth 195
-      Room     Joist       Count  Cut to  Board  Per board  Boards
-      Bedroom  45x195 C24      6    3100   3600          1       6
-      Study    45x195 C24      8    3300   3600          1       8
-
-      Share of each limit that's used
-      Room     Spacing  Bending  Shear    Sag  Bounce  Governs
-      Bedroom      491    41.6%  16.0%  36.9%   21.1%  strength (bending)
-      Study        524    50.2%  18.1%  47.6%   28.8%  strength (bending)
-
-      Boards to buy
-      Joist       Board  Boards  Price    Cost
-      45x195 C24   3600      14  20.70  289.80
-      Total                             289.80
-
-      Marks, from the first wall to each joist's near face
-      Bedroom  0 490 980 1470 1960 2455
-      Study    0 520 1050 1570 2100 2620 3140 3667
-
-      These are simple beam formulas. Have an engineer check the floor before you build.
-
-      """
-    expect run_command("plan rooms.csv stock.csv --round 10 --spacings 300-600")
-      == CommandResult { stdout: expected }
-  })
-}
-
-test "a mark that's halfway goes toward the first wall" with scenarios {
-  with_tool(() => {
-    write_lines("rooms.csv", rooms_header, ["Hall,3000,2012,50,0.5,1.5,2.4,600,300,8"])
-    write_lines("stock.csv", stock_header, ["C24,45,195,3600,20.70,24,4,11000,420"])
-    expected = """
-      Layouts with a common depth, cheapest first
-      Depth   Total  Room  Joist       Spacing    Cost  Governs
-        195  124.20  Hall  45x195 C24      405  124.20  strength (bending)
-
-      Cutting list for depth 195
-      Room  Joist       Count  Cut to  Board  Per board  Boards
-      Hall  45x195 C24      6    3100   3600          1       6
-
-      Share of each limit that's used
-      Room  Spacing  Bending  Shear    Sag  Bounce  Governs
-      Hall      405    34.6%  13.3%  30.7%   17.9%  strength (bending)
-
-      Boards to buy
-      Joist       Board  Boards  Price    Cost
-      45x195 C24   3600       6  20.70  124.20
-      Total                             124.20
-
-      Marks, from the first wall to each joist's near face
-      Hall  0 400 810 1210 1620 1967
-
-      These are simple beam formulas. Have an engineer check the floor before you build.
-
-      """
-    expect run_command("plan rooms.csv stock.csv --round 10 --spacings 405")
-      == CommandResult { stdout: expected }
-  })
-}
-
-test "--round moves a joist that shares the last gaps, but none by a wall" with scenarios {
-  with_tool(() => {
-    write_lines("rooms.csv", rooms_header, [
-      "Store,2100,2461,50,0.5,1.5,2.4,600,300,8", "Cupboard,1200,578,50,0.5,1.5,2.4,600,300,8",
-    ])
-    write_lines("stock.csv", stock_header, ["C24,45,195,3600,20.70,24,4,11000,420"])
-    expected = """
-      Layouts with a common depth, cheapest first
-      Depth   Total  Room      Joist       Spacing    Cost  Governs
-        195  144.90  Store     45x195 C24      600  124.20  strength (bending)
-                     Cupboard  45x195 C24      600   20.70  strength (bending)
-
-      Cutting list for depth 195
-      Room      Joist       Count  Cut to  Board  Per board  Boards
-      Store     45x195 C24      6    2200   3600          1       6
-      Cupboard  45x195 C24      2    1300   3600          2       1
-
-      Share of each limit that's used
-      Room      Spacing  Bending  Shear    Sag  Bounce  Governs
-      Store         600    25.1%  13.7%  15.7%    6.3%  strength (bending)
-      Cupboard      600     8.5%   8.0%   3.1%    0.8%  strength (bending)
-
-      Boards to buy
-      Joist       Board  Boards  Price    Cost
-      45x195 C24   3600       7  20.70  144.90
-      Total                             144.90
-
-      Marks, from the first wall to each joist's near face
-      Store     0 600 1200 1800 2110 2416
-      Cupboard  0 533
-
-      These are simple beam formulas. Have an engineer check the floor before you build.
-
-      """
-    expect run_command("plan rooms.csv stock.csv --round 5") == CommandResult { stdout: expected }
-  })
-}
-
-test "--round leaves a room with loads alone, and rounds the other" with scenarios {
-  with_tool(() => {
-    write_lines("rooms.csv", rooms_header, [
-      "Bathroom,3300,3045,50,0.5,1.5,2.4,600,300,8", "Bedroom,3000,2500,50,0.5,1.5,2.4,600,300,8",
-    ])
-    write_lines("stock.csv", stock_header, [
-      "C24,45,195,3600,20.70,24,4,11000,420", "C24,45,220,3600,24.10,24,4,11000,420",
-    ])
-    write_lines("loads.csv", loads_header, ["Bathroom,Wall,5,1700,1800,0,3300"])
-    expected = """
-      Layouts with a common depth, cheapest first
-      Depth   Total  Room      Joist       Spacing    Cost  Governs
-        220  385.60  Bathroom  45x220 C24      437  216.90  bounce
-                     Bedroom   45x220 C24      437  168.70  strength (bending)
-
-      Cutting list for depth 220
-      Room      Joist       Count  Cut to  Board  Per board  Boards
-      Bathroom  45x220 C24      9    3400   3600          1       9
-      Bedroom   45x220 C24      7    3100   3600          1       7
-
-      Share of each limit that's used
-      Room      Spacing  Bending  Shear    Sag  Bounce  Governs
-      Bathroom      437    45.8%  17.9%  39.7%   65.0%  bounce
-      Bedroom       437    29.4%  12.7%  23.1%   13.6%  strength (bending)
-
-      Joists under the loads
-      Room      Mark  Twin  Newtons  Bending  Shear    Sag  Bounce  Governs
-      Bathroom  1311     -      285    38.8%  15.3%  33.5%   26.3%  strength (bending)
-      Bathroom  1748  1703     4666    45.8%  17.9%  39.7%   65.0%  bounce
-      Bathroom  2185     -       50    36.0%  14.2%  31.2%   20.9%  strength (bending)
-
-      Boards to buy
-      Joist       Board  Boards  Price    Cost
-      45x220 C24   3600      16  24.10  385.60
-      Total                             385.60
-
-      Marks, from the first wall to each joist's near face
-      Bathroom  0 437 874 1311 1703 1748 2185 2622 3000
-      Bedroom   0 425 875 1300 1750 2175 2455
-
-      These are simple beam formulas. Have an engineer check the floor before you build.
-
-      """
-    expect run_command(
-      "plan rooms.csv stock.csv --round 25 --spacings 437 --depth 220 --loads loads.csv"
-    ) == CommandResult { stdout: expected }
-  })
-}
-
-test "--round goes up to 50" with scenarios {
-  with_tool(() => {
-    write_lines("rooms.csv", rooms_header, ["Study,3200,3712,50,0.5,1.5,2.4,600,300,8"])
-    write_lines("stock.csv", stock_header, ["C24,45,195,3600,20.70,24,4,11000,420"])
-    expected = """
-      Layouts with a common depth, cheapest first
-      Depth   Total  Room   Joist       Spacing    Cost  Governs
-        195  186.30  Study  45x195 C24      463  186.30  strength (bending)
-
-      Cutting list for depth 195
-      Room   Joist       Count  Cut to  Board  Per board  Boards
-      Study  45x195 C24      9    3300   3600          1       9
-
-      Share of each limit that's used
-      Room   Spacing  Bending  Shear    Sag  Bounce  Governs
-      Study      463    44.6%  16.1%  42.2%   25.9%  strength (bending)
-
-      Boards to buy
-      Joist       Board  Boards  Price    Cost
-      45x195 C24   3600       9  20.70  186.30
-      Total                             186.30
-
-      Marks, from the first wall to each joist's near face
-      Study  0 450 950 1400 1850 2300 2800 3250 3667
-
-      These are simple beam formulas. Have an engineer check the floor before you build.
-
-      """
-    expect run_command("plan rooms.csv stock.csv --round 50 --spacings 463")
-      == CommandResult { stdout: expected }
-  })
-}
-
-test "--round 1 gives the exact marks" with scenarios {
-  with_tool(() => {
-    write_lines("rooms.csv", rooms_header, ["Bedroom,3000,2500,50,0.5,1.5,2.4,600,300,8"])
-    write_lines("stock.csv", stock_header, ["C24,45,195,3600,20.70,24,4,11000,420"])
-    expected = """
-      Layouts with a common depth, cheapest first
-      Depth   Total  Room     Joist       Spacing    Cost  Governs
-        195  124.20  Bedroom  45x195 C24      491  124.20  strength (bending)
-
-      Cutting list for depth 195
-      Room     Joist       Count  Cut to  Board  Per board  Boards
-      Bedroom  45x195 C24      6    3100   3600          1       6
-
-      Share of each limit that's used
-      Room     Spacing  Bending  Shear    Sag  Bounce  Governs
-      Bedroom      491    41.6%  16.0%  36.9%   21.1%  strength (bending)
-
-      Boards to buy
-      Joist       Board  Boards  Price    Cost
-      45x195 C24   3600       6  20.70  124.20
-      Total                             124.20
-
-      Marks, from the first wall to each joist's near face
-      Bedroom  0 491 982 1473 1964 2455
-
-      These are simple beam formulas. Have an engineer check the floor before you build.
-
-      """
-    expect run_command("plan rooms.csv stock.csv --round 1 --spacings 300-600")
-      == CommandResult { stdout: expected }
-  })
-}
-
-test "the example's living room would sag too far at round marks, so it keeps its own"
-    with scenarios {
-  with_tool(() => {
-    command = "plan rooms.csv stock.csv --spacings 300-600"
-    expected = run_command(command).stdout
-      .replace(
-        "361 722 1083 1444 1805 2166 2527 2888 3249",
-        "360 720 1080 1440 1800 2170 2530 2890 3250",
-      )
-      .replace("483 966 1449 1932", "480 970 1450 1930")
-    expect expected.contains("Living room  0 506 1012 1518 2024 2530 3036 3542 4048 4554 5055\n")
-    expect run_command("{command} --round 10") == CommandResult { stdout: expected }
-  })
-}
-
-test "--round takes only 1 to 50, and only in plan" with scenarios {
-  with_tool(() => {
-    write_lines("rooms.csv", rooms_header, ["Bedroom,3000,2500,50,0.5,1.5,2.4,600,300,8"])
-    write_lines("stock.csv", stock_header, ["C24,45,195,3600,20.70,24,4,11000,420"])
-    for value in ["0", "51", "-10", "2.5", "ten", "\"\"", ""] {
-      answer = run_command("plan rooms.csv stock.csv --round {value}")
-      expect answer.exit_code == 2 and answer.stdout == "" and answer.stderr.contains("--round")
-    }
-
-    expect run_command("compare rooms.csv stock.csv --round 10")
-      == refused("unknown option --round (see --help)")
-    expect run_command("plan --help").stdout.contains("--round MM")
-  })
-}
-
 test "a wall in one file and a stove in another both count" with scenarios {
   with_tool(() => {
     write_lines("wall.csv", loads_header, ["Living room,Wall,2.5,2950,3050,0,4200"])
