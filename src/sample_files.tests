@@ -25,11 +25,20 @@ pub const big_bathroom = usual_room("Bathroom", span_mm: 3600, width_mm: 4300)
 pub const bedroom = usual_room("Bedroom", span_mm: 3000, width_mm: 2500)
 pub const living_room = usual_room("Living room", span_mm: 4200, width_mm: 5100)
 
-// Boards by their grade and depth. They're 3600 long, and the long ones 4800.
+// Boards by their grade and depth. They're 3600 long, the short one 3000 and the long ones 4800.
+pub const c16_220: Text = "C16,45,220,3600,20.90,16,3.2,8000,370"
 pub const c24_195: Text = "C24,45,195,3600,20.70,24,4,11000,420"
 pub const c24_220: Text = "C24,45,220,3600,24.10,24,4,11000,420"
+pub const short_c24_220: Text = "C24,45,220,3000,20.10,24,4,11000,420"
 pub const long_c16_220: Text = "C16,45,220,4800,27.90,16,3.2,8000,370"
 pub const long_c24_220: Text = "C24,45,220,4800,32.10,24,4,11000,420"
+pub const long_c24_245: Text = "C24,45,245,4800,38.40,24,4,11000,420"
+
+// Its strengths in bending and shear are missing.
+pub const reclaimed: Text = "Reclaimed,50,195,4800,9.00,,,9000,450"
+
+// The example's store has joists of 2200, so two of them and a saw cut of 3 just fit in this.
+pub const tight_board: Text = "C24,70,245,4403,10,24,4,11000,420"
 
 // The example's two loads.
 pub const stove: Text = "Living room,Stove,1.5,0,600,1800,2400"
