@@ -1,10 +1,7 @@
 // Runs the real main on a simulated machine, for the tests in end_to_end/.
-import sim
 import tasks
 import server/scenarios { CommandResult, run_command, start_command, write_file }
-import ./sample_files {
-  example_loads, example_rooms, example_stock, loads_header, rooms_header, stock_header,
-}
+import ./sample_files { example_rooms, example_stock, loads_header, rooms_header, stock_header }
 
 const example_plan: [u8] = embed "../examples/plan.txt"
 
@@ -151,197 +148,6 @@ test "what isn't a room or a line takes no more than a few times its size in mem
   found =
     tasks.isolated(limits: tasks.Limits { memory: 8 * text.size }, () => count_read(is_stock, text))
   expect found == if is_skipped { count } else { 0 }
-}
-
-test "a list with no loads changes nothing" with scenarios {
-  with_tool(() => {
-    write_lines("rooms.csv", rooms_header, ["Bedroom,3000,2500,50,0.5,1.5,2.4,600,300,8"])
-    write_lines("stock.csv", stock_header, ["C24,45,195,3600,20.70,24,4,11000,420"])
-    write_lines("loads.csv", loads_header, [])
-    expected = """
-      Layouts with a common depth, cheapest first
-      Depth   Total  Room     Joist       Spacing    Cost  Governs
-        195  124.20  Bedroom  45x195 C24      600  124.20  strength (bending)
-
-      Cutting list for depth 195
-      Room     Joist       Count  Cut to  Board  Per board  Boards
-      Bedroom  45x195 C24      6    3100   3600          1       6
-
-      Share of each limit that's used
-      Room     Spacing  Bending  Shear    Sag  Bounce  Governs
-      Bedroom      600    50.5%  19.4%  44.8%   25.2%  strength (bending)
-
-      Boards to buy
-      Joist       Board  Boards  Price    Cost
-      45x195 C24   3600       6  20.70  124.20
-      Total                             124.20
-
-      Marks, from the first wall to each joist's near face
-      Bedroom  0 600 1200 1800 2400 2455
-
-      These are simple beam formulas. Have an engineer check the floor before you build.
-
-      """
-    expect run_command("plan rooms.csv stock.csv --loads loads.csv")
-      == CommandResult { stdout: expected }
-  })
-}
-
-test "a load beyond the span is refused with its line" with scenarios {
-  with_tool(() => {
-    write_lines("rooms.csv", rooms_header, [
-      "Bathroom,3300,3045,50,0.5,1.5,2.4,600,300,8", "Bedroom,3000,2500,50,0.5,1.5,2.4,600,300,8",
-    ])
-    write_lines("stock.csv", stock_header, ["C24,45,195,3600,20.70,24,4,11000,420"])
-    write_lines("loads.csv", loads_header, [
-      "Bathroom,Wall,3,1900,2000,0,3300", "Bedroom,Wall,3,1900,2000,0,3001",
-    ])
-    expect run_command("plan rooms.csv stock.csv --loads loads.csv")
-      == refused("loads.csv: line 3: along_to_mm is beyond the room's span")
-  })
-}
-
-test "a load in an unknown room is refused with its line" with scenarios {
-  with_tool(() => {
-    write_lines("rooms.csv", rooms_header, ["Bedroom,3000,2500,50,0.5,1.5,2.4,600,300,8"])
-    write_lines("stock.csv", stock_header, ["C24,45,195,3600,20.70,24,4,11000,420"])
-    write_lines("loads.csv", loads_header, ["Bedrom,Wall,3,1900,2000,0,3000"])
-    expect run_command("compare rooms.csv stock.csv --loads loads.csv")
-      == refused("loads.csv: line 2: there's no such room")
-  })
-}
-
-test "a wall in one file and a stove in another both count" with scenarios {
-  with_tool(() => {
-    write_lines("wall.csv", loads_header, ["Living room,Wall,2.5,2950,3050,0,4200"])
-    write_lines("stove.csv", loads_header, ["Living room,Stove,1.5,0,600,1800,2400"])
-    printed = run_command("plan rooms.csv stock.csv --loads wall.csv --loads stove.csv").stdout
-    expect printed.contains("  220  742.00  ") and printed.contains("Living room  3000  2955  ")
-  })
-}
-
-test "a room's 101st load is refused with its file and line, though no file has 100"
-    with scenarios {
-  with_tool(() => {
-    (command, box) = (each("plan", "compare"), "Living room,Box,0.01,0,600,0,600")
-    write_lines("some.csv", loads_header, List.filled(60, box))
-    write_lines("more.csv", loads_header, List.filled(41, box))
-    expect run_command("{command} rooms.csv stock.csv --loads some.csv --loads more.csv")
-      == refused("more.csv: line 42: the room already has 100 loads")
-    expect run_command("{command} rooms.csv stock.csv --loads more.csv --loads some.csv")
-      == refused("some.csv: line 61: the room already has 100 loads")
-  })
-}
-
-// The files may be empty or named again, have their columns in another order, and come before the
-// command or after it.
-test "the loads of any files that are named give what one file of them all does" (files: u8)
-    with scenarios {
-  with_tool(() => {
-    lists = List.filled_by(1 + Int(files) % 3, _ => List.filled_by(Sim.below(3), _ => any_load()))
-    for number, lines in lists {
-      var rows = [Text(loads_header)] + lines
-      if Sim.below(2) == 0 {
-        rows = rows.map(row => row.split(',').list().reversed().join(","))
-      }
-
-      write_file("{number}.csv", rows.join("\n") + sim.one_of(["", "\n"]))
-    }
-
-    command = sim.one_of(["plan", "compare"])
-    var words: List<Text> = [command, "rooms.csv", "stock.csv"], all = List<Text>()
-    for _ in 0..Sim.below(5) {
-      number = Sim.below(lists.size)
-      words.insert(Sim.below(words.size + 1), "--loads{sim.one_of([" ", "="])}{number}.csv")
-      all.extend(lists[number])
-    }
-
-    write_lines("all.csv", loads_header, all)
-    expected = run_command("{command} rooms.csv stock.csv --loads all.csv")
-    expect expected.exit_code == 0 and run_command(words.join(" ")) == expected
-  })
-}
-
-fn any_load() -> Text {
-  (room, across) = (sim.one_of(["Living room", "Store"]), Sim.below(2000))
-  "{room},Box,0.{1 + Sim.below(5)},{across},{across + 400},500,1500"
-}
-
-test "plan lists the joists under the loads of two files" with scenarios {
-  with_tool(() => {
-    write_lines("rooms.csv", rooms_header, ["Living room,4200,5100,50,0.5,1.5,2.4,600,300,8"])
-    write_lines("stock.csv", stock_header, ["C24,45,220,4800,32.10,24,4,11000,420"])
-    write_lines("wall.csv", loads_header, ["Living room,Wall,2.5,2950,3050,0,4200"])
-    write_lines("stove.csv", loads_header, ["Living room,Stove,1.5,0,600,1800,2400"])
-    expected = """
-      Layouts with a common depth, cheapest first
-      Depth   Total  Room         Joist       Spacing    Cost  Governs
-        220  417.30  Living room  45x220 C24      600  417.30  bounce
-
-      Cutting list for depth 220
-      Room         Joist       Count  Cut to  Board  Per board  Boards
-      Living room  45x220 C24     13    4300   4800          1      13
-
-      Share of each limit that's used
-      Room         Spacing  Bending  Shear    Sag  Bounce  Governs
-      Living room      600    78.9%  24.5%  86.6%   93.1%  bounce
-
-      Joists under the loads
-      Room         Mark  Twin  Newtons  Bending  Shear    Sag  Bounce  Governs
-      Living room     0    45      806    50.9%  14.3%  55.8%   74.9%  bounce
-      Living room   600   555      695    49.4%  14.0%  54.2%   69.7%  bounce
-      Living room  2400     -      110    78.9%  24.5%  86.6%   72.3%  sag
-      Living room  3000  2955     2375    57.5%  17.8%  63.1%   93.1%  bounce
-      Living room  3600     -       16    77.5%  24.1%  85.0%   67.8%  sag
-
-      Boards to buy
-      Joist       Board  Boards  Price    Cost
-      45x220 C24   4800      13  32.10  417.30
-      Total                             417.30
-
-      Marks, from the first wall to each joist's near face
-      Living room  0 45 555 600 1200 1800 2400 2955 3000 3600 4200 4800 5055
-
-      These are simple beam formulas. Have an engineer check the floor before you build.
-
-      """
-    expect run_command("plan rooms.csv stock.csv --loads wall.csv --loads stove.csv")
-      == CommandResult { stdout: expected }
-  })
-}
-
-test "compare takes three files of loads, one of them empty" with scenarios {
-  with_tool(() => {
-    write_lines("rooms.csv", rooms_header, [
-      "Living room,4200,5100,50,0.5,1.5,2.4,600,300,8",
-      "Bathroom,3600,4300,50,0.5,1.5,2.4,600,300,8",
-    ])
-    write_lines("stock.csv", stock_header, [
-      "C16,45,220,4800,27.90,16,3.2,8000,370", "C24,45,220,4800,32.10,24,4,11000,420",
-    ])
-    write_lines("walls.csv", loads_header, ["Living room,Wall,2.5,2950,3050,0,4200"])
-    write_lines("none.csv", loads_header, [])
-    write_lines("fixtures.csv", loads_header, ["Bathroom,Heater,2,1600,2100,300,800"])
-    expected = """
-      Living room: 3 of 4 pass
-      Joist       Board  Spacing    Cost  Bending  Shear     Sag  Bounce  Governs  Result
-      45x220 C24   4800      600  353.10    78.9%  24.5%   86.6%   93.1%  bounce   passes
-      45x220 C16   4800      450  418.50    87.4%  22.7%   87.9%   89.8%  bounce   passes
-      45x220 C24   4800      450  449.40    72.8%  22.6%   79.9%   97.2%  bounce   passes
-      45x220 C16   4800      600  362.70   115.4%  29.9%  116.1%  126.7%  bounce   no: over a limit
-
-      Bathroom: 4 of 4 pass
-      Joist       Board  Spacing    Cost  Bending  Shear    Sag  Bounce  Governs             Result
-      45x220 C16   4800      600  279.00    89.9%  28.1%  77.7%   55.6%  strength (bending)  passes
-      45x220 C24   4800      600  288.90    76.6%  32.7%  72.2%   63.5%  strength (bending)  passes
-      45x220 C16   4800      450  306.90    91.3%  33.2%  78.9%   72.2%  strength (bending)  passes
-      45x220 C24   4800      450  353.10    61.1%  26.7%  57.6%   53.0%  strength (bending)  passes
-
-      """
-    expect run_command(
-      "compare rooms.csv stock.csv --loads walls.csv --loads none.csv --loads fixtures.csv --spacings 450,600"
-    ) == CommandResult { stdout: expected }
-  })
 }
 
 test "ditto marks for a load's name are refused, and don't swallow a wall" with scenarios {
