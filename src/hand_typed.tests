@@ -1,8 +1,12 @@
-// What people type into the three kinds of file, and whether each line of it counts.
+// What people type into the three kinds of file, whether each line of it counts, and what the rest
+// costs in memory.
 import sim
+import tasks
 import ./loads
 import ./rooms
-import ./sample_files { cells_of, loads_header, rooms_header, stock_header }
+import ./sample_files {
+  cells_of, example_rooms, example_stock, loads_header, rooms_header, stock_header,
+}
 import ./samples { hall }
 import ./stock
 
@@ -36,6 +40,11 @@ fn File.count(self, rows: [List<Text>], ending: Str = "\n") -> Size {
       floor[0].loads.size
     }
   }
+}
+
+// Returns how many rooms or lines there are, or 0 if the text is refused.
+fn count_read(is_stock: Bool, text: Str) -> Size {
+  (if is_stock { stock.read(text).size } else { rooms.read(text).size }) catch _ { 0 }
 }
 
 test "every line counts or the file is refused, wherever it has ditto marks" (
@@ -86,4 +95,22 @@ test "the stock's ignored columns may have line breaks, even in a line that's ot
   }
 
   expect File.stock.count(rows) == 2
+}
+
+test "what isn't a room or a line takes no more than a few times its size in memory" {
+  (is_stock, example, count) = each((false, example_rooms, 3), (true, example_stock, 14))
+  sample = example.utf8_lossy()
+  commas = ",".repeat(sample.lines()[0].count(","))
+  (filler, is_skipped) = each(
+    (Text("\n"), true),
+    (Text("\r\n"), true),
+    ("{commas}\n", true),
+    (Text("x\n"), false),
+    (Text("\"\n\""), false),
+    (Text(","), false),
+  )
+  text = sample + filler.repeat(100_000 / filler.size)
+  found =
+    tasks.isolated(limits: tasks.Limits { memory: 8 * text.size }, () => count_read(is_stock, text))
+  expect found == if is_skipped { count } else { 0 }
 }
