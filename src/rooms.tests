@@ -1,7 +1,5 @@
 import tasks
-import ./sample_files { cells_of, odd_cells, rooms_header }
-
-const hall = "Hall,3000,2000,50,0.5,1.5,2.4,600,300,8"
+import ./sample_files { cells_of, full_rooms_header, hall, odd_cells, rooms_header }
 
 fn problem(text: Str) -> Text {
   _ = read(text) catch e { return "{e}" }
@@ -51,7 +49,7 @@ test "the quick reader agrees with the library, whatever a cell holds" {
       var row = cells_of(cells)
       row[column] = odd
       for ending in ["\n", ""] {
-        text = "{rooms_header},max_sag_mm,max_depth_mm\n{row.join(",")}{ending}"
+        text = "{full_rooms_header}\n{row.join(",")}{ending}"
         if read_simple(text) is some(rooms) { expect rooms == read_any(text) }
       }
     }

@@ -3,6 +3,8 @@
 pub const rooms_header =
   "room,span_mm,width_mm,bearing_mm,dead_kpa,live_kpa,safety_factor,max_gap_mm,sag_ratio,min_hz"
 
+pub const full_rooms_header = "{rooms_header},max_sag_mm,max_depth_mm"
+
 pub const stock_header =
   "grade,breadth_mm,depth_mm,length_mm,price,bending_mpa,shear_mpa,stiffness_mpa,density_kg_m3"
 
@@ -23,6 +25,7 @@ pub fn usual_room(name: Str, span_mm: Int, width_mm: Int) -> Text {
 pub const bathroom = usual_room("Bathroom", span_mm: 3300, width_mm: 3045)
 pub const big_bathroom = usual_room("Bathroom", span_mm: 3600, width_mm: 4300)
 pub const bedroom = usual_room("Bedroom", span_mm: 3000, width_mm: 2500)
+pub const hall = usual_room("Hall", span_mm: 3000, width_mm: 2000)
 pub const living_room = usual_room("Living room", span_mm: 4200, width_mm: 5100)
 
 // Boards by their grade and depth. They're 3600 long, the short one 3000 and the long ones 4800.

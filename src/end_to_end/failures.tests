@@ -1,7 +1,9 @@
 // What's refused, in which words, and how the tool ends if nobody reads its output.
 import server/scenarios { CommandResult, run_command, start_command, write_file }
 import ../main { refused, with_tool, write_lines, write_loads, write_rooms, write_stock }
-import ../sample_files { bedroom, long_c24_245, stock_header, usual_room, wall }
+import ../sample_files {
+  bedroom, c24_195, hall, long_c24_245, rooms_header, stock_header, usual_room, wall,
+}
 
 test "bad input is refused with its file and line" with scenarios {
   with_tool(() => {
@@ -15,6 +17,15 @@ test "bad input is refused with its file and line" with scenarios {
     write_stock(["C24,45,0,4800,9,24,4,11000,420"])
     expect run_command("compare rooms.csv stock.csv")
       == refused("stock.csv: depth_mm: must be 1 to 2000, on line 2")
+  })
+}
+
+test "a misspelled limit is refused" with scenarios {
+  with_tool(() => {
+    write_lines("rooms.csv", "{rooms_header},max_sag", ["{hall},12"])
+    write_stock([c24_195])
+    expect run_command("plan rooms.csv stock.csv")
+      == refused("rooms.csv: there's no column called max_sag")
   })
 }
 

@@ -1,7 +1,10 @@
 // What `plan` proposes for rooms without loads, and how it names the timber.
 import server/scenarios { CommandResult, run_command }
 import ../main { expect_plan, no_plan, refused, with_tool, write_lines, write_rooms, write_stock }
-import ../sample_files { living_room, long_c24_245, stock_header, tight_board, usual_room }
+import ../sample_files {
+  c24_195, full_rooms_header, hall, living_room, long_c24_220, long_c24_245, reclaimed,
+  stock_header, tight_board, usual_room,
+}
 
 const example_plan: [u8] = embed "../../examples/plan.txt"
 
@@ -27,6 +30,76 @@ test "plan follows --depth, --spacings and --kerf" with scenarios {
     write_stock([tight_board])
     expect run_command("plan rooms.csv stock.csv").stdout.contains("  245  220.00  ")
     expect run_command("plan rooms.csv stock.csv --kerf 4").stdout.contains("  245  240.00  ")
+  })
+}
+
+test "a board gives two joists only if the saw cut fits too, to the millimeter" with scenarios {
+  with_tool(() => {
+    write_rooms([
+      usual_room("Store", span_mm: 2098, width_mm: 2460),
+      usual_room("Pantry", span_mm: 2099, width_mm: 2460),
+    ])
+    write_stock(["C24,45,145,4401,19.00,24,4,11000,420"])
+    expect_plan(
+      "--kerf 5",
+      shows: [
+        "Store   45x145 C24      6    2198   4401          2       3",
+        "Pantry  45x145 C24      6    2199   4401          1       6",
+      ],
+      whole: "saw_cut.txt",
+    )
+  })
+}
+
+test "plan keeps to max_sag_mm and max_depth_mm, and leaves out a line with a blank"
+    with scenarios {
+  with_tool(() => {
+    write_lines("rooms.csv", full_rooms_header, [
+      usual_room("Living room", span_mm: 4000, width_mm: 3000) + ",9,",
+      usual_room("Landing", span_mm: 2400, width_mm: 1500) + ",,220",
+    ])
+    write_stock([
+      "C24,45,145,4800,20.60,24,4,11000,420",
+      "C24,45,195,4800,27.60,24,4,11000,420",
+      reclaimed,
+      long_c24_220,
+      "C24,45,245,4800,30.00,24,4,11000,420",
+    ])
+    expect_plan(
+      shows: [
+        "Living room      450    53.2%  17.4%  83.4%   43.1%  sag",
+        "At depth 245, nothing passes in: Landing",
+        "Left out for a missing value: 1 line of the supplier's list",
+      ],
+      whole: "further_limits.txt",
+    )
+  })
+}
+
+test "a tie goes to the shallower depth, the earlier line and the closer spacing" with scenarios {
+  with_tool(() => {
+    write_rooms([usual_room("Closet", span_mm: 1500, width_mm: 845)])
+    write_stock([
+      "C24,45,170,1600,8.00,24,4,11000,420",
+      "First,45,145,1600,8.00,24,4,11000,420",
+      "Second,45,145,1600,8.00,24,4,11000,420",
+    ])
+    expect_plan(
+      shows: [
+        "  145  24.00  Closet  45x145 First      400  24.00  strength (bending)",
+        "Cutting list for depth 145",
+      ],
+      whole: "ties.txt",
+    )
+  })
+}
+
+test "a --depth that isn't stocked is refused" with scenarios {
+  with_tool(() => {
+    write_rooms([hall])
+    write_stock([c24_195])
+    expect run_command("plan rooms.csv stock.csv --depth 200")
+      == refused("no timber is 200 mm deep")
   })
 }
 

@@ -1,7 +1,9 @@
 // What `plan --round` does to the marks.
 import server/scenarios { CommandResult, run_command }
-import ../main { expect_plan, refused, with_tool, write_loads, write_rooms, write_stock }
-import ../sample_files { bathroom, bedroom, c24_195, c24_220, usual_room }
+import ../main {
+  expect_plan, refused, with_tool, write_lines, write_loads, write_rooms, write_stock,
+}
+import ../sample_files { bathroom, bedroom, c24_195, c24_220, full_rooms_header, usual_room }
 
 const study = usual_room("Study", span_mm: 3200, width_mm: 3712)
 
@@ -75,6 +77,26 @@ test "the example's living room would sag too far at round marks, so it keeps it
       .replace("483 966 1449 1932", "480 970 1450 1930")
     expect expected.contains("Living room  0 506 1012 1518 2024 2530 3036 3542 4048 4554 5055\n")
     expect run_command("{command} --round 10") == CommandResult { stdout: expected }
+  })
+}
+
+test "a room keeps its marks if round ones would sag too far or overlap" with scenarios {
+  with_tool(() => {
+    write_lines("rooms.csv", full_rooms_header, [
+      usual_room("Living room", span_mm: 4200, width_mm: 2069) + ",11.72,",
+      usual_room("Passage", span_mm: 2000, width_mm: 597) + ",,",
+      usual_room("Study", span_mm: 3000, width_mm: 1900) + ",,",
+    ])
+    write_stock(["C24,45,210,4800,30.00,24,4,11000,420"])
+    expect_plan(
+      "--round 10 --spacings 506",
+      shows: [
+        "Living room  0 506 1012 1518 2024",
+        "Passage      0 506 552",
+        "Study        0 510 1010 1520 1855",
+      ],
+      whole: "round_refused.txt",
+    )
   })
 }
 
