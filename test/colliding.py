@@ -4,8 +4,9 @@ import itertools
 import os
 import subprocess
 
-ROOMS = os.path.join(os.path.dirname(__file__), "../examples/rooms.csv")
-STOCK = "grade,breadth_mm,depth_mm,length_mm,price,bending_mpa,shear_mpa,stiffness_mpa,density_kg_m3"
+from common import PROGRAM, STOCK, save
+
+EXAMPLE_ROOMS = os.path.join(os.path.dirname(__file__), "../examples/rooms.csv")
 
 
 def folded(strengths):
@@ -20,15 +21,14 @@ def colliding_lines():
         s, z = strengths ^ change, size ^ folded(change)
         breadth, depth, length, shear = z >> 17 & 0x3FF, z >> 27, z & 0x1FFFF, s >> 28 & 0x7FFF
         if 0 < breadth <= 1000 and 0 < depth <= 2000 and 0 < length <= 100_000 and 0 < shear <= 20_000:
-            yield f"C,{breadth},{depth},{length},10,{(s >> 43) / 100},{shear / 100},11000,{s & 0x7FF}\n"
+            yield "C", breadth, depth, length, 10, (s >> 43) / 100, shear / 100, 11000, s & 0x7FF
 
 
 lines = list(itertools.islice(colliding_lines(), 200_000))
 assert len(set(lines)) == 200_000
-with open("stock.csv", "w") as file:
-    file.writelines([STOCK + "\n", *lines])
+save("stock.csv", STOCK, lines)
 
 # Any other list of this size takes well under a second.
-planned = subprocess.run([os.environ["PROGRAM"], "plan", ROOMS, "stock.csv"], capture_output=True,
+planned = subprocess.run([PROGRAM, "plan", EXAMPLE_ROOMS, "stock.csv"], capture_output=True,
                          check=True, timeout=10)
 assert b"Cutting list" in planned.stdout

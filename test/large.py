@@ -6,10 +6,10 @@ import subprocess
 import time
 import zlib
 
+from common import PROGRAM, ROOMS, STOCK, save
+
 rng = random.Random(2)
 GRADES = [("C16", 16, 3.2, 8000, 370), ("C24", 24, 4, 11000, 420), ("Laminated", 44, 4.2, 13800, 510)]
-ROOMS = "room,span_mm,width_mm,bearing_mm,dead_kpa,live_kpa,safety_factor,max_gap_mm,sag_ratio,min_hz"
-STOCK = "grade,breadth_mm,depth_mm,length_mm,price,bending_mpa,shear_mpa,stiffness_mpa,density_kg_m3"
 
 
 def any_room(number):
@@ -26,15 +26,8 @@ def any_timber():
     return [grade, *size, f"{price:.2f}", *values]
 
 
-def save(name, header, rows, quote=""):
-    with open(name, "w") as file:
-        print(header, file=file)
-        for row in rows:
-            print(",".join(f"{quote}{cell}{quote}" for cell in row), file=file)
-
-
 def command(*args):
-    return [os.environ["PROGRAM"], *args, "--spacings", "300-600"]
+    return [PROGRAM, *args, "--spacings", "300-600"]
 
 
 def summary(args, cores, pause=0):

@@ -1,32 +1,24 @@
 #!/usr/bin/env python3
 """Compares floors that have loads with a plain model, in meters and exact fractions, and times some."""
 import math
-import os
 import random
-import re
 import subprocess
 import time
 from fractions import Fraction as F
 
+from common import LOADS, PROGRAM, ROOMS, STOCK, rows_under, save
+
 rng = random.Random(3)
-ROOMS = "room,span_mm,width_mm,bearing_mm,dead_kpa,live_kpa,safety_factor,max_gap_mm,sag_ratio,min_hz"
-STOCK = "grade,breadth_mm,depth_mm,length_mm,price,bending_mpa,shear_mpa,stiffness_mpa,density_kg_m3"
-LOADS = "room,load,weight_kn,across_from_mm,across_to_mm,along_from_mm,along_to_mm"
 CONCERNS = ["strength (bending)", "strength (shear)", "sag", "bounce"]
 
 
 def run(command, rooms, stock, loads, spacings):
-    for name, header, rows in [("rooms", ROOMS, rooms), ("stock", STOCK, stock), ("loads", LOADS, loads)]:
-        with open(f"{name}.csv", "w") as file:
-            print(header, *(",".join(map(str, row)) for row in rows), sep="\n", file=file)
+    save("rooms.csv", ROOMS, rooms)
+    save("stock.csv", STOCK, stock)
+    save("loads.csv", LOADS, loads)
     args = [command, "rooms.csv", "stock.csv", "--loads", "loads.csv", "--spacings", spacings]
-    done = subprocess.run([os.environ["PROGRAM"], *args], capture_output=True, text=True)
+    done = subprocess.run([PROGRAM, *args], capture_output=True, text=True)
     return done.returncode, done.stdout
-
-
-def rows_under(title, output):
-    section = next(part for part in output.split("\n\n") if part.startswith(title))
-    return [re.split(r"\s\s+", line) for line in section.splitlines()[1:]]
 
 
 def parts_of(load, centers):

@@ -1,11 +1,10 @@
 #!/usr/bin/env python3
 """Plans a large floor with the built program, and rechecks what it prints, in SI units."""
-import csv
 import math
-import os
 import random
-import re
 import subprocess
+
+from common import PROGRAM, rows_under, save
 
 rng = random.Random(1)
 KERF = 3
@@ -31,18 +30,6 @@ def any_timber(number):
     return timber
 
 
-def save(name, records):
-    with open(name, "w", newline="") as file:
-        writer = csv.DictWriter(file, list(records[0]))
-        writer.writeheader()
-        writer.writerows(records)
-
-
-def rows_under(title, output):
-    section = next(part for part in output.split("\n\n") if part.startswith(title))
-    return [re.split(r"\s\s+", line) for line in section.splitlines()[1:]]
-
-
 def shares(room, timber, gap):
     span = (room["span_mm"] + room["bearing_mm"]) / 1e3
     b, d = timber["breadth_mm"] / 1e3, timber["depth_mm"] / 1e3
@@ -62,9 +49,9 @@ def shares(room, timber, gap):
 
 rooms = [any_room(number) for number in range(1000)]
 stock = [any_timber(number) for number in range(100_000)]
-save("rooms.csv", rooms)
-save("stock.csv", stock)
-command = [os.environ["PROGRAM"], "plan", "rooms.csv", "stock.csv", "--spacings", "200-600"]
+for name, records in [("rooms.csv", rooms), ("stock.csv", stock)]:
+    save(name, ",".join(records[0]), (record.values() for record in records), ending="\r\n")
+command = [PROGRAM, "plan", "rooms.csv", "stock.csv", "--spacings", "200-600"]
 output = subprocess.run(command, check=True, capture_output=True, text=True).stdout
 
 cuts = rows_under("Cutting list", output)[1:]
