@@ -1,18 +1,11 @@
-// One of the tables that `compare` prints. It's measured first, so that any part of it can be
-// written without the rest.
-import parallel
-import ./beam { Check, Usage }
+// A table of `compare` for a room without loads, with its shares from the gauge. It's measured
+// first, so that any part of it can be written without the rest.
+import ./beam { Check }
 import ./cells { End, Label, gap }
-import ./columns
-import ./doubling { Trial }
-import ./framing { Refusal }
-import ./gauge { Gauge, Governor, Shares }
+import ./gauge { Demands, Gauge, Governor, Shares }
 import ./rooms { Spacing }
-import ./runs { Place, Run, Runs }
+import ./runs { Combinations, Place, Run, rows_per_table, verdict }
 import ./sheet { Sheet }
-
-// A long list is printed as several tables, so that its text is never all in memory.
-const rows_per_table = 1000
 
 // Where the columns are, counted from the end of the joist's. Those that are aligned right are
 // placed by their ends.
@@ -26,87 +19,77 @@ data Places {
   verdict: Size = 0,
 }
 
+// A room's combinations, with its side of the gauge's formulas.
+type Source { all: Combinations, demands: Demands }
+  claim @demands.room == @all.room
+
 pub type Page {
-  opening: Sheet = Sheet.new(),  // The text that comes before the runs.
-  runs: List<Run> = [],
-  places: Places = Places {},
-  pub readonly size: Size = 0,  // In bytes.
-  figures: Figures = Figures {},
-  pattern: List<u8> = [],  // What the rows of a run have in common.
+  source: Source,
+  runs: List<Run>,
+  places: Places,
+  pub readonly size: Size,  // In bytes, with the header.
 }
 
-// Scratch space for the figures of one run.
-type Figures {
+// Space to work on one run in, which is kept from one page to the next.
+pub type Scratch {
   shares: List<Shares> = List.filled(rows_per_table, [0; 4]),
   governors: List<Governor> = List.filled(rows_per_table, 0),
+  pattern: List<u8> = [],  // What the run's rows have in common.
 }
 
-fn Figures.work_out(edit self, source: Runs, run: Run) {
+pub fn Scratch.new() -> Scratch { Scratch {} }
+
+fn Scratch.work_out(edit self, source: Source, run: Run) {
   claim every at in 0..run.size() {
-    spacing = source.spacings[run.first + at]
-    if spacing <= source.spacings[run.end - 1] {
-      gauge.are_exact(@shares[at], source.room, source.timbers[run.line], spacing)
+    spacing = source.all.spacings[run.first + at]
+    if spacing <= source.all.spacings[run.end - 1] {
+      gauge.are_exact(@shares[at], source.all.room, source.all.timbers[run.line], spacing)
         and @governors[at] == gauge.governor(@shares[at])
     }
   }
 
-  spacings = source.spacings[run.first..run.end]
-  timber = source.timbers[run.line]
-  Gauge.of(source.demands, timber).read(source.room, timber, spacings, edit @shares[..run.size()])
+  (room, timber) = (source.all.room, source.all.timbers[run.line])
+  spacings = source.all.spacings[run.first..run.end]
+  Gauge.of(source.demands, timber).read(room, timber, spacings, edit @shares[..run.size()])
   gauge.find_governors(@shares[..run.size()], edit @governors[..run.size()])
 }
 
-pub fn Page.new() -> Page { Page {} }
+// Returns none if a share is 100,000% or more, which is beyond the gauge.
+pub fn Page.of(all: Combinations, table: [Run], edit scratch: Scratch) -> Page? {
+  from all
 
-// Makes this the room's next table, below `heading`. The labels are those of the timbers.
-pub fn Page.turn(edit self, heading: Str, edit source: Runs, labels: [Label]) {
-  @opening.truncate(0)
-  @opening.add(heading)
-  @runs.clear()
-
-  var rows = 0
-  while rows < rows_per_table and source.next(rows_per_table - rows) is some(run) {
-    @runs.push(run)
-    rows += run.size()
-  }
-
-  if rows > 0 {
-    if source.room.loads.is_empty()
-        and measure(@runs, source, labels, edit @figures) is some(places) {
-      @places = places
-      add_header(places, edit @opening)
-    } else {
-      @opening.add(exact_table(@runs, source, labels))
-      @runs.clear()
-    }
-  }
-
-  @size = @opening.size + @runs.sum(run => run.size() * row_size(@places, run, labels[run.line]))
+  source = Source { all, demands: Demands.of(all.room) }
+  places = try measure(table, source, edit scratch)
+  rows_size = table.sum(run => run.size() * row_size(places, run, all.labels[run.line]))
+  Page { source, runs: copy table, places, size: header_size(places) + rows_size }
 }
+
+fn header_size(places: Places) -> Size { places.joist_width + places.verdict + "Result\n".size }
 
 fn row_size(places: Places, run: Run, label: Label) -> Int {
   label.extra_bytes() + places.joist_width + places.verdict + verdict(run).size + 1
 }
 
 // Mostly it's enough to look at the ends of each run. Returns none if a share is beyond the gauge.
-fn measure(all: [Run], source: Runs, labels: [Label], edit figures: Figures) -> Places? {
+fn measure(table: [Run], source: Source, edit scratch: Scratch) -> Places? {
+  all = source.all
   var joist_width = "Joist".size, longest = 0, dearest = 0, governs_width = "Governs".size
   var greatest: Shares = [gauge.unknown; 4]
-  for run in all {
-    timber = source.timbers[run.line]
-    joist_width = max(joist_width, labels[run.line].width)
+  for run in table {
+    timber = all.timbers[run.line]
+    joist_width = max(joist_width, all.labels[run.line].width)
     longest = max(longest, timber.length_mm)
     dearest = max(dearest, run.cost?.units else 0)
 
     gauged = Gauge.of(source.demands, timber)
-    (closest, widest) = (source.spacings[run.first], source.spacings[run.end - 1])
+    (closest, widest) = (all.spacings[run.first], all.spacings[run.end - 1])
     if not gauged.reaches(widest) { return none }
-    greatest = gauge.greatest(greatest, gauged.at(source.room, timber, widest))
+    greatest = gauge.greatest(greatest, gauged.at(all.room, timber, widest))
 
     for check in Check.all {
       if check.concern.size > governs_width and gauged.may_govern(check, closest, widest) {
-        figures.work_out(source, run)
-        if figures.governors[..run.size()].has(u8(Int(check))) {
+        scratch.work_out(source, run)
+        if scratch.governors[..run.size()].has(u8(Int(check))) {
           governs_width = check.concern.size
         }
       }
@@ -123,7 +106,7 @@ fn measure(all: [Run], source: Runs, labels: [Label], edit figures: Figures) -> 
 }
 
 fn add_header(places: Places, edit out: Sheet) {
-  edit row = out.add_blanks(places.joist_width + places.verdict + "Result\n".size)
+  edit row = out.add_blanks(header_size(places))
   cells.put_text(edit row, 0, "Joist")
   edit rest = row[places.joist_width..]
   cells.put_title(edit rest, places.board, "Board")
@@ -133,35 +116,23 @@ fn add_header(places: Places, edit out: Sheet) {
   cells.put_text(edit rest, places.verdict, "Result\n")
 }
 
-// Adds the rows that have any of the page's bytes in `start..end`. Returns where the first begins.
-pub fn Page.write(
-  edit self,
-  start: Size,
-  end: Size,
-  source: Runs,
-  labels: [Label],
-  edit out: Sheet,
-) -> Size {
+// Adds the lines that have any of the page's bytes in `start..end`. Returns where the first begins.
+pub fn Page.write(self, start: Size, end: Size, edit scratch: Scratch, edit out: Sheet) -> Size {
   var begins: Size? = none
-  if start < @opening.size {
-    out.add(@opening.text()[start..min(end, @opening.size)])
-    begins = start
+  var at = header_size(@places)
+  if start < at {
+    add_header(@places, edit out)
+    begins = 0
   }
 
-  var at: Size = @opening.size
-  for index in 0..@runs.size {
+  for run in @runs {
     if at >= end { break }
-    run = @runs[index]
-    stride = row_size(@places, run, labels[run.line])
+    stride = row_size(@places, run, @source.all.labels[run.line])
     if at + run.size() * stride > start {
       (skipped, kept) = (max(start - at, 0) / stride, min((end - at).ceil_div(stride), run.size()))
       first = Int(run.first)
-      @add_run(
-        Run { ..run, first: Place(first + skipped), end: Place(first + kept) },
-        source,
-        labels,
-        edit out,
-      )
+      part = Run { ..run, first: Place(first + skipped), end: Place(first + kept) }
+      @add_run(part, edit scratch, edit out)
       begins = begins else (at + skipped * stride)
     }
 
@@ -171,38 +142,43 @@ pub fn Page.write(
   begins else start
 }
 
-fn Page.add_run(edit self, run: Run, source: Runs, labels: [Label], edit out: Sheet) {
-  label = labels[run.line]
+fn Page.add_run(self, run: Run, edit scratch: Scratch, edit out: Sheet) {
+  all = @source.all
+  label = all.labels[run.line]
   start = label.extra_bytes() + @places.joist_width
 
-  @pattern.clear()
-  @pattern.extend(label.text)
-  @pattern.grow_to(start + @places.verdict, ' ')
-  @pattern.extend(verdict(run))
-  @pattern.push('\n')
-  cells.put_number(edit @pattern, start + @places.board, source.timbers[run.line].length_mm)
+  scratch.pattern.clear()
+  scratch.pattern.extend(label.text)
+  scratch.pattern.grow_to(start + @places.verdict, ' ')
+  scratch.pattern.extend(verdict(run))
+  scratch.pattern.push('\n')
+  cells.put_number(edit scratch.pattern, start + @places.board, all.timbers[run.line].length_mm)
   if run.cost is some(known) {
-    cells.put_money(edit @pattern, start + @places.cost, known.units)
+    cells.put_money(edit scratch.pattern, start + @places.cost, known.units)
   } else {
-    @pattern[start + @places.cost - 1] = '-'
+    scratch.pattern[start + @places.cost - 1] = '-'
   }
 
-  @figures.work_out(source, run)
-  spacings = source.spacings[run.first..run.end]
+  scratch.work_out(@source, run)
+  spacings = all.spacings[run.first..run.end]
   var at: Size = 0
   while at < spacings.size {
     // The rows that have the same governing check are copies, but for their numbers.
-    end = at + count_same(@figures.governors[at..spacings.size])
-    @pattern[start + @places.governs..start + @places.verdict].fill(' ')
-    cells.put_text(edit @pattern, start + @places.governs, cells.concern(@figures.governors[at]))
+    end = at + count_same(scratch.governors[at..spacings.size])
+    scratch.pattern[start + @places.governs..start + @places.verdict].fill(' ')
+    cells.put_text(
+      edit scratch.pattern,
+      start + @places.governs,
+      cells.concern(scratch.governors[at]),
+    )
 
-    edit rows = out.add_copies(@pattern, end - at)
+    edit rows = out.add_copies(scratch.pattern, end - at)
     put_numbers(
       edit rows[start..],
-      @pattern.size,
+      scratch.pattern.size,
       @places,
       spacings[at..end],
-      @figures.shares[at..end],
+      scratch.shares[at..end],
     )
     at = end
   }
@@ -234,35 +210,4 @@ fn put_numbers(
     cells.put_shares(edit window, share_ends, shares[at])
     start += stride
   }
-}
-
-const refusals: List<Text> = Refusal.all.map(reason => "no: {reason.text}")
-
-fn verdict(run: Run) -> Str {
-  if run.refusal is some(reason) { refusals[Int(reason)] } else { "passes" }
-}
-
-// For a room with loads, or a table with a share of 100,000% or more. Both are beyond the gauge.
-fn exact_table(all: [Run], source: Runs, labels: [Label]) -> Text {
-  titles: List<Text> = ["Joist", "Board", "Spacing", "Cost"]
-  by_run = parallel.map(all, run => {
-    timber = source.timbers[run.line]
-    cost = if run.cost is some(known) { "{known}" } else { "-" }
-    source.spacings[run.first..run.end].map(spacing => {
-      start: List<Text> = [labels[run.line].text, "{timber.length_mm}", "{spacing}", cost]
-      start + columns.checks(usage(source, run, spacing)) + [Text(verdict(run))]
-    })
-  })
-
-  var rows: List<List<Text>> = [titles + columns.check_titles() + ["Result"]]
-  for more in take by_run { rows.append(more) }
-  columns.aligned(rows, "lrrrrrrrll")
-}
-
-fn usage(source: Runs, run: Run, spacing: Spacing) -> Usage {
-  (room, timber) = (source.room, source.timbers[run.line])
-  if room.loads.is_empty() { return beam.usage(room, timber, spacing) }
-  if run.cost is none { return Usage { per_mille: List.filled(4, none) } }
-  trial = Trial { room, timber, spacing }
-  trial.usage(trial.joists() else panic("a run that has a cost has room for its twins"))
 }
