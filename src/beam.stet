@@ -7,9 +7,10 @@ must only panic explicitly
 
 part proofs/beam
 
-import ./rooms { Room, Spacing }
+import ./rooms { Room }
 import ./stock { Timber }
 import ./textbook { Fraction }
+import ./units { Spacing }
 
 pub table Check | title: Str | concern: Str {
   bending       | "Bending"  | "strength (bending)"

@@ -10,13 +10,14 @@ import ./costs { beyond }
 import ./cutting { Kerf }
 import ./doubling
 import ./framing
-import ./rooms { Room, Spacing }
+import ./rooms { Room }
 import ./rounding { is_near }
 import ./screen { Group, Pitch, Row, Section, Whole, Wholes, lanes, leniency }
 import ./shelf { Board, Family, Shelf }
 import ./shortlist { Cents }
 import ./spacings { Spacings }
 import ./stock { Timber }
+import ./units { Spacing }
 
 // At a depth where some room fails, prices don't matter, and it's enough that anything passes.
 pub type Goal = cheapest | anything

@@ -3,9 +3,9 @@
 import unicode
 import ./beam { Check }
 import ./gauge { Governor, Share, Shares }
-import ./rooms { Spacing }
 import ./sheet
 import ./stock { Timber }
+import ./units { Spacing }
 
 // The blanks between two columns.
 pub const gap = 2

@@ -5,10 +5,11 @@ import ./cutting { Kerf }
 import ./exact_table
 import ./loaded_runs { LoadedRuns }
 import ./page { Page, Scratch }
-import ./rooms { Room, Spacing }
+import ./rooms { Room }
 import ./runs { Combinations, Run }
 import ./sheet { Sheet }
 import ./stock { Timber }
+import ./units { Spacing }
 import ./unloaded_runs { UnloadedRuns }
 
 // The two ways to list a room.

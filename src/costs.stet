@@ -5,8 +5,9 @@ import ./cutting { Kerf }
 import ./doubling { Trial }
 import ./framing { Framing }
 import ./layout
-import ./rooms { Room, Spacing }
+import ./rooms { Room }
 import ./stock { Timber }
+import ./units { Spacing }
 
 // The fewest groups of this size that have room for so many.
 pub spec fn groups(count: Int, size: Int) -> Int {

@@ -6,9 +6,10 @@ part proofs/doubling
 import ./beam { Check, Duty, Usage }
 import ./costs
 import ./layout { Index }
-import ./rooms { Room, Spacing }
+import ./rooms { Room }
 import ./sharing { Burden, Seat }
 import ./stock { Timber }
+import ./units { Spacing }
 
 // A timber that's laid out in a room at one spacing.
 pub data Trial { room: read Room, timber: read Timber, spacing: Spacing }

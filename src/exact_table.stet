@@ -3,8 +3,8 @@
 import parallel
 import unicode
 import ./beam { Check, Usage }
-import ./rooms { Spacing }
 import ./runs { Combinations, Run, verdict }
+import ./units { Spacing }
 
 // `usage` gives the shares in a run's row for one spacing.
 pub fn text(all: Combinations, table: [Run], usage: pure fn(Run, Spacing) -> Usage) -> Text {

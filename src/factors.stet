@@ -6,8 +6,9 @@
 must only panic explicitly
 
 import ./beam { Check, bounce_constant, micro }
-import ./rooms { Room, Spacing }
+import ./rooms { Room }
 import ./stock { Timber }
+import ./units { Spacing }
 
 pub type Large = Int where 0 <= it <= 1_000_000_000_000_000_000
 pub type Pascals = Int where 0 <= it <= 200_000

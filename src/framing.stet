@@ -5,8 +5,9 @@ import ./beam { Duty }
 import ./cutting { Kerf }
 import ./doubling { Joist, Trial }
 import ./layout { Step }
-import ./rooms { Hundredths, Room, Spacing }
+import ./rooms { Room }
 import ./stock { Timber }
+import ./units { Hundredths, Spacing }
 
 pub table Refusal | text: Str {
   missing_value   | "value missing"

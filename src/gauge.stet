@@ -9,8 +9,9 @@ part proofs/gauge
 import ./beam { Check, Weight }
 import ./factors { Large, Pascals, Severity }
 import ./rounding { is_near }
-import ./rooms { Room, Spacing }
+import ./rooms { Room }
 import ./stock { Timber }
+import ./units { Spacing }
 
 // In thousandths of the limit, or else `unknown`.
 pub type Share = i32

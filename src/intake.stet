@@ -7,9 +7,9 @@ import cores
 import io
 import ./grid { Format, Grid, Values }
 import ./kind { Kind }
-import ./rooms { Depth, Hundredths }
 import ./shortlist { Entry, Shortlist }
 import ./stock { Breadth, Density, Length, Price, Stiffness, Strength, Timber }
+import ./units { Depth, Hundredths }
 
 const usual_piece_size = 64 * 1024
 

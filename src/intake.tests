@@ -2,11 +2,11 @@ import sim
 import system { FakeDisk }
 import ./sample_files { cells_of, odd_cells, stock_header, stock_line }
 import ./stock { Timber }
-import ./rooms
+import ./units
 
 with Fs, Disk, FileInfo, FileControl = FakeDisk.new()
 
-fn contents(list: Shortlist) -> (List<Timber>, Map<rooms.Depth, Int>) {
+fn contents(list: Shortlist) -> (List<Timber>, Map<units.Depth, Int>) {
   places = List<Size>.filled_by(list.entries.size, place => place)
   (places.sorted_by(it => list.entries[it].line).map(it => list.timber(it)), list.left_out)
 }

@@ -1,8 +1,8 @@
 // Where the joists go across a room. There's one against each wall.
 must only panic explicitly
 
-import ./rooms { Across, Spacing, Width }
 import ./stock { Breadth }
+import ./units { Across, Spacing, Width }
 
 // Joists need as much air between them as they're broad, so that there's room to move the last but
 // one.

@@ -12,9 +12,10 @@ import ./costs { beyond }
 import ./cutting { Kerf }
 import ./doubling { Trial }
 import ./framing { Count }
-import ./rooms { Room, Spacing }
+import ./rooms { Room }
 import ./shelf { Board, Family, Shelf }
 import ./stock { Timber }
+import ./units { Spacing }
 
 // The least wins, so a tie in cost goes to fewer joists, and then to the earlier line.
 pub data Bid { cost: Cost, joists: Count, line: Size, board: Size, spacing: Spacing }

@@ -6,8 +6,8 @@ import parallel
 import ./beam { Usage }
 import ./doubling { Trial }
 import ./framing { Refusal }
-import ./rooms { Spacing }
 import ./runs { Combinations, Place, Run }
+import ./units { Spacing }
 
 // Those that pass come first, from the cheapest. The rest follow in the supplier's order.
 pub type LoadedRuns {

@@ -2,7 +2,8 @@
 import csv
 import error
 import unicode
-import ./rooms { Across, Along, Load, Name, Room, Thousandths, max_loads }
+import ./rooms { Load, Name, Room, max_loads }
+import ./units { Across, Along, Thousandths }
 
 type Kilonewtons = Thousandths where 0.001 <= it <= 100  // Its units are newtons.
 

@@ -12,11 +12,12 @@ import ./loads
 import ./plan
 import ./relay
 import ./report
-import ./rooms { Depth, Room }
+import ./rooms { Room }
 import ./search
 import ./shortlist { Shortlist }
 import ./spacings { Spacings }
 import ./stock { Timber }
+import ./units { Depth }
 
 // Tests timber sizes, grades and spacings against a planned floor. Lengths are in millimeters.
 data Options {

@@ -3,9 +3,9 @@
 import ./beam { Check }
 import ./cells { End, Label, gap }
 import ./gauge { Demands, Gauge, Governor, Shares }
-import ./rooms { Spacing }
 import ./runs { Combinations, Place, Run, rows_per_table, verdict }
 import ./sheet { Sheet }
+import ./units { Spacing }
 
 // Where the columns are, counted from the end of the joist's. Those that are aligned right are
 // placed by their ends.

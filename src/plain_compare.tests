@@ -5,8 +5,9 @@ import ./beam { Usage }
 import ./cutting { Kerf }
 import ./doubling { Joist, Trial }
 import ./framing { Refusal }
-import ./rooms { Hundredths, Room, Spacing }
+import ./rooms { Room }
 import ./stock { Timber }
+import ./units { Hundredths, Spacing }
 
 data Outcome { line: Size, spacing: Spacing, refusal: Refusal?, cost: Hundredths? }
 

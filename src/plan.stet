@@ -7,9 +7,10 @@ import parallel
 import ./costs
 import ./cutting { Kerf }
 import ./framing { Framing }
-import ./rooms { Depth, Room, Spacing }
+import ./rooms { Room }
 import ./search { Findings, Pick, Question }
 import ./stock { Timber }
+import ./units { Depth, Spacing }
 
 // The cost is in hundredths. Enough rooms could overflow a Decimal.
 pub type Plan {

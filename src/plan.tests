@@ -7,7 +7,7 @@ fn closet() -> Room {
 }
 
 fn sized(depth_mm: Depth, price: Int) -> Timber {
-  Timber { ..c24(), depth_mm, price: rooms.Hundredths(price) }
+  Timber { ..c24(), depth_mm, price: units.Hundredths(price) }
 }
 
 fn with_survey(floor: [Room], timbers: [Timber], check: fn(Survey)) {

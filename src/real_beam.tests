@@ -4,10 +4,11 @@ import math { pi }
 import sim
 import ./beam { Duty, Plies }
 import ./doubling { Trial }
-import ./rooms { Load, Room, Tenths }
+import ./rooms { Load, Room }
 import ./samples { c24, hall, likely_load, likely_room, likely_timber }
 import ./sharing { Seat }
 import ./stock { Timber }
+import ./units { Tenths }
 
 // A weight in N/m, between two shares of the span.
 data Stretch { weight: F64, start: F64, end: F64 }
@@ -92,7 +93,7 @@ test "no joist or pair passes for bounce below min_hz, wherever its loads stand"
     for plies in 1..=2 {
       hz = lowest_hz(trial, index, plies) else return
       too_high = Tenths.units((10.0 * hz).floor().to_int_clamped(0, 1000) + 1)
-      strict = Room { ..room, min_hz: rooms.Frequency.of(too_high) else continue }
+      strict = Room { ..room, min_hz: units.Frequency.of(too_high) else continue }
       duty = Duty { ..trial.burden(index).duty, plies }
       expect beam.ratio(:bounce, strict, trial.timber, trial.spacing, duty) is some(found)
         and not found.is_within()

@@ -1,7 +1,7 @@
 import ./cells
 import ./plain_compare
-import ./rooms { Spacing }
 import ./samples { c24, hall }
+import ./units { Spacing }
 
 type Paper { text: List<u8> = [], room: Int }
 type OutOfPaper {}

@@ -5,6 +5,7 @@ import ./samples { across, c24, hall, likely_room, likely_timber, with_likely_lo
 import ./search
 import ./shortlist { Shortlist }
 import ./stock
+import ./units
 
 fn expect_plain_report(
   floor: [Room],
@@ -98,7 +99,7 @@ fn rooms_with_a_line_each(count: Size) -> (List<Room>, List<stock.Timber>) {
       ..c24(),
       grade: sim.one_of(grades),
       length_mm: 1100 + n,
-      price: rooms.Hundredths.units(1000 + n),
+      price: units.Hundredths.units(1000 + n),
     }
 
     match Sim.below(9) {

@@ -3,8 +3,9 @@
 import ./cells { Label }
 import ./cutting { Kerf }
 import ./framing { Refusal }
-import ./rooms { Hundredths, Room, Spacing }
+import ./rooms { Room }
 import ./stock { Timber }
+import ./units { Hundredths, Spacing }
 
 // Every timber at every spacing, in one room. Each timber has a label, and the spacings are in
 // ascending order.

@@ -1,8 +1,9 @@
 // Rooms, timber, loads and spacings for the tests, both fixed and drawn at random.
 import sim
-import ./rooms { Hundredths, Load, Room, Tenths, Thousandths }
+import ./rooms { Load, Room }
 import ./spacings { Spacings }
 import ./stock { Timber }
+import ./units { Hundredths, Tenths, Thousandths }
 
 pub fn hall() -> Room {
   Room {

@@ -12,10 +12,11 @@ import ./beam { Check, Weight }
 import ./costs
 import ./cutting { Kerf }
 import ./factors { Large, Pascals, Severity }
-import ./rooms { Depth, Room, Spacing }
+import ./rooms { Room }
 import ./rounding { is_near }
 import ./spacings { Spacings }
 import ./stock { Timber }
+import ./units { Depth, Spacing }
 
 pub const lanes = 16
 

@@ -1,7 +1,7 @@
 import ./beam
-import ./rooms { Spacing }
 import ./samples { c24, hall, likely_room, likely_timber }
 import ./stock { Timber }
+import ./units { Spacing }
 
 // Returns the widest spacing that may pass, and the widest that's sure to.
 fn screened(room: Room, timber: Timber, spacings: [Spacing]) -> (F32, F32) {

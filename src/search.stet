@@ -4,12 +4,13 @@ import ./bidding { Auction, Best, Cost, Goal }
 import ./costs { beyond }
 import ./cutting { Kerf }
 import ./loaded
-import ./rooms { Depth, Room, Spacing }
+import ./rooms { Room }
 import ./screen { Group, lanes }
 import ./shelf { Shelf }
 import ./shortlist { Shortlist }
 import ./spacings { Spacings }
 import ./stock { Timber }
+import ./units { Depth, Spacing }
 
 // A place in a list of timbers, a spacing, and a cost that nothing beats.
 pub data Pick { timber: u32, spacing: u16, least: Cost } where 1 <= spacing <= 5000

@@ -1,7 +1,7 @@
 import sim
 import ./framing
-import ./rooms { Hundredths, Spacing }
 import ./samples { across, c24, hall, likely_room, likely_timber, with_likely_loads }
+import ./units { Hundredths, Spacing }
 
 data Choice { line: Size, spacing: Spacing }
 

@@ -6,9 +6,10 @@ part proofs/sharing
 
 import ./beam { Duty }
 import ./layout { Index }
-import ./rooms { Load, Room, Spacing, Width }
+import ./rooms { Load, Room }
 import ./stock { Breadth }
 import ./textbook { Fraction }
+import ./units { Spacing, Width }
 
 // From a joist's center to its neighbor's, or 0 if there's only the wall on that side.
 type Gap = Int where 0 <= it <= 10_000

@@ -1,10 +1,10 @@
 // The shortlist's boards at one depth, laid out for the search.
 import ./cutting { Kerf }
 import ./kind
-import ./rooms { Depth }
 import ./screen { Pitch, Section }
 import ./shortlist { Cents, Entry, Shortlist }
 import ./stock { Timber }
+import ./units { Depth }
 
 // Boards that differ only in length, which the beam formulas can't tell apart.
 pub data Family {

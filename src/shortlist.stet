@@ -2,8 +2,9 @@
 // board, that's the cheapest, and the earliest in a tie.
 import ./grades { Grade, Grades }
 import ./kind { Kind }
-import ./rooms { Depth, Hundredths, Name }
+import ./rooms { Name }
 import ./stock { Timber }
+import ./units { Depth, Hundredths }
 
 // The units of a Price.
 pub type Cents = Int where 0 <= it <= 10_000_000_000

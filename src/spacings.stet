@@ -1,5 +1,5 @@
 // The spacings to try, written as in "300,400,450-600". A range stands for every whole millimeter.
-import ./rooms { Spacing }
+import ./units { Spacing }
 
 // Every whole millimeter from `low` to `high`.
 pub data Range { low: Spacing, high: Spacing }

@@ -1,7 +1,8 @@
 // The supplier's list, with a line for each size, grade and length of board.
 import csv
 import error
-import ./rooms { Depth, Hundredths, Name }
+import ./rooms { Name }
+import ./units { Depth, Hundredths }
 
 pub type Breadth = Int where 1 <= it <= 1000
 pub type Length = Int where 1 <= it <= 100_000

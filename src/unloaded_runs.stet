@@ -5,9 +5,10 @@
 import ./beam { Usage }
 import ./framing
 import ./layout
-import ./rooms { Hundredths, Room, Spacing }
+import ./rooms { Room }
 import ./runs { Combinations, Place, Run }
 import ./stock { Timber }
+import ./units { Hundredths, Spacing }
 
 // Those that pass come first, from the cheapest. The rest follow in the supplier's order.
 pub type UnloadedRuns {
