@@ -1,4 +1,5 @@
 import sim
+import ./name { Name }
 import ./plain_compare
 import ./samples { across, c24, hall, likely_room, likely_timber, with_likely_loads }
 
@@ -55,7 +56,7 @@ test "any part can be had without those before it, across tables and rooms" {
   }
 }
 
-test "a grade may have any characters" (grade: rooms.Name) {
+test "a grade may have any characters" (grade: Name) {
   odd = sim.one_of([
     grade,
     "木材",

@@ -1,5 +1,5 @@
 // Numbers that stand for the names of grades.
-import ./rooms { Name }
+import ./name { Name }
 
 // A name of up to seven bytes as a little-endian number, or else `long` and a place among the other
 // names.

@@ -2,8 +2,8 @@
 //
 // It gives up on anything else, such as a quote, a blank around a value, a long number or a
 // mistake. The caller then turns to the csv library, so that alone decides what's refused and why.
-import csv
 import masks
+import ./records
 
 // With a power of two, the columns would compete for the same places in the cache.
 pub const batch = 112
@@ -35,8 +35,7 @@ pub type Grid {
 
 // The header is the file's first line.
 pub fn Grid.of(header: Str) -> Grid? {
-  var reader = csv.named_reader(header, ',', max_columns) catch _ { return none }
-  reader.rename_columns(name => name.trim().lower_ascii()) catch _ { return none }
+  reader = records.reader(header, max_columns) catch _ { return none }
   if reader.names.is_empty() { return none }
   Grid { names: reader.names, columns: List.filled(reader.names.size.ceil_div(3), [Column {}; 3]) }
 }

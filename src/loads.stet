@@ -2,7 +2,9 @@
 import csv
 import error
 import unicode
-import ./rooms { Load, Name, Room, max_loads }
+import ./name { Name }
+import ./records
+import ./rooms { Load, Room, max_loads }
 import ./units { Across, Along, Thousandths }
 
 type Kilonewtons = Thousandths where 0.001 <= it <= 100  // Its units are newtons.
@@ -30,7 +32,7 @@ table Mistake  | message: LogLine {
 
 pub fn add(edit floor: [Room], text: Str) {
   columns = csv.column_names<Line>()
-  var reader = rooms.strict_reader(text, columns)
+  var reader = records.strict_reader(text, columns)
 
   // A list may have no lines, so only its header shows that it's a list of loads at all.
   for column in columns {
@@ -41,7 +43,7 @@ pub fn add(edit floor: [Room], text: Str) {
   for at, room in floor { places[unicode.name_key(room.name)] = at }
 
   while reader.next() {
-    if rooms.is_blank_row(reader, ["room", "load"]) { continue }
+    if records.is_blank_row(reader, ["room", "load"]) { continue }
     line = reader.decode<Line>(csv.RecordOptions { trim_cells: true })
     {
       at = places.get(unicode.name_key(line.room)) else fail Mistake.unknown_room

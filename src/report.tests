@@ -1,5 +1,6 @@
 import sim
 import unicode
+import ./name { Name }
 import ./plain_report
 import ./samples { across, c24, hall, likely_room, likely_timber, with_likely_loads }
 import ./search
@@ -58,7 +59,7 @@ fn any_name() -> Text {
   ])
 }
 
-test "a name may have any characters" (name: rooms.Name, grade: rooms.Name) {
+test "a name may have any characters" (name: Name, grade: Name) {
   timbers = [stock.Timber { ..c24(), grade }, stock.Timber { ..c24(), depth_mm: 50 }]
   expect_plain_report([hall(), Room { ..hall(), name }], timbers, "400", 0)
 }

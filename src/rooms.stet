@@ -3,16 +3,12 @@ import csv
 import error
 import unicode
 import ./grid { Format, Grid, Values }
+import ./name { Name }
+import ./records
 import ./units {
   Across, Along, Bearing, Depth, Frequency, Hundredths, Newtons, Pressure, SafetyFactor, Sag,
   SagRatio, Spacing, Span, Tenths, Thousandths, Width,
 }
-
-// CSV takes all that's between two ditto marks as one cell, so a name with a line break may have
-// swallowed a line.
-pub type Name = Text
-  where not it.has('\n') and not it.has('\r'), "can't have a line break",
-    not it.is_blank(), "can't be blank"
 
 // Something that stands in one place, with its weight spread evenly over a rectangle.
 pub data Load {
@@ -144,33 +140,12 @@ fn has_same_names(rooms: [Room]) -> Bool {
   rooms.any(room => not names.add(unicode.name_key(room.name)))
 }
 
-// Refuses any other column, since a misspelled limit would be dropped without a word.
-pub fn strict_reader(text: Str, known: [Text]) -> csv.Reader {
-  from text
-
-  var reader = csv.named_reader(text, ',')
-  reader.rename_columns(name => name.trim().lower_ascii())
-  for column in reader.names {
-    if not known.has(column) { fail error.other("there's no column called {column}") }
-  }
-
-  reader
-}
-
-// Whether a row is to be skipped. One with a line break for a name is left for Name to refuse.
-pub fn is_blank_row(reader: csv.Reader, name_columns: [Str]) -> Bool {
-  reader.row.all(cell => cell.is_blank())
-    and not name_columns.any(
-      column => reader.get(column) is some(name) and (name.has('\n') or name.has('\r'))
-    )
-}
-
 fn read_any(text: Str) -> List<Room> {
-  var reader = strict_reader(text, csv.column_names<Room>())
+  var reader = records.strict_reader(text, csv.column_names<Room>())
   options = csv.RecordOptions { allow_missing: ["max_sag_mm", "max_depth_mm"], trim_cells: true }
   var rooms = List<Room>(), names = Set<Text>()
   while reader.next() {
-    if is_blank_row(reader, ["room"]) { continue }
+    if records.is_blank_row(reader, ["room"]) { continue }
     room = reader.decode<Room>(options)
     if not names.add(unicode.name_key(room.name)) {
       fail error.other("line {reader.line}: an earlier room has the same name")

@@ -2,7 +2,7 @@
 // board, that's the cheapest, and the earliest in a tie.
 import ./grades { Grade, Grades }
 import ./kind { Kind }
-import ./rooms { Name }
+import ./name { Name }
 import ./stock { Timber }
 import ./units { Depth, Hundredths }
 

@@ -1,7 +1,8 @@
 // The supplier's list, with a line for each size, grade and length of board.
 import csv
 import error
-import ./rooms { Name }
+import ./name { Name }
+import ./records
 import ./units { Depth, Hundredths }
 
 pub type Breadth = Int where 1 <= it <= 1000
@@ -60,12 +61,10 @@ pub fn read_lines(text: Str) -> List<Timber> {
 }
 
 fn decode(text: Str) -> List<Timber> {
-  var reader = csv.named_reader(text, ',')
-  reader.rename_columns(name => name.trim().lower_ascii())
-
+  var reader = records.reader(text)
   var timbers = List<Timber>()
   while reader.next() {
-    if rooms.is_blank_row(reader, ["grade"]) { continue }
+    if records.is_blank_row(reader, ["grade"]) { continue }
     timbers.push(reader.decode<Timber>(csv.RecordOptions { trim_cells: true }))
   }
 
@@ -79,7 +78,7 @@ fn number_others(text: Str) -> Text {
   _ = header.next()
   known = csv.column_names<Timber>()
   for column, name in header.row {
-    if not known.has(name.trim().lower_ascii()) {
+    if not known.has(records.column_name(name)) {
       changes.push(:set(header.row_number, column, "{column + 1}:{name}"))
     }
   }
