@@ -41,6 +41,8 @@ pub fn Grades.number(edit self, name: Str) -> Grade {
 
   place = @places.get(name) else @names.size
   if place == @names.size {
+    // allow(slow-guard): this checks each long name once, when it's new and is copied anyway. Taking
+    // a Name would instead check and copy it for every line that has it.
     @names.push(name)
     @places[name] = place
   }
