@@ -143,7 +143,7 @@ the four checks for the widest spacing, for every section in every room (src/scr
 the boards (src/bidding.stet). Another works out the percentages (src/gauge.stet). They use floats,
 and wherever those leave any doubt, a plain version in exact whole numbers decides (src/beam.stet).
 That also gives `compare` its verdicts. A room with loads uses only the plain version: each spacing is
-tried (src/loaded.stet) by sharing the loads (src/sharing.stet) and adding twins (src/doubling.stet).
+tried (src/loaded_search.stet) by sharing the loads (src/sharing.stet) and adding twins (src/doubling.stet).
 
 The proofs start from the rooms, the loads and the lines as they were read, and end at the figures
 that are handed to the printing. So reading and printing are only tested, for every rule below. The

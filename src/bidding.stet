@@ -9,9 +9,9 @@ import ./beam
 import ./costs { beyond }
 import ./cutting { Kerf }
 import ./doubling
+import ./float_lemmas { is_near }
 import ./framing
 import ./rooms { Room }
-import ./rounding { is_near }
 import ./screen { Group, Pitch, Row, Section, Whole, Wholes, lanes, leniency }
 import ./shelf { Board, Family, Shelf }
 import ./shortlist { Cents }
@@ -22,19 +22,20 @@ import ./units { Spacing }
 // At a depth where some room fails, prices don't matter, and it's enough that anything passes.
 pub type Goal = cheapest | anything
 
-pub type Cost = Int where 0 <= it <= beyond
+// A room's cost in whole hundredths, or else `beyond` if nothing suits it.
+pub type CostInCents = Int where 0 <= it <= beyond
 
 // Each room's best offer so far. The least wins, so a tie in cost goes to fewer joists, and then to
 // the earlier line.
 pub data Best {
-  cost: [Cost; lanes] = [beyond; lanes],
+  cost: [CostInCents; lanes] = [beyond; lanes],
   joists: [Size; lanes] = [0; lanes],
   line: [Size; lanes] = [0; lanes],
   board: [Size; lanes] = [0; lanes],
 }
 
 // What the best offer shows that no framing can beat.
-pub fn least(cost: Cost, goal: Goal) -> Cost {
+pub fn least(cost: CostInCents, goal: Goal) -> CostInCents {
   if goal is :cheapest or cost == beyond { cost } else { 0 }
 }
 
@@ -214,18 +215,18 @@ fn widest_passing(
   room: Room,
   timber: Timber,
   ascending: [Spacing],
-  _twin: ProofOnly<Timber>,
+  _same_section: ProofOnly<Timber>,
 ) -> Whole {
-  proved require ascending.is_sorted() and timber.has_section_of(_twin)
-  claim screen.none_is_wider(result, room, _twin, ascending)
+  proved require ascending.is_sorted() and timber.has_section_of(_same_section)
+  claim screen.none_is_wider(result, room, _same_section, ascending)
 
   passing = ascending.partition_point(it => beam.passes(room, timber, it))
   prove passing == ascending.size or not beam.passes(room, timber, ascending[passing])
   prove every i in passing..ascending.size {
-    not beam.carries(room, _twin, ascending[i], beam.bare)
+    not beam.carries(room, _same_section, ascending[i], beam.bare)
   } by {
     prove every j in passing..i + 1 { ascending[passing] <= ascending[j] }
-    costs.same_section_carries(room, timber, _twin, ascending[i], beam.bare)
+    costs.same_section_carries(room, timber, _same_section, ascending[i], beam.bare)
     if beam.carries(room, timber, ascending[i], beam.bare) {
       beam.closer_is_safe(room, timber, ascending[i], ascending[passing], beam.bare)
     }

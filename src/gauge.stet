@@ -8,7 +8,7 @@ part proofs/gauge
 
 import ./beam { Check, Weight }
 import ./factors { Large, Pascals, Severity }
-import ./rounding { is_near }
+import ./float_lemmas { is_near }
 import ./rooms { Room }
 import ./stock { Timber }
 import ./units { Spacing }

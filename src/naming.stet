@@ -13,7 +13,7 @@ pub fn long_names(timbers: [Timber]) -> Map<Timber, Text> {
 
   var unclear = List<read Timber>()
   for _, alike in namesakes {
-    if alike.any(other => not is_as_strong(other, alike[0])) { unclear.extend(alike) }
+    if alike.any(other => not has_same_values(other, alike[0])) { unclear.extend(alike) }
   }
 
   var names = Map<Timber, Text>()
@@ -23,7 +23,7 @@ pub fn long_names(timbers: [Timber]) -> Map<Timber, Text> {
 
     // Another grade may itself end with these figures.
     if namesakes.get(look(Label.of(name))) is some(alike)
-        and alike.any(other => not is_as_strong(other, timber)) {
+        and alike.any(other => not has_same_values(other, timber)) {
       unclear.extend(alike)
     }
 
@@ -33,7 +33,8 @@ pub fn long_names(timbers: [Timber]) -> Map<Timber, Text> {
   names
 }
 
-fn is_as_strong(one: Timber, other: Timber) -> Bool {
+// The four that follow a long name. Density is one, though it isn't a strength.
+fn has_same_values(one: Timber, other: Timber) -> Bool {
   one.bending_mpa == other.bending_mpa
     and one.shear_mpa == other.shear_mpa
     and one.stiffness_mpa == other.stiffness_mpa

@@ -10,7 +10,7 @@ import ./sharing { Seat }
 import ./stock { Timber }
 import ./units { Tenths }
 
-// A weight in N/m, between two shares of the span.
+// A weight in N/m, between two fractions of the span.
 data Stretch { weight: F64, start: F64, end: F64 }
 
 const waves = 8

@@ -147,7 +147,8 @@ fn add_header(table: Table, edit writer: Pen) {
 
 fn money(hundredths: i128) -> Text { "{hundredths / 100}.{Int(hundredths % 100).zero_pad(2)}" }
 
-fn shares(framed: Framing) -> Shares {
+// A room's shares, each of which is the worst among its joists and pairs.
+fn worst_shares(framed: Framing) -> Shares {
   claim if framed.room.loads.is_empty() {
     gauge.are_exact(result, framed.room, framed.timber, framed.spacing)
   }
@@ -160,12 +161,16 @@ fn shares(framed: Framing) -> Shares {
 
   claim result.all(share => 0 <= share <= 1000)
 
-  if not framed.room.loads.is_empty() { return shares_of(framed.trial().usage(framed.joists())) }
+  if not framed.room.loads.is_empty() {
+    return usage_as_shares(framed.trial().usage(framed.joists()))
+  }
+
   proof doubling.without_loads(framed.trial())
   Gauge.of(Demands.of(framed.room), framed.timber).at(framed.room, framed.timber, framed.spacing)
 }
 
-fn shares_of(usage: Usage) -> Shares {
+// The same figures in the gauge's type, which is what's printed.
+fn usage_as_shares(usage: Usage) -> Shares {
   claim every k in 0..4 { usage.per_mille[k] == i128(result[k]) }
 
   var found: Shares = [0; 4]
@@ -191,7 +196,7 @@ fn choices(framings: [Framing], starting: read Plan?, edit writer: Pen) {
     writer.joist(framed.timber)
     writer.number(framed.spacing)
     writer.money(framed.takeoff.cost.units)
-    writer.end_row_with((edit out) => out.add(cells.concern(gauge.governor(shares(framed)))))
+    writer.end_row_with((edit out) => out.add(cells.concern(gauge.governor(worst_shares(framed)))))
   }
 }
 
@@ -228,7 +233,7 @@ fn checks(framings: [Framing], edit writer: Pen) {
   for framed in framings {
     writer.left(framed.room.name)
     writer.number(framed.spacing)
-    end_with_shares(shares(framed), edit writer)
+    end_with_shares(worst_shares(framed), edit writer)
   }
 }
 
@@ -242,7 +247,7 @@ fn burdens(framings: [Framing], edit writer: Pen) {
       if joist.twin is some(twin) { writer.number(twin) } else { writer.right("-") }
       writer.number(joist.newtons)
       end_with_shares(
-        shares_of(beam.usage(framed.room, framed.timber, framed.spacing, joist.duty)),
+        usage_as_shares(beam.usage(framed.room, framed.timber, framed.spacing, joist.duty)),
         edit writer,
       )
     }

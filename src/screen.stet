@@ -12,8 +12,8 @@ import ./beam { Check, Weight }
 import ./costs
 import ./cutting { Kerf }
 import ./factors { Large, Pascals, Severity }
+import ./float_lemmas { is_near }
 import ./rooms { Room }
-import ./rounding { is_near }
 import ./spacings { Spacings }
 import ./stock { Timber }
 import ./units { Depth, Spacing }

@@ -1,9 +1,9 @@
 // Finds each room's cheapest framing at each depth.
 import parallel
-import ./bidding { Auction, Best, Cost, Goal }
+import ./bidding { Auction, Best, CostInCents, Goal }
 import ./costs { beyond }
 import ./cutting { Kerf }
-import ./loaded
+import ./loaded_search
 import ./rooms { Room }
 import ./screen { Group, lanes }
 import ./shelf { Shelf }
@@ -13,7 +13,7 @@ import ./stock { Timber }
 import ./units { Depth, Spacing }
 
 // A place in a list of timbers, a spacing, and a cost that nothing beats.
-pub data Pick { timber: u32, spacing: u16, least: Cost } where 1 <= spacing <= 5000
+pub data Pick { timber: u32, spacing: u16, least: CostInCents } where 1 <= spacing <= 5000
 
 pub type Outcome =
   | framed(timbers: List<Timber>, picks: List<Pick>)  // A pick for each room, in order.
@@ -173,8 +173,8 @@ fn Context.outcome(self) -> Outcome {
 fn Context.loaded_offer(self, room: Room) -> Offer {
   claim @is_true(result, room)
 
-  best = loaded.cheapest(room, @shelf, @spacings.ascending)
-  proof shelf_decides(self, loaded.least(best), room)
+  best = loaded_search.cheapest(room, @shelf, @spacings.ascending)
+  proof shelf_decides(self, loaded_search.least(best), room)
   bid = best else return :nothing
   :pick(Pick { timber: u32(bid.board), spacing: u16(bid.spacing), least: bid.cost })
 }
@@ -219,7 +219,7 @@ proof fn shelf_decides(context: Context, least: Int, room: Room) {
 
 // A board is cheapest at the widest spacing that passes. This picks the closest one that takes no
 // more joists than that, since it makes a stiffer floor for nothing.
-fn Context.pick(self, best: Best, lane: Int, room: Room, least: Cost) -> Pick {
+fn Context.pick(self, best: Best, lane: Int, room: Room, least: CostInCents) -> Pick {
   claim result.least == least and @spacings.ascending.has(result.spacing)
 
   (joists, board) = (best.joists[lane], best.board[lane])

@@ -170,15 +170,15 @@ pub fn burden(room: Room, seat: Seat) -> Burden {
   claim result.duty.bounce_load == room.loads.sum(load => bounce_load(room, load, part(load, seat)))
   claim result.duty.force == room.loads.sum(load => reaction(room, load, part(load, seat)))
 
-  var newtons = 0, line_load = 0, bouncing = 0, force = 0
+  var total = 0, line_load = 0, bouncing = 0, force = 0
   for load in room.loads {
-    share = part(load, seat)
-    if share == 0 { continue }
-    newtons += share
-    line_load += even_load(room, load, share)
-    bouncing += bounce_load(room, load, share)
-    force += reaction(room, load, share)
+    newtons = part(load, seat)
+    if newtons == 0 { continue }
+    total += newtons
+    line_load += even_load(room, load, newtons)
+    bouncing += bounce_load(room, load, newtons)
+    force += reaction(room, load, newtons)
   }
 
-  Burden { newtons, duty: Duty { line_load, bounce_load: bouncing, force } }
+  Burden { newtons: total, duty: Duty { line_load, bounce_load: bouncing, force } }
 }

@@ -30,7 +30,7 @@ proof fn stays_settled(auction: Auction, before: Best, best: Best, done: Size) {
 }
 
 // The float is safely above the cost, unless there's nothing to beat.
-spec fn is_cutoff(cutoff: F32, lowest: Cost) -> Bool {
+spec fn is_cutoff(cutoff: F32, lowest: CostInCents) -> Bool {
   -1.0 <= cutoff <= 1e16 and (lowest == 0 or F64(lowest) * 1.000_005 <= F64(cutoff))
 }
 
@@ -38,14 +38,14 @@ spec fn are_cutoffs(cutoff: Row, best: Best, goal: Goal) -> Bool {
   every k in 0..lanes { is_cutoff(cutoff[k], least(best.cost[k], goal)) }
 }
 
-spec fn after_offer(cost: Cost, boards: Whole, price: Cents) -> Int {
+spec fn after_offer(cost: CostInCents, boards: Whole, price: Cents) -> Int {
   if boards > 0 { min(cost, Int(boards) * price) } else { cost }
 }
 
 proof fn lowered_is_cutoff(
   cutoff: F32,
-  before: Cost,
-  after: Cost,
+  before: CostInCents,
+  after: CostInCents,
   boards: Whole,
   price: Cents,
   goal: Goal,
@@ -56,7 +56,7 @@ proof fn lowered_is_cutoff(
   if boards > 0 and price > 0 { offer_is_cutoff(boards, price, Int(boards) * price, after) }
 }
 
-proof fn offer_is_cutoff(boards: Whole, price: Cents, cost: Cost, after: Cost) {
+proof fn offer_is_cutoff(boards: Whole, price: Cents, cost: CostInCents, after: CostInCents) {
   require boards >= 1, price >= 1, cost == Int(boards) * price, after <= cost
   claim is_cutoff(F32(boards) * F32(price) * leniency, after)
 }
@@ -73,7 +73,7 @@ spec fn could_cut(cost: Int, joists: Whole, per_board: Whole, price: Cents) -> B
 }
 
 proof fn offered_is_tried(
-  cost: Cost,
+  cost: CostInCents,
   joists: Whole,
   pitch: Pitch,
   board: Board,
@@ -88,7 +88,7 @@ proof fn offered_is_tried(
 }
 
 proof fn skipped_is_tried(
-  cost: Cost,
+  cost: CostInCents,
   joists: Whole,
   pitch: Pitch,
   board: Board,
@@ -107,17 +107,17 @@ proof fn skipped_is_tried(
 proof fn widest_decides(
   lowest: Int,
   room: Room,
-  twin: Timber,
+  same_section: Timber,
   board: Board,
   widest: Whole,
   spacings: [Spacing],
   kerf: Kerf,
 ) {
   require room.loads.is_empty()
-  require board.source.has_section_of(twin), board.reach == board.source.length_mm + kerf
-  require screen.none_is_wider(widest, room, twin, spacings)
+  require board.source.has_section_of(same_section), board.reach == board.source.length_mm + kerf
+  require screen.none_is_wider(widest, room, same_section, spacings)
 
-  spec joists = joist_count(i32(room.width_mm), i32(twin.breadth_mm), widest)
+  spec joists = joist_count(i32(room.width_mm), i32(same_section.breadth_mm), widest)
   spec pitch = costs.pitch(room, kerf)
 
   require is_tried(lowest, joists, i32(pitch), board)
@@ -132,11 +132,11 @@ proof fn widest_decides(
   } by {
     if framing.suits(room, timber, spacing) {
       doubling.without_loads(doubling.Trial { room, timber, spacing })
-      costs.same_section_carries(room, timber, twin, spacing, beam.bare)
+      costs.same_section_carries(room, timber, same_section, spacing, beam.bare)
       costs.fewer_groups(
-        room.width_mm - twin.breadth_mm,
+        room.width_mm - same_section.breadth_mm,
         widest,
-        room.width_mm - twin.breadth_mm,
+        room.width_mm - same_section.breadth_mm,
         spacing,
       )
       prove 1 <= joists <= costs.joists(room, timber, spacing)
@@ -180,7 +180,7 @@ proof fn tried_is_settled(auction: Auction, family: Family, k: Int, widest: Whol
 
 // At least `above / per` joists are needed.
 proof fn loser_is_tried(
-  lowest: Cost,
+  lowest: CostInCents,
   joists: Whole,
   above: i32,
   per: Whole,
@@ -202,7 +202,7 @@ proof fn loser_is_tried(
 }
 
 proof fn cheaper_may_win(
-  lowest: Cost,
+  lowest: CostInCents,
   above: i32,
   per: Pitch,
   pitch: Pitch,
@@ -286,7 +286,7 @@ proof fn unpromising_is_settled(
   family: Family,
   k: Int,
   widest: Whole,
-  lowest: Cost,
+  lowest: CostInCents,
   cutoff: F32,
 ) {
   require auction.is_screened(family, k, widest), is_cutoff(cutoff, lowest)
@@ -322,7 +322,7 @@ proof fn hopeless_is_settled(
   family: Family,
   k: Int,
   widest: Whole,
-  lowest: Cost,
+  lowest: CostInCents,
   cutoff: F32,
 ) {
   require auction.is_screened(family, k, widest), is_cutoff(cutoff, lowest)

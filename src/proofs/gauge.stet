@@ -90,7 +90,7 @@ proof fn line_is_near(
   prove is_near(1000.0 * F64(side.factor) * F64(load), F64(demand), 1e-15)
   prove is_near(scale * F64(weight) + scale * F64(pascals) * F64(spacing), scale * F64(load), 3e-15)
   prove is_near(scale * F64(load), ideal(side.span, demand, strength, side.divisor), 5e-15)
-  rounding.near_twice(
+  float_lemmas.near_twice(
     scale * F64(weight) + scale * F64(pascals) * F64(spacing),
     scale * F64(load),
     ideal(side.span, demand, strength, side.divisor),
@@ -116,11 +116,11 @@ proof fn ideal_compares(
   }
 
   if span * demand <= strength * product {
-    rounding.products_compare(span, demand, strength, product)
+    float_lemmas.products_compare(span, demand, strength, product)
   }
 
   if span * demand >= strength * product {
-    rounding.products_compare(strength, product, span, demand)
+    float_lemmas.products_compare(strength, product, span, demand)
   }
 }
 

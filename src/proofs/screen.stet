@@ -14,7 +14,7 @@ proof fn quotient_is_enough(side: Severity, strength: Large, load: LineLoad, pro
   claim F64(load) * 0.999_999_999
     <= F64(strength) * (F64(side.divisor) / (F64(side.span) * F64(side.factor)))
 
-  rounding.products_compare(side.span, product, strength, side.divisor)
+  float_lemmas.products_compare(side.span, product, strength, side.divisor)
 }
 
 proof fn give_is_enough(check: Check, room: Room, timber: Timber, load: LineLoad) {

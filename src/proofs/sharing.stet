@@ -255,7 +255,7 @@ proof fn sums_compare(
   claim if x * per <= weight * above and y * per * next <= added { (x + y) * next <= sum }
 }
 
-// The first joists take all that's before the last one's center, and its share of what's after.
+// The first joists take all that's before the last one's center, and its part of what's after.
 proof fn carried_so_far(load: Load, width: Width, breadth: Breadth, spacing: Spacing, count: Int) {
   require layout.has_room(width, breadth, spacing)
   require 1 <= count <= layout.joist_count(width, breadth, spacing)

@@ -1,8 +1,8 @@
 // Lemmas that carry a comparison of whole numbers over to floats. The prover does that by itself
 // only for what fits an Int, so a longer product is cut in two.
 
-pub spec fn is_near(found: F64, ideal: F64, share: F64) -> Bool {
-  (found - ideal).abs() <= share * ideal
+pub spec fn is_near(found: F64, ideal: F64, tolerance: F64) -> Bool {
+  (found - ideal).abs() <= tolerance * ideal
 }
 
 pub proof fn near_twice(first: F64, second: F64, third: F64) {

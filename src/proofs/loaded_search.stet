@@ -1,5 +1,5 @@
 // Why giving up on too many joists never passes over a cheaper board.
-part of loaded
+part of loaded_search
 
 // None of the family's boards frames the room for less.
 spec fn is_settled(
@@ -31,13 +31,13 @@ spec fn is_tried(cost: Int, count: Int, room: Room, board: Board, kerf: Kerf) ->
       or cost <= costs.of_joists(count, pitch, board.reach, board.source.price.units))
 }
 
-spec fn affordable(cost: Cost, room: Room, board: Board, kerf: Kerf) -> Int {
+spec fn affordable(cost: CostInCents, room: Room, board: Board, kerf: Kerf) -> Int {
   price = board.source.price.units
   joists_per_board(room, board, kerf)
     * if price == 0 { any_count } else { min(cost / price, any_count) }
 }
 
-proof fn too_many_cost_more(cost: Cost, count: Int, room: Room, board: Board, kerf: Kerf) {
+proof fn too_many_cost_more(cost: CostInCents, count: Int, room: Room, board: Board, kerf: Kerf) {
   require affordable(cost, room, board, kerf) < count
   claim is_tried(cost, count, room, board, kerf)
 
@@ -48,7 +48,13 @@ proof fn too_many_cost_more(cost: Cost, count: Int, room: Room, board: Board, ke
   }
 }
 
-proof fn too_many_are_tried(cost: Cost, room: Room, shelf: Shelf, family: Family, most: Int) {
+proof fn too_many_are_tried(
+  cost: CostInCents,
+  room: Room,
+  shelf: Shelf,
+  family: Family,
+  most: Int,
+) {
   require family.is_true(shelf.boards)
   require every at in Int(family.first)..Int(family.end) {
     affordable(cost, room, shelf.boards[at], shelf.kerf) <= most

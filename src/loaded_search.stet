@@ -5,9 +5,9 @@
 // version tries each spacing, until it's clear that it takes too many joists to win.
 must only panic explicitly
 
-part proofs/loaded
+part proofs/loaded_search
 
-import ./bidding { Cost }
+import ./bidding { CostInCents }
 import ./costs { beyond }
 import ./cutting { Kerf }
 import ./doubling { Trial }
@@ -18,14 +18,14 @@ import ./stock { Timber }
 import ./units { Spacing }
 
 // The least wins, so a tie in cost goes to fewer joists, and then to the earlier line.
-pub data Bid { cost: Cost, joists: Count, line: Size, board: Size, spacing: Spacing }
+pub data Bid { cost: CostInCents, joists: Count, line: Size, board: Size, spacing: Spacing }
 
 fn Bid.beats(self, other: Bid) -> Bool {
   (@cost, @joists, @line) < (other.cost, other.joists, other.line)
 }
 
 // What the best bid shows that no framing can beat.
-pub fn least(best: Bid?) -> Cost { best?.cost else beyond }
+pub fn least(best: Bid?) -> CostInCents { best?.cost else beyond }
 
 pub fn cheapest(room: Room, shelf: Shelf, spacings: [Spacing]) -> Bid? {
   claim every board in shelf.boards {
@@ -87,7 +87,7 @@ fn joists_per_board(room: Room, board: Board, kerf: Kerf) -> Size {
 const any_count = 200_000
 
 // The most joists that any of the family's boards gives for this cost.
-fn most_joists(room: Room, shelf: Shelf, family: Family, cost: Cost) -> Int {
+fn most_joists(room: Room, shelf: Shelf, family: Family, cost: CostInCents) -> Int {
   proved require family.is_true(shelf.boards)
   claim result >= 0 and every at in Int(family.first)..Int(family.end) {
     affordable(cost, room, shelf.boards[at], shelf.kerf) <= result
