@@ -25,7 +25,7 @@ pub spec fn joists(room: Room, timber: Timber, spacing: Spacing) -> Int {
   require layout.has_room(room.width_mm, timber.breadth_mm, spacing)
 
   trial = Trial { room, timber, spacing }
-  groups(room.width_mm - timber.breadth_mm, spacing) + 1 + trial.twins(trial.size())
+  groups(room.width_mm - timber.breadth_mm, spacing) + 1 + trial.twins(trial.size_without_twins())
 }
 
 // The reach is a board's length and one saw cut.

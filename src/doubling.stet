@@ -15,8 +15,7 @@ import ./units { Spacing }
 pub data Trial { room: read Room, timber: read Timber, spacing: Spacing }
   where layout.has_room(room.width_mm, timber.breadth_mm, spacing)
 
-// How many joists there are before any is doubled.
-pub fn Trial.size(self) -> Int {
+pub fn Trial.size_without_twins(self) -> Int {
   layout.joist_count(@room.width_mm, @timber.breadth_mm, @spacing)
 }
 
@@ -34,13 +33,13 @@ pub fn Trial.burden(self, index: Index) -> Burden {
 
 // The joist takes a part of a load, and fails alone.
 pub spec fn Trial.needs_twin(self, index: Int) -> Bool {
-  0 <= index < @size()
+  0 <= index < @size_without_twins()
     and @burden(index).newtons > 0
     and not beam.carries(@room, @timber, @spacing, @burden(index).duty)
 }
 
 pub spec fn Trial.duty(self, index: Int) -> Duty {
-  require 0 <= index < @size()
+  require 0 <= index < @size_without_twins()
 
   Duty { ..@burden(index).duty, plies: if @needs_twin(index) { 2 } else { 1 } }
 }
@@ -54,7 +53,7 @@ pub spec fn Trial.twins(self, count: Int) -> Int {
 
 // Where the first `count` joists and their twins end.
 pub spec fn Trial.edge(self, count: Int) -> Int {
-  require 0 <= count <= @size()
+  require 0 <= count <= @size_without_twins()
 
   if count == 0 { return 0 }
   (mark, breadth) = (@mark(count - 1), @timber.breadth_mm)
@@ -64,42 +63,43 @@ pub spec fn Trial.edge(self, count: Int) -> Int {
 
 // If the joist needs a twin, there's room against one of its faces.
 pub spec fn Trial.has_room(self, index: Int) -> Bool {
-  require 0 <= index < @size()
+  require 0 <= index < @size_without_twins()
 
-  next = if index + 1 < @size() { @mark(index + 1) } else { @room.width_mm }
+  next = if index + 1 < @size_without_twins() { @mark(index + 1) } else { @room.width_mm }
   @edge(index + 1) <= next
 }
 
 pub spec fn Trial.is_roomy(self) -> Bool {
-  every i in 0..@size() { @has_room(i) }
+  every i in 0..@size_without_twins() { @has_room(i) }
 }
 
 // Every joist or pair passes every check.
 pub spec fn Trial.holds(self) -> Bool {
-  every i in 0..@size() { beam.carries(@room, @timber, @spacing, @duty(i)) }
+  every i in 0..@size_without_twins() { beam.carries(@room, @timber, @spacing, @duty(i)) }
 }
 
 pub spec fn Trial.stands(self) -> Bool { @is_roomy() and @holds() }
 
 // The joists and their twins.
-pub spec fn Trial.total(self) -> Int { @size() + @twins(@size()) }
+pub spec fn Trial.total(self) -> Int { @size_without_twins() + @twins(@size_without_twins()) }
 
 // With no loads there are no twins, and every joist is like every other.
 pub proof fn without_loads(trial: Trial) {
   require trial.room.loads.is_empty()
-  claim trial.twins(trial.size()) == 0
+  claim trial.twins(trial.size_without_twins()) == 0
   claim trial.stands() == beam.carries(trial.room, trial.timber, trial.spacing, beam.bare)
 
-  prove every i in 0..trial.size() { trial.has_room(i) }
+  prove every i in 0..trial.size_without_twins() { trial.has_room(i) }
 }
 
 // Nothing here depends on a board's length, grade or price.
 pub proof fn section_decides(trial: Trial, other: Trial) {
   require trial.is_like(other)
-  claim trial.stands() == other.stands() and trial.twins(trial.size()) == other.twins(other.size())
+  claim trial.stands() == other.stands()
+    and trial.twins(trial.size_without_twins()) == other.twins(other.size_without_twins())
 
-  alike_so_far(trial, other, trial.size())
-  prove every i in 0..trial.size() {
+  alike_so_far(trial, other, trial.size_without_twins())
+  prove every i in 0..trial.size_without_twins() {
     trial.has_room(i) == other.has_room(i)
       and beam.carries(trial.room, trial.timber, trial.spacing, trial.duty(i))
         == beam.carries(other.room, other.timber, other.spacing, other.duty(i))
@@ -116,7 +116,7 @@ pub spec fn Trial.is_like(self, other: Trial) -> Bool {
 pub data Joist { mark: Int, twin: Int?, newtons: Size, duty: Duty, passes: Bool }
 
 pub spec fn Trial.has_at(self, index: Int, joist: Joist) -> Bool {
-  require 0 <= index < @size()
+  require 0 <= index < @size_without_twins()
 
   (near, far) = (joist.mark - @timber.breadth_mm, joist.mark + @timber.breadth_mm)
   joist.mark == @mark(index)
@@ -132,12 +132,17 @@ pub spec fn Trial.has_at(self, index: Int, joist: Joist) -> Bool {
 }
 
 pub spec fn Trial.has_all(self, joists: [Joist]) -> Bool {
-  joists.size == @size() and every i, joist in joists { @has_at(i, joist) }
+  joists.size == @size_without_twins() and every i, joist in joists { @has_at(i, joist) }
+}
+
+// The check is slow, so it's only asked for if the joist takes a part of a load.
+inline fn gets_twin(burden: Burden, passes_alone: fn() -> Bool) -> Bool {
+  burden.newtons > 0 and not passes_alone()
 }
 
 // Returns none if there's no room for its twin. The edge is moved past the joist and its twin.
 inline fn Trial.place(self, index: Index, edit edge: Int) -> Joist? {
-  proved require index < @size() and edge == @edge(index)
+  proved require index < @size_without_twins() and edge == @edge(index)
   claim (result is not none) == @has_room(index)
   claim if result is some(joist) { @has_at(index, joist) and edge == @edge(index + 1) }
 
@@ -145,7 +150,7 @@ inline fn Trial.place(self, index: Index, edit edge: Int) -> Joist? {
   (mark, breadth, burden) = (@mark(index), @timber.breadth_mm, @burden(index))
   passes = beam.passes(@room, @timber, @spacing, burden.duty)
   alone = Joist { mark, twin: none, newtons: burden.newtons, duty: burden.duty, passes }
-  if passes or burden.newtons == 0 {
+  if not gets_twin(burden, () => passes) {
     edge = mark + breadth
     return alone
   }
@@ -163,8 +168,8 @@ pub fn Trial.joists(self) -> List<Joist>? {
   claim if result is some(joists) { @has_all(joists) }
 
   var joists = List<Joist>(), edge = 0
-  joists.reserve(@size())
-  for index in 0..@size() { joists.push(try @place(index, edit edge)) }
+  joists.reserve(@size_without_twins())
+  for index in 0..@size_without_twins() { joists.push(try @place(index, edit edge)) }
 
   joists
 }
@@ -175,16 +180,18 @@ pub fn Trial.count_up_to(self, most: Int) -> Int? {
   claim (result is not none) == (@stands() and @total() <= most)
   claim if result is some(count) { count == @total() }
 
-  var count = @size(), edge = 0
+  var count = @size_without_twins(), edge = 0
   if count > most { return none }
-  for index in 0..@size() {
+  for index in 0..@size_without_twins() {
     // Every joist so far has its place, and passes.
-    invariant edge == @edge(index) and count == @size() + @twins(index) and count <= most
+    invariant edge == @edge(index)
+      and count == @size_without_twins() + @twins(index)
+      and count <= most
     invariant every i in 0..index {
       @has_room(i) and beam.carries(@room, @timber, @spacing, @duty(i))
     }
 
-    proof twins_only_grow(self, index + 1, @size())
+    proof twins_only_grow(self, index + 1, @size_without_twins())
     joist = try @place(index, edit edge)
     if joist.twin is not none { count += 1 }
     if not joist.passes or count > most { return none }
@@ -194,14 +201,14 @@ pub fn Trial.count_up_to(self, most: Int) -> Int? {
 }
 
 pub fn Trial.count_twins(self) -> Size {
-  claim result == @twins(@size())
+  claim result == @twins(@size_without_twins())
 
   if @room.loads.is_empty() { return 0 }
 
   var twins = 0
-  for index in 0..@size() {
+  for index in 0..@size_without_twins() {
     burden = @burden(index)
-    if burden.newtons > 0 and not beam.passes(@room, @timber, @spacing, burden.duty) { twins += 1 }
+    if gets_twin(burden, () => beam.passes(@room, @timber, @spacing, burden.duty)) { twins += 1 }
   }
 
   twins

@@ -63,7 +63,7 @@ pub fn takeoff(room: Room, timber: Timber, spacing: Spacing, kerf: Kerf) -> Take
   require misfit(room, timber, spacing) is none
 
   trial = Trial { room, timber, spacing }
-  joists = trial.size() + trial.count_twins()
+  joists = trial.size_without_twins() + trial.count_twins()
   per_board = cutting.joists_per_board(timber.length_mm, room.cut_length(), kerf)
   boards = cutting.boards_needed(joists, per_board)
   Takeoff { joists, per_board, boards, cost: timber.price * boards }

@@ -89,7 +89,7 @@ test "no joist or pair passes for bounce below min_hz, wherever its loads stand"
   bare = Room { ..likely_room(), width_mm: 1245 }
   room = Room { ..bare, loads: List.filled_by(1 + Int(count) % 4, _ => likely_load(bare)) }
   trial = Trial { room, timber: likely_timber(), spacing: 320 + Sim.below(281) }
-  for index in 0..trial.size() {
+  for index in 0..trial.size_without_twins() {
     for plies in 1..=2 {
       hz = lowest_hz(trial, index, plies) else return
       too_high = Tenths.units((10.0 * hz).floor().to_int_clamped(0, 1000) + 1)

@@ -10,7 +10,7 @@ proof fn twins_only_grow(trial: Trial, count: Int, more: Int) {
 }
 
 proof fn alike_at(trial: Trial, other: Trial, index: Int) {
-  require trial.is_like(other), 0 <= index < trial.size()
+  require trial.is_like(other), 0 <= index < trial.size_without_twins()
   claim trial.needs_twin(index) == other.needs_twin(index)
   claim beam.carries(trial.room, trial.timber, trial.spacing, trial.duty(index))
     == beam.carries(other.room, other.timber, other.spacing, other.duty(index))
@@ -26,7 +26,7 @@ proof fn alike_at(trial: Trial, other: Trial, index: Int) {
 }
 
 proof fn alike_so_far(trial: Trial, other: Trial, count: Int) {
-  require trial.is_like(other), 0 <= count <= trial.size()
+  require trial.is_like(other), 0 <= count <= trial.size_without_twins()
   claim trial.twins(count) == other.twins(count) and trial.edge(count) == other.edge(count)
 
   if count > 0 {
@@ -37,7 +37,7 @@ proof fn alike_so_far(trial: Trial, other: Trial, count: Int) {
 
 // A joist and its twin start no sooner than those before them end, and not too long after.
 proof fn follows_on(trial: Trial, index: Int, joist: Joist) {
-  require trial.is_roomy(), 0 <= index < trial.size(), trial.has_at(index, joist)
+  require trial.is_roomy(), 0 <= index < trial.size_without_twins(), trial.has_at(index, joist)
 
   spec (breadth, twin) = (trial.timber.breadth_mm, joist.twin else joist.mark)
   spec (first, last) = (min(joist.mark, twin), max(joist.mark, twin))
@@ -48,7 +48,7 @@ proof fn follows_on(trial: Trial, index: Int, joist: Joist) {
   }
 
   claim trial.edge(index + 1) == last + breadth
-  claim index + 1 < trial.size() or last + breadth == trial.room.width_mm
+  claim index + 1 < trial.size_without_twins() or last + breadth == trial.room.width_mm
 
   if index > 0 {
     layout.marks_are_spaced(trial.room.width_mm, breadth, trial.spacing, index - 1)
