@@ -6,10 +6,11 @@ import ./stock { Length }
 // The width of a saw cut.
 pub type Kerf = Int where 0 <= it <= 50
 
-// A saw cut is lost between two joists, but the last may end where the board does.
-pub fn joists_per_board(board: Length, joist: Int, kerf: Kerf) -> Int {
-  require 1 <= joist <= board
-  claim result >= 1 and result * joist + (result - 1) * kerf <= board
+// A saw cut is lost between two joists, but the last may end where the board does. A board that's
+// too short gives 0.
+pub fn joists_per_board(board: Length, joist: Length, kerf: Kerf) -> Int {
+  claim result >= 0 and (result >= 1) == (joist <= board)
+  claim result * joist + (result - 1) * kerf <= board
   claim (result + 1) * joist + result * kerf > board
 
   (board + kerf) / (joist + kerf)
@@ -24,4 +25,5 @@ pub fn boards_needed(joists: Int, per_board: Int) -> Int {
 
 expect joists_per_board(4800, 2400, 0) == 2 and joists_per_board(4800, 2400, 3) == 1
 expect joists_per_board(4803, 2400, 3) == 2 and joists_per_board(2400, 2400, 3) == 1
+expect joists_per_board(2399, 2400, 3) == 0
 expect boards_needed(6, 2) == 3 and boards_needed(7, 2) == 4

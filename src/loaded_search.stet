@@ -52,11 +52,15 @@ fn try_family(room: Room, shelf: Shelf, family: Family, spacings: [Spacing], edi
   claim best == old best or best is some(bid) and spacings.has(bid.spacing)
 
   most = most_joists(room, shelf, family, least(best))
-  section = Timber { ..shelf.list.timber(shelf.boards[family.first].entry), length_mm: 100_000 }
-  (joists, spacing) = fewest_joists(room, section, spacings, most) else {
+
+  // A family's boards need the same joists and twins, whatever their length. So the spacings are
+  // tried just once, on a made-up board that's long enough for any room. Real lengths come after.
+  first = shelf.list.timber(shelf.boards[family.first].entry)
+  longest = Timber { ..first, length_mm: stock.max_length_mm }
+  (joists, spacing) = fewest_joists(room, longest, spacings, most) else {
     // More than `most` joists would cost more than the best bid, from any of these boards.
     proof too_many_are_tried(least(best), room, shelf, family, most)
-    proof fewest_decides(least(best), room, shelf, family, section, most + 1, spacings)
+    proof fewest_decides(least(best), room, shelf, family, longest, most + 1, spacings)
     return
   }
 
@@ -66,9 +70,9 @@ fn try_family(room: Room, shelf: Shelf, family: Family, spacings: [Spacing], edi
       is_tried(least(best), joists, room, shelf.boards[at], shelf.kerf)
     }
 
-    per_board = joists_per_board(room, shelf.boards[board], shelf.kerf)
-    if per_board == 0 { continue }
     entry = shelf.list.entries[shelf.boards[board].entry]
+    per_board = cutting.joists_per_board(entry.kind.length(), room.cut_length(), shelf.kerf)
+    if per_board == 0 { continue }  // It's too short.
     cost = entry.price * cutting.boards_needed(joists, per_board)
     proof costs.only_groups(cutting.boards_needed(joists, per_board), joists, per_board)
     bid = Bid { cost, joists, line: entry.line, board, spacing }
@@ -76,11 +80,7 @@ fn try_family(room: Room, shelf: Shelf, family: Family, spacings: [Spacing], edi
     best = bid
   }
 
-  proof fewest_decides(least(best), room, shelf, family, section, joists, spacings)
-}
-
-fn joists_per_board(room: Room, board: Board, kerf: Kerf) -> Size {
-  board.reach / (room.cut_length() + kerf)
+  proof fewest_decides(least(best), room, shelf, family, longest, joists, spacings)
 }
 
 // No room has more joists and twins than this.
@@ -95,9 +95,10 @@ fn most_joists(room: Room, shelf: Shelf, family: Family, cost: CostInCents) -> I
 
   var most = 0
   for board in Int(family.first)..Int(family.end) {
-    price = shelf.list.entries[shelf.boards[board].entry].price
-    boards = if price == 0 { any_count } else { min(cost / price, any_count) }
-    most = max(most, boards * joists_per_board(room, shelf.boards[board], shelf.kerf))
+    entry = shelf.list.entries[shelf.boards[board].entry]
+    boards = if entry.price == 0 { any_count } else { min(cost / entry.price, any_count) }
+    per_board = cutting.joists_per_board(entry.kind.length(), room.cut_length(), shelf.kerf)
+    most = max(most, boards * per_board)
   }
 
   most

@@ -5,8 +5,10 @@ import ./name { Name }
 import ./records
 import ./units { Depth, Hundredths }
 
+pub const max_length_mm = 100_000
+
 pub type Breadth = Int where 1 <= it <= 1000
-pub type Length = Int where 1 <= it <= 100_000
+pub type Length = Int where 1 <= it <= max_length_mm
 pub type Price = Hundredths where 0 <= it <= 100_000_000
 pub type Strength = Hundredths where 0 < it <= 200
 pub type Stiffness = Int where 1 <= it <= 100_000

@@ -33,7 +33,7 @@ spec fn is_tried(cost: Int, count: Int, room: Room, board: Board, kerf: Kerf) ->
 
 spec fn affordable(cost: CostInCents, room: Room, board: Board, kerf: Kerf) -> Int {
   price = board.source.price.units
-  joists_per_board(room, board, kerf)
+  (board.reach / costs.pitch(room, kerf))
     * if price == 0 { any_count } else { min(cost / price, any_count) }
 }
 
@@ -41,7 +41,7 @@ proof fn too_many_cost_more(cost: CostInCents, count: Int, room: Room, board: Bo
   require affordable(cost, room, board, kerf) < count
   claim is_tried(cost, count, room, board, kerf)
 
-  (price, per_board) = (board.source.price.units, joists_per_board(room, board, kerf))
+  (price, per_board) = (board.source.price.units, board.reach / costs.pitch(room, kerf))
   if count <= any_count and per_board >= 1 {
     prove price > 0 and cost / price < any_count
     prove cost / price < costs.groups(count, per_board)
@@ -115,7 +115,7 @@ proof fn fewest_decides(
   spacings: [Spacing],
 ) {
   require family.is_true(shelf.boards), longest.has_section_of(family.section.timber)
-  require longest.length_mm == 100_000, takes_at_least(count, room, longest, spacings)
+  require longest.length_mm == stock.max_length_mm, takes_at_least(count, room, longest, spacings)
   require every at in Int(family.first)..Int(family.end) {
     is_tried(lowest, count, room, shelf.boards[at], shelf.kerf)
   }
