@@ -21,7 +21,6 @@
 ## Other rules
 
 ### Reading the files
-- Each room has to give a `safety_factor`, with no default, since a supplier's strengths may be raw.
 - A strength that's 0 or isn't a number refuses the whole file. Only a blank means "missing".
 - Numbers have ranges far beyond any timber floor's, such as a span of 30 m, and a refusal gives the
   range.
@@ -36,7 +35,6 @@
   the `--loads` files in order, or if its rectangle is empty, backwards or beyond the width or the span.
 
 ### Checks and layout
-- A footstep isn't checked for bounce.
 - The formulas use the clear span plus one bearing, and a joist is cut to the span plus two.
 - Every joist is checked at the full spacing, even one by a wall. To decide whether a room can be
   rounded, a joist is checked as if the widest gap were on both sides of it.
@@ -71,6 +69,6 @@
   its strengths gets its own after it, unless they're the same.
 - "Joists under the loads" lists each joist that takes a part, and is left out if there are no loads.
 - The plan has no remark on a room that `--round` leaves at its exact marks. `compare` refuses `--round`.
-- `compare` lists what passes first, from the cheapest, and repeats its header every 1,000 rows.
+- `compare` repeats its header every 1,000 rows.
 - In `compare`, a loaded room's row that's refused for any reason but "over a limit" has "-" for its
   cost, and "?" for its percentages and what governs.
